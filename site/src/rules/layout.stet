@@ -1,0 +1,119 @@
+// Lays out a moor from a seed.
+import math { tau }
+import random { Rng }
+import shading { Vec2, direction, noise, vec2 }
+import ./lattice { extent }
+import ./moor { Flat, Gate, Moor, Pond, boundary_distance, fold_radius }
+
+const stone_spacing: F32 = 0.6
+const gate_width: F32 = 12
+
+pub fn lay_out(seed: u32) -> Moor {
+  var rng = random.new(seed)
+  var moor = Moor { seed, wind: direction(between(edit rng, 0, tau)) * between(edit rng, 0.6, 2) }
+
+  // Ponds come first, when there's room for them, since a booster needs one to ditch in.
+  for _ in 0..6 {
+    radius = between(edit rng, 14, 27)
+    if find_room(edit rng, moor, radius) is some(center) {
+      moor.ponds.push(Pond { center, radius })
+    }
+  }
+
+  fold_count = 1 + rng.below(2)
+  for k in 0..4 {
+    center = find_room(edit rng, moor, fold_radius + 8) else continue
+    inland = (extent / 2 - center).normalize() else vec2(1, 0)
+    facing = inland.rotate(direction(between(edit rng, -0.6, 0.6)))
+    moor.flats.push(Flat { center, facing, is_fold: k < fold_count })
+  }
+
+  build_boundary(edit moor)
+  build_field_walls(edit rng, edit moor)
+  for flat in moor.flats.filter(flat => flat.is_fold) { build_fold(edit moor, flat) }
+  for _ in 0..9 { plant_copse(edit rng, edit moor) }
+  moor
+}
+
+fn between(edit rng: Rng, low: F32, high: F32) -> F32 { low + (high - low) * F32(rng.float()) }
+
+// How far a point is from the nearest pond or flat, or the boundary.
+fn room_at(moor: Moor, point: Vec2) -> F32 {
+  var room = -boundary_distance(point)
+  for pond in moor.ponds { room = min(room, pond.shore_distance(point)) }
+  for flat in moor.flats {
+    room = min(room, (flat.center - point).length() - fold_radius - 14)
+  }
+
+  room
+}
+
+fn find_room(edit rng: Rng, moor: Moor, radius: F32) -> Vec2? {
+  for _ in 0..200 {
+    point = vec2(between(edit rng, 0, extent.x), between(edit rng, 0, extent.y))
+    if room_at(moor, point) > radius + 12 { return point }
+  }
+
+  none
+}
+
+// Walks once around the boundary, laying stones.
+fn build_boundary(edit moor: Moor) {
+  count = ((extent.x + extent.y) * 2.2 / stone_spacing).to_int_clamped()
+  var reach = extent.x / 2 - 7
+  for k in 0..count {
+    way = (direction(F32(k) / F32(count) * tau) * extent).normalize_or_zero()
+    reach -= boundary_distance(extent / 2 + way * reach)
+    moor.stones.push(extent / 2 + way * reach)
+  }
+}
+
+fn build_field_walls(edit rng: Rng, edit moor: Moor) {
+  for east in [F32(0.26), 0.5, 0.74] {
+    top = vec2(east + between(edit rng, -0.08, 0.08), 0)
+    bottom = vec2(east + between(edit rng, -0.08, 0.08), 1)
+    build_wall(edit moor, top * extent, bottom * extent, 4)
+  }
+
+  (west, east) = (vec2(0, between(edit rng, 0.42, 0.58)), vec2(1, between(edit rng, 0.42, 0.58)))
+  build_wall(edit moor, west * extent, east * extent, 4)
+}
+
+// A wandering wall with evenly spaced gates, which breaks off at ponds and flats.
+fn build_wall(edit moor: Moor, from: Vec2, to: Vec2, gate_count: Int) {
+  stone_count = ((to - from).length() / stone_spacing).to_int_clamped()
+  sideways = (to - from).normalize_or_zero().perpendicular()
+  line = List.filled_by(stone_count, k => {
+    straight = from.mix(to, F32(k) / F32(stone_count))
+    straight + sideways * ((noise(straight * 0.018) - 0.5) * 26)
+  })
+
+  half_gap = (gate_width / stone_spacing / 2).to_int_clamped()
+  for stretch in line.chunks(stone_count.ceil_div(gate_count)) {
+    (left, right) = (stretch.size / 2 - half_gap, stretch.size / 2 + half_gap)
+    stones = (stretch[..left + 1] + stretch[right..]).filter(stone => room_at(moor, stone) > 0)
+    moor.stones.extend(stones)
+    if stones.has(stretch[left]) and stones.has(stretch[right]) {
+      moor.gates.push(Gate { left: stretch[left], right: stretch[right] })
+    }
+  }
+}
+
+fn build_fold(edit moor: Moor, fold: Flat) {
+  half_gap = gate_width / fold_radius / 2
+  count = ((tau * fold_radius - gate_width) / stone_spacing).to_int_clamped()
+  ring = List.filled_by(count + 1, k => {
+    angle = half_gap + (tau - 2 * half_gap) * F32(k) / F32(count)
+    fold.center + fold.facing.rotate(direction(angle)) * fold_radius
+  })
+
+  moor.gates.push(Gate { left: ring[count], right: ring[0] })
+  moor.stones.extend(ring)
+}
+
+fn plant_copse(edit rng: Rng, edit moor: Moor) {
+  middle = find_room(edit rng, moor, 0) else return
+  for k in 0..1 + rng.below(3) {
+    moor.trees.push(middle + direction(F32(k) * 2.2 + middle.x) * between(edit rng, 3, 7))
+  }
+}
