@@ -1,0 +1,39 @@
+// How the smell of grass spreads. A sheep notices a trail only from a few meters off, but once it
+// has, it can smell the sweetest grass anywhere along it. That's what makes a trail into a river.
+import ./flock { Flock }
+import ./lattice { Cell, cell_count, strides }
+import ./pasture { Pasture, sweetest }
+
+// How much sweetness it takes to be smelled one cell farther, away from a trail and along one.
+const fade_across_frost = 750
+const fade_along_trail = 10
+
+// A strength for each cell, which rises by one with each step toward the best grass.
+pub type Scent = List<i16> where it.size == cell_count
+
+pub fn scent_of(pasture: Pasture, flock: Flock) -> Scent {
+  noticed = spread(pasture, fade_across_frost, cell => flock.occupants[cell] is not :barred)
+  spread(pasture, fade_along_trail, cell => noticed[cell] > 0)
+}
+
+// Floods outward from every tuft. The strongest waves go first, so each cell is settled only once.
+fn spread(pasture: Pasture, fade: Int, can_enter: fn(Cell) -> Bool) -> Scent {
+  var waves = List.filled(sweetest / fade + 1, List<Cell>())
+  for cell, tuft in pasture.tufts {
+    if can_enter(cell) { waves[tuft.grass / fade].push(cell) }
+  }
+
+  var scent = List.filled(cell_count, i16(0))
+  for strength in reverse 1..waves.size {
+    for cell in replace(edit waves[strength], []) {
+      if scent[cell] > 0 { continue }
+      scent[cell] = i16(strength)
+      for stride in strides {
+        next = cell + stride
+        if scent[next] == 0 and can_enter(next) { waves[strength - 1].push(next) }
+      }
+    }
+  }
+
+  scent
+}
