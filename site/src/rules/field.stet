@@ -1,0 +1,125 @@
+// The sheep and the grass together. Nothing here knows that there is a booster, or a siren.
+import random
+import ./crowding { Crowding }
+import ./flock { Flock, Sheep, head_count }
+import ./lattice { Cell, cell_count, strides }
+import ./moor { Moor }
+import ./pasture { Pasture }
+import ./scent { Scent, scent_of }
+
+// The grass grows, and its smell spreads, once in each round.
+pub const ticks_per_round = 16
+
+// A sheep that smells grass looks up this often, and one that doesn't hardly ever does.
+const keen_ticks = 4
+const idle_ticks = 32
+const ticks_per_stride = 16
+
+// A step toward grass is worth this much elbow room.
+const appetite = 6
+
+// A sheep that's no more crowded than this has all the room that it wants.
+const comfortable = 13
+
+pub type Field {
+  pub readonly flock: Flock,
+  pub pasture: Pasture,
+  pub readonly scent: Scent,
+  pub readonly tick: Size = 0,
+  crowding: Crowding,
+  rests_until: List<Size>,
+  luck: u32,
+}
+
+pub fn Field.new(moor: Moor) -> Field {
+  flock = Flock.turn_out(scattered(moor.open_cells(), moor.seed))
+    else panic("a moor has room for twice as many sheep")
+
+  Field {
+    crowding: Crowding.of(flock.places),
+    flock,
+    pasture: Pasture(),
+    scent: List.filled(cell_count, i16(0)),
+    rests_until: List.filled(head_count, 0),
+    luck: moor.seed,
+  }
+}
+
+// Puts first one cell for each sheep, chosen evenly from all over the moor, but in no pattern.
+fn scattered(open: [Cell], seed: u32) -> List<Cell> {
+  var rng = random.new(seed), chosen = List<Cell>()
+  for sheep in 0..head_count {
+    (first, next) = (sheep * open.size / head_count, (sheep + 1) * open.size / head_count)
+    chosen.push(open[first + rng.below(next - first)])
+  }
+
+  chosen + open
+}
+
+// A sixtieth of a second.
+pub fn Field.step(edit self) {
+  claim @flock.keeps_bars_of(old @flock)
+
+  @tick += 1
+  if @tick % ticks_per_round == 0 {
+    @pasture.age(@flock)
+    @scent = scent_of(@pasture, @flock)
+  }
+
+  idle_turn = @tick % idle_ticks
+  for sheep in @tick % keen_ticks..head_count by keen_ticks {
+    looks_up = sheep % idle_ticks == idle_turn or @scent[@flock.places[sheep]] > 0
+    if looks_up and @rests_until[sheep] <= @tick { @give_turn(sheep) }
+  }
+}
+
+// This is the only place where a sheep moves.
+fn Field.give_turn(edit self, sheep: Sheep) {
+  spec from = (old @flock).places[sheep]
+  claim @flock.places[sheep] == from or (old self).has_reason(from, @flock.places[sheep])
+  claim every other in 0..head_count {
+    other == sheep or @flock.places[other] == (old @flock).places[other]
+  }
+
+  claim @flock.keeps_bars_of(old @flock)
+
+  @luck = @luck *% 1_664_525 +% 1_013_904_223
+  here = @flock.places[sheep]
+  next = @best_step(here, @luck) else return
+  @flock.walk(sheep, next)
+  @crowding.follow(here, next)
+  @rests_until[sheep] = @tick + ticks_per_stride
+}
+
+// A sheep moves one cell at a time, and only for grass or for elbow room.
+spec fn Field.has_reason(self, from: Cell, to: Cell) -> Bool {
+  is_next_door = any stride in strides { to == from + stride }
+  is_next_door and (@scent[to] > @scent[from] or @crowding.relief(from, to) > 0)
+}
+
+// Four bits of `luck` go to each direction. They sway the choice among steps that are worth taking.
+fn Field.best_step(self, from: Cell, luck: u32) -> Cell? {
+  claim if result is some(to) { @flock.is_free(to) and @has_reason(from, to) }
+
+  var best: Cell? = none, best_worth = 0
+  for k, stride in strides {
+    to = Cell(from + stride)
+    if not @flock.is_free(to) { continue }
+    worth = @appeal(from, to)
+    if worth <= 0 { continue }
+
+    swayed = worth * (6 + Int((luck >> (8 + 4 * k)) & 15))
+    if swayed > best_worth { (best, best_worth) = (to, swayed) }
+  }
+
+  best
+}
+
+fn Field.appeal(self, from: Cell, to: Cell) -> Int {
+  hunger = (Int(@scent[to]) - @scent[from]).clamp(-1, 1) * appetite
+  has_room = max(@crowding.at(from), @crowding.at(from) - @crowding.relief(from, to)) <= comfortable
+  if has_room { hunger } else { hunger + @crowding.relief(from, to) }
+}
+
+// Keeps the sheep out of these cells from now on. It never moves or covers one.
+pub fn Field.bar(edit self, cells: [Cell]) { @flock.bar(cells) }

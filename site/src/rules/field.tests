@@ -1,0 +1,61 @@
+import shading { Vec2, vec2 }
+import ./helpers { walled_moor }
+import ./lattice { cells_within }
+import ./layout { lay_out }
+
+fn Field.run(edit self, seconds: Int) {
+  for _ in 0..seconds * 60 { @step() }
+}
+
+fn Field.sheep_within(self, center: Vec2, radius: F32) -> Int {
+  cells_within(center, radius).count(cell => @flock.has_sheep_in(cell))
+}
+
+// Thaws a stripe at about the speed of a low pass.
+fn Field.paint(edit self, from: Vec2, way: Vec2, seconds: Int) {
+  for tick in 0..seconds * 60 {
+    for cell in cells_within(from + way * (F32(tick) / 6), 6) { @pasture.thaw(cell, 9000, 40) }
+    @step()
+  }
+}
+
+test "with no grass, sheep find elbow room and then will not move" {
+  var field = Field(walled_moor())
+  turned_out = field.flock.places
+  field.run(20)
+  settled = field.flock.places
+  field.run(3)
+  expect settled != turned_out and field.flock.places == settled
+}
+
+test "sheep pack onto a patch of grass, and spread out again once it's gone" {
+  var field = Field(walled_moor())
+  patch = vec2(100, 100)
+  expect field.sheep_within(patch, 6) < 70
+
+  field.paint(patch, vec2(0, 0), 1)
+  field.run(8)
+  packed = field.sheep_within(patch, 6)
+  expect packed > 105
+
+  // They stop once no single step gains any room, so a gentle heap is left.
+  field.run(50)
+  expect field.pasture.tufts.is_empty() and field.sheep_within(patch, 6) < packed * 4 / 5
+}
+
+test "a trail draws the sheep out of a fold, through its gate" {
+  moor = lay_out(1)
+  fold = moor.flats[0]
+  var field = Field(moor)
+  expect field.sheep_within(fold.center, 14) > 300
+
+  field.paint(fold.center - fold.facing * 6, fold.facing, 10)
+  field.run(10)
+  expect field.sheep_within(fold.center, 14) < 60
+}
+
+test "the crowding that sheep feel keeps up with where they are" {
+  var field = Field(walled_moor())
+  field.paint(vec2(180, 126), vec2(1, 0), 5)
+  expect field.crowding == Crowding.of(field.flock.places)
+}
