@@ -4,7 +4,7 @@ import ./crowding { Crowding }
 import ./flock { Flock, Sheep, head_count }
 import ./lattice { Cell, cell_count, strides }
 import ./moor { Moor }
-import ./pasture { Pasture }
+import ./pasture { Pasture, Percent, Sweetness }
 import ./scent { Scent, scent_of }
 
 // The grass grows, and its smell spreads, once in each round.
@@ -23,7 +23,7 @@ const comfortable = 13
 
 pub type Field {
   pub readonly flock: Flock,
-  pub pasture: Pasture,
+  pub readonly pasture: Pasture,
   pub readonly scent: Scent,
   pub readonly tick: Size = 0,
   crowding: Crowding,
@@ -121,5 +121,21 @@ fn Field.appeal(self, from: Cell, to: Cell) -> Int {
   if has_room { hunger } else { hunger + @crowding.relief(from, to) }
 }
 
+// No grass grows on a wall or in a pond.
+pub fn Field.thaw(edit self, cells: [Cell], warmth: Sweetness, throttle: Percent) {
+  claim identical(@flock, old @flock)
+
+  for cell in cells {
+    if @flock.occupants[cell] is not :barred { @pasture.thaw(cell, warmth, throttle) }
+  }
+}
+
 // Keeps the sheep out of these cells from now on. It never moves or covers one.
-pub fn Field.bar(edit self, cells: [Cell]) { @flock.bar(cells) }
+pub fn Field.bar(edit self, cells: [Cell]) {
+  claim @flock.places == (old @flock).places and @flock.keeps_bars_of(old @flock)
+  claim every cell in cells {
+    (old @flock).has_sheep_in(cell) or @flock.occupants[cell] == :barred
+  }
+
+  @flock.bar(cells)
+}

@@ -14,7 +14,7 @@ fn Field.sheep_within(self, center: Vec2, radius: F32) -> Int {
 // Thaws a stripe at about the speed of a low pass.
 fn Field.paint(edit self, from: Vec2, way: Vec2, seconds: Int) {
   for tick in 0..seconds * 60 {
-    for cell in cells_within(from + way * (F32(tick) / 6), 6) { @pasture.thaw(cell, 9000, 40) }
+    @thaw(cells_within(from + way * (F32(tick) / 6), 6), 9000, 40)
     @step()
   }
 }

@@ -60,7 +60,7 @@ pub fn Flock.walk(edit self, sheep: Sheep, to: Cell) {
 // Bars those of the cells that have no sheep in them.
 pub fn Flock.bar(edit self, cells: [Cell]) {
   claim @places == old @places
-  claim every cell in cells { @has_sheep_in(cell) or @occupants[cell] == :barred }
+  claim every cell in cells { (old self).has_sheep_in(cell) or @occupants[cell] == :barred }
   claim @keeps_bars_of(old self)
 
   for cell in cells {

@@ -1,0 +1,40 @@
+// A booster that can't land lobs itself into a pond, on an escape motor that has its own charge.
+import shading { Vec2, cos, exp, smoothstep }
+import ./booster { Booster, tick_seconds }
+
+const arc_height: F32 = 30
+const floating_depth: F32 = 9
+
+pub type Hazard = sheep | slope | dry_tank
+
+pub data Ditch { cause: Hazard, from: Booster, pond: Vec2 }
+
+// How long it takes to reach the water.
+pub fn Ditch.flight_seconds(self) -> F32 { 3 + (@pond - @from.at).length() / 45 }
+
+// The booster at some time after it veered off. It stays above the sheep until it's over the pond.
+pub fn Ditch.booster_after(self, seconds: F32) -> Booster {
+  claim result.fuel == @from.fuel
+
+  at = @place_after(seconds)
+  afloat = seconds - @flight_seconds()
+  progress = seconds / @flight_seconds()
+  height = if afloat < 0 {
+    (@from.height + 4 * arc_height * progress) * (1 - progress)
+  } else {
+    floating_depth * (exp(-afloat * 1.6) * cos(afloat * 3) - 1)
+  }
+
+  keeled_over = (@pond - @from.at).normalize_or_zero() * 24
+  Booster {
+    at,
+    height,
+    fuel: @from.fuel,
+    velocity: (@place_after(seconds + tick_seconds) - at) / tick_seconds,
+    lean: @from.lean.mix(keeled_over, smoothstep(0, 0.8, seconds)),
+  }
+}
+
+fn Ditch.place_after(self, seconds: F32) -> Vec2 {
+  @from.at.mix(@pond, smoothstep(0, 0.95 * @flight_seconds(), seconds))
+}

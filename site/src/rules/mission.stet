@@ -1,0 +1,107 @@
+// One attempt to land on one moor. The same controls always give the same flight.
+import shading { Vec2, noise, vec2 }
+import ./booster { Booster, Controls, cruise_height, flame_radius, fuel_per_second, tick_seconds }
+import ./ditch { Ditch, Hazard }
+import ./field { Field }
+import ./lattice { cells_within, extent }
+import ./layout { lay_out }
+import ./legs { footprint, footprint_radius, underfoot }
+import ./moor { Moor }
+
+// Below this height, a hazard makes the booster veer off.
+pub const decision_height: F32 = 2
+
+// Everything that a mission starts from.
+pub data Briefing { seed: u32, seconds_of_fuel: u8 }
+
+pub type Phase = flying | landed | ditching(Ditch)
+
+pub type Mission {
+  pub readonly moor: Moor,
+  pub readonly field: Field,
+  pub readonly booster: Booster,
+  pub readonly phase: Phase = :flying,
+  ticks_flown: Size = 0,
+}
+  // A booster that has landed stands only on barred cells, where no sheep can ever be.
+  claim if @phase is :landed {
+    every cell in underfoot(@booster.at) { @field.flock.occupants[cell] == :barred }
+  }
+  claim if @phase is :ditching(ditch) { ditch.from.fuel == @booster.fuel }
+
+pub fn Mission.new(briefing: Briefing) -> Mission {
+  moor = lay_out(briefing.seed)
+  fuel = Int(briefing.seconds_of_fuel) * fuel_per_second
+  Mission {
+    field: Field(moor),
+    moor,
+    booster: Booster { at: extent / 2, height: cruise_height, fuel },
+  }
+}
+
+pub fn Mission.step(edit self, controls: Controls) {
+  claim @field.flock.keeps_bars_of(old @field.flock)
+  claim @booster.fuel <= old @booster.fuel
+  claim if old @phase is not :flying { identical(@phase, old @phase) }
+
+  // It touches down only on flat ground, with no sheep anywhere between its feet.
+  claim if old @phase is :flying and @phase is :landed {
+    @moor.is_flat(@booster.at, footprint_radius) and not @is_over_a_sheep()
+  }
+
+  // If it comes down over a sheep, it veers off.
+  claim if old @phase is :flying and @booster.height <= decision_height and @is_over_a_sheep() {
+    @phase is :ditching(_)
+  }
+
+  @field.step()
+  match @phase {
+    :flying => @fly(controls)
+    :landed => @booster = Booster { at: @booster.at, height: 0, fuel: @booster.fuel }
+    :ditching(ditch) => @booster = ditch.booster_after(@seconds_since_flight())
+  }
+}
+
+spec fn Mission.is_over_a_sheep(self) -> Bool {
+  any place in @field.flock.places { footprint(@booster.at).has(place) }
+}
+
+fn Mission.fly(edit self, controls: Controls) {
+  proved require @phase is :flying
+
+  @ticks_flown += 1
+  @booster.fly(controls, @wind())
+  @field.thaw(cells_within(@booster.at, flame_radius), @booster.warmth(), @booster.throttle)
+  if @booster.height <= decision_height or @booster.fuel == 0 { @land_or_veer() }
+}
+
+fn Mission.land_or_veer(edit self) {
+  proved require @phase is :flying
+
+  if @hazard() is some(cause) {
+    @phase =
+      :ditching(Ditch { cause, from: @booster, pond: @moor.pond_nearest(@booster.at).center })
+  } else if @booster.height <= 0 {
+    @field.bar(underfoot(@booster.at))
+    @phase = :landed
+  }
+}
+
+// What would stop the booster from landing where it is.
+pub fn Mission.hazard(self) -> Hazard? {
+  if @booster.fuel == 0 { return :dry_tank }
+  if footprint(@booster.at).any(cell => @field.flock.has_sheep_in(cell)) { return :sheep }
+  if not @moor.is_flat(@booster.at, footprint_radius) { return :slope }
+  none
+}
+
+pub fn Mission.sheep_within(self, center: Vec2, radius: F32) -> Int {
+  cells_within(center, radius).count(cell => @field.flock.has_sheep_in(cell))
+}
+
+pub fn Mission.wind(self) -> Vec2 { @moor.wind * (0.3 + 1.4 * noise(vec2(@seconds() * 0.3, 0))) }
+
+pub fn Mission.seconds(self) -> F32 { F32(@field.tick) * tick_seconds }
+
+// How long ago the booster landed or veered off, or 0 if it's still flying.
+pub fn Mission.seconds_since_flight(self) -> F32 { F32(@field.tick - @ticks_flown) * tick_seconds }

@@ -1,0 +1,87 @@
+import ./booster { Mode }
+import ./lattice { cell_at }
+
+fn first_mission(seconds_of_fuel: u8 = 60) -> Mission {
+  Mission(Briefing { seed: 1, seconds_of_fuel })
+}
+
+fn Mission.hold(edit self, mode: Mode, target: Vec2, seconds: Int) {
+  for _ in 0..seconds * 60 { @step(Controls { target, mode }) }
+}
+
+// Leads the sheep out of the first fold, and comes back to hover over it.
+fn Mission.empty_the_fold(edit self) -> Vec2 {
+  fold = copy @moor.flats[0]
+  @hold(:cruise, fold.center - fold.facing * 8, 9)
+  @hold(:skim, fold.center - fold.facing * 8, 2)
+  @hold(:skim, fold.center + fold.facing * 100, 10)
+  @hold(:cruise, fold.center - fold.facing * 3, 9)
+  fold.center - fold.facing * 3
+}
+
+test "sheep ignore a booster that's too high to thaw anything" {
+  var buzzed = first_mission(), left_alone = Field(lay_out(1))
+  buzzed.hold(:cruise, vec2(100, 100), 5)
+  for _ in 0..5 * 60 { left_alone.step() }
+  expect buzzed.field == left_alone
+}
+
+test "a low pass leaves a stripe of grass" {
+  var mission = first_mission()
+  mission.hold(:skim, extent / 2 + vec2(0, 60), 6)
+  grass_at = [vec2(0, 30), vec2(10, 30), vec2(0, -10)].map(
+    offset => mission.field.pasture.grass_in(cell_at(extent / 2 + offset))
+  )
+  expect grass_at[0] > 7000 and grass_at[1..] == [0, 0]
+}
+
+test "coming down over sheep ends in the nearest pond, without ever dipping among them" {
+  var mission = first_mission()
+  pond = mission.moor.pond_nearest(extent / 2)
+  for _ in 0..15 * 60 {
+    mission.step(Controls { target: extent / 2, mode: :land })
+    is_over_water = pond.shore_distance(mission.booster.at) < -footprint_radius
+    expect mission.booster.height > 0 or is_over_water
+  }
+
+  expect mission.phase is :ditching(Ditch { cause: :sheep, .. }) and mission.booster.height < -5
+}
+
+test "a place with no sheep won't do unless it's flat" {
+  var mission = first_mission()
+  pond = mission.moor.pond_nearest(extent / 2).center
+  mission.hold(:cruise, pond, 8)
+  mission.hold(:land, pond, 6)
+  expect mission.phase is :ditching(Ditch { cause: :slope, .. })
+}
+
+test "a dry tank ends in a pond" {
+  var mission = first_mission(seconds_of_fuel: 3)
+  mission.hold(:cruise, extent / 2, 2)
+  expect mission.phase is :flying
+  mission.hold(:cruise, extent / 2, 1)
+  expect mission.phase is :ditching(Ditch { cause: :dry_tank, .. })
+}
+
+test "a landing makes the tastiest patch on the hill, and the flock closes around the legs" {
+  var mission = first_mission()
+  spot = mission.empty_the_fold()
+  mission.hold(:land, spot, 6)
+  expect mission.phase is :landed
+
+  pasture = copy mission.field.pasture
+  tastiest = pasture.tufts.keys().max_by(cell => pasture.grass_in(cell)) else panic("there's grass")
+  expect cells_within(mission.booster.at, 7).has(tastiest)
+
+  mission.hold(:cruise, extent / 2, 20)
+  expect mission.sheep_within(mission.booster.at, footprint_radius) > 30
+  expect not underfoot(mission.booster.at).any(cell => mission.field.flock.has_sheep_in(cell))
+}
+
+test "dawdling low over a bare spot brings the sheep back" {
+  var mission = first_mission()
+  spot = mission.empty_the_fold()
+  expect mission.hazard() is none
+  mission.hold(:skim, spot, 9)
+  expect mission.hazard() == :sheep
+}
