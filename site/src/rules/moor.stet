@@ -46,6 +46,10 @@ pub fn Moor.is_flat(self, center: Vec2, radius: F32) -> Bool {
   @flats.any(flat => (flat.center - center).length() + radius <= flat_radius)
 }
 
+pub fn Moor.flat_nearest(self, point: Vec2) -> Flat {
+  @flats.min_by(flat => (flat.center - point).length()) else panic("every moor has a flat")
+}
+
 pub fn Moor.pond_nearest(self, point: Vec2) -> Pond {
   @ponds.min_by(pond => (pond.center - point).length()) else panic("every moor has a pond")
 }

@@ -1,0 +1,51 @@
+// Every moor can be landed on, because nobody is sent to one until mission control has rehearsed it
+// and landed, with the same sheep, wind and fuel.
+import ./autopilot { Autopilot }
+import ./mission { Briefing, Mission }
+
+const seeds_per_moor = 8
+
+// A person isn't as tidy as an autopilot, so a rehearsal has to leave this many seconds of fuel.
+const least_to_spare = 10
+
+// Where to go if every seed for a moor fails. A test lands here.
+const home = Briefing { seed: 2, seconds_of_fuel: 75 }
+
+pub type MoorNumber = u32 where it >= 1
+
+// `par` is the seconds of fuel that the rehearsal had left.
+pub data Survey { briefing: Briefing, par: Int }
+
+pub fn survey(number: MoorNumber) -> Survey {
+  claim rehearse(result.briefing).phase is :landed
+  claim rehearse(result.briefing).booster.seconds_of_fuel() == result.par >= least_to_spare
+
+  for k in 0..seeds_per_moor {
+    seed = number *% seeds_per_moor +% u32(k)
+    if try_out(Briefing { seed, seconds_of_fuel: ration(number) }) is some(found) { return found }
+  }
+
+  try_out(home) else panic("the home moor can be landed on")
+}
+
+// The seconds of fuel for each moor, which get scarcer.
+table ration(number: MoorNumber) -> u8 {
+  1     => 75
+  2     => 60
+  3..=5 => 50
+  else  => 45
+}
+
+fn try_out(briefing: Briefing) -> Survey? {
+  flown = rehearse(briefing)
+  par = flown.booster.seconds_of_fuel()
+  if flown.phase is :landed and par >= least_to_spare { Survey { briefing, par } } else { none }
+}
+
+// The mission as it stands when the autopilot's flight is over.
+fn rehearse(briefing: Briefing) -> Mission {
+  var mission = Mission(briefing)
+  var autopilot = Autopilot(mission)
+  while mission.phase is :flying { mission.step(autopilot.steer(mission)) }
+  mission
+}

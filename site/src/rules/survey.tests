@@ -1,0 +1,16 @@
+test "the home moor can be landed on, so a survey never gives up" {
+  expect try_out(home) is not none
+}
+
+test "a moor is its own, and not the home moor" {
+  set_time_limit(120s)
+  number = MoorNumber(each(1, 2, 3, 4, 5, 6, 7, 1000, 4_294_967_295))
+  expect survey(number).briefing != home
+}
+
+test "a moor is turned down if its rehearsal ditches, or lands with too little to spare" {
+  used = home.seconds_of_fuel - rehearse(home).booster.seconds_of_fuel()
+  expect try_out(Briefing { ..home, seconds_of_fuel: u8(used - 1) }) is none
+  expect try_out(Briefing { ..home, seconds_of_fuel: u8(used + 9) }) is none
+  expect try_out(Briefing { ..home, seconds_of_fuel: u8(used + 10) })?.par == 10
+}
