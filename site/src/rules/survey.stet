@@ -8,8 +8,8 @@ const seeds_per_moor = 8
 // A person isn't as tidy as an autopilot, so a rehearsal has to leave this many seconds of fuel.
 const least_to_spare = 10
 
-// Where to go if every seed for a moor fails. A test lands here.
-const home = Briefing { seed: 2, seconds_of_fuel: 75 }
+// The first moor, and where to go if every seed for another one fails. A test lands here.
+const home = Briefing { seed: 13, seconds_of_fuel: 75 }
 
 pub type MoorNumber = u32 where it >= 1
 
@@ -21,7 +21,7 @@ pub fn survey(number: MoorNumber) -> Survey {
   claim rehearse(result.briefing).booster.seconds_of_fuel() == result.par >= least_to_spare
 
   for k in 0..seeds_per_moor {
-    seed = number *% seeds_per_moor +% u32(k)
+    seed = home.seed +% (number - 1) *% seeds_per_moor +% u32(k)
     if try_out(Briefing { seed, seconds_of_fuel: ration(number) }) is some(found) { return found }
   }
 

@@ -2,10 +2,10 @@ test "the home moor can be landed on, so a survey never gives up" {
   expect try_out(home) is not none
 }
 
-test "a moor is its own, and not the home moor" {
+test "only the first moor is the home moor" {
   set_time_limit(120s)
   number = MoorNumber(each(1, 2, 3, 4, 5, 6, 7, 1000, 4_294_967_295))
-  expect survey(number).briefing != home
+  expect (survey(number).briefing == home) == (number == 1)
 }
 
 test "a moor is turned down if its rehearsal ditches, or lands with too little to spare" {
