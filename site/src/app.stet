@@ -32,7 +32,7 @@ task animate {
   found = await worker.run(() => survey(1)) else return
   var mission = Mission(found.briefing)
   var autopilot = Autopilot(mission)
-  scene = Scene(mission)
+  var scene = Scene(mission)
   var last_frame = await Window.next_frame(), unspent = tick_seconds / 4
   loop {
     now = await Window.next_frame()
@@ -46,6 +46,7 @@ task animate {
       unspent -= tick_seconds
     }
 
+    scene.follow(mission, seconds)
     graphics.resize_to_display(canvas)
     aspect = F32(canvas.width) / F32(canvas.height)
     scene.draw(canvas, mission, Camera.whole_moor(aspect).view(aspect))

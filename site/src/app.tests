@@ -24,11 +24,11 @@ test "a browser with no GPU is told so" {
   expect open_tab("/").is_visible("This page needs WebGPU.")
 }
 
-test "the moor is pale with frost, and its ponds are dark" {
+test "the moor is covered in wool, and its ponds are dark" {
   set_time_limit(120s)
   (tab, moor, view) = (open_with_gpu(), lay_out(13), Camera.whole_moor(1.6).view(1.6))
-  frost = color_of(tab, view, moor.flats[0].center)
-  expect frost.b > frost.g > frost.r > 110
+  row = List.filled_by(10, k => color_of(tab, view, moor.flats[0].center + vec2(F32(k), 0)))
+  expect row.count(color => color.r > color.b > 140) >= 5
 
   water = color_of(tab, view, moor.ponds[0].center - vec2(4, 0))
   expect water.g < 110 and water.b > water.g + 20

@@ -1,15 +1,31 @@
 // The light, which every shader shares so that the moor looks like one place.
-import shading { Rgb, Vec2, rgb, saturate }
-import ./land { Land }
+import graphics { Texture }
+import shading { Camera2d, Rgb, Vec2, rgb, saturate }
+import ./land { Land, away_from_sun }
 
-pub const skylight: Rgb = rgb(0.3, 0.37, 0.62)
-pub const sunlight: Rgb = rgb(1.35, 0.82, 0.34)
+pub const skylight: Rgb = rgb(0.29, 0.37, 0.6)
+pub const sunlight: Rgb = rgb(1.6, 0.98, 0.34)
 
 // `pixel` is the width of one of the screen's pixels, in meters.
-pub data Dawn { land: Land, time: F32, pixel: F32 }
+pub data Dawn { land: Land, shadows: Texture, view: Camera2d, time: F32, pixel: F32 }
+
+pub fn Dawn.light_on_ground(self, at: Vec2, catches: F32) -> Rgb {
+  shade = @shade_at(at).x
+  @light(at, catches * (1 - shade * 0.9)) * (1 - shade * 0.1)
+}
+
+// The light on something round. `bulge` runs from zero at its top to a unit vector at its edge.
+pub fn Dawn.light_on_dome(self, at: Vec2, bulge: Vec2) -> Rgb {
+  catches = saturate(0.62 - bulge.dot(away_from_sun) * 0.62) * (1 - @shade_at(at).y * 0.9)
+  @light(at, catches) * (1.05 - bulge.length_squared() * 0.25)
+}
+
+fn Dawn.shade_at(self, at: Vec2) -> Vec2 {
+  @shadows.sample((at - @view.top_left) / @view.size).rg()
+}
 
 // The light on a surface that catches this share of the sun.
-pub fn Dawn.light(self, at: Vec2, catches: F32) -> Rgb {
+fn Dawn.light(self, at: Vec2, catches: F32) -> Rgb {
   skylight + sunlight * (@land.at(at).sunshine * catches)
 }
 

@@ -3,9 +3,9 @@ import shading { Rgb, Vec2, floor, fract, noise, rgb, saturate, sin, smoothstep,
 import ./dawn { Dawn, sunlight }
 import ./land { away_from_sun }
 
-const sedge: Rgb = rgb(0.08, 0.16, 0.25)
-const hoarfrost: Rgb = rgb(0.24, 0.39, 0.6)
-const heather: Rgb = rgb(0.13, 0.1, 0.24)
+const sedge: Rgb = rgb(0.15, 0.22, 0.33)
+const hoarfrost: Rgb = rgb(0.34, 0.48, 0.72)
+const heather: Rgb = rgb(0.21, 0.17, 0.33)
 
 pub fn color_at(at: Vec2, dawn: Dawn) -> Rgb {
   terrain = dawn.land.at(at)
@@ -17,7 +17,7 @@ pub fn color_at(at: Vec2, dawn: Dawn) -> Rgb {
   rime = saturate(terrain.frost + blades * 0.6 + terrain.flatness * 0.6)
   frozen =
     sedge.mix(hoarfrost, rime).mix(heather, terrain.heather * saturate(0.3 + tussock - blades))
-  frozen * dawn.light(at, facing_sun) + sunlight * (glitter(at, dawn) * terrain.sunshine)
+  frozen * dawn.light_on_ground(at, facing_sun) + sunlight * (glitter(at, dawn) * terrain.sunshine)
 }
 
 fn tussock_at(at: Vec2) -> F32 { (noise(at * 0.45) + noise(at.rotate(vec2(0.8, 0.6)))) / 2 }

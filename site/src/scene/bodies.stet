@@ -1,0 +1,68 @@
+// The rules move a sheep a whole cell at a time. Its body, which is kept on the GPU, ambles after
+// it, and leans away from its neighbors so that the honeycomb doesn't show.
+import gpu
+import math { tau }
+import shading { Vec2, direction, exp, mix, noise, random, saturate, vec2 }
+import ../rules/booster { at_most }
+import ../rules/flock { Flock, head_count }
+import ../rules/lattice { cell_count, center_of, strides }
+
+// A body at rest is never farther than this from the center of its cell.
+const tether: F32 = 0.5
+
+const nobody: u32 = head_count
+
+// `nature` is a random number from 0 to 1, which settles the sheep's size, markings and habits.
+// `aim` runs a little ahead of it, and rounds off the corners. `pace` runs from 0 to 1.
+pub data Body { at: Vec2, aim: Vec2, facing: Vec2, nature: F32, pace: F32 = 0 }
+
+pub type Bodies { pub readonly all: gpu.Buffer<Body> }
+
+pub fn Bodies.of(flock: Flock) -> Bodies {
+  places = places_of(flock)
+  all = gpu.Buffer.filled_by(head_count, sheep => {
+    (aim, nature) = (center_of(places.items()[sheep]), random(sheep))
+
+    // Neighbors tend to face the same way, as they do in a real field.
+    angle = (noise(aim * 0.05) * 1.5 + random(sheep + head_count) * 0.4) * tau
+    Body { at: aim + direction(nature * 500) * 0.2, aim, facing: direction(angle), nature }
+  })
+
+  Bodies { all }
+}
+
+pub fn Bodies.follow(edit self, flock: Flock, seconds: F32) {
+  (places, occupants) = (places_of(flock), occupants_of(flock))
+  were_at = gpu.Buffer.filled_by(head_count, sheep => @all.items()[sheep].at)
+  @all.each((sheep, edit body) => {
+    cell = places.items()[sheep]
+    var nudge = direction(body.nature * 500) * 0.12
+    for stride in strides {
+      neighbor = occupants.items()[cell + stride]
+      if neighbor != nobody { nudge += shove(body.at - were_at.items()[neighbor]) }
+    }
+
+    body.amble(center_of(cell), at_most(nudge, tether), seconds)
+  })
+}
+
+fn places_of(flock: Flock) -> gpu.Buffer<u32> { gpu.Buffer.of(flock.places.map(cell => u32(cell))) }
+
+fn occupants_of(flock: Flock) -> gpu.Buffer<u32> {
+  var occupants = List.filled(cell_count, nobody)
+  for sheep, cell in flock.places { occupants[cell] = u32(sheep) }
+  gpu.Buffer.of(occupants)
+}
+
+fn shove(apart: Vec2) -> Vec2 {
+  apart.normalize_or_zero() * max(1.8 - apart.length(), 0) * 0.7
+}
+
+fn Body.amble(edit self, to: Vec2, nudge: Vec2, seconds: F32) {
+  ease = 1 - exp(-6 * seconds)
+  ahead = to - @aim
+  @aim += ahead * ease
+  @at = @at.mix(@aim + nudge, ease)
+  @pace = mix(@pace, saturate(ahead.length() * 2), ease)
+  @facing = (@facing + ahead * (ease * 1.6)).normalize() else vec2(1, 0)
+}

@@ -1,0 +1,74 @@
+// What a sheep looks like from above.
+import shading { Quad, Rgb, Rgba, Vec2, abs, direction, fract, noise, rgb, sin, smoothstep, vec2 }
+import ./bodies { Body }
+import ./dawn { Dawn }
+import ./shadows { Shadow }
+
+const cream: Rgb = rgb(0.95, 0.88, 0.8)
+const oatmeal: Rgb = rgb(0.78, 0.68, 0.56)
+const soot: Rgb = rgb(0.06, 0.05, 0.06)
+const red_dye: Rgb = rgb(0.85, 0.2, 0.2)
+const blue_dye: Rgb = rgb(0.15, 0.4, 0.85)
+
+// Half the length and width of a fleece.
+const fleece_size: Vec2 = vec2(0.7, 0.53)
+
+// Another random number from 0 to 1 for each `salt`.
+fn quirk(body: Body, salt: F32) -> F32 { fract(body.nature * salt) }
+
+fn build(body: Body) -> F32 { 0.9 + quirk(body, 37) * 0.2 }
+
+// A point as the sheep sees it: x is toward its nose.
+fn local(body: Body, at: Vec2) -> Vec2 {
+  offset = (at - body.at) / build(body)
+  vec2(offset.dot(body.facing), body.facing.cross(offset))
+}
+
+pub fn shadow(body: Body) -> Shadow { Shadow.of(body.at, 0.5, 0, 0.75) }
+
+pub fn fleece_quad(body: Body, pixel: F32) -> Quad {
+  size = fleece_size * 1.25 + pixel / 2
+  Quad { center: body.at, across: body.facing * size.x, down: body.facing.perpendicular() * size.y }
+}
+
+pub fn fleece_at(at: Vec2, body: Body, dawn: Dawn) -> Rgba {
+  waddle = sin(dawn.time * 13 + body.nature * 300) * body.pace * 0.14
+  point = local(body, at).rotate(direction(waddle))
+  curls = (noise(point * 6.5 + body.nature * 200) - 0.5) * dawn.detail(0.2)
+  from_middle = (point / fleece_size).length() - curls * 0.2
+
+  bulge = (at - body.at).normalize_or_zero() * from_middle
+  lit = wool_at(point, body) * (1 + curls * 0.25) * dawn.light_on_dome(at, bulge)
+  lit.with_alpha(dawn.coverage((from_middle - 1) * fleece_size.y))
+}
+
+// There's the odd black sheep, and some have a farmer's dab of dye on the rump.
+fn wool_at(point: Vec2, body: Body) -> Rgb {
+  if body.nature < 0.008 { return soot * 1.6 }
+  wool = cream.mix(oatmeal, quirk(body, 91).powi(3))
+  dye = if body.nature < 0.93 { red_dye } else { blue_dye }
+  dab = smoothstep(0.22, 0.1, (point + vec2(0.25, 0)).length())
+  if body.nature > 0.86 { wool.mix(dye, dab * 0.7) } else { wool }
+}
+
+pub fn head_quad(body: Body, pixel: F32) -> Quad {
+  Quad.square(body.at + body.facing * (0.7 * build(body)), 0.46 + pixel / 2)
+}
+
+pub fn head_at(at: Vec2, body: Body, dawn: Dawn) -> Rgba {
+  chewing = sin(dawn.time * (6 + quirk(body, 53) * 3) + body.nature * 90) * 0.07
+  gazing = sin(dawn.time * 0.4 + body.nature * 700).powi(5) * 0.5
+  point = (local(body, at) - vec2(0.5, 0)).rotate(direction((chewing + gazing) * (1 - body.pace)))
+
+  skull = oval(point - vec2(0.22, 0), vec2(0.28, 0.21 - point.x * 0.1))
+  ears = oval(vec2(point.x - 0.17 + abs(point.y) * 0.2, abs(point.y) - 0.27), vec2(0.065, 0.12))
+  topknot = dawn.coverage(oval(point + vec2(0.02, 0), vec2(0.12, 0.14)))
+  face = if quirk(body, 17) < 0.12 { oatmeal * 0.5 } else { soot }
+
+  // From far off, fifty thousand black heads would only look like grit.
+  lit = face.mix(wool_at(point, body), topknot) * dawn.light_on_dome(at, Vec2.zero())
+  lit.with_alpha(dawn.coverage(min(skull, ears)) * (0.35 + 0.65 * dawn.detail(0.25)))
+}
+
+// About how far a point is outside an ellipse.
+fn oval(point: Vec2, size: Vec2) -> F32 { ((point / size).length() - 1) * min(size.x, size.y) }
