@@ -3,10 +3,7 @@ import browser
 import gpu
 import graphics
 import worker
-import ./camera { Camera }
-import ./rules/autopilot { Autopilot }
-import ./rules/booster { tick_seconds }
-import ./rules/mission { Mission }
+import ./flight { Flight }
 import ./rules/survey { survey }
 import ./scene/scene { Scene }
 
@@ -30,26 +27,20 @@ task animate {
   run while @has_gpu == true and @screen is some(canvas)
 
   found = await worker.run(() => survey(1)) else return
-  var mission = Mission(found.briefing)
-  var autopilot = Autopilot(mission)
-  var scene = Scene(mission)
-  var last_frame = await Window.next_frame(), unspent = tick_seconds / 4
+  var flight = Flight(found.briefing)
+  var scene = Scene(flight.mission)
+  var last_frame = await Window.next_frame()
   loop {
     now = await Window.next_frame()
 
     // A hidden tab gets no frames, so the gap is limited.
     seconds = F32(min(now - last_frame, 100.0) / 1000.0)
     last_frame = now
-    unspent += seconds
-    while unspent >= tick_seconds {
-      mission.step(autopilot.steer(mission))
-      unspent -= tick_seconds
-    }
-
-    scene.follow(mission, seconds)
+    flight.advance(seconds)
+    scene.follow(flight.mission, seconds)
     graphics.resize_to_display(canvas)
     aspect = F32(canvas.width) / F32(canvas.height)
-    scene.draw(canvas, mission, Camera.whole_moor(aspect).view(aspect))
+    scene.draw(canvas, flight.mission, flight.camera.view(aspect))
   }
 }
 

@@ -1,35 +1,31 @@
-import shading { Camera2d, Vec2, vec2 }
-import test_tabs { BrowserTab, TestColor, css, open_blank_tab, open_tab, wait }
-import ./rules/layout { lay_out }
+import shading { vec2 }
+import test_tabs { TestColor, open_tab }
+import ./onlooker { Onlooker }
+import ./rules/lattice { cells_within, center_of }
 
 with test_tabs
 
-const window_size: Vec2 = vec2(640, 400)
+fn is_wool(color: TestColor) -> Bool { color.r > 130 and color.r > color.b - 35 }
 
-fn open_with_gpu() -> BrowserTab {
-  tab = open_blank_tab()
-  tab.add_gpu()
-  tab.resize(640, 400)
-  tab.visit("/")
-  wait(60ms)
-  tab
-}
-
-fn color_of(tab: BrowserTab, view: Camera2d, place: Vec2) -> TestColor {
-  pixel = (place - view.top_left) / view.size * window_size
-  tab.color_at(css("canvas"), F64(pixel.x), F64(pixel.y))
-}
+fn is_water(color: TestColor) -> Bool { color.g < 125 and color.b > color.g + 15 }
 
 test "a browser with no GPU is told so" {
   expect open_tab("/").is_visible("This page needs WebGPU.")
 }
 
-test "the moor is covered in wool, and its ponds are dark" {
+test "sheep and ponds are drawn where the rules have them" {
   set_time_limit(120s)
-  (tab, moor, view) = (open_with_gpu(), lay_out(13), Camera.whole_moor(1.6).view(1.6))
-  row = List.filled_by(10, k => color_of(tab, view, moor.flats[0].center + vec2(F32(k), 0)))
-  expect row.count(color => color.r > color.b > 140) >= 5
+  var onlooker = Onlooker()
+  onlooker.watch(2s)
+  mission = onlooker.twin.mission
 
-  water = color_of(tab, view, moor.ponds[0].center - vec2(4, 0))
-  expect water.g < 110 and water.b > water.g + 20
+  // A sheep is longer than its cell is wide, and leans into the free ones beside it.
+  cells = cells_within(vec2(195, 115), 3)
+  taken = cells.filter(cell => mission.field.flock.has_sheep_in(cell))
+  free = cells.filter(cell => mission.field.flock.is_free(cell))
+  expect taken.count(cell => is_wool(onlooker.color_at(center_of(cell)))) > taken.size * 3 / 4
+  expect free.count(cell => is_wool(onlooker.color_at(center_of(cell)))) < free.size / 2
+
+  pond = mission.moor.pond_nearest(mission.booster.at)
+  expect is_water(onlooker.color_at(pond.center - vec2(0, 13)))
 }

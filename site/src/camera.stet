@@ -1,6 +1,7 @@
 // Which part of the moor is on the screen.
-import shading { Camera2d, Vec2, sqrt, vec2 }
+import shading { Camera2d, Vec2, exp, mix, sqrt, vec2 }
 import ./rules/lattice { extent }
+import ./rules/mission { Mission }
 
 // `span` is the side, in meters, of a square with the same area as the view. So a tall window shows
 // as many sheep as a wide one.
@@ -14,4 +15,29 @@ pub fn Camera.whole_moor(aspect: F32) -> Camera {
 pub fn Camera.view(self, aspect: F32) -> Camera2d {
   size = vec2(sqrt(aspect), 1 / sqrt(aspect)) * @span
   Camera2d { top_left: @center - size / 2, size }
+}
+
+// The place on the moor that's at `uv`, which runs from (0, 0) to (1, 1) across the window.
+pub fn Camera.place_at(self, uv: Vec2, aspect: F32) -> Vec2 {
+  view = @view(aspect)
+  view.top_left + uv * view.size
+}
+
+// The best view of a mission: wide from high up, and closer as the booster comes down.
+pub fn Camera.on(mission: Mission) -> Camera {
+  booster = mission.booster
+  match mission.phase {
+    :flying => Camera {
+      center: booster.at - vec2(0, 5 + booster.height * 0.3),
+      span: 70 + sqrt(booster.height) * 12,
+    }
+    :landed => Camera { center: booster.at - vec2(0, 4), span: 46 }
+    :ditching(_) => Camera { center: booster.at - vec2(0, 4), span: 85 + booster.height }
+  }
+}
+
+pub fn Camera.glide(edit self, goal: Camera, seconds: F32) {
+  ease = 1 - exp(-1.1 * seconds)
+  @center = @center.mix(goal.center, ease)
+  @span = mix(@span, goal.span, ease)
 }

@@ -1,0 +1,40 @@
+// Helps a test to look at the page. It flies a twin of the page's flight, to know what should be
+// where.
+import shading { Vec2, vec2 }
+import test_tabs { BrowserTab, TestColor, css, open_blank_tab, wait }
+import ./flight { Flight }
+import ./rules/mission { Briefing }
+
+const window_size: Vec2 = vec2(800, 500)
+
+pub data Onlooker { tab: BrowserTab, twin: Flight }
+
+pub fn Onlooker.new() -> Onlooker {
+  tab = open_blank_tab()
+  tab.add_gpu()
+  tab.resize(800, 500)
+  tab.set_frame_rate(10)
+  tab.visit("/")
+  wait(150ms)
+  tab.set_gpu_drawing(false)
+
+  // The page's first frame is a short one.
+  var twin = Flight(Briefing { seed: 13, seconds_of_fuel: 75 })
+  twin.advance(0.05)
+  Onlooker { tab, twin }
+}
+
+// Lets time pass, and draws only the last frame.
+pub fn Onlooker.watch(edit self, time: Duration) {
+  wait(time - 100ms)
+  @tab.set_gpu_drawing(true)
+  wait(100ms)
+  @tab.set_gpu_drawing(false)
+  for _ in 0..time.ms() / 100 { @twin.advance(0.1) }
+}
+
+pub fn Onlooker.color_at(self, place: Vec2) -> TestColor {
+  view = @twin.camera.view(window_size.x / window_size.y)
+  pixel = (place - view.top_left) / view.size * window_size
+  @tab.color_at(css("canvas"), F64(pixel.x), F64(pixel.y))
+}
