@@ -6,7 +6,7 @@ import ./lattice { extent }
 import ./moor { Flat, Gate, Moor, Pond, boundary_distance, fold_radius }
 
 const stone_spacing: F32 = 0.6
-const gate_width: F32 = 12
+const gate_width: F32 = 13
 
 pub fn lay_out(seed: u32) -> Moor {
   var rng = random.new(seed)
@@ -31,7 +31,7 @@ pub fn lay_out(seed: u32) -> Moor {
   build_boundary(edit moor)
   build_field_walls(edit rng, edit moor)
   for flat in moor.flats.filter(flat => flat.is_fold) { build_fold(edit moor, flat) }
-  for _ in 0..9 { plant_copse(edit rng, edit moor) }
+  for _ in 0..16 { plant_copse(edit rng, edit moor) }
   moor
 }
 
@@ -93,8 +93,8 @@ fn build_wall(edit moor: Moor, from: Vec2, to: Vec2, gate_count: Int) {
     (left, right) = (stretch.size / 2 - half_gap, stretch.size / 2 + half_gap)
     stones = (stretch[..left + 1] + stretch[right..]).filter(stone => room_at(moor, stone) > 0)
     moor.stones.extend(stones)
-    if stones.has(stretch[left]) and stones.has(stretch[right]) {
-      moor.gates.push(Gate { left: stretch[left], right: stretch[right] })
+    if min(room_at(moor, stretch[left]), room_at(moor, stretch[right])) > 4 {
+      hang_gates(edit moor, stretch[left], stretch[right])
     }
   }
 }
@@ -107,8 +107,14 @@ fn build_fold(edit moor: Moor, fold: Flat) {
     fold.center + fold.facing.rotate(direction(angle)) * fold_radius
   })
 
-  moor.gates.push(Gate { left: ring[count], right: ring[0] })
+  hang_gates(edit moor, ring[count], ring[0])
   moor.stones.extend(ring)
+}
+
+fn hang_gates(edit moor: Moor, left: Vec2, right: Vec2) {
+  shut = (right - left) * 0.42
+  moor.gates.push(Gate { hinge: left, latch: left + shut.rotate(direction(-2.5)) })
+  moor.gates.push(Gate { hinge: right, latch: right - shut.rotate(direction(2.5)) })
 }
 
 fn plant_copse(edit rng: Rng, edit moor: Moor) {

@@ -4,7 +4,7 @@ import shading { Vec2, direction, sin }
 import ./lattice { Cell, cell_count, cells_within, center_of, extent }
 
 // A wall's stones overlap, and each is this wide, so that no sheep can step between them.
-pub const stone_radius: F32 = 0.9
+pub const stone_radius: F32 = 1.3
 pub const fold_radius: F32 = 15
 pub const flat_radius: F32 = 11
 
@@ -13,8 +13,8 @@ pub data Pond { center: Vec2, radius: F32 }
 // A fold is a flat place with a round wall, whose gate is on the side that it's `facing`.
 pub data Flat { center: Vec2, facing: Vec2, is_fold: Bool }
 
-// A gap in a wall, between two posts.
-pub data Gate { left: Vec2, right: Vec2 }
+// Each gap in a wall has two of these, which stand open.
+pub data Gate { hinge: Vec2, latch: Vec2 }
 
 pub data Moor {
   seed: u32,
@@ -59,6 +59,14 @@ pub fn Moor.open_cells(self) -> List<Cell> {
   var is_open = List.filled_by(cell_count, cell => boundary_distance(center_of(cell)) < 0)
   for stone in @stones + @trees {
     for cell in cells_within(stone, stone_radius) { is_open[cell] = false }
+  }
+
+  for gate in @gates {
+    for k in 1..=6 {
+      for cell in cells_within(gate.hinge.mix(gate.latch, F32(k) / 6), 0.7) {
+        is_open[cell] = false
+      }
+    }
   }
 
   for pond in @ponds {

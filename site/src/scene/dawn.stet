@@ -14,10 +14,17 @@ pub fn Dawn.light_on_ground(self, at: Vec2, catches: F32) -> Rgb {
   @light(at, catches * (1 - shade * 0.9)) * (1 - shade * 0.1)
 }
 
-// The light on something round. `bulge` runs from zero at its top to a unit vector at its edge.
-pub fn Dawn.light_on_dome(self, at: Vec2, bulge: Vec2) -> Rgb {
-  catches = saturate(0.62 - bulge.dot(away_from_sun) * 0.62) * (1 - @shade_at(at).y * 0.9)
-  @light(at, catches) * (1.05 - bulge.length_squared() * 0.25)
+// `bulge` runs from zero at the top of a round thing to a unit vector at its edge.
+pub fn Dawn.light_on_sheep(self, at: Vec2, bulge: Vec2) -> Rgb {
+  @light_on_dome(at, bulge, @shade_at(at).y)
+}
+
+// The same for something that stands clear of the shadows.
+pub fn Dawn.light_on_top(self, at: Vec2, bulge: Vec2) -> Rgb { @light_on_dome(at, bulge, 0) }
+
+fn Dawn.light_on_dome(self, at: Vec2, bulge: Vec2, shade: F32) -> Rgb {
+  catches = saturate(0.62 - bulge.dot(away_from_sun) * 0.62) * (1 - shade)
+  @light(at, catches) * (1.05 - min(bulge.length_squared(), 1) * 0.25 - shade * 0.15)
 }
 
 fn Dawn.shade_at(self, at: Vec2) -> Vec2 {

@@ -1,4 +1,5 @@
 // The last touches to the whole picture: mist, the sun's glare, and a film's soft highlights.
+import graphics { RenderPass, Texture }
 import shading { Rgb, Vec2, exp, noise, rgb, saturate, smoothstep, vec2 }
 import ../rules/moor { boundary_distance }
 import ./dawn { Dawn }
@@ -6,7 +7,12 @@ import ./dawn { Dawn }
 const cold_mist: Rgb = rgb(0.3, 0.33, 0.56)
 const warm_mist: Rgb = rgb(1.15, 0.72, 0.55)
 
-pub fn develop(scene: Rgb, at: Vec2, uv: Vec2, dawn: Dawn) -> Rgb {
+pub fn develop(edit pass: RenderPass, picture: Texture, dawn: Dawn) {
+  pass.camera = dawn.view
+  pass.fill(pixel => color_at(picture.sample(pixel.uv).rgb(), pixel.position_2d(), pixel.uv, dawn))
+}
+
+fn color_at(scene: Rgb, at: Vec2, uv: Vec2, dawn: Dawn) -> Rgb {
   sunward = smoothstep(1.3, 0, (uv - vec2(1.05, 0.1)).length())
   misted = scene.mix(cold_mist.mix(warm_mist, sunward), mist_at(at, dawn.time))
   vignette = 1.08 - (uv - 0.5).length_squared() * 0.55

@@ -1,25 +1,23 @@
 // All that's kept on the GPU for one mission, and the order in which it's drawn.
 import browser
-import gpu
 import graphics { Frame, RenderPass }
 import shading { Camera2d, black, transparent }
 import ../rules/mission { Mission }
-import ../rules/moor { Pond }
 import ./bodies { Bodies }
 import ./dawn { Dawn }
 import ./ground
 import ./land { Land }
 import ./lens
-import ./ponds
-import ./quads { draw_all }
+import ./scenery { Scenery }
+import ./shadows
 import ./sheep
 
-pub type Scene { land: Land, ponds: gpu.Buffer<Pond>, bodies: Bodies }
+pub type Scene { land: Land, scenery: Scenery, bodies: Bodies }
 
 pub fn Scene.new(mission: Mission) -> Scene {
   Scene {
     land: Land(mission.moor),
-    ponds: gpu.Buffer.of(mission.moor.ponds),
+    scenery: Scenery.of(mission.moor),
     bodies: Bodies.of(mission.field.flock),
   }
 }
@@ -31,14 +29,14 @@ pub fn Scene.follow(edit self, mission: Mission, seconds: F32) {
 
 pub fn Scene.draw(self, canvas: HTMLCanvasElement, mission: Mission, view: Camera2d) {
   var frame = Frame.new(canvas)
-  shadows = frame.render_to_texture(frame.width, frame.height, transparent, (edit pass) => {
+  shade = frame.render_to_texture(frame.width, frame.height, transparent, (edit pass) => {
     pass.camera = view
     @draw_shadows(edit pass)
   })
 
   dawn = Dawn {
     land: @land,
-    shadows,
+    shadows: shade,
     view,
     time: mission.seconds(),
     pixel: view.size.y / F32(frame.height),
@@ -46,47 +44,20 @@ pub fn Scene.draw(self, canvas: HTMLCanvasElement, mission: Mission, view: Camer
 
   picture = frame.render_to_texture(frame.width, frame.height, transparent, (edit pass) => {
     pass.camera = view
-    @draw_ground(edit pass, dawn)
-    @draw_sheep(edit pass, dawn)
+    @draw_moor(edit pass, dawn)
   })
 
-  frame.render_to_screen(black, (edit pass) => {
-    pass.camera = view
-    pass.fill(
-      pixel => lens.develop(picture.sample(pixel.uv).rgb(), pixel.position_2d(), pixel.uv, dawn)
-    )
-  })
+  frame.render_to_screen(black, (edit pass) => lens.develop(edit pass, picture, dawn))
 }
 
 fn Scene.draw_shadows(self, edit pass: RenderPass) {
-  draw_all(
-    edit pass,
-    @bodies.all,
-    :max,
-    body => sheep.shadow(body).quad(),
-    (at, body) => sheep.shadow(body).shade_at(at),
-  )
+  sheep.draw_shadows(edit pass, @bodies)
+  shadows.draw(edit pass, @scenery.shadows)
 }
 
-// All the heads come last, so that they show even in a crush.
-fn Scene.draw_sheep(self, edit pass: RenderPass, dawn: Dawn) {
-  draw_all(
-    edit pass,
-    @bodies.all,
-    :alpha,
-    body => sheep.fleece_quad(body, dawn.pixel),
-    (at, body) => sheep.fleece_at(at, body, dawn),
-  )
-  draw_all(
-    edit pass,
-    @bodies.all,
-    :alpha,
-    body => sheep.head_quad(body, dawn.pixel),
-    (at, body) => sheep.head_at(at, body, dawn),
-  )
-}
-
-fn Scene.draw_ground(self, edit pass: RenderPass, dawn: Dawn) {
+fn Scene.draw_moor(self, edit pass: RenderPass, dawn: Dawn) {
   pass.fill(pixel => ground.color_at(pixel.position_2d(), dawn))
-  draw_all(edit pass, @ponds, :alpha, ponds.quad, (at, pond) => ponds.color_at(at, pond, dawn))
+  @scenery.draw_under_sheep(edit pass, dawn)
+  sheep.draw(edit pass, @bodies, dawn)
+  @scenery.draw_over_sheep(edit pass, dawn)
 }

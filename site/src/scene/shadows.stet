@@ -1,7 +1,10 @@
 // Dawn's long shadows. They're all drawn first, into one texture, whose red is the shade on the
 // ground and whose green is the shade on the sheep's backs.
+import gpu
+import graphics { RenderPass }
 import shading { Quad, Rgba, Vec2, rgba, saturate, smoothstep }
 import ./land { away_from_sun }
+import ./quads { draw_all }
 
 // A shadow is this many times as long as the thing that casts it is tall.
 const stretch: F32 = 1.9
@@ -16,6 +19,10 @@ pub fn Shadow.of(at: Vec2, radius: F32, bottom: F32, top: F32) -> Shadow {
 
 // Where the shadow of a point falls.
 pub fn cast(at: Vec2, height: F32) -> Vec2 { at + away_from_sun * (height * stretch) }
+
+pub fn draw(edit pass: RenderPass, shadows: gpu.Buffer<Shadow>) {
+  draw_all(edit pass, shadows, :max, Shadow.quad, (at, shadow) => shadow.shade_at(at))
+}
 
 pub fn Shadow.quad(self) -> Quad { Quad.stroke(@from, @to, @radius * 1.2) }
 

@@ -1,7 +1,9 @@
 // What a sheep looks like from above.
+import graphics { RenderPass }
 import shading { Quad, Rgb, Rgba, Vec2, abs, direction, fract, noise, rgb, sin, smoothstep, vec2 }
-import ./bodies { Body }
+import ./bodies { Bodies, Body }
 import ./dawn { Dawn }
+import ./quads { draw_all }
 import ./shadows { Shadow }
 
 const cream: Rgb = rgb(0.95, 0.88, 0.8)
@@ -12,6 +14,16 @@ const blue_dye: Rgb = rgb(0.15, 0.4, 0.85)
 
 // Half the length and width of a fleece.
 const fleece_size: Vec2 = vec2(0.7, 0.53)
+
+// All the heads come last, so that they show even in a crush.
+pub fn draw(edit pass: RenderPass, bodies: Bodies, dawn: Dawn) {
+  draw_all(edit pass, bodies.all, :alpha, fleece_quad, (at, body) => fleece_at(at, body, dawn))
+  draw_all(edit pass, bodies.all, :alpha, head_quad, (at, body) => head_at(at, body, dawn))
+}
+
+pub fn draw_shadows(edit pass: RenderPass, bodies: Bodies) {
+  draw_all(edit pass, bodies.all, :max, shadow_quad, (at, body) => shadow(body).shade_at(at))
+}
 
 // Another random number from 0 to 1 for each `salt`.
 fn quirk(body: Body, salt: F32) -> F32 { fract(body.nature * salt) }
@@ -24,21 +36,23 @@ fn local(body: Body, at: Vec2) -> Vec2 {
   vec2(offset.dot(body.facing), body.facing.cross(offset))
 }
 
-pub fn shadow(body: Body) -> Shadow { Shadow.of(body.at, 0.5, 0, 0.75) }
+fn shadow(body: Body) -> Shadow { Shadow.of(body.at, 0.5, 0, 0.75) }
 
-pub fn fleece_quad(body: Body, pixel: F32) -> Quad {
-  size = fleece_size * 1.25 + pixel / 2
+fn shadow_quad(body: Body) -> Quad { shadow(body).quad() }
+
+fn fleece_quad(body: Body) -> Quad {
+  size = fleece_size * 1.4
   Quad { center: body.at, across: body.facing * size.x, down: body.facing.perpendicular() * size.y }
 }
 
-pub fn fleece_at(at: Vec2, body: Body, dawn: Dawn) -> Rgba {
+fn fleece_at(at: Vec2, body: Body, dawn: Dawn) -> Rgba {
   waddle = sin(dawn.time * 13 + body.nature * 300) * body.pace * 0.14
   point = local(body, at).rotate(direction(waddle))
   curls = (noise(point * 6.5 + body.nature * 200) - 0.5) * dawn.detail(0.2)
   from_middle = (point / fleece_size).length() - curls * 0.2
 
   bulge = (at - body.at).normalize_or_zero() * from_middle
-  lit = wool_at(point, body) * (1 + curls * 0.25) * dawn.light_on_dome(at, bulge)
+  lit = wool_at(point, body) * (1 + curls * 0.25) * dawn.light_on_sheep(at, bulge)
   lit.with_alpha(dawn.coverage((from_middle - 1) * fleece_size.y))
 }
 
@@ -51,11 +65,11 @@ fn wool_at(point: Vec2, body: Body) -> Rgb {
   if body.nature > 0.86 { wool.mix(dye, dab * 0.7) } else { wool }
 }
 
-pub fn head_quad(body: Body, pixel: F32) -> Quad {
-  Quad.square(body.at + body.facing * (0.7 * build(body)), 0.46 + pixel / 2)
+fn head_quad(body: Body) -> Quad {
+  Quad.square(body.at + body.facing * (0.7 * build(body)), 0.52)
 }
 
-pub fn head_at(at: Vec2, body: Body, dawn: Dawn) -> Rgba {
+fn head_at(at: Vec2, body: Body, dawn: Dawn) -> Rgba {
   chewing = sin(dawn.time * (6 + quirk(body, 53) * 3) + body.nature * 90) * 0.07
   gazing = sin(dawn.time * 0.4 + body.nature * 700).powi(5) * 0.5
   point = (local(body, at) - vec2(0.5, 0)).rotate(direction((chewing + gazing) * (1 - body.pace)))
@@ -66,7 +80,7 @@ pub fn head_at(at: Vec2, body: Body, dawn: Dawn) -> Rgba {
   face = if quirk(body, 17) < 0.12 { oatmeal * 0.5 } else { soot }
 
   // From far off, fifty thousand black heads would only look like grit.
-  lit = face.mix(wool_at(point, body), topknot) * dawn.light_on_dome(at, Vec2.zero())
+  lit = face.mix(wool_at(point, body), topknot) * dawn.light_on_sheep(at, Vec2.zero())
   lit.with_alpha(dawn.coverage(min(skull, ears)) * (0.35 + 0.65 * dawn.detail(0.25)))
 }
 
