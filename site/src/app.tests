@@ -1,15 +1,10 @@
 import shading { vec2 }
-import test_tabs { TestColor, open_tab }
+import test_tabs { open_tab }
+import ./colors { is_flame, is_frost, is_grass, is_stone, is_vermilion, is_water, is_wool }
 import ./onlooker { Onlooker }
 import ./rules/lattice { cells_within, center_of }
 
 with test_tabs
-
-fn is_wool(color: TestColor) -> Bool { color.r > 130 and color.r > color.b - 35 }
-
-fn is_water(color: TestColor) -> Bool { color.g < 125 and color.b > color.g + 15 }
-
-fn is_stone(color: TestColor) -> Bool { color.r < 150 and color.b < 130 }
 
 test "a browser with no GPU is told so" {
   expect open_tab("/").is_visible("This page needs WebGPU.")
@@ -22,7 +17,7 @@ test "sheep, walls and ponds are drawn where the rules have them" {
   mission = onlooker.twin.mission
 
   // A sheep is longer than its cell is wide, and leans into the free ones beside it.
-  cells = cells_within(vec2(195, 115), 3)
+  cells = cells_within(vec2(208, 100), 4)
   taken = cells.filter(cell => mission.field.flock.has_sheep_in(cell))
   free = cells.filter(cell => mission.field.flock.is_free(cell))
   expect taken.count(cell => is_wool(onlooker.color_at(center_of(cell)))) > taken.size * 3 / 4
@@ -33,4 +28,26 @@ test "sheep, walls and ponds are drawn where the rules have them" {
 
   pond = mission.moor.pond_nearest(mission.booster.at)
   expect is_water(onlooker.color_at(pond.center - vec2(0, 13)))
+}
+
+test "a low pass has a booster, a flame and a shadow, and leaves a green stripe" {
+  set_time_limit(240s)
+  var onlooker = Onlooker()
+  fold = onlooker.twin.mission.moor.flats[0]
+  start = fold.center - fold.facing * 7
+  onlooker.watch(3s)
+  expect not is_grass(onlooker.color_at(start))
+
+  onlooker.watch(8s)
+  expect is_grass(onlooker.color_at(start))
+  expect is_frost(onlooker.color_at(start - fold.facing.perpendicular() * 9))
+
+  // At this height, the hull runs from 7.5 to 22.5 meters up the screen.
+  below = onlooker.twin.mission.booster.at
+  expect is_vermilion(onlooker.color_at(below - vec2(0, 16)))
+  expect is_flame(onlooker.color_at(below - vec2(0, 5)))
+
+  // The sun is in the east.
+  expect onlooker.redness_around(below + vec2(-28, 11)) + 25
+    < onlooker.redness_around(below + vec2(-28, 18))
 }

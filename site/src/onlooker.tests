@@ -1,6 +1,6 @@
 // Helps a test to look at the page. It flies a twin of the page's flight, to know what should be
 // where.
-import shading { Vec2, vec2 }
+import shading { Vec2, direction, vec2 }
 import test_tabs { BrowserTab, TestColor, css, open_blank_tab, wait }
 import ./flight { Flight }
 import ./rules/mission { Briefing }
@@ -37,4 +37,9 @@ pub fn Onlooker.color_at(self, place: Vec2) -> TestColor {
   view = @twin.camera.view(window_size.x / window_size.y)
   pixel = (place - view.top_left) / view.size * window_size
   @tab.color_at(css("canvas"), F64(pixel.x), F64(pixel.y))
+}
+
+// The average red of a few pixels, which tells sunlight from shade whatever they happen to fall on.
+pub fn Onlooker.redness_around(self, place: Vec2) -> Int {
+  List.filled_by(12, k => @color_at(place + direction(F32(k) * 2.4) * (F32(k) / 10)).r).sum() / 12
 }

@@ -2,12 +2,14 @@
 import graphics { Texture }
 import shading { Camera2d, Rgb, Vec2, rgb, saturate }
 import ./land { Land, away_from_sun }
+import ./pose { Pose }
 
 pub const skylight: Rgb = rgb(0.29, 0.37, 0.6)
 pub const sunlight: Rgb = rgb(1.6, 0.98, 0.34)
+pub const firelight: Rgb = rgb(3.2, 0.75, 0.02)
 
 // `pixel` is the width of one of the screen's pixels, in meters.
-pub data Dawn { land: Land, shadows: Texture, view: Camera2d, time: F32, pixel: F32 }
+pub data Dawn { land: Land, shadows: Texture, view: Camera2d, rocket: Pose, time: F32, pixel: F32 }
 
 pub fn Dawn.light_on_ground(self, at: Vec2, catches: F32) -> Rgb {
   shade = @shade_at(at).x
@@ -33,7 +35,7 @@ fn Dawn.shade_at(self, at: Vec2) -> Vec2 {
 
 // The light on a surface that catches this share of the sun.
 fn Dawn.light(self, at: Vec2, catches: F32) -> Rgb {
-  skylight + sunlight * (@land.at(at).sunshine * catches)
+  skylight + sunlight * (@land.at(at).sunshine * catches) + firelight * @rocket.firelight(at)
 }
 
 // How much of a pixel a shape covers, from the distance to its edge, which is negative inside it.

@@ -1,5 +1,6 @@
 // All that's kept on the GPU for one mission, and the order in which it's drawn.
 import browser
+import gpu
 import graphics { Frame, RenderPass }
 import shading { Camera2d, black, transparent }
 import ../rules/mission { Mission }
@@ -8,36 +9,43 @@ import ./dawn { Dawn }
 import ./ground
 import ./land { Land }
 import ./lens
+import ./pose { Pose }
+import ./rocket
 import ./scenery { Scenery }
 import ./shadows
 import ./sheep
+import ./turf { Turf }
 
-pub type Scene { land: Land, scenery: Scenery, bodies: Bodies }
+pub type Scene { land: Land, scenery: Scenery, turf: Turf, bodies: Bodies }
 
 pub fn Scene.new(mission: Mission) -> Scene {
   Scene {
     land: Land(mission.moor),
     scenery: Scenery.of(mission.moor),
+    turf: Turf(),
     bodies: Bodies.of(mission.field.flock),
   }
 }
 
 // Catches up with a mission that has moved on by this many seconds.
 pub fn Scene.follow(edit self, mission: Mission, seconds: F32) {
+  @turf.follow(mission.field.pasture, seconds)
   @bodies.follow(mission.field.flock, seconds)
 }
 
 pub fn Scene.draw(self, canvas: HTMLCanvasElement, mission: Mission, view: Camera2d) {
   var frame = Frame.new(canvas)
+  pose = Pose.of(mission)
   shade = frame.render_to_texture(frame.width, frame.height, transparent, (edit pass) => {
     pass.camera = view
-    @draw_shadows(edit pass)
+    @draw_shadows(edit pass, pose)
   })
 
   dawn = Dawn {
     land: @land,
     shadows: shade,
     view,
+    rocket: pose,
     time: mission.seconds(),
     pixel: view.size.y / F32(frame.height),
   }
@@ -45,19 +53,21 @@ pub fn Scene.draw(self, canvas: HTMLCanvasElement, mission: Mission, view: Camer
   picture = frame.render_to_texture(frame.width, frame.height, transparent, (edit pass) => {
     pass.camera = view
     @draw_moor(edit pass, dawn)
+    rocket.draw(edit pass, pose, dawn)
   })
 
   frame.render_to_screen(black, (edit pass) => lens.develop(edit pass, picture, dawn))
 }
 
-fn Scene.draw_shadows(self, edit pass: RenderPass) {
+fn Scene.draw_shadows(self, edit pass: RenderPass, pose: Pose) {
   sheep.draw_shadows(edit pass, @bodies)
   shadows.draw(edit pass, @scenery.shadows)
+  shadows.draw(edit pass, gpu.Buffer.of([rocket.shadow(pose)]))
 }
 
 fn Scene.draw_moor(self, edit pass: RenderPass, dawn: Dawn) {
-  pass.fill(pixel => ground.color_at(pixel.position_2d(), dawn))
+  pass.fill(pixel => ground.color_at(pixel.position_2d(), @turf, dawn))
   @scenery.draw_under_sheep(edit pass, dawn)
-  sheep.draw(edit pass, @bodies, dawn)
+  sheep.draw(edit pass, @bodies, @turf, dawn)
   @scenery.draw_over_sheep(edit pass, dawn)
 }

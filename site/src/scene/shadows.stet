@@ -5,6 +5,7 @@ import graphics { RenderPass }
 import shading { Quad, Rgba, Vec2, rgba, saturate, smoothstep }
 import ./land { away_from_sun }
 import ./quads { draw_all }
+import ./shapes { from_stroke }
 
 // A shadow is this many times as long as the thing that casts it is tall.
 const stretch: F32 = 1.9
@@ -18,7 +19,7 @@ pub fn Shadow.of(at: Vec2, radius: F32, bottom: F32, top: F32) -> Shadow {
 }
 
 // Where the shadow of a point falls.
-pub fn cast(at: Vec2, height: F32) -> Vec2 { at + away_from_sun * (height * stretch) }
+fn cast(at: Vec2, height: F32) -> Vec2 { at + away_from_sun * (height * stretch) }
 
 pub fn draw(edit pass: RenderPass, shadows: gpu.Buffer<Shadow>) {
   draw_all(edit pass, shadows, :max, Shadow.quad, (at, shadow) => shadow.shade_at(at))
@@ -27,8 +28,6 @@ pub fn draw(edit pass: RenderPass, shadows: gpu.Buffer<Shadow>) {
 pub fn Shadow.quad(self) -> Quad { Quad.stroke(@from, @to, @radius * 1.2) }
 
 pub fn Shadow.shade_at(self, at: Vec2) -> Rgba {
-  line = @to - @from
-  along = saturate((at - @from).dot(line) / max(line.length_squared(), 0.001))
-  shade = smoothstep(1.2, 0.7, (at - @from - line * along).length() / @radius)
+  shade = smoothstep(1.2, 0.7, from_stroke(at, @from, @to).length() / @radius)
   rgba(shade, shade * @tallness, 0, 0)
 }

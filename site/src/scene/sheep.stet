@@ -1,23 +1,34 @@
 // What a sheep looks like from above.
 import graphics { RenderPass }
-import shading { Quad, Rgb, Rgba, Vec2, abs, direction, fract, noise, rgb, sin, smoothstep, vec2 }
+import shading {
+  Quad, Rgb, Rgba, Vec2, abs, direction, fract, noise, rgb, saturate, sin, smoothstep, vec2,
+}
 import ./bodies { Bodies, Body }
 import ./dawn { Dawn }
 import ./quads { draw_all }
 import ./shadows { Shadow }
+import ./shapes { oval }
+import ./turf { Turf }
 
 const cream: Rgb = rgb(0.95, 0.88, 0.8)
 const oatmeal: Rgb = rgb(0.78, 0.68, 0.56)
 const soot: Rgb = rgb(0.06, 0.05, 0.06)
 const red_dye: Rgb = rgb(0.85, 0.2, 0.2)
 const blue_dye: Rgb = rgb(0.15, 0.4, 0.85)
+const grass_glow: Rgb = rgb(0.25, 0.8, 0.1)
 
 // Half the length and width of a fleece.
 const fleece_size: Vec2 = vec2(0.7, 0.53)
 
 // All the heads come last, so that they show even in a crush.
-pub fn draw(edit pass: RenderPass, bodies: Bodies, dawn: Dawn) {
-  draw_all(edit pass, bodies.all, :alpha, fleece_quad, (at, body) => fleece_at(at, body, dawn))
+pub fn draw(edit pass: RenderPass, bodies: Bodies, turf: Turf, dawn: Dawn) {
+  draw_all(
+    edit pass,
+    bodies.all,
+    :alpha,
+    fleece_quad,
+    (at, body) => fleece_at(at, body, turf, dawn),
+  )
   draw_all(edit pass, bodies.all, :alpha, head_quad, (at, body) => head_at(at, body, dawn))
 }
 
@@ -45,7 +56,7 @@ fn fleece_quad(body: Body) -> Quad {
   Quad { center: body.at, across: body.facing * size.x, down: body.facing.perpendicular() * size.y }
 }
 
-fn fleece_at(at: Vec2, body: Body, dawn: Dawn) -> Rgba {
+fn fleece_at(at: Vec2, body: Body, turf: Turf, dawn: Dawn) -> Rgba {
   waddle = sin(dawn.time * 13 + body.nature * 300) * body.pace * 0.14
   point = local(body, at).rotate(direction(waddle))
   curls = (noise(point * 6.5 + body.nature * 200) - 0.5) * dawn.detail(0.2)
@@ -53,7 +64,10 @@ fn fleece_at(at: Vec2, body: Body, dawn: Dawn) -> Rgba {
 
   bulge = (at - body.at).normalize_or_zero() * from_middle
   lit = wool_at(point, body) * (1 + curls * 0.25) * dawn.light_on_sheep(at, bulge)
-  lit.with_alpha(dawn.coverage((from_middle - 1) * fleece_size.y))
+
+  // Grass throws its color up onto the wool, so that a trail shows even when it's solid sheep.
+  glow = saturate(turf.at(at).lushness * 1.7) * (0.2 + saturate(from_middle).powi(3) * 0.7)
+  lit.mix(lit * grass_glow, glow).with_alpha(dawn.coverage((from_middle - 1) * fleece_size.y))
 }
 
 // There's the odd black sheep, and some have a farmer's dab of dye on the rump.
@@ -83,6 +97,3 @@ fn head_at(at: Vec2, body: Body, dawn: Dawn) -> Rgba {
   lit = face.mix(wool_at(point, body), topknot) * dawn.light_on_sheep(at, Vec2.zero())
   lit.with_alpha(dawn.coverage(min(skull, ears)) * (0.35 + 0.65 * dawn.detail(0.25)))
 }
-
-// About how far a point is outside an ellipse.
-fn oval(point: Vec2, size: Vec2) -> F32 { ((point / size).length() - 1) * min(size.x, size.y) }

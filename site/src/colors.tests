@@ -1,0 +1,16 @@
+// What things look like in a picture of the page.
+import test_tabs { TestColor }
+
+pub fn is_wool(color: TestColor) -> Bool { color.r > 160 and color.r > color.b - 15 }
+
+pub fn is_water(color: TestColor) -> Bool { color.g < 125 and color.b > color.g + 15 }
+
+pub fn is_stone(color: TestColor) -> Bool { color.r < 150 and color.b < 130 }
+
+pub fn is_grass(color: TestColor) -> Bool { color.g > color.r + 10 and color.g > color.b + 20 }
+
+pub fn is_frost(color: TestColor) -> Bool { color.b > color.g > color.r > 60 }
+
+pub fn is_vermilion(color: TestColor) -> Bool { color.r > 100 and color.r > color.g * 2 }
+
+pub fn is_flame(color: TestColor) -> Bool { color.r > 248 and color.r > color.g > color.b }
