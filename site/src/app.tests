@@ -1,6 +1,6 @@
 import shading { vec2 }
 import test_tabs { open_tab }
-import ./colors { is_flame, is_frost, is_grass, is_stone, is_vermilion, is_water, is_wool }
+import ./colors { is_flame, is_frost, is_gold, is_grass, is_stone, is_vermilion, is_water, is_wool }
 import ./onlooker { Onlooker }
 import ./rules/lattice { cells_within, center_of }
 
@@ -40,7 +40,7 @@ test "a low pass has a booster, a flame and a shadow, and leaves a green stripe"
 
   onlooker.watch(8s)
   expect is_grass(onlooker.color_at(start))
-  expect is_frost(onlooker.color_at(start - fold.facing.perpendicular() * 9))
+  expect is_frost(onlooker.color_at(fold.center - fold.facing.perpendicular() * 9))
 
   // At this height, the hull runs from 7.5 to 22.5 meters up the screen.
   below = onlooker.twin.mission.booster.at
@@ -50,4 +50,20 @@ test "a low pass has a booster, a flame and a shadow, and leaves a green stripe"
   // The sun is in the east.
   expect onlooker.redness_around(below + vec2(-28, 11)) + 25
     < onlooker.redness_around(below + vec2(-28, 18))
+}
+
+test "a click takes over and sends the booster there, and rings mark the flat and the sheep below" {
+  set_time_limit(240s)
+  var onlooker = Onlooker()
+  onlooker.watch(1s)
+  onlooker.click(vec2(190, 105))
+  onlooker.watch(4s)
+
+  below = onlooker.twin.mission.booster.at
+  expect (below - vec2(190, 105)).length() < 2
+  expect is_vermilion(onlooker.color_at(below - vec2(0, 29)))
+  expect is_vermilion(onlooker.color_at(below + vec2(5, 0)))
+
+  flat = onlooker.twin.mission.moor.flats[0]
+  expect is_gold(onlooker.color_at(flat.center + vec2(11.45, -1)))
 }

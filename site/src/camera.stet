@@ -17,12 +17,6 @@ pub fn Camera.view(self, aspect: F32) -> Camera2d {
   Camera2d { top_left: @center - size / 2, size }
 }
 
-// The place on the moor that's at `uv`, which runs from (0, 0) to (1, 1) across the window.
-pub fn Camera.place_at(self, uv: Vec2, aspect: F32) -> Vec2 {
-  view = @view(aspect)
-  view.top_left + uv * view.size
-}
-
 // The best view of a mission: wide from high up, and closer as the booster comes down.
 pub fn Camera.on(mission: Mission) -> Camera {
   booster = mission.booster

@@ -14,3 +14,5 @@ pub fn is_frost(color: TestColor) -> Bool { color.b > color.g > color.r > 60 }
 pub fn is_vermilion(color: TestColor) -> Bool { color.r > 100 and color.r > color.g * 2 }
 
 pub fn is_flame(color: TestColor) -> Bool { color.r > 248 and color.r > color.g > color.b }
+
+pub fn is_gold(color: TestColor) -> Bool { color.r > 220 and color.g > 160 and color.b < 110 }

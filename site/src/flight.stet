@@ -1,32 +1,45 @@
 // A mission as it's played: in real time, with somebody at the controls and a camera following.
+import shading { Camera2d }
 import ./camera { Camera }
 import ./rules/autopilot { Autopilot }
-import ./rules/booster { tick_seconds }
+import ./rules/booster { Controls, tick_seconds }
 import ./rules/mission { Briefing, Mission }
 
 // A flight opens close enough to see the sheep chew.
-const opening_span: F32 = 50
+const opening_span: F32 = 62
 
 pub type Flight {
   pub readonly mission: Mission,
-  pub readonly camera: Camera,
+  pub readonly controls: Controls,
+  camera: Camera,
   autopilot: Autopilot,
   unspent_seconds: F32 = tick_seconds / 2,
+
+  // The window's width over its height.
+  pub aspect: F32 = 1.6,
 }
 
 pub fn Flight.new(briefing: Briefing) -> Flight {
   mission = Mission(briefing)
-  camera = Camera { ..Camera.on(mission), span: opening_span }
-  Flight { autopilot: Autopilot(mission), mission, camera }
+  Flight {
+    controls: Controls { target: mission.booster.at, mode: :cruise },
+    camera: Camera { ..Camera.on(mission), span: opening_span },
+    autopilot: Autopilot(mission),
+    mission,
+  }
 }
 
-// Ticks are all the same length, however often the screen is drawn.
-pub fn Flight.advance(edit self, seconds: F32) {
+// Ticks are all the same length, however often the screen is drawn. With no controls from a person,
+// the autopilot flies.
+pub fn Flight.advance(edit self, seconds: F32, by_hand: Controls? = none) {
   @unspent_seconds += seconds
   while @unspent_seconds >= tick_seconds {
     @unspent_seconds -= tick_seconds
-    @mission.step(@autopilot.steer(@mission))
+    @controls = by_hand else @autopilot.steer(@mission)
+    @mission.step(@controls)
   }
 
   @camera.glide(Camera.on(@mission), seconds)
 }
+
+pub fn Flight.view(self) -> Camera2d { @camera.view(@aspect) }

@@ -2,13 +2,15 @@
 import browser
 import gpu
 import graphics { Frame, RenderPass }
-import shading { Camera2d, black, transparent }
+import shading { black, transparent }
+import ../flight { Flight }
 import ../rules/mission { Mission }
 import ./bodies { Bodies }
 import ./dawn { Dawn }
 import ./ground
 import ./land { Land }
 import ./lens
+import ./markers
 import ./pose { Pose }
 import ./rocket
 import ./scenery { Scenery }
@@ -33,9 +35,10 @@ pub fn Scene.follow(edit self, mission: Mission, seconds: F32) {
   @bodies.follow(mission.field.flock, seconds)
 }
 
-pub fn Scene.draw(self, canvas: HTMLCanvasElement, mission: Mission, view: Camera2d) {
+pub fn Scene.draw(self, canvas: HTMLCanvasElement, flight: Flight) {
   var frame = Frame.new(canvas)
-  pose = Pose.of(mission)
+  mission = flight.mission
+  (view, pose) = (flight.view(), Pose.of(mission))
   shade = frame.render_to_texture(frame.width, frame.height, transparent, (edit pass) => {
     pass.camera = view
     @draw_shadows(edit pass, pose)
@@ -53,6 +56,7 @@ pub fn Scene.draw(self, canvas: HTMLCanvasElement, mission: Mission, view: Camer
   picture = frame.render_to_texture(frame.width, frame.height, transparent, (edit pass) => {
     pass.camera = view
     @draw_moor(edit pass, dawn)
+    markers.draw(edit pass, mission, flight.controls.target, dawn)
     rocket.draw(edit pass, pose, dawn)
   })
 

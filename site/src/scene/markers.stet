@@ -1,0 +1,86 @@
+// The flight computer's marks on the picture: the flats, the target, and the ground below the
+// booster.
+import gpu
+import graphics { RenderPass }
+import shading { Camera2d, Quad, Rgb, Rgba, Vec2, abs, rgb, sin }
+import ../rules/ditch { Hazard }
+import ../rules/legs { footprint_radius }
+import ../rules/mission { Mission }
+import ../rules/moor { flat_radius }
+import ./dawn { Dawn }
+import ./pose { raised }
+import ./quads { draw_all }
+
+const gold: Rgb = rgb(2.2, 0.8, 0.03)
+const red: Rgb = rgb(1.5, 0.05, 0.05)
+const mint: Rgb = rgb(0.3, 2.4, 1.3)
+const chalk: Rgb = rgb(2, 2, 2)
+const ink: Rgb = rgb(0.015, 0.02, 0.06)
+
+// With no radius it's a dot, and with no dashes it's unbroken.
+data Ring { at: Vec2, radius: F32 = 0, width: F32, color: Rgb, dashes: F32 = 0 }
+
+pub fn draw(edit pass: RenderPass, mission: Mission, target: Vec2, dawn: Dawn) {
+  if mission.phase is not :flying { return }
+  marks = gpu.Buffer.of(rings(mission, target, dawn.view))
+  draw_all(edit pass, marks, :alpha, Ring.quad, (at, ring) => ring.color_at(at, dawn))
+}
+
+fn rings(mission: Mission, target: Vec2, view: Camera2d) -> List<Ring> {
+  width = (view.size.x + view.size.y) / 1150
+  (booster, color) = (mission.booster, warning(mission.hazard()))
+
+  var marks = mission.moor.flats.map(flat => flat_ring(flat.center, view, width))
+  marks.push(Ring { at: target, radius: width * 4, width, color: chalk })
+  marks.push(Ring { at: booster.at, radius: footprint_radius + 0.5, width, color })
+
+  // A plumb line of dots shows which ground the booster is over.
+  for meters in 0..booster.height.to_int_clamped() by 3 {
+    marks.push(Ring { at: raised(booster.at, F32(meters)), width: width * 1.2, color })
+  }
+
+  marks
+}
+
+table warning(hazard: Hazard?) -> Rgb {
+  none         => mint
+  some(:slope) => gold
+  else         => red
+}
+
+// A flat that's out of sight is a dot at the edge of the view, on the way to it.
+fn flat_ring(center: Vec2, view: Camera2d, width: F32) -> Ring {
+  middle = view.top_left + view.size / 2
+  if ((center - middle) / (view.size / 2 + flat_radius / 2)).max_abs_component() < 1 {
+    return Ring {
+      at: center,
+      radius: flat_radius + 0.5,
+      width: width * 1.2,
+      color: gold,
+      dashes: 18,
+    }
+  }
+
+  overshoot = ((center - middle) / (view.size / 2 - width * 8)).max_abs_component()
+  Ring {
+    at: middle + (center - middle) / overshoot,
+    radius: width * 3,
+    width: width * 1.6,
+    color: gold,
+  }
+}
+
+fn Ring.quad(self) -> Quad { Quad.square(@at, @radius + @width * 3) }
+
+// A dark rim keeps it clear against wool.
+fn Ring.color_at(self, at: Vec2, dawn: Dawn) -> Rgba {
+  offset = at - @at
+  gap = if @dashes > 0.5 {
+    (sin(offset.y.atan2(offset.x) * @dashes) - 0.3) * @radius / @dashes
+  } else {
+    -1
+  }
+
+  edge = max(abs(offset.length() - @radius) - @width, gap)
+  ink.mix(@color, dawn.coverage(edge)).with_alpha(dawn.coverage(edge - @width * 0.9) * 0.92)
+}

@@ -1,0 +1,99 @@
+// The page's state: who is flying, and what they're doing. Its task runs the flight and draws it.
+import browser
+import gpu
+import graphics
+import shading { Vec2, vec2 }
+import worker
+import ./flight { Flight }
+import ./rules/survey { survey }
+import ./scene/scene { Scene }
+import ./stick { Stick, key_named }
+
+pub type Pilot = you | mission_control
+
+pub var has_gpu: Bool? = none
+pub var pilot = Pilot.mission_control
+
+var screen: HTMLCanvasElement? = none
+var stick = Stick()
+
+pub fn attach(canvas: HTMLCanvasElement) { @screen = canvas }
+
+// A browser may take its GPU away, as after a long sleep, and then have none for a while.
+task find_gpu {
+  loop {
+    @has_gpu = await gpu.start()
+    if @has_gpu == true {
+      await gpu.lost()
+      @has_gpu = none
+    }
+
+    await sleep(2s)
+  }
+}
+
+task animate {
+  run while @has_gpu == true and @screen is some(canvas)
+
+  found = await worker.run(() => survey(1)) else return
+  var flight = Flight(found.briefing)
+  var scene = Scene(flight.mission)
+  var last_frame = await Window.next_frame()
+  loop {
+    now = await Window.next_frame()
+
+    // A hidden tab gets no frames, so the gap is limited.
+    seconds = F32(min(now - replace(edit last_frame, now), 100.0) / 1000.0)
+    graphics.resize_to_display(canvas)
+    flight.aspect = F32(canvas.width) / F32(canvas.height)
+    fly(edit flight, seconds)
+    scene.follow(flight.mission, seconds)
+    scene.draw(canvas, flight)
+  }
+}
+
+fn fly(edit flight: Flight, seconds: F32) {
+  by_hand = if @pilot is :you {
+    some(@stick.controls(flight.mission.booster, flight.view()))
+  } else {
+    none
+  }
+
+  flight.advance(seconds, by_hand: by_hand)
+}
+
+// ## Steering
+
+fn uv_of(event: PointerEvent) -> Vec2 {
+  vec2(F32(event.x / max(event.width, 1.0)), F32(event.y / max(event.height, 1.0)))
+}
+
+pub fn press(event: PointerEvent) {
+  if event.button != 0 { return }
+  take_over()
+  @stick.press(uv_of(event))
+}
+
+pub fn drag(event: PointerEvent) { @stick.drag(uv_of(event)) }
+
+pub fn release() { @stick.release() }
+
+pub fn set_key(event: KeyEvent, is_down: Bool) {
+  key = key_named(event.key.lower_ascii()) else return
+  if is_down and (event.ctrl or event.meta or event.alt) { return }
+  event.prevent_default()
+  if is_down { take_over() }
+  @stick.set_key(key, is_down)
+}
+
+pub fn set_landing(is_landing: Bool) { @stick.set_landing(is_landing) }
+
+fn take_over() { @pilot = :you }
+
+// A key that's let go in another window is never reported.
+task let_go_on_blur {
+  loop {
+    await Window.wait_for(["blur"])
+    @stick.let_go()
+  }
+}
