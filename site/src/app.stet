@@ -1,8 +1,17 @@
+// The page: a canvas that fills the window, with the instruments floating over it.
 import browser
+import ./hud/instruments { Instruments }
+import ./hud/verdict { Verdict }
+import ./readout { Readout }
+import ./rules/survey { Survey }
 import ./session
 
 view Page() {
-  <main on.keydown={session.set_key(event, true)} on.keyup={session.set_key(event, false)}>
+  <main
+    class="dark"
+    on.keydown={session.set_key(event, true)}
+    on.keyup={session.set_key(event, false)}
+  >
     <canvas
       role="img"
       aria-label="A rocket booster over a frosty moor that's covered in sheep"
@@ -13,6 +22,30 @@ view Page() {
       on.pointercancel={session.release()}
       on.dblclick={session.set_landing(true)}
     ></canvas>
-    if session.has_gpu == false { <p>"This page needs WebGPU."</p> }
+    <div class="hud">
+      if session.has_gpu == false {
+        <p class="panel">"This page needs WebGPU."</p>
+      } else if session.surveyed is some(found) and session.instruments is some(reading) {
+        <Cockpit found={found} reading={reading}/>
+      } else {
+        <p class="panel">"Counting sheep…"</p>
+      }
+    </div>
   </main>
+}
+
+view Cockpit(found: Survey, reading: Readout) {
+  <div class="panel flight">
+    <Instruments readout={reading} full_tank={found.briefing.seconds_of_fuel}/>
+  </div>
+  if reading.ending is some(ending) {
+    <Verdict ending={ending} seconds_left={reading.seconds_of_fuel} par={found.par}/>
+  }
+  if reading.is_flying and session.pilot is :you {
+    <div class="panel actions row">
+      <button class="primary" on.click={session.set_landing(not session.is_landing)}>
+        if session.is_landing { "Go around" } else { "Land" }
+      </button>
+    </div>
+  }
 }

@@ -1,7 +1,8 @@
 import shading { vec2 }
-import test_tabs { open_tab }
+import test_tabs { css, open_tab, wait }
 import ./colors { is_flame, is_frost, is_gold, is_grass, is_stone, is_vermilion, is_water, is_wool }
 import ./onlooker { Onlooker }
+import ./rules/booster { Controls }
 import ./rules/lattice { cells_within, center_of }
 
 with test_tabs
@@ -66,4 +67,35 @@ test "a click takes over and sends the booster there, and rings mark the flat an
 
   flat = onlooker.twin.mission.moor.flats[0]
   expect is_gold(onlooker.color_at(flat.center + vec2(11.45, -1)))
+}
+
+test "mission control lands on the first moor, with the fuel that its rehearsal had left" {
+  set_time_limit(240s)
+  tab = Onlooker().tab
+  expect tab.texts(css(".instruments dd"))[0] == "75 s"
+
+  wait(31s)
+  expect tab.is_visible("The booster has landed") and tab.is_visible("Flat")
+  expect tab.texts(css(".notice dd")) == ["50 s", "50 s", "0", "0"]
+}
+
+test "landing on sheep ends in a pond, and trying again fills the tank" {
+  set_time_limit(240s)
+  var onlooker = Onlooker()
+  onlooker.click(vec2(200, 120))
+  onlooker.watch(2s)
+  (tab, twin) = (onlooker.tab, onlooker.twin.mission)
+  below = twin.field.flock.places.count(cell => (center_of(cell) - twin.booster.at).length() <= 4.5)
+  expect tab.texts(css(".instruments dd")) == ["73 s", "{below}", "Unfit"]
+
+  tab.click("Land")
+  expect tab.is_visible("Go around")
+  onlooker.by_hand = Controls { target: vec2(200, 120), mode: :land }
+  onlooker.watch(10s)
+  expect tab.is_visible("The booster is in a pond")
+  expect tab.has_text(css(".notice"), "There was a sheep.")
+
+  tab.click("Try again")
+  wait(300ms)
+  expect tab.is_visible("75 s") and tab.is_visible("Land")
 }

@@ -5,7 +5,8 @@ import graphics
 import shading { Vec2, vec2 }
 import worker
 import ./flight { Flight }
-import ./rules/survey { survey }
+import ./readout { Readout }
+import ./rules/survey { Survey, survey }
 import ./scene/scene { Scene }
 import ./stick { Stick, key_named }
 
@@ -13,11 +14,23 @@ pub type Pilot = you | mission_control
 
 pub var has_gpu: Bool? = none
 pub var pilot = Pilot.mission_control
+pub var surveyed: Survey? = none
+pub var instruments: Readout? = none
+pub live is_landing = @stick.is_landing
 
 var screen: HTMLCanvasElement? = none
 var stick = Stick()
+var attempt = 0
 
 pub fn attach(canvas: HTMLCanvasElement) { @screen = canvas }
+
+// Starts the moor afresh.
+pub fn start(by: Pilot) {
+  (@pilot, @stick) = (by, Stick())
+  @attempt += 1
+}
+
+task survey_moor { @surveyed = await worker.run(() => survey(1)) else survey(1) }
 
 // A browser may take its GPU away, as after a long sleep, and then have none for a while.
 task find_gpu {
@@ -33,9 +46,9 @@ task find_gpu {
 }
 
 task animate {
-  run while @has_gpu == true and @screen is some(canvas)
+  run while @has_gpu == true and @screen is some(canvas) and @surveyed is some(found)
+  restart on @attempt
 
-  found = await worker.run(() => survey(1)) else return
   var flight = Flight(found.briefing)
   var scene = Scene(flight.mission)
   var last_frame = await Window.next_frame()
@@ -60,6 +73,7 @@ fn fly(edit flight: Flight, seconds: F32) {
   }
 
   flight.advance(seconds, by_hand: by_hand)
+  @instruments = Readout.of(flight.mission)
 }
 
 // ## Steering
