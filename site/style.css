@@ -35,8 +35,11 @@ canvas { position: fixed; inset: 0; width: 100%; height: 100%; touch-action: non
 .panel { padding: 0.65rem 1rem; border-radius: 0.8rem; background: #161a38e8; box-shadow: 0 4px 18px #0b0d2455; }
 
 .flight { grid-area: flight; }
+.flight h2 { margin-bottom: 0.3rem; font-size: 1.1rem; }
+.hud small { color: var(--faint); font: 0.8rem var(--font-sans); }
 
-.notice { grid-area: notice; align-self: end; display: grid; gap: 0.7rem; max-width: 23.5rem; padding: 1.1rem 1.2rem; }
+.notice { grid-area: notice; align-self: end; display: grid; gap: 0.7rem; max-width: 24.5rem; padding: 1.1rem 1.2rem; }
+.notice h1 { font-size: 1.75rem; line-height: 1.1; }
 .notice h2 { font-size: 1.4rem; }
 .notice dl div { display: flex; justify-content: space-between; }
 .notice dt { color: var(--faint); }

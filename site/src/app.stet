@@ -1,7 +1,9 @@
 // The page: a canvas that fills the window, with the instruments floating over it.
 import browser
+import ./atlas
 import ./hud/instruments { Instruments }
 import ./hud/verdict { Verdict }
+import ./hud/welcome { Welcome }
 import ./readout { Readout }
 import ./rules/survey { Survey }
 import ./session
@@ -25,7 +27,7 @@ view Page() {
     <div class="hud">
       if session.has_gpu == false {
         <p class="panel">"This page needs WebGPU."</p>
-      } else if session.surveyed is some(found) and session.instruments is some(reading) {
+      } else if atlas.surveyed is some(found) and session.instruments is some(reading) {
         <Cockpit found={found} reading={reading}/>
       } else {
         <p class="panel">"Counting sheep…"</p>
@@ -36,9 +38,12 @@ view Page() {
 
 view Cockpit(found: Survey, reading: Readout) {
   <div class="panel flight">
+    <h2>"{atlas.name} " <small>"No. {atlas.number}"</small></h2>
     <Instruments readout={reading} full_tank={found.briefing.seconds_of_fuel}/>
   </div>
-  if reading.ending is some(ending) {
+  if session.pilot is :mission_control {
+    <Welcome/>
+  } else if reading.ending is some(ending) {
     <Verdict ending={ending} seconds_left={reading.seconds_of_fuel} par={found.par}/>
   }
   if reading.is_flying and session.pilot is :you {

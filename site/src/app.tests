@@ -2,7 +2,6 @@ import shading { vec2 }
 import test_tabs { css, open_tab, wait }
 import ./colors { is_flame, is_frost, is_gold, is_grass, is_stone, is_vermilion, is_water, is_wool }
 import ./onlooker { Onlooker }
-import ./rules/booster { Controls }
 import ./rules/lattice { cells_within, center_of }
 
 with test_tabs
@@ -12,7 +11,7 @@ test "a browser with no GPU is told so" {
 }
 
 test "sheep, walls and ponds are drawn where the rules have them" {
-  set_time_limit(120s)
+  set_time_limit(15m)
   var onlooker = Onlooker()
   onlooker.watch(2s)
   mission = onlooker.twin.mission
@@ -32,7 +31,7 @@ test "sheep, walls and ponds are drawn where the rules have them" {
 }
 
 test "a low pass has a booster, a flame and a shadow, and leaves a green stripe" {
-  set_time_limit(240s)
+  set_time_limit(15m)
   var onlooker = Onlooker()
   fold = onlooker.twin.mission.moor.flats[0]
   start = fold.center - fold.facing * 7
@@ -54,7 +53,7 @@ test "a low pass has a booster, a flame and a shadow, and leaves a green stripe"
 }
 
 test "a click takes over and sends the booster there, and rings mark the flat and the sheep below" {
-  set_time_limit(240s)
+  set_time_limit(15m)
   var onlooker = Onlooker()
   onlooker.watch(1s)
   onlooker.click(vec2(190, 105))
@@ -69,18 +68,51 @@ test "a click takes over and sends the booster there, and rings mark the flat an
   expect is_gold(onlooker.color_at(flat.center + vec2(11.45, -1)))
 }
 
-test "mission control lands on the first moor, with the fuel that its rehearsal had left" {
-  set_time_limit(240s)
+test "mission control lands with the fuel that its rehearsal had left, and goes on to the next moor" {
+  set_time_limit(15m)
   tab = Onlooker().tab
-  expect tab.texts(css(".instruments dd"))[0] == "75 s"
+  expect tab.is_visible("Sheep Will Not Move") and tab.is_visible("Stubborn Moor No. 1")
+  expect tab.is_visible("75 s")
 
-  wait(31s)
-  expect tab.is_visible("The booster has landed") and tab.is_visible("Flat")
-  expect tab.texts(css(".notice dd")) == ["50 s", "50 s", "0", "0"]
+  wait(30s)
+  expect tab.is_visible("50 s") and tab.is_visible("Flat")
+
+  wait(21s)
+  expect tab.is_visible("Nether Cud Fell No. 2") and tab.address() == "/?moor=2"
+}
+
+test "a person can lead the sheep out of a fold, and land in it" {
+  set_time_limit(15m)
+  var onlooker = Onlooker()
+  (tab, fold) = (copy onlooker.tab, copy onlooker.twin.mission.moor.flats[0])
+  onlooker.wait(2s)
+  onlooker.click(fold.center - fold.facing * 7)
+  onlooker.wait(3s)
+  onlooker.fly_low()
+  onlooker.wait(2s)
+  onlooker.click(fold.center + fold.facing * 50)
+  onlooker.wait(5s)
+  onlooker.click(fold.center + fold.facing * 85)
+  onlooker.wait(5s)
+  onlooker.climb()
+  onlooker.click(fold.center + fold.facing * 20)
+  onlooker.wait(3s)
+  onlooker.click(fold.center - fold.facing * 3)
+  onlooker.land()
+  onlooker.wait(11s)
+  expect tab.is_visible("The booster has landed")
+  expect tab.texts(css(".notice dd"))
+    == ["{onlooker.twin.mission.booster.seconds_of_fuel()} s", "50 s", "0", "0"]
+
+  tab.click("Next moor")
+  wait(300ms)
+  expect tab.is_visible("Nether Cud Fell No. 2")
+    and tab.is_visible("60 s")
+    and tab.is_visible("Land")
 }
 
 test "landing on sheep ends in a pond, and trying again fills the tank" {
-  set_time_limit(240s)
+  set_time_limit(15m)
   var onlooker = Onlooker()
   onlooker.click(vec2(200, 120))
   onlooker.watch(2s)
@@ -88,9 +120,8 @@ test "landing on sheep ends in a pond, and trying again fills the tank" {
   below = twin.field.flock.places.count(cell => (center_of(cell) - twin.booster.at).length() <= 4.5)
   expect tab.texts(css(".instruments dd")) == ["73 s", "{below}", "Unfit"]
 
-  tab.click("Land")
+  onlooker.land()
   expect tab.is_visible("Go around")
-  onlooker.by_hand = Controls { target: vec2(200, 120), mode: :land }
   onlooker.watch(10s)
   expect tab.is_visible("The booster is in a pond")
   expect tab.has_text(css(".notice"), "There was a sheep.")

@@ -3,13 +3,17 @@
 import shading { Vec2, direction, vec2 }
 import test_tabs { BrowserTab, TestColor, css, open_blank_tab, wait }
 import ./flight { Flight }
-import ./rules/booster { Controls }
 import ./rules/mission { Briefing }
+import ./stick { Stick }
 
 const window_size: Vec2 = vec2(800, 500)
 
-// `by_hand` is what the page should make of the steps that a test has taken.
-pub data Onlooker { tab: BrowserTab, twin: Flight, by_hand: Controls? = none }
+pub data Onlooker {
+  tab: BrowserTab,
+  twin: Flight,
+  stick: Stick = Stick(),
+  has_taken_over: Bool = false,
+}
 
 pub fn Onlooker.new() -> Onlooker {
   tab = open_blank_tab()
@@ -26,13 +30,20 @@ pub fn Onlooker.new() -> Onlooker {
   Onlooker { tab, twin }
 }
 
+pub fn Onlooker.wait(edit self, time: Duration) {
+  wait(time)
+  for _ in 0..time.ms() / 100 {
+    controls = @stick.controls(@twin.mission.booster, @twin.view())
+    @twin.advance(0.1, by_hand: if @has_taken_over { controls } else { none })
+  }
+}
+
 // Lets time pass, and draws only the last frame.
 pub fn Onlooker.watch(edit self, time: Duration) {
-  wait(time - 100ms)
+  @wait(time - 100ms)
   @tab.set_gpu_drawing(true)
-  wait(100ms)
+  @wait(100ms)
   @tab.set_gpu_drawing(false)
-  for _ in 0..time.ms() / 100 { @twin.advance(0.1, by_hand: @by_hand) }
 }
 
 pub fn Onlooker.color_at(self, place: Vec2) -> TestColor {
@@ -51,7 +62,24 @@ pub fn Onlooker.click(edit self, place: Vec2) {
   @tab.point_at(css("canvas"), x, y)
   @tab.pointer_down()
   @tab.pointer_up()
-  @by_hand = Controls { target: place, mode: :cruise }
+  @stick.press(vec2(F32(x), F32(y)) / window_size)
+  @stick.release()
+  @has_taken_over = true
+}
+
+pub fn Onlooker.fly_low(edit self) {
+  @tab.key_down("space")
+  @stick.set_key(:low, true)
+}
+
+pub fn Onlooker.climb(edit self) {
+  @tab.key_up("space")
+  @stick.set_key(:low, false)
+}
+
+pub fn Onlooker.land(edit self) {
+  @tab.click("Land")
+  @stick.set_landing(true)
 }
 
 // The average red of a few pixels, which tells sunlight from shade whatever they happen to fall on.

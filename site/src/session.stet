@@ -3,10 +3,9 @@ import browser
 import gpu
 import graphics
 import shading { Vec2, vec2 }
-import worker
+import ./atlas
 import ./flight { Flight }
 import ./readout { Readout }
-import ./rules/survey { Survey, survey }
 import ./scene/scene { Scene }
 import ./stick { Stick, key_named }
 
@@ -14,7 +13,6 @@ pub type Pilot = you | mission_control
 
 pub var has_gpu: Bool? = none
 pub var pilot = Pilot.mission_control
-pub var surveyed: Survey? = none
 pub var instruments: Readout? = none
 pub live is_landing = @stick.is_landing
 
@@ -26,11 +24,22 @@ pub fn attach(canvas: HTMLCanvasElement) { @screen = canvas }
 
 // Starts the moor afresh.
 pub fn start(by: Pilot) {
-  (@pilot, @stick) = (by, Stick())
+  (@pilot, @stick, @instruments) = (by, Stick(), none)
   @attempt += 1
 }
 
-task survey_moor { @surveyed = await worker.run(() => survey(1)) else survey(1) }
+pub fn move_on() {
+  atlas.turn_page()
+  start(@pilot)
+}
+
+// Left to itself, mission control tours the moors.
+task tour {
+  run while @pilot is :mission_control and @instruments?.ending is not none
+
+  await sleep(22s)
+  move_on()
+}
 
 // A browser may take its GPU away, as after a long sleep, and then have none for a while.
 task find_gpu {
@@ -46,8 +55,8 @@ task find_gpu {
 }
 
 task animate {
-  run while @has_gpu == true and @screen is some(canvas) and @surveyed is some(found)
-  restart on @attempt
+  run while @has_gpu == true and @screen is some(canvas) and atlas.surveyed is some(found)
+  restart on @attempt, atlas.number
 
   var flight = Flight(found.briefing)
   var scene = Scene(flight.mission)
@@ -102,7 +111,11 @@ pub fn set_key(event: KeyEvent, is_down: Bool) {
 
 pub fn set_landing(is_landing: Bool) { @stick.set_landing(is_landing) }
 
-fn take_over() { @pilot = :you }
+// A touch takes the controls in midair, or starts a new flight if mission control's is over.
+fn take_over() {
+  if @pilot is :mission_control and @instruments?.is_flying == false { start(:you) }
+  @pilot = :you
+}
 
 // A key that's let go in another window is never reported.
 task let_go_on_blur {

@@ -26,7 +26,10 @@ pub view Verdict(ending: Ending, seconds_left: Int, par: Int) {
       <div><dt>"Sheep that looked up"</dt><dd>"0"</dd></div>
     </dl>
     <div class="row">
-      <button class="primary" on.click={session.start(:you)}>"Try again"</button>
+      <button class.primary={ending is not :landed} on.click={session.start(:you)}>
+        "Try again"
+      </button>
+      <button class.primary={ending is :landed} on.click={session.move_on()}>"Next moor"</button>
       <button on.click={session.start(:mission_control)}>"Show me how"</button>
     </div>
   </section>
