@@ -3,6 +3,7 @@ import test_tabs { css, open_tab, wait }
 import ./colors { is_flame, is_frost, is_gold, is_grass, is_stone, is_vermilion, is_water, is_wool }
 import ./onlooker { Onlooker }
 import ./rules/lattice { cells_within, center_of }
+import ./rules/scratch { scratch_in }
 
 with test_tabs
 
@@ -70,14 +71,21 @@ test "a click takes over and sends the booster there, and rings mark the flat an
 
 test "mission control lands with the fuel that its rehearsal had left, and goes on to the next moor" {
   set_time_limit(15m)
-  tab = Onlooker().tab
+  var onlooker = Onlooker()
+  tab = copy onlooker.tab
   expect tab.is_visible("Sheep Will Not Move") and tab.is_visible("Stubborn Moor No. 1")
   expect tab.is_visible("75 s")
 
-  wait(30s)
+  onlooker.wait(30s)
   expect tab.is_visible("50 s") and tab.is_visible("Flat")
 
-  wait(21s)
+  // The legs are out, with wool between them.
+  onlooker.watch(14s)
+  foot = scratch_in(onlooker.twin.mission)?.foot else panic("nobody is scratching")
+  expect is_stone(onlooker.color_at(foot))
+  expect onlooker.redness_around(onlooker.twin.mission.booster.at + vec2(0.5, 4)) > 140
+
+  wait(7s)
   expect tab.is_visible("Nether Cud Fell No. 2") and tab.address() == "/?moor=2"
 }
 

@@ -1,5 +1,5 @@
 // Which part of the moor is on the screen.
-import shading { Camera2d, Vec2, exp, mix, sqrt, vec2 }
+import shading { Camera2d, Vec2, exp, mix, smoothstep, sqrt, vec2 }
 import ./rules/lattice { extent }
 import ./rules/mission { Mission }
 
@@ -25,7 +25,11 @@ pub fn Camera.on(mission: Mission) -> Camera {
       center: booster.at - vec2(0, 5 + booster.height * 0.3),
       span: 70 + sqrt(booster.height) * 12,
     }
-    :landed => Camera { center: booster.at - vec2(0, 4), span: 46 }
+    :landed => {
+      // It shows the flock streaming back, and then closes in on the foot that's being scratched on.
+      closeness = smoothstep(5, 14, mission.seconds_since_flight())
+      Camera { center: booster.at + vec2(0, -4).mix(vec2(1, -1.5), closeness), span: mix(70, 26, closeness) }
+    }
     :ditching(_) => Camera { center: booster.at - vec2(0, 4), span: 85 + booster.height }
   }
 }

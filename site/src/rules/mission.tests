@@ -1,5 +1,6 @@
 import ./booster { Mode }
-import ./lattice { cell_at }
+import ./lattice { cell_at, center_of }
+import ./scratch { scratch_in }
 
 fn first_mission(seconds_of_fuel: u8 = 60) -> Mission {
   Mission(Briefing { seed: 1, seconds_of_fuel })
@@ -76,6 +77,17 @@ test "a landing makes the tastiest patch on the hill, and the flock closes aroun
   mission.hold(:cruise, extent / 2, 20)
   expect mission.sheep_within(mission.booster.at, footprint_radius) > 30
   expect not underfoot(mission.booster.at).any(cell => mission.field.flock.has_sheep_in(cell))
+}
+
+test "once the flock has come back, one has a scratch on a foot" {
+  var mission = first_mission()
+  expect scratch_in(mission) is none
+
+  spot = mission.empty_the_fold()
+  mission.hold(:land, spot, 26)
+
+  scratch = scratch_in(mission) else panic("nobody is scratching")
+  expect (center_of(mission.field.flock.places[scratch.sheep]) - scratch.foot).length() < 2
 }
 
 test "dawdling low over a bare spot brings the sheep back" {

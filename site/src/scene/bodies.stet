@@ -2,10 +2,11 @@
 // it, and leans away from its neighbors so that the honeycomb doesn't show.
 import gpu
 import math { tau }
-import shading { Vec2, direction, exp, mix, noise, random, saturate, vec2 }
+import shading { Vec2, direction, exp, mix, noise, random, saturate, sin, vec2 }
 import ../rules/booster { at_most }
-import ../rules/flock { Flock, head_count }
+import ../rules/flock { Flock, Sheep, head_count }
 import ../rules/lattice { cell_count, center_of, strides }
+import ../rules/scratch { Scratch }
 
 // A body at rest is never farther than this from the center of its cell.
 const tether: F32 = 0.5
@@ -44,6 +45,21 @@ pub fn Bodies.follow(edit self, flock: Flock, seconds: F32) {
 
     body.amble(center_of(cell), at_most(nudge, tether), seconds)
   })
+}
+
+// Backs a sheep up against a foot, and rubs its rump from side to side.
+pub fn Bodies.rub(edit self, scratch: Scratch, time: F32, seconds: F32) {
+  @all.each((sheep, edit body) => {
+    if sheep != scratch.sheep { return }
+    away = (body.aim - scratch.foot).normalize_or_zero()
+    (wiggle, ease) = (sin(time * 11), (1 - exp(-25 * seconds)) * (1 - body.pace))
+    body.at = body.at.mix(scratch.foot + away + away.perpendicular() * (wiggle * 0.2), ease)
+    body.facing = body.facing.mix(away.rotate(direction(wiggle * -0.35)), ease).normalize() else away
+  })
+}
+
+pub fn Bodies.only(self, sheep: Sheep) -> gpu.Buffer<Body> {
+  gpu.Buffer.filled_by(1, _ => @all.items()[sheep])
 }
 
 fn places_of(flock: Flock) -> gpu.Buffer<u32> { gpu.Buffer.of(flock.places.map(cell => u32(cell))) }

@@ -5,6 +5,7 @@ import graphics { Frame, RenderPass }
 import shading { black, transparent }
 import ../flight { Flight }
 import ../rules/mission { Mission }
+import ../rules/scratch { scratch_in }
 import ./bodies { Bodies }
 import ./dawn { Dawn }
 import ./ground
@@ -33,6 +34,7 @@ pub fn Scene.new(mission: Mission) -> Scene {
 pub fn Scene.follow(edit self, mission: Mission, seconds: F32) {
   @turf.follow(mission.field.pasture, seconds)
   @bodies.follow(mission.field.flock, seconds)
+  if scratch_in(mission) is some(found) { @bodies.rub(found, mission.seconds(), seconds) }
 }
 
 pub fn Scene.draw(self, canvas: HTMLCanvasElement, flight: Flight) {
@@ -55,7 +57,7 @@ pub fn Scene.draw(self, canvas: HTMLCanvasElement, flight: Flight) {
 
   picture = frame.render_to_texture(frame.width, frame.height, transparent, (edit pass) => {
     pass.camera = view
-    @draw_moor(edit pass, dawn)
+    @draw_moor(edit pass, mission, dawn)
     markers.draw(edit pass, mission, flight.controls.target, dawn)
     rocket.draw(edit pass, pose, dawn)
   })
@@ -64,14 +66,18 @@ pub fn Scene.draw(self, canvas: HTMLCanvasElement, flight: Flight) {
 }
 
 fn Scene.draw_shadows(self, edit pass: RenderPass, pose: Pose) {
-  sheep.draw_shadows(edit pass, @bodies)
+  sheep.draw_shadows(edit pass, @bodies.all)
   shadows.draw(edit pass, @scenery.shadows)
   shadows.draw(edit pass, gpu.Buffer.of([rocket.shadow(pose)]))
 }
 
-fn Scene.draw_moor(self, edit pass: RenderPass, dawn: Dawn) {
+fn Scene.draw_moor(self, edit pass: RenderPass, mission: Mission, dawn: Dawn) {
   pass.fill(pixel => ground.color_at(pixel.position_2d(), @turf, dawn))
   @scenery.draw_under_sheep(edit pass, dawn)
-  sheep.draw(edit pass, @bodies, @turf, dawn)
+  sheep.draw(edit pass, @bodies.all, @turf, dawn)
+  if scratch_in(mission) is some(found) {
+    sheep.draw_scratching(edit pass, @bodies.only(found.sheep), @turf, dawn)
+  }
+
   @scenery.draw_over_sheep(edit pass, dawn)
 }

@@ -1,9 +1,10 @@
 // What a sheep looks like from above.
+import gpu
 import graphics { RenderPass }
 import shading {
   Quad, Rgb, Rgba, Vec2, abs, direction, fract, noise, rgb, saturate, sin, smoothstep, vec2,
 }
-import ./bodies { Bodies, Body }
+import ./bodies { Body }
 import ./dawn { Dawn }
 import ./quads { draw_all }
 import ./shadows { Shadow }
@@ -21,19 +22,19 @@ const grass_glow: Rgb = rgb(0.25, 0.8, 0.1)
 const fleece_size: Vec2 = vec2(0.7, 0.53)
 
 // All the heads come last, so that they show even in a crush.
-pub fn draw(edit pass: RenderPass, bodies: Bodies, turf: Turf, dawn: Dawn) {
+pub fn draw(edit pass: RenderPass, flock: gpu.Buffer<Body>, turf: Turf, dawn: Dawn) {
   draw_all(
     edit pass,
-    bodies.all,
+    flock,
     :alpha,
     fleece_quad,
     (at, body) => fleece_at(at, body, turf, dawn),
   )
-  draw_all(edit pass, bodies.all, :alpha, head_quad, (at, body) => head_at(at, body, dawn))
+  draw_all(edit pass, flock, :alpha, head_quad, (at, body) => head_at(at, body, dawn))
 }
 
-pub fn draw_shadows(edit pass: RenderPass, bodies: Bodies) {
-  draw_all(edit pass, bodies.all, :max, shadow_quad, (at, body) => shadow(body).shade_at(at))
+pub fn draw_shadows(edit pass: RenderPass, flock: gpu.Buffer<Body>) {
+  draw_all(edit pass, flock, :max, shadow_quad, (at, body) => shadow(body).shade_at(at))
 }
 
 // Another random number from 0 to 1 for each `salt`.
@@ -96,4 +97,19 @@ fn head_at(at: Vec2, body: Body, dawn: Dawn) -> Rgba {
   // From far off, fifty thousand black heads would only look like grit.
   lit = face.mix(wool_at(point, body), topknot) * dawn.light_on_sheep(at, Vec2.zero())
   lit.with_alpha(dawn.coverage(min(skull, ears)) * (0.35 + 0.65 * dawn.detail(0.25)))
+}
+
+// Draws a sheep in a pool of shade, between the quivering arcs that a cartoonist would give it.
+pub fn draw_scratching(edit pass: RenderPass, one: gpu.Buffer<Body>, turf: Turf, dawn: Dawn) {
+  draw_all(edit pass, one, :alpha, quiver_quad, (at, body) => quiver_at(at, body, dawn))
+  draw(edit pass, one, turf, dawn)
+}
+
+fn quiver_quad(body: Body) -> Quad { Quad.square(body.at, 2.8) }
+
+fn quiver_at(at: Vec2, body: Body, dawn: Dawn) -> Rgba {
+  point = local(body, at)
+  arcs = max(abs(abs(point.length() - 0.98) - 0.12) - 0.04, abs(point.x + 0.15) - 0.4)
+  halo = smoothstep(2.5, 0.9, point.length()) * 0.85
+  (soot * 0.4).mix(cream * 2, dawn.coverage(arcs)).with_alpha(max(dawn.coverage(arcs), halo) * (1 - body.pace))
 }
