@@ -30,20 +30,32 @@ canvas { position: fixed; inset: 0; width: 100%; height: 100%; touch-action: non
   user-select: none;
 }
 
+.hud :is(h1, h2, p, dl) { margin: 0; }
 .hud button { pointer-events: auto; }
 
-.panel { padding: 0.65rem 1rem; border-radius: 0.8rem; background: #161a38e8; box-shadow: 0 4px 18px #0b0d2455; }
+.panel { padding: 0.65rem 1rem; border-radius: 0.8rem; background: #1b2042f5; box-shadow: 0 4px 18px #0b0d2455; }
 
 .flight { grid-area: flight; }
-.flight h2 { margin-bottom: 0.3rem; font-size: 1.1rem; }
+.flight h2 { padding-bottom: 0.3rem; font: 700 1.15rem var(--font-heading); }
 .hud small { color: var(--faint); font: 0.8rem var(--font-sans); }
 
 .notice { grid-area: notice; align-self: end; display: grid; gap: 0.7rem; max-width: 24.5rem; padding: 1.1rem 1.2rem; }
 .notice h1 { font-size: 1.75rem; line-height: 1.1; }
-.notice h2 { font-size: 1.4rem; }
+.notice h2 { font: 700 1.45rem var(--font-heading); }
 .notice dl div { display: flex; justify-content: space-between; }
 .notice dt { color: var(--faint); }
 .notice dd { margin: 0; font-weight: 650; }
+
+.radio { grid-area: radio; align-self: end; display: flex; gap: 0.7rem; align-items: center; font: italic 1.15rem/1.3 var(--font-heading); }
+.radio svg { flex: none; color: var(--grass); }
+.nerves-tense svg { color: var(--gold); }
+.nerves-frayed svg { color: var(--alarm); }
+
+@media (prefers-reduced-motion: no-preference) {
+  .nerves-frayed svg { animation: tremble 0.12s infinite alternate; }
+}
+
+@keyframes tremble { from { rotate: -7deg; } to { rotate: 7deg; } }
 
 .actions { grid-area: actions; place-self: end; padding: 0.5rem; flex-wrap: nowrap; }
 .actions button { min-height: 2.9rem; }

@@ -1,5 +1,6 @@
 // The page: a canvas that fills the window, with the instruments floating over it.
 import browser
+import icons { Icon }
 import ./atlas
 import ./hud/instruments { Instruments }
 import ./hud/verdict { Verdict }
@@ -46,6 +47,10 @@ view Cockpit(found: Survey, reading: Readout) {
   } else if reading.ending is some(ending) {
     <Verdict ending={ending} seconds_left={reading.seconds_of_fuel} par={found.par}/>
   }
+  <div class="panel radio nerves-{reading.nerves.name}">
+    <Icon name={icons.headset}/>
+    <p role="status">{reading.remark}</p>
+  </div>
   if reading.is_flying and session.pilot is :you {
     <div class="panel actions row">
       <button class="primary" on.click={session.set_landing(not session.is_landing)}>

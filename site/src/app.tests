@@ -75,6 +75,7 @@ test "mission control lands with the fuel that its rehearsal had left, and goes 
   tab = copy onlooker.tab
   expect tab.is_visible("Sheep Will Not Move") and tab.is_visible("Stubborn Moor No. 1")
   expect tab.is_visible("75 s")
+  expect tab.is_visible("Booster, your landing field is nominal, apart from being sheep.")
 
   onlooker.wait(30s)
   expect tab.is_visible("50 s") and tab.is_visible("Flat")
@@ -84,6 +85,7 @@ test "mission control lands with the fuel that its rehearsal had left, and goes 
   foot = scratch_in(onlooker.twin.mission)?.foot else panic("nobody is scratching")
   expect is_stone(onlooker.color_at(foot))
   expect onlooker.redness_around(onlooker.twin.mission.booster.at + vec2(0.5, 4)) > 140
+  expect tab.has_text(css(".radio"), "She's having a scratch.")
 
   wait(7s)
   expect tab.is_visible("Nether Cud Fell No. 2") and tab.address() == "/?moor=2"

@@ -1,6 +1,7 @@
 // A mission as it's played: in real time, with somebody at the controls and a camera following.
 import shading { Camera2d }
 import ./camera { Camera }
+import ./radio { Radio }
 import ./rules/autopilot { Autopilot }
 import ./rules/booster { Controls, tick_seconds }
 import ./rules/mission { Briefing, Mission }
@@ -11,6 +12,7 @@ const opening_span: F32 = 62
 pub type Flight {
   pub readonly mission: Mission,
   pub readonly controls: Controls,
+  pub readonly radio: Radio,
   camera: Camera,
   autopilot: Autopilot,
   unspent_seconds: F32 = tick_seconds / 2,
@@ -19,10 +21,12 @@ pub type Flight {
   pub aspect: F32 = 1.6,
 }
 
-pub fn Flight.new(briefing: Briefing) -> Flight {
+// Mission control words things differently on each attempt.
+pub fn Flight.new(briefing: Briefing, attempt: Size) -> Flight {
   mission = Mission(briefing)
   Flight {
     controls: Controls { target: mission.booster.at, mode: :cruise },
+    radio: Radio(mission, attempt),
     camera: Camera { ..Camera.on(mission), span: opening_span },
     autopilot: Autopilot(mission),
     mission,
@@ -39,6 +43,7 @@ pub fn Flight.advance(edit self, seconds: F32, by_hand: Controls? = none) {
     @mission.step(@controls)
   }
 
+  @radio.watch(@mission)
   @camera.glide(Camera.on(@mission), seconds)
 }
 

@@ -25,7 +25,7 @@ pub fn Onlooker.new() -> Onlooker {
   tab.set_gpu_drawing(false)
 
   // The page's first frame is a short one.
-  var twin = Flight(Briefing { seed: 13, seconds_of_fuel: 75 })
+  var twin = Flight(Briefing { seed: 13, seconds_of_fuel: 75 }, 0)
   twin.advance(0.05)
   Onlooker { tab, twin }
 }

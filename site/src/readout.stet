@@ -1,4 +1,6 @@
-// What the instruments say about a mission.
+// What the instruments and the radio say about a flight.
+import ./flight { Flight }
+import ./radio { Nerves }
 import ./rules/ditch { Hazard }
 import ./rules/legs { footprint_radius }
 import ./rules/mission { Mission }
@@ -12,9 +14,12 @@ pub data Readout {
   is_over_flat: Bool,
   is_flying: Bool,
   ending: Ending?,
+  remark: Text,
+  nerves: Nerves,
 }
 
-pub fn Readout.of(mission: Mission) -> Readout {
+pub fn Readout.of(flight: Flight) -> Readout {
+  mission = flight.mission
   booster = mission.booster
   Readout {
     seconds_of_fuel: booster.seconds_of_fuel(),
@@ -22,6 +27,8 @@ pub fn Readout.of(mission: Mission) -> Readout {
     is_over_flat: mission.moor.is_flat(booster.at, footprint_radius),
     is_flying: mission.phase is :flying,
     ending: ending_of(mission),
+    remark: flight.radio.remark,
+    nerves: flight.radio.nerves,
   }
 }
 

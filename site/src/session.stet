@@ -58,7 +58,7 @@ task animate {
   run while @has_gpu == true and @screen is some(canvas) and atlas.surveyed is some(found)
   restart on @attempt, atlas.number
 
-  var flight = Flight(found.briefing)
+  var flight = Flight(found.briefing, @attempt)
   var scene = Scene(flight.mission)
   var last_frame = await Window.next_frame()
   loop {
@@ -82,7 +82,7 @@ fn fly(edit flight: Flight, seconds: F32) {
   }
 
   flight.advance(seconds, by_hand: by_hand)
-  @instruments = Readout.of(flight.mission)
+  @instruments = Readout.of(flight)
 }
 
 // ## Steering

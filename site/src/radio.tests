@@ -1,0 +1,32 @@
+import ./flight { Flight }
+import ./rules/booster { Controls, Mode }
+import ./rules/lattice { extent }
+import ./rules/mission { Briefing }
+
+// With no mode, the autopilot flies.
+fn radio_after(seconds: Int, mode: Mode?) -> Radio {
+  var flight = Flight(Briefing { seed: 13, seconds_of_fuel: 60 }, 0)
+  by_hand = mode.map(it => Controls { target: extent / 2, mode: it })
+  for _ in 0..seconds * 10 { flight.advance(0.1, by_hand: by_hand) }
+  flight.radio
+}
+
+test "a good flight is narrated in order" {
+  expect radio_after(42, none).said == [
+    :greeting, :plan, :grass, :river, :bare_spot, :calm_chatter, :braking, :touchdown, :surrounded,
+    :scratch,
+  ]
+}
+
+test "coming down on sheep gets a warning first" {
+  expect radio_after(12, :land).said == [:greeting, :sheep_below, :veered, :splash]
+}
+
+test "nerves fray as the fuel goes" {
+  expect [20, 35, 45].map(seconds => radio_after(seconds, :cruise).nerves)
+    == [:calm, :tense, :frayed]
+  expect radio_after(68, :cruise).said.filter(topic => topic != :calm_chatter) == [
+    :greeting, :plan, :half_tank, :tense_chatter, :frayed_chatter, :low_tank, :fumes, :ran_dry,
+    :splash,
+  ]
+}
