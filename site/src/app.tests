@@ -4,6 +4,7 @@ import ./colors { is_flame, is_frost, is_gold, is_grass, is_stone, is_vermilion,
 import ./onlooker { Onlooker }
 import ./rules/lattice { cells_within, center_of }
 import ./rules/scratch { scratch_in }
+import ./scene/pose { Pose }
 
 with test_tabs
 
@@ -135,6 +136,12 @@ test "landing on sheep ends in a pond, and trying again fills the tank" {
   onlooker.watch(10s)
   expect tab.is_visible("The booster is in a pond")
   expect tab.has_text(css(".notice"), "There was a sheep.")
+
+  // It floats with its lower third under water.
+  afloat = Pose.of(onlooker.twin.mission)
+  expect afloat.at == twin.moor.pond_nearest(vec2(200, 120)).center
+  expect is_vermilion(onlooker.color_at(afloat.along(16)))
+  expect not is_stone(onlooker.color_at(afloat.along(1)))
 
   tab.click("Try again")
   wait(300ms)

@@ -17,9 +17,10 @@ import ./rocket
 import ./scenery { Scenery }
 import ./shadows
 import ./sheep
+import ./steam { Steam }
 import ./turf { Turf }
 
-pub type Scene { land: Land, scenery: Scenery, turf: Turf, bodies: Bodies }
+pub type Scene { land: Land, scenery: Scenery, turf: Turf, bodies: Bodies, steam: Steam }
 
 pub fn Scene.new(mission: Mission) -> Scene {
   Scene {
@@ -27,11 +28,13 @@ pub fn Scene.new(mission: Mission) -> Scene {
     scenery: Scenery.of(mission.moor),
     turf: Turf(),
     bodies: Bodies.of(mission.field.flock),
+    steam: Steam(),
   }
 }
 
 // Catches up with a mission that has moved on by this many seconds.
 pub fn Scene.follow(edit self, mission: Mission, seconds: F32) {
+  @steam.follow(mission, seconds)
   @turf.follow(mission.field.pasture, seconds)
   @bodies.follow(mission.field.flock, seconds)
   if scratch_in(mission) is some(found) { @bodies.rub(found, mission.seconds(), seconds) }
@@ -80,4 +83,5 @@ fn Scene.draw_moor(self, edit pass: RenderPass, mission: Mission, dawn: Dawn) {
   }
 
   @scenery.draw_over_sheep(edit pass, dawn)
+  @steam.draw(edit pass, dawn)
 }
