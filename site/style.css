@@ -4,6 +4,7 @@
 
 :root {
   --font-heading: "Iowan Old Style", Palatino, Georgia, serif;
+  --night: #1b2042;
   --faint: #b9bfdf;
   --gold: #ffd257;
   --grass: #a5ec6c;
@@ -31,9 +32,12 @@ canvas { position: fixed; inset: 0; width: 100%; height: 100%; touch-action: non
 }
 
 .hud :is(h1, h2, p, dl) { margin: 0; }
-.hud button { pointer-events: auto; }
+.hud :is(button, dialog) { pointer-events: auto; }
+.hud dialog { background: var(--night); }
+.hud button:not(.primary, .ghost) { background: #ffffff1f; }
+.hud button:not(.primary):hover { background: #ffffff33; }
 
-.panel { padding: 0.65rem 1rem; border-radius: 0.8rem; background: #1b2042f5; box-shadow: 0 4px 18px #0b0d2455; }
+.panel { padding: 0.65rem 1rem; border-radius: 0.8rem; background: var(--night); box-shadow: 0 4px 18px #0b0d2455; }
 
 .flight { grid-area: flight; }
 .flight h2 { padding-bottom: 0.3rem; font: 700 1.15rem var(--font-heading); }
@@ -57,6 +61,25 @@ canvas { position: fixed; inset: 0; width: 100%; height: 100%; touch-action: non
 
 @keyframes tremble { from { rotate: -7deg; } to { rotate: 7deg; } }
 
-.actions { grid-area: actions; place-self: end; padding: 0.5rem; flex-wrap: nowrap; }
-.actions button { min-height: 2.9rem; }
-.actions .primary { min-width: 8.5rem; font-size: 1.05rem; }
+.toolbar { grid-area: toolbar; justify-self: end; display: flex; padding: 0.3rem; }
+.toolbar button { color: inherit; }
+
+.actions { grid-area: actions; place-self: end; display: grid; grid-template-columns: auto 1fr; gap: 0.5rem; padding: 0.6rem; }
+.actions small { grid-column: span 2; text-align: center; }
+.actions button { min-height: 2.9rem; font-size: 1.05rem; }
+
+@media (max-width: 640px) {
+  .hud {
+    inset: 0.5rem;
+    grid-template:
+      "flight toolbar" auto
+      "notice notice" minmax(0, 1fr)
+      "radio radio" auto
+      "actions actions" auto / minmax(0, 1fr) auto;
+    gap: 0.4rem;
+  }
+
+  .toolbar { flex-direction: column; }
+  .radio { font-size: 1rem; }
+  .radio, .actions, .notice { justify-self: stretch; max-width: none; }
+}

@@ -2,6 +2,7 @@
 import browser
 import icons { Icon }
 import ./atlas
+import ./hud/commands { Actions, Toolbar }
 import ./hud/instruments { Instruments }
 import ./hud/verdict { Verdict }
 import ./hud/welcome { Welcome }
@@ -10,11 +11,7 @@ import ./rules/survey { Survey }
 import ./session
 
 view Page() {
-  <main
-    class="dark"
-    on.keydown={session.set_key(event, true)}
-    on.keyup={session.set_key(event, false)}
-  >
+  <main class="dark" on.keydown={commands.hear(event)} on.keyup={session.set_key(event, false)}>
     <canvas
       role="img"
       aria-label="A rocket booster over a frosty moor that's covered in sheep"
@@ -23,6 +20,7 @@ view Page() {
       on.pointermove={session.drag(event)}
       on.pointerup={session.release()}
       on.pointercancel={session.release()}
+      on.wheel.prevent={session.zoom(event)}
       on.dblclick={session.set_landing(true)}
     ></canvas>
     <div class="hud">
@@ -33,6 +31,7 @@ view Page() {
       } else {
         <p class="panel">"Counting sheep…"</p>
       }
+      if session.has_gpu == true { <Toolbar/> }
     </div>
   </main>
 }
@@ -51,11 +50,5 @@ view Cockpit(found: Survey, reading: Readout) {
     <Icon name={icons.headset}/>
     <p role="status">{reading.remark}</p>
   </div>
-  if reading.is_flying and session.pilot is :you {
-    <div class="panel actions row">
-      <button class="primary" on.click={session.set_landing(not session.is_landing)}>
-        if session.is_landing { "Go around" } else { "Land" }
-      </button>
-    </div>
-  }
+  if reading.is_flying and session.pilot is :you { <Actions/> }
 }

@@ -1,6 +1,8 @@
 import shading { vec2 }
 import test_tabs { css, open_tab, wait }
-import ./colors { is_flame, is_frost, is_gold, is_grass, is_stone, is_vermilion, is_water, is_wool }
+import ./colors {
+  is_autumnal, is_flame, is_frost, is_gold, is_grass, is_stone, is_vermilion, is_water, is_wool,
+}
 import ./onlooker { Onlooker }
 import ./rules/lattice { cells_within, center_of }
 import ./rules/scratch { scratch_in }
@@ -146,4 +148,46 @@ test "landing on sheep ends in a pond, and trying again fills the tank" {
   tab.click("Try again")
   wait(300ms)
   expect tab.is_visible("75 s") and tab.is_visible("Land")
+}
+
+test "an address chooses the moor, and the keys steer, sound the siren, pause and start again" {
+  set_time_limit(15m)
+  tab = Onlooker().tab
+  tab.visit("/?moor=3")
+  wait(300ms)
+  expect tab.is_visible("Mutton Rigg No. 3") and tab.is_visible("Fly it yourself")
+
+  tab.press("left")
+  tab.press("h")
+  wait(2s)
+  expect tab.is_visible("Land") and not tab.is_visible("Fly it yourself")
+  expect tab.is_visible("Siren confirmed. Effect on sheep: none.")
+
+  tab.press("?")
+  wait(3s)
+  expect tab.is_visible("How to land on a sheep farm")
+  tab.click("Carry on")
+  expect tab.is_visible("48 s")
+
+  tab.press("r")
+  wait(300ms)
+  expect tab.is_visible("50 s")
+}
+
+test "the whole moor can be seen, with its trees and gates, and it outlasts a lost GPU" {
+  set_time_limit(15m)
+  var onlooker = Onlooker()
+  onlooker.click(vec2(208, 125))
+  onlooker.tab.click("See the whole moor")
+  onlooker.twin.pull_back = 1
+  onlooker.watch(4s)
+
+  moor = onlooker.twin.mission.moor
+  expect moor.trees.all(tree => is_autumnal(onlooker.color_at(tree)))
+  expect moor.gates.count(gate => is_autumnal(onlooker.color_at(gate.hinge.mix(gate.latch, 0.7))))
+    > moor.gates.size / 2
+
+  onlooker.tab.lose_gpu(missing_for: 1s)
+  wait(2.5s)
+  expect onlooker.tab.is_visible("75 s")
 }

@@ -22,20 +22,38 @@ pub fn Camera.on(mission: Mission) -> Camera {
   booster = mission.booster
   match mission.phase {
     :flying => Camera {
-      center: booster.at - vec2(0, 5 + booster.height * 0.3),
-      span: 70 + sqrt(booster.height) * 12,
+      center: booster.at + booster.velocity * 0.5 - vec2(0, 2 + booster.height * 0.2),
+      span: 68 + sqrt(booster.height) * 14,
     }
     :landed => {
-      // It shows the flock streaming back, and then closes in on the foot that's being scratched on.
+      // It shows the flock streaming back, and then closes in on the foot that's being scratched
+      // on.
       closeness = smoothstep(5, 14, mission.seconds_since_flight())
-      Camera { center: booster.at + vec2(0, -4).mix(vec2(1, -1.5), closeness), span: mix(70, 26, closeness) }
+      Camera {
+        center: booster.at + vec2(0, -4).mix(vec2(1, -1.5), closeness),
+        span: mix(70, 26, closeness),
+      }
     }
     :ditching(_) => Camera { center: booster.at - vec2(0, 4), span: 85 + booster.height }
   }
 }
 
 pub fn Camera.glide(edit self, goal: Camera, seconds: F32) {
-  ease = 1 - exp(-1.1 * seconds)
-  @center = @center.mix(goal.center, ease)
-  @span = mix(@span, goal.span, ease)
+  self = @toward(goal, 1 - exp(-1.1 * seconds))
+}
+
+// As `amount` goes from -1 to 1, the view goes from a close-up, through this one, to the whole
+// moor.
+pub fn Camera.pulled_back(self, amount: F32, aspect: F32) -> Camera {
+  farthest = if amount < 0 {
+    Camera { ..self, span: @span * 0.4 }
+  } else {
+    Camera.whole_moor(aspect)
+  }
+
+  @toward(farthest, amount.abs())
+}
+
+fn Camera.toward(self, other: Camera, share: F32) -> Camera {
+  Camera { center: @center.mix(other.center, share), span: mix(@span, other.span, share) }
 }

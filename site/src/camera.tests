@@ -4,3 +4,9 @@ test "the whole moor fits in a window of any shape, without being stretched" {
   expect (view.size.x / view.size.y).is_near(aspect, 0.001)
   expect (extent / view.size).max_abs_component().is_near(1, 0.001)
 }
+
+test "pulling back runs from a close-up to the whole moor" {
+  near = Camera { center: vec2(100, 50), span: 100 }
+  expect near.pulled_back(-1, 1).span == 40 and near.pulled_back(0, 1) == near
+  expect near.pulled_back(1, 1) == Camera.whole_moor(1)
+}

@@ -16,3 +16,5 @@ pub fn is_vermilion(color: TestColor) -> Bool { color.r > 100 and color.r > colo
 pub fn is_flame(color: TestColor) -> Bool { color.r > 248 and color.r > color.g > color.b }
 
 pub fn is_gold(color: TestColor) -> Bool { color.r > 220 and color.g > 160 and color.b < 110 }
+
+pub fn is_autumnal(color: TestColor) -> Bool { color.r > color.g + 20 and color.r > color.b + 20 }

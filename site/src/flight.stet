@@ -8,6 +8,7 @@ import ./rules/mission { Briefing, Mission }
 
 // A flight opens close enough to see the sheep chew.
 const opening_span: F32 = 62
+const siren_seconds: F32 = 2
 
 pub type Flight {
   pub readonly mission: Mission,
@@ -16,9 +17,11 @@ pub type Flight {
   camera: Camera,
   autopilot: Autopilot,
   unspent_seconds: F32 = tick_seconds / 2,
+  siren_began: F32? = none,
 
   // The window's width over its height.
   pub aspect: F32 = 1.6,
+  pub pull_back: F32 = 0,
 }
 
 // Mission control words things differently on each attempt.
@@ -44,7 +47,24 @@ pub fn Flight.advance(edit self, seconds: F32, by_hand: Controls? = none) {
   }
 
   @radio.watch(@mission)
-  @camera.glide(Camera.on(@mission), seconds)
+  @camera.glide(Camera.on(@mission).pulled_back(@pull_back, @aspect), seconds)
+}
+
+// The camera glides back in from there.
+pub fn Flight.cut_to_whole_moor(edit self) { @camera = Camera.whole_moor(@aspect) }
+
+pub fn Flight.sound_siren(edit self) {
+  // Sirens do nothing.
+  claim identical(@mission, old @mission)
+
+  @siren_began = @mission.seconds()
+  @radio.speak(:siren, @mission)
+}
+
+// From 0 to 1 while the siren is sounding.
+pub fn Flight.siren_progress(self) -> F32? {
+  progress = (@mission.seconds() - try @siren_began) / siren_seconds
+  if progress < 1 { progress } else { none }
 }
 
 pub fn Flight.view(self) -> Camera2d { @camera.view(@aspect) }

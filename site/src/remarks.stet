@@ -14,6 +14,7 @@ pub type Topic =
   | calm_chatter
   | tense_chatter
   | frayed_chatter
+  | siren
   | touchdown
   | surrounded
   | scratch
@@ -49,9 +50,18 @@ pub fn remarks_on(topic: Topic) -> List<Text> {
       "Landing burn. Try not to look delicious.",
       "Braking now. Be advised that you are cooking breakfast.",
     ]
-    :sheep_below => ["Sheep below. Sheep below! SHEEP BELOW.", "That is not ground, booster. That has ears."]
-    :half_tank => ["Half a tank. No cause for alarm. We've shut the alarm in a cupboard.", "Fuel at half. Sheep at full."]
-    :low_tank => ["Fifteen seconds. The flight director is lying on the floor.", "Fifteen seconds. I had a good job at the bank."]
+    :sheep_below => [
+      "Sheep below. Sheep below! SHEEP BELOW.",
+      "That is not ground, booster. That has ears.",
+    ]
+    :half_tank => [
+      "Half a tank. No cause for alarm. We've shut the alarm in a cupboard.",
+      "Fuel at half. Sheep at full.",
+    ]
+    :low_tank => [
+      "Fifteen seconds. The flight director is lying on the floor.",
+      "Fifteen seconds. I had a good job at the bank.",
+    ]
     :fumes => ["FIVE SECONDS. PLEASE. SHOO.", "Five seconds. Tell my family it was sheep."]
     :calm_chatter => [
       "We've rung the farmer. He says they do that.",
@@ -70,14 +80,29 @@ pub fn remarks_on(topic: Topic) -> List<Text> {
       "We went to SPACE this morning.",
       "Baa. Baa? BAA. I'm trying everything.",
     ]
-    :touchdown => ["Touchdown! TOUCHDOWN! People are hugging the printer.", "Contact. Engine off. Nobody is to mention wool again."]
-    :surrounded => ["Recovery can't reach you. They give the reason as sheep.", "Booster, you are now part of the flock."]
+    :siren => [
+      "Siren confirmed. Effect on sheep: none.",
+      "A hundred and forty decibels. We think one swallowed.",
+      "The village has evacuated. The sheep have not.",
+      "Please stop. It comes through our headsets.",
+    ]
+    :touchdown => [
+      "Touchdown! TOUCHDOWN! People are hugging the printer.",
+      "Contact. Engine off. Nobody is to mention wool again.",
+    ]
+    :surrounded => [
+      "Recovery can't reach you. They give the reason as sheep.",
+      "Booster, you are now part of the flock.",
+    ]
     :scratch => [
       "We're seeing a rhythmic load on leg three. Oh. She's having a scratch.",
       "That leg cost four million, and it's getting just the right spot.",
     ]
     :veered => ["Abort, abort. Proceed to the pond.", "Veering off. The pond has been informed."]
     :ran_dry => ["That was the fuel. Next stop, pond.", "Tank's dry. You won't be."]
-    :splash => ["Splashdown. Not one of them looked up.", "We'll call it a water landing. There were no witnesses."]
+    :splash => [
+      "Splashdown. Not one of them looked up.",
+      "We'll call it a water landing. There were no witnesses.",
+    ]
   }
 }

@@ -14,11 +14,14 @@ pub type Pilot = you | mission_control
 pub var has_gpu: Bool? = none
 pub var pilot = Pilot.mission_control
 pub var instruments: Readout? = none
+pub var is_paused = false
 pub live is_landing = @stick.is_landing
 
 var screen: HTMLCanvasElement? = none
 var stick = Stick()
 var attempt = 0
+var pull_back: F32 = 0
+var wants_siren = false
 
 pub fn attach(canvas: HTMLCanvasElement) { @screen = canvas }
 
@@ -33,9 +36,22 @@ pub fn move_on() {
   start(@pilot)
 }
 
+pub fn set_paused(pauses: Bool) {
+  @is_paused = pauses
+  @stick.let_go()
+}
+
+pub fn sound_siren() { @wants_siren = true }
+
+pub fn toggle_overview() {
+  @pull_back = if @pull_back > 0.5 { 0 } else { 1 }
+}
+
+pub fn zoom(wheel: PointerEvent) { @pull_back = (@pull_back + F32(wheel.dy) / 700).clamp(-1, 1) }
+
 // Left to itself, mission control tours the moors.
 task tour {
-  run while @pilot is :mission_control and @instruments?.ending is not none
+  run while @pilot is :mission_control and not @is_paused and @instruments?.ending is not none
 
   await sleep(22s)
   move_on()
@@ -48,6 +64,7 @@ task find_gpu {
     if @has_gpu == true {
       await gpu.lost()
       @has_gpu = none
+      start(@pilot)
     }
 
     await sleep(2s)
@@ -59,6 +76,7 @@ task animate {
   restart on @attempt, atlas.number
 
   var flight = Flight(found.briefing, @attempt)
+  if @pilot is :you { flight.cut_to_whole_moor() }
   var scene = Scene(flight.mission)
   var last_frame = await Window.next_frame()
   loop {
@@ -68,13 +86,18 @@ task animate {
     seconds = F32(min(now - replace(edit last_frame, now), 100.0) / 1000.0)
     graphics.resize_to_display(canvas)
     flight.aspect = F32(canvas.width) / F32(canvas.height)
-    fly(edit flight, seconds)
-    scene.follow(flight.mission, seconds)
+    if not @is_paused {
+      fly(edit flight, seconds)
+      scene.follow(flight.mission, seconds)
+    }
+
     scene.draw(canvas, flight)
   }
 }
 
 fn fly(edit flight: Flight, seconds: F32) {
+  flight.pull_back = @pull_back
+  if replace(edit @wants_siren, false) { flight.sound_siren() }
   by_hand = if @pilot is :you {
     some(@stick.controls(flight.mission.booster, flight.view()))
   } else {
@@ -104,12 +127,17 @@ pub fn release() { @stick.release() }
 pub fn set_key(event: KeyEvent, is_down: Bool) {
   key = key_named(event.key.lower_ascii()) else return
   if is_down and (event.ctrl or event.meta or event.alt) { return }
-  event.prevent_default()
   if is_down { take_over() }
   @stick.set_key(key, is_down)
+
+  // When there's nothing to fly, Space can go back to pressing buttons.
+  if @instruments?.is_flying == true and not @is_paused { event.prevent_default() }
 }
 
-pub fn set_landing(is_landing: Bool) { @stick.set_landing(is_landing) }
+pub fn set_landing(is_landing: Bool) {
+  take_over()
+  @stick.set_landing(is_landing)
+}
 
 // A touch takes the controls in midair, or starts a new flight if mission control's is over.
 fn take_over() {

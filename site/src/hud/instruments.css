@@ -6,3 +6,9 @@ dd { margin: 0; font-size: 1.35rem; font-weight: 650; line-height: 1.2; font-var
 .gauge span { display: block; height: 100%; background: currentColor; transition: width 1s linear; }
 .good { color: var(--grass); }
 .bad { color: var(--alarm); }
+
+@media (max-width: 640px) {
+  .instruments { gap: 0.8rem; }
+  dd { font-size: 1.1rem; }
+  .fuel dd { grid-template-columns: 2.7rem 3rem; }
+}

@@ -54,7 +54,8 @@ pub fn Bodies.rub(edit self, scratch: Scratch, time: F32, seconds: F32) {
     away = (body.aim - scratch.foot).normalize_or_zero()
     (wiggle, ease) = (sin(time * 11), (1 - exp(-25 * seconds)) * (1 - body.pace))
     body.at = body.at.mix(scratch.foot + away + away.perpendicular() * (wiggle * 0.2), ease)
-    body.facing = body.facing.mix(away.rotate(direction(wiggle * -0.35)), ease).normalize() else away
+    body.facing =
+      body.facing.mix(away.rotate(direction(wiggle * -0.35)), ease).normalize() else away
   })
 }
 

@@ -2,13 +2,14 @@
 // booster.
 import gpu
 import graphics { RenderPass }
-import shading { Camera2d, Quad, Rgb, Rgba, Vec2, abs, rgb, sin }
+import shading { Camera2d, Quad, Rgb, Rgba, Vec2, abs, rgb, saturate, sin }
+import ../flight { Flight }
 import ../rules/ditch { Hazard }
 import ../rules/legs { footprint_radius }
 import ../rules/mission { Mission }
 import ../rules/moor { flat_radius }
 import ./dawn { Dawn }
-import ./pose { raised }
+import ./pose { hull_length, raised }
 import ./quads { draw_all }
 
 const gold: Rgb = rgb(2.2, 0.8, 0.03)
@@ -20,13 +21,30 @@ const ink: Rgb = rgb(0.015, 0.02, 0.06)
 // With no radius it's a dot, and with no dashes it's unbroken.
 data Ring { at: Vec2, radius: F32 = 0, width: F32, color: Rgb, dashes: F32 = 0 }
 
-pub fn draw(edit pass: RenderPass, mission: Mission, target: Vec2, dawn: Dawn) {
-  if mission.phase is not :flying { return }
-  marks = gpu.Buffer.of(rings(mission, target, dawn.view))
+pub fn draw(edit pass: RenderPass, flight: Flight, dawn: Dawn) {
+  marks =
+    gpu.Buffer.of(guides(flight.mission, flight.controls.target, dawn.view) + wails(flight, dawn))
   draw_all(edit pass, marks, :alpha, Ring.quad, (at, ring) => ring.color_at(at, dawn))
 }
 
-fn rings(mission: Mission, target: Vec2, view: Camera2d) -> List<Ring> {
+// The siren's sound spreads from the top of the booster.
+fn wails(flight: Flight, dawn: Dawn) -> List<Ring> {
+  progress = flight.siren_progress() else return []
+  List
+    .filled_by(4, k => {
+      age = saturate(progress * 1.9 - F32(k) * 0.3)
+      Ring {
+        at: dawn.rocket.along(hull_length),
+        radius: age * 60,
+        width: age * (1 - age),
+        color: red,
+      }
+    })
+    .filter(ring => ring.width > 0)
+}
+
+fn guides(mission: Mission, target: Vec2, view: Camera2d) -> List<Ring> {
+  if mission.phase is not :flying { return [] }
   width = (view.size.x + view.size.y) / 1150
   (booster, color) = (mission.booster, warning(mission.hazard()))
 

@@ -30,12 +30,15 @@ fn reflection(at: Vec2, pond: Pond, dawn: Dawn) -> Rgb {
   cloud = noise(at * vec2(0.05, 0.16) + vec2(dawn.time * 0.02, ripple * 0.3)) - 0.5
   glow = (pond.center - at).dot(away_from_sun) / pond.radius * 0.45 + cloud * 0.8 + ripple * 0.2
   sky = blue_sky.mix(pink_sky, smoothstep(-0.2, 0.7, glow)).mix(gold_sky, smoothstep(0.35, 1, glow))
-  sky + ice * saturate(rings * 0.5 - 0.1) + firelight * (dawn.rocket.firelight(at) * saturate(0.25 + ripple * 0.4))
+  sky
+    + ice * saturate(rings * 0.5 - 0.1)
+    + firelight * (dawn.rocket.firelight(at) * saturate(0.25 + ripple * 0.4))
 }
 
 // Rings spread from under the flame, or from a booster that's bobbing in the water.
 fn rings_at(at: Vec2, dawn: Dawn) -> F32 {
   distance = (at - dawn.rocket.at).length()
-  stirring = saturate(-dawn.rocket.height / 5 + 0.2) + dawn.rocket.burn * smoothstep(25, 8, dawn.rocket.height)
+  stirring = saturate(-dawn.rocket.height / 5 + 0.2)
+    + dawn.rocket.burn * smoothstep(25, 8, dawn.rocket.height)
   sin(distance * 2 - dawn.time * 4) * exp(-distance / 8) * stirring * 1.2
 }

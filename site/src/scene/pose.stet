@@ -40,7 +40,8 @@ pub fn raised(at: Vec2, height: F32) -> Vec2 { at - vec2(0, height * tilt) }
 
 // The point on the booster's axis that's this many meters above the bottom of its hull.
 pub fn Pose.along(self, meters: F32) -> Vec2 {
-  raised(@at, @height + leg_height + meters) + @tip * ((meters - max(@waterline(), 0)) / hull_length)
+  raised(@at, @height + leg_height + meters)
+    + @tip * ((meters - max(@waterline(), 0)) / hull_length)
 }
 
 // The reverse: x is how far a point is to the right of the axis, and y is how far along it.

@@ -61,7 +61,7 @@ pub fn Scene.draw(self, canvas: HTMLCanvasElement, flight: Flight) {
   picture = frame.render_to_texture(frame.width, frame.height, transparent, (edit pass) => {
     pass.camera = view
     @draw_moor(edit pass, mission, dawn)
-    markers.draw(edit pass, mission, flight.controls.target, dawn)
+    markers.draw(edit pass, flight, dawn)
     rocket.draw(edit pass, pose, dawn)
   })
 

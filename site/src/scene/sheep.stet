@@ -23,13 +23,7 @@ const fleece_size: Vec2 = vec2(0.7, 0.53)
 
 // All the heads come last, so that they show even in a crush.
 pub fn draw(edit pass: RenderPass, flock: gpu.Buffer<Body>, turf: Turf, dawn: Dawn) {
-  draw_all(
-    edit pass,
-    flock,
-    :alpha,
-    fleece_quad,
-    (at, body) => fleece_at(at, body, turf, dawn),
-  )
+  draw_all(edit pass, flock, :alpha, fleece_quad, (at, body) => fleece_at(at, body, turf, dawn))
   draw_all(edit pass, flock, :alpha, head_quad, (at, body) => head_at(at, body, dawn))
 }
 
@@ -111,5 +105,6 @@ fn quiver_at(at: Vec2, body: Body, dawn: Dawn) -> Rgba {
   point = local(body, at)
   arcs = max(abs(abs(point.length() - 0.98) - 0.12) - 0.04, abs(point.x + 0.15) - 0.4)
   halo = smoothstep(2.5, 0.9, point.length()) * 0.85
-  (soot * 0.4).mix(cream * 2, dawn.coverage(arcs)).with_alpha(max(dawn.coverage(arcs), halo) * (1 - body.pace))
+  (soot * 0.4).mix(cream * 2, dawn.coverage(arcs))
+    .with_alpha(max(dawn.coverage(arcs), halo) * (1 - body.pace))
 }

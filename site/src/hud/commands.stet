@@ -1,0 +1,91 @@
+// What can be done with one key or one button, and the help that lists it.
+import icons { Drawing, Icon }
+import widgets/dialog { Dialog }
+import widgets/shortcuts { Command, Listener }
+import widgets/tooltips { Tooltips }
+import ../session
+
+pub table Order | label: Str              | hotkey: Str {
+  land          | "Land, or go around"    | "l"
+  siren         | "Sound the siren"       | "h"
+  overview      | "See the whole moor"    | "m"
+  retry         | "Start this moor again" | "r"
+  next          | "Skip to the next moor" | "n"
+  help          | "How to fly"            | "?"
+}
+
+const commands = Order.all.map(id => Command { id, label: id.label, keys: id.hotkey })
+
+var listener = Listener()
+
+pub fn hear(event: KeyEvent) {
+  if @listener.press(event, commands) is some(order) {
+    if not event.repeat { obey(order) }
+  } else {
+    session.set_key(event, true)
+  }
+}
+
+fn obey(order: Order) {
+  match order {
+    :land => session.set_landing(not session.is_landing)
+    :siren => session.sound_siren()
+    :overview => session.toggle_overview()
+    :retry => session.start(:you)
+    :next => session.move_on()
+    :help => session.set_paused(true)
+  }
+}
+
+pub view Toolbar() {
+  <div class="panel toolbar">
+    <Tool order={:overview} icon={icons.map}/>
+    <Tool order={:retry} icon={icons.rotate_ccw}/>
+    <Tool order={:next} icon={icons.skip_forward}/>
+    <Tool order={:help} icon={icons.info}/>
+  </div>
+  <Tooltips/>
+  if session.is_paused { <Help/> }
+}
+
+view Tool(order: Order, icon: Drawing) {
+  <button
+    class="ghost icon"
+    aria-label={order.label}
+    data-tip={order.label}
+    data-tip-keys={order.hotkey.upper_ascii()}
+    on.click={obey(order)}
+  >
+    <Icon name={icon}/>
+  </button>
+}
+
+pub view Actions() {
+  <div class="panel actions">
+    <small>"Click to fly there. Hold to fly low, and thaw."</small>
+    <button on.click={obey(:siren)}><Icon name={icons.siren}/>"Siren"</button>
+    <button class="primary" on.click={obey(:land)}>
+      if session.is_landing { "Go around" } else { "Land" }
+    </button>
+  </div>
+}
+
+view Help() {
+  <Dialog aria-label="Flying" on.close={session.set_paused(false)}>
+    <div class="stack">
+      <h2>"How to land on a sheep farm"</h2>
+      <ol>
+        <li>"Click a gold ring to fly there. Only those are flat."</li>
+        <li>
+          "Hold to fly low, and drag a long trail of grass out of the ring. The sheep walk to its fresh end, by way of any gates."
+        </li>
+        <li>
+          "Let go, hurry back, and double-click to land. Your own ring turns green over bare, flat ground."
+        </li>
+      </ol>
+      <p>"The arrows or WASD steer too, and Space flies low. The wheel zooms."</p>
+      <shortcuts.Sheet commands={commands}/>
+      <button class="primary" on.click={session.set_paused(false)}>"Carry on"</button>
+    </div>
+  </Dialog>
+}
