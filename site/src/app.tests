@@ -135,6 +135,7 @@ test "landing on sheep ends in a pond, and trying again fills the tank" {
 
   onlooker.land()
   expect tab.is_visible("Go around")
+  tab.click("Turn the sound on or off")
   onlooker.watch(10s)
   expect tab.is_visible("The booster is in a pond")
   expect tab.has_text(css(".notice"), "There was a sheep.")
@@ -158,6 +159,7 @@ test "an address chooses the moor, and the keys steer, sound the siren, pause an
   expect tab.is_visible("Mutton Rigg No. 3") and tab.is_visible("Fly it yourself")
 
   tab.press("left")
+  tab.press("v")
   tab.press("h")
   wait(2s)
   expect tab.is_visible("Land") and not tab.is_visible("Fly it yourself")

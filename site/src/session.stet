@@ -5,6 +5,7 @@ import graphics
 import shading { Vec2, vec2 }
 import ./atlas
 import ./flight { Flight }
+import ./noises
 import ./readout { Readout }
 import ./scene/scene { Scene }
 import ./stick { Stick, key_named }
@@ -41,7 +42,10 @@ pub fn set_paused(pauses: Bool) {
   @stick.let_go()
 }
 
-pub fn sound_siren() { @wants_siren = true }
+pub fn sound_siren() {
+  @wants_siren = true
+  noises.siren()
+}
 
 pub fn toggle_overview() {
   @pull_back = if @pull_back > 0.5 { 0 } else { 1 }
@@ -104,7 +108,10 @@ fn fly(edit flight: Flight, seconds: F32) {
     none
   }
 
+  was_dry = flight.mission.booster.height >= 0
   flight.advance(seconds, by_hand: by_hand)
+  if was_dry and flight.mission.booster.height < 0 { noises.splash() }
+  noises.roar(flight.mission.booster.throttle)
   @instruments = Readout.of(flight)
 }
 

@@ -3,6 +3,7 @@ import icons { Drawing, Icon }
 import widgets/dialog { Dialog }
 import widgets/shortcuts { Command, Listener }
 import widgets/tooltips { Tooltips }
+import ../noises
 import ../session
 
 pub table Order | label: Str              | hotkey: Str {
@@ -11,6 +12,7 @@ pub table Order | label: Str              | hotkey: Str {
   overview      | "See the whole moor"    | "m"
   retry         | "Start this moor again" | "r"
   next          | "Skip to the next moor" | "n"
+  sound | "Turn the sound on or off" | "v"
   help          | "How to fly"            | "?"
 }
 
@@ -33,6 +35,7 @@ fn obey(order: Order) {
     :overview => session.toggle_overview()
     :retry => session.start(:you)
     :next => session.move_on()
+    :sound => noises.toggle()
     :help => session.set_paused(true)
   }
 }
@@ -42,6 +45,7 @@ pub view Toolbar() {
     <Tool order={:overview} icon={icons.map}/>
     <Tool order={:retry} icon={icons.rotate_ccw}/>
     <Tool order={:next} icon={icons.skip_forward}/>
+    <Tool order={:sound} icon={if noises.is_on { icons.volume_2 } else { icons.volume_x }}/>
     <Tool order={:help} icon={icons.info}/>
   </div>
   <Tooltips/>
