@@ -81,13 +81,14 @@ test "mission control lands with the fuel that its rehearsal had left, and goes 
   expect tab.is_visible("Booster, your landing field is nominal, apart from being sheep.")
 
   onlooker.wait(30s)
-  expect tab.is_visible("50 s") and tab.is_visible("Flat")
+  expect tab.is_visible("49 s") and tab.is_visible("Flat")
 
   // The legs are out, with wool between them.
   onlooker.watch(14s)
   foot = scratch_in(onlooker.twin.mission)?.foot else panic("nobody is scratching")
   expect is_stone(onlooker.color_at(foot))
-  expect onlooker.redness_around(onlooker.twin.mission.booster.at + vec2(0.5, 4)) > 140
+  in_front = cells_within(onlooker.twin.mission.booster.at + vec2(0, 5), 2.5).map(center_of)
+  expect in_front.count(place => is_wool(onlooker.color_at(place))) > in_front.size / 2
   expect tab.has_text(css(".radio"), "She's having a scratch.")
 
   wait(7s)
@@ -115,7 +116,7 @@ test "a person can lead the sheep out of a fold, and land in it" {
   onlooker.wait(11s)
   expect tab.is_visible("The booster has landed")
   expect tab.texts(css(".notice dd"))
-    == ["{onlooker.twin.mission.booster.seconds_of_fuel()} s", "50 s", "0", "0"]
+    == ["{onlooker.twin.mission.booster.seconds_of_fuel()} s", "49 s", "0", "0"]
 
   tab.click("Next moor")
   wait(300ms)

@@ -6,7 +6,7 @@ data Speaker { context: AudioContext, engine: GainNode }
 
 var speaker: Speaker? = none
 
-pub live is_on = @speaker is some(_)
+pub live is_on = @speaker is not none
 
 pub fn toggle() {
   if @speaker.take() is some(playing) {
@@ -52,7 +52,9 @@ pub fn splash() {
   swell(context, hiss(context, 1800, seconds: 2.0), 0.5, 2)
 }
 
-pub fn siren() { cry(Cry { pitch: 720, warble: 220, warbles_per_second: 1.5, loudness: 0.2, seconds: 2 }) }
+pub fn siren() {
+  cry(Cry { pitch: 720, warble: 220, warbles_per_second: 1.5, loudness: 0.2, seconds: 2 })
+}
 
 task bleat {
   run while @is_on

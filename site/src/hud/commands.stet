@@ -6,14 +6,14 @@ import widgets/tooltips { Tooltips }
 import ../noises
 import ../session
 
-pub table Order | label: Str              | hotkey: Str {
-  land          | "Land, or go around"    | "l"
-  siren         | "Sound the siren"       | "h"
-  overview      | "See the whole moor"    | "m"
-  retry         | "Start this moor again" | "r"
-  next          | "Skip to the next moor" | "n"
-  sound | "Turn the sound on or off" | "v"
-  help          | "How to fly"            | "?"
+pub table Order | label: Str                 | hotkey: Str {
+  land          | "Land, or go around"       | "l"
+  siren         | "Sound the siren"          | "h"
+  overview      | "See the whole moor"       | "m"
+  retry         | "Start this moor again"    | "r"
+  next          | "Skip to the next moor"    | "n"
+  sound         | "Turn the sound on or off" | "v"
+  help          | "How to fly"               | "?"
 }
 
 const commands = Order.all.map(id => Command { id, label: id.label, keys: id.hotkey })

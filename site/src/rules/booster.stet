@@ -58,7 +58,7 @@ fn Booster.wanted_climb(self, mode: Mode) -> F32 {
   match mode {
     :cruise => clamp((cruise_height - @height) * 1.2, -24, 16)
     :skim => clamp((skim_height - @height) * 2, -24, 16)
-    :land => -0.9 - min(@height * 1.1, sqrt(@height * 20))
+    :land => -1.1 - min(@height * 1.2, sqrt(@height * 20))
   }
 }
 

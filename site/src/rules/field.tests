@@ -44,7 +44,7 @@ test "sheep pack onto a patch of grass, and spread out again once it's gone" {
 }
 
 test "a trail draws the sheep out of a fold, through its gate" {
-  moor = lay_out(1)
+  moor = lay_out(1, 2)
   fold = moor.flats[0]
   var field = Field(moor)
   expect field.sheep_within(fold.center, 14) > 300

@@ -7,8 +7,9 @@ import ./moor { Flat, Gate, Moor, Pond, boundary_distance, fold_radius }
 
 const stone_spacing: F32 = 0.6
 const gate_width: F32 = 13
+const shortest_wall: F32 = 4
 
-pub fn lay_out(seed: u32) -> Moor {
+pub fn lay_out(seed: u32, fold_count: Int) -> Moor {
   var rng = random.new(seed)
   var moor = Moor { seed, wind: direction(between(edit rng, 0, tau)) * between(edit rng, 0.6, 2) }
 
@@ -20,8 +21,8 @@ pub fn lay_out(seed: u32) -> Moor {
     }
   }
 
-  fold_count = 1 + rng.below(2)
-  for k in 0..4 {
+  flat_count = 4 + rng.below(2)
+  for k in 0..flat_count {
     center = find_room(edit rng, moor, fold_radius + 8) else continue
     inland = (extent / 2 - center).normalize() else vec2(1, 0)
     facing = inland.rotate(direction(between(edit rng, -0.6, 0.6)))
@@ -91,9 +92,12 @@ fn build_wall(edit moor: Moor, from: Vec2, to: Vec2, gate_count: Int) {
   half_gap = (gate_width / stone_spacing / 2).to_int_clamped()
   for stretch in line.chunks(stone_count.ceil_div(gate_count)) {
     (left, right) = (stretch.size / 2 - half_gap, stretch.size / 2 + half_gap)
-    stones = (stretch[..left + 1] + stretch[right..]).filter(stone => room_at(moor, stone) > 0)
-    moor.stones.extend(stones)
-    if min(room_at(moor, stretch[left]), room_at(moor, stretch[right])) > 4 {
+    for side in [stretch[..left + 1], stretch[right..]] {
+      stones = side.filter(stone => room_at(moor, stone) > 0)
+      if F32(stones.size) * stone_spacing >= shortest_wall { moor.stones.extend(stones) }
+    }
+
+    if min(room_at(moor, stretch[left]), room_at(moor, stretch[right])) > shortest_wall * 1.5 {
       hang_gates(edit moor, stretch[left], stretch[right])
     }
   }

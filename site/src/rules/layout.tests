@@ -18,12 +18,12 @@ fn reachable(open: [Cell], start: Cell) -> List<Bool> {
 }
 
 test "a seed always gives the same moor, and another seed gives another" {
-  expect lay_out(3) == lay_out(3)
-  expect lay_out(3).ponds != lay_out(4).ponds
+  expect lay_out(3, 2) == lay_out(3, 2)
+  expect lay_out(3, 2).ponds != lay_out(4, 2).ponds
 }
 
 test "a moor has a pond, unobstructed flats, and about two cells for each sheep" (seed: u32) {
-  moor = lay_out(seed)
+  moor = lay_out(seed, 2)
   expect moor.ponds.size >= 3 and moor.flats.size >= 2
 
   is_reached = reachable(moor.open_cells(), cell_at(moor.flats[0].center))
@@ -34,7 +34,7 @@ test "a moor has a pond, unobstructed flats, and about two cells for each sheep"
 }
 
 test "no open cell is in the water or outside the boundary" {
-  moor = lay_out(1)
+  moor = lay_out(1, 2)
   for cell in moor.open_cells() {
     expect boundary_distance(center_of(cell)) < 0
     expect moor.ponds.all(pond => pond.shore_distance(center_of(cell)) > 0)
@@ -42,7 +42,7 @@ test "no open cell is in the water or outside the boundary" {
 }
 
 test "the only way out of a fold is its gate" {
-  moor = lay_out(each(u32(1), u32(2), u32(3)))
+  moor = lay_out(each(u32(1), u32(2), u32(3)), 2)
   fold = moor.flats[0]
   gateway = cells_within(fold.center + fold.facing * fold_radius, 7)
   is_reached =

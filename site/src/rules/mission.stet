@@ -12,7 +12,7 @@ import ./moor { Moor }
 pub const decision_height: F32 = 2
 
 // Everything that a mission starts from.
-pub data Briefing { seed: u32, seconds_of_fuel: u8 }
+pub data Briefing { seed: u32, seconds_of_fuel: u8, folds: u8 = 2 }
 
 pub type Phase = flying | landed | ditching(Ditch)
 
@@ -30,7 +30,7 @@ pub type Mission {
   claim if @phase is :ditching(ditch) { ditch.from.fuel == @booster.fuel }
 
 pub fn Mission.new(briefing: Briefing) -> Mission {
-  moor = lay_out(briefing.seed)
+  moor = lay_out(briefing.seed, briefing.folds)
   fuel = Int(briefing.seconds_of_fuel) * fuel_per_second
   Mission {
     field: Field(moor),

@@ -2,8 +2,9 @@ import ./booster { Mode }
 import ./lattice { cell_at, center_of }
 import ./scratch { scratch_in }
 
-fn first_mission(seconds_of_fuel: u8 = 60) -> Mission {
-  Mission(Briefing { seed: 1, seconds_of_fuel })
+// On this moor, nothing dams a straight trail out of the first fold.
+fn new_mission(seconds_of_fuel: u8 = 60) -> Mission {
+  Mission(Briefing { seed: 2, seconds_of_fuel })
 }
 
 fn Mission.hold(edit self, mode: Mode, target: Vec2, seconds: Int) {
@@ -21,14 +22,14 @@ fn Mission.empty_the_fold(edit self) -> Vec2 {
 }
 
 test "sheep ignore a booster that's too high to thaw anything" {
-  var buzzed = first_mission(), left_alone = Field(lay_out(1))
+  var buzzed = new_mission(), left_alone = Field(lay_out(2, 2))
   buzzed.hold(:cruise, vec2(100, 100), 5)
   for _ in 0..5 * 60 { left_alone.step() }
   expect buzzed.field == left_alone
 }
 
 test "a low pass leaves a stripe of grass" {
-  var mission = first_mission()
+  var mission = new_mission()
   mission.hold(:skim, extent / 2 + vec2(0, 60), 6)
   grass_at = [vec2(0, 30), vec2(10, 30), vec2(0, -10)].map(
     offset => mission.field.pasture.grass_in(cell_at(extent / 2 + offset))
@@ -37,7 +38,7 @@ test "a low pass leaves a stripe of grass" {
 }
 
 test "coming down over sheep ends in the nearest pond, without ever dipping among them" {
-  var mission = first_mission()
+  var mission = new_mission()
   pond = mission.moor.pond_nearest(extent / 2)
   for _ in 0..15 * 60 {
     mission.step(Controls { target: extent / 2, mode: :land })
@@ -49,7 +50,7 @@ test "coming down over sheep ends in the nearest pond, without ever dipping amon
 }
 
 test "a place with no sheep won't do unless it's flat" {
-  var mission = first_mission()
+  var mission = new_mission()
   pond = mission.moor.pond_nearest(extent / 2).center
   mission.hold(:cruise, pond, 8)
   mission.hold(:land, pond, 6)
@@ -57,7 +58,7 @@ test "a place with no sheep won't do unless it's flat" {
 }
 
 test "a dry tank ends in a pond" {
-  var mission = first_mission(seconds_of_fuel: 3)
+  var mission = new_mission(seconds_of_fuel: 3)
   mission.hold(:cruise, extent / 2, 2)
   expect mission.phase is :flying
   mission.hold(:cruise, extent / 2, 1)
@@ -65,7 +66,7 @@ test "a dry tank ends in a pond" {
 }
 
 test "a landing makes the tastiest patch on the hill, and the flock closes around the legs" {
-  var mission = first_mission()
+  var mission = new_mission()
   spot = mission.empty_the_fold()
   mission.hold(:land, spot, 6)
   expect mission.phase is :landed
@@ -80,7 +81,7 @@ test "a landing makes the tastiest patch on the hill, and the flock closes aroun
 }
 
 test "once the flock has come back, one has a scratch on a foot" {
-  var mission = first_mission()
+  var mission = new_mission()
   expect scratch_in(mission) is none
 
   spot = mission.empty_the_fold()
@@ -91,7 +92,7 @@ test "once the flock has come back, one has a scratch on a foot" {
 }
 
 test "dawdling low over a bare spot brings the sheep back" {
-  var mission = first_mission()
+  var mission = new_mission()
   spot = mission.empty_the_fold()
   expect mission.hazard() is none
   mission.hold(:skim, spot, 9)

@@ -3,7 +3,7 @@
 import ./autopilot { Autopilot }
 import ./mission { Briefing, Mission }
 
-const seeds_per_moor = 8
+const seeds_per_moor = 16
 
 // A person isn't as tidy as an autopilot, so a rehearsal has to leave this many seconds of fuel.
 const least_to_spare = 10
@@ -22,7 +22,8 @@ pub fn survey(number: MoorNumber) -> Survey {
 
   for k in 0..seeds_per_moor {
     seed = home.seed +% (number - 1) *% seeds_per_moor +% u32(k)
-    if try_out(Briefing { seed, seconds_of_fuel: ration(number) }) is some(found) { return found }
+    briefing = Briefing { seed, seconds_of_fuel: ration(number), folds: folds_on(number) }
+    if try_out(briefing) is some(found) { return found }
   }
 
   try_out(home) else panic("the home moor can be landed on")
@@ -33,8 +34,12 @@ table ration(number: MoorNumber) -> u8 {
   1     => 75
   2     => 60
   3..=5 => 50
-  else  => 45
+  6..=8 => 45
+  else  => 40
 }
+
+// A fold's wall keeps the sheep off while a booster brakes, so moors with fewer are harder.
+fn folds_on(number: MoorNumber) -> u8 { u8(2 - (number - 1) % 3) }
 
 fn try_out(briefing: Briefing) -> Survey? {
   flown = rehearse(briefing)
