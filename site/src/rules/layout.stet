@@ -93,7 +93,7 @@ fn build_wall(edit moor: Moor, from: Vec2, to: Vec2, gate_count: Int) {
   for stretch in line.chunks(stone_count.ceil_div(gate_count)) {
     (left, right) = (stretch.size / 2 - half_gap, stretch.size / 2 + half_gap)
     for side in [stretch[..left + 1], stretch[right..]] {
-      stones = side.filter(stone => room_at(moor, stone) > 0)
+      stones = side.filter(stone => room_at(moor, stone) > 1)
       if F32(stones.size) * stone_spacing >= shortest_wall { moor.stones.extend(stones) }
     }
 

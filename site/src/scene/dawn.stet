@@ -4,8 +4,8 @@ import shading { Camera2d, Rgb, Vec2, rgb, saturate }
 import ./land { Land, away_from_sun }
 import ./pose { Pose }
 
-pub const skylight: Rgb = rgb(0.29, 0.37, 0.6)
-pub const sunlight: Rgb = rgb(1.6, 0.98, 0.34)
+pub const skylight: Rgb = rgb(0.3, 0.37, 0.62)
+pub const sunlight: Rgb = rgb(1.9, 1.1, 0.3)
 pub const firelight: Rgb = rgb(3.2, 0.75, 0.02)
 
 // `pixel` is the width of one of the screen's pixels, in meters.
@@ -26,7 +26,7 @@ pub fn Dawn.light_on_top(self, at: Vec2, bulge: Vec2) -> Rgb { @light_on_dome(at
 
 fn Dawn.light_on_dome(self, at: Vec2, bulge: Vec2, shade: F32) -> Rgb {
   catches = saturate(0.62 - bulge.dot(away_from_sun) * 0.62) * (1 - shade)
-  @light(at, catches) * (1.05 - min(bulge.length_squared(), 1) * 0.25 - shade * 0.15)
+  @light(at, catches) * (1.05 - min(bulge.length_squared(), 1) * 0.25 - shade * 0.25)
 }
 
 fn Dawn.shade_at(self, at: Vec2) -> Vec2 {

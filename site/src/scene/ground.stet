@@ -1,5 +1,5 @@
 // The ground, frosty or green.
-import shading { Rgb, Vec2, floor, fract, noise, rgb, saturate, sin, smoothstep, vec2 }
+import shading { Rgb, Vec2, floor, fract, mix, noise, rgb, saturate, sin, smoothstep, vec2 }
 import ./dawn { Dawn, sunlight }
 import ./land { away_from_sun }
 import ./turf { Turf }
@@ -18,7 +18,7 @@ pub fn color_at(at: Vec2, turf: Turf, dawn: Dawn) -> Rgb {
   facing_sun = 0.8 + (tussock_at(at + away_from_sun * 0.3) - tussock) * 3 * roughness
   blades = (noise(at.rotate(away_from_sun) * 6) - 0.5) * dawn.detail(0.17)
 
-  rime = saturate(terrain.frost + blades * 0.6 + terrain.flatness * 0.6)
+  rime = saturate(terrain.frost + blades * 0.6 + mix(tussock - 0.5, 0.6, terrain.flatness))
   frozen =
     sedge.mix(hoarfrost, rime).mix(heather, terrain.heather * saturate(0.3 + tussock - blades))
 

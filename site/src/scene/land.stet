@@ -54,12 +54,12 @@ fn texel_at(point: Vec2, shift: Vec2, flats: [Vec2]) -> Rgba {
   rgba(sunshine, heather, smoothstep(0.8, -0.8, from_flat), frost)
 }
 
-// The sun is so low that it reaches only the slopes that face it.
+// The sun is so low that it hardly reaches the slopes that face away from it.
 fn sunshine_at(point: Vec2) -> F32 {
-  smoothstep(-0.2, 0.16, height_at(point + away_from_sun) - height_at(point))
+  mix(0.13, 1, smoothstep(-0.15, 0.17, height_at(point + away_from_sun) - height_at(point)))
 }
 
 fn height_at(point: Vec2) -> F32 {
   turned = point.rotate(vec2(0.8, 0.6))
-  noise(turned * 0.011) * 26 + noise(point * 0.027) * 6.5 + noise(turned * 0.08) * 0.8
+  noise(turned * 0.011) * 19 + noise(point * 0.027) * 7.5 + noise(turned * 0.08) * 0.8
 }

@@ -14,7 +14,7 @@ import ./quads { draw_all }
 
 const gold: Rgb = rgb(2.2, 0.8, 0.03)
 const red: Rgb = rgb(1.5, 0.05, 0.05)
-const mint: Rgb = rgb(0.3, 2.4, 1.3)
+const mint: Rgb = rgb(0.22, 2.4, 0.5)
 const chalk: Rgb = rgb(2, 2, 2)
 const ink: Rgb = rgb(0.015, 0.02, 0.06)
 

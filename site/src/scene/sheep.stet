@@ -2,10 +2,10 @@
 import gpu
 import graphics { RenderPass }
 import shading {
-  Quad, Rgb, Rgba, Vec2, abs, direction, fract, noise, rgb, saturate, sin, smoothstep, vec2,
+  Quad, Rgb, Rgba, Vec2, abs, direction, fract, mix, noise, rgb, saturate, sin, smoothstep, vec2,
 }
 import ./bodies { Body }
-import ./dawn { Dawn }
+import ./dawn { Dawn, skylight }
 import ./quads { draw_all }
 import ./shadows { Shadow }
 import ./shapes { oval }
@@ -61,7 +61,8 @@ fn fleece_at(at: Vec2, body: Body, turf: Turf, dawn: Dawn) -> Rgba {
   lit = wool_at(point, body) * (1 + curls * 0.25) * dawn.light_on_sheep(at, bulge)
 
   // Grass throws its color up onto the wool, so that a trail shows even when it's solid sheep.
-  glow = saturate(turf.at(at).lushness * 1.7) * (0.2 + saturate(from_middle).powi(3) * 0.7)
+  glow = saturate(turf.at(at).lushness * 1.7)
+    * mix(0.5 - dawn.detail(0.08) * 0.35, 0.9, saturate(from_middle).powi(3))
   lit.mix(lit * grass_glow, glow).with_alpha(dawn.coverage((from_middle - 1) * fleece_size.y))
 }
 
@@ -105,6 +106,6 @@ fn quiver_at(at: Vec2, body: Body, dawn: Dawn) -> Rgba {
   point = local(body, at)
   arcs = max(abs(abs(point.length() - 0.98) - 0.12) - 0.04, abs(point.x + 0.15) - 0.4)
   halo = smoothstep(2.5, 0.9, point.length()) * 0.85
-  (soot * 0.4).mix(cream * 2, dawn.coverage(arcs))
+  (skylight * 0.1).mix(cream * 2, dawn.coverage(arcs))
     .with_alpha(max(dawn.coverage(arcs), halo) * (1 - body.pace))
 }

@@ -26,7 +26,7 @@ fn source_in(mission: Mission) -> Source? {
   match mission.phase {
     :flying => {
       heat = F32(booster.warmth()) / sweetest * F32(booster.throttle)
-      Source { at: booster.at, per_second: heat * 1.3, speed: 22, size: 3.6, thickness: 0.4 }
+      Source { at: booster.at, per_second: heat * 1.3, speed: 22, size: 5.5, thickness: 0.24 }
     }
     :ditching(ditch) => {
       afloat = mission.seconds_since_flight() - ditch.flight_seconds()
@@ -76,6 +76,6 @@ fn Puff.quad(self) -> Quad { Quad.square(@at, @radius()) }
 fn Puff.color_at(self, at: Vec2, dawn: Dawn) -> Rgba {
   bulge = (at - @at) / @radius()
   billow = bulge.length() + noise(bulge * 2.5 + @size * 40 + @age) * 0.3
-  fading = smoothstep(1, 0.25, @age) * smoothstep(1, 0.55, billow)
+  fading = smoothstep(1, 0.25, @age) * smoothstep(1, 0.2 + @thickness * 0.4, billow)
   (dawn.light_on_top(at, bulge) * 1.2).with_alpha(@thickness * fading)
 }

@@ -1,5 +1,5 @@
 // Rowans that have kept their autumn leaves.
-import shading { Quad, Rgb, Rgba, Vec2, direction, noise, random, rgb, sin, sqrt }
+import shading { Quad, Rgb, Rgba, Vec2, direction, noise, random, rgb, saturate, sin, sqrt }
 import ../rules/moor { Moor }
 import ./dawn { Dawn }
 import ./shadows { Shadow }
@@ -11,7 +11,7 @@ const crown_radius: F32 = 3.2
 const golden_angle: F32 = 2.4
 
 const russet: Rgb = rgb(0.22, 0.05, 0.035)
-const amber: Rgb = rgb(0.62, 0.24, 0.05)
+const amber: Rgb = rgb(0.7, 0.3, 0.05)
 
 // `height` runs from 0 at the edge of the crown to 1 at its top.
 pub data Bough { trunk: Vec2, at: Vec2, radius: F32, height: F32 }
@@ -36,8 +36,8 @@ pub fn Bough.quad(self) -> Quad { Quad.square(@at, @radius * 1.5) }
 pub fn Bough.color_at(self, at: Vec2, dawn: Dawn) -> Rgba {
   leaves = noise(at * 3.2 + @at * 7 + sin(dawn.time * 1.3 + @at.x) * 0.2)
   bulge = (at - @at) / (@radius * (0.7 + leaves * 0.6))
-  light = dawn.light_on_top(at, bulge * 0.5 + (at - @trunk) / crown_radius * 0.45)
-  (russet.mix(amber, @height * 0.6 + leaves * 0.4) * light).with_alpha(
+  light = dawn.light_on_top(at, bulge * 0.8 + (at - @trunk) / crown_radius * 0.4)
+  (russet.mix(amber, saturate(@height * 0.5 + leaves - bulge.length() * 0.45)) * light).with_alpha(
     dawn.coverage((bulge.length() - 1) * @radius)
   )
 }

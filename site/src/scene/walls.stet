@@ -1,27 +1,31 @@
 // Dry stone walls, and the wooden gates that stand open in them.
-import shading { Quad, Rgb, Rgba, Vec2, abs, direction, noise, random, rgb, sin, smoothstep }
+import shading {
+  Quad, Rgb, Rgba, Vec2, abs, direction, noise, random, rgb, sin, smoothstep, sqrt, vec2,
+}
 import ../rules/moor { Gate, Moor, stone_radius }
 import ./dawn { Dawn }
 import ./shadows { Shadow }
 
 const slate: Rgb = rgb(0.07, 0.085, 0.13)
-const lichen: Rgb = rgb(0.26, 0.3, 0.36)
+const frosted: Rgb = rgb(0.25, 0.3, 0.4)
 const timber: Rgb = rgb(0.42, 0.13, 0.06)
 
-pub data Stone { at: Vec2, radius: F32, color: Rgb }
+// `grain` is the way that it's turned.
+pub data Stone { at: Vec2, grain: Vec2, radius: F32, color: Rgb }
 
-// Big footings, with smaller stones on top of them, and a tall post on each side of a gate.
+// Dark footings, with two rows of smaller stones on top of them, and a tall post for each gate.
 pub fn stones_of(moor: Moor) -> List<Stone> {
-  var stones = moor.stones.map(at => Stone { at, radius: stone_radius * 0.85, color: slate * 0.6 })
-  for k, at in moor.stones {
-    stones.push(Stone {
-      at: at + direction(F32(k) * 2.4) * 0.42,
-      radius: 0.45 + random(k) * 0.2,
-      color: slate.mix(lichen, random(-k).powi(2)),
-    })
+  var stones = moor.stones.map(at => stone(at, stone_radius * 0.9, slate * 0.7))
+  for k, at in moor.stones + moor.stones {
+    weathered = slate.mix(frosted, 0.15 + random(-k).powi(2) * 0.85)
+    stones.push(stone(at + direction(F32(k) * 2.4) * 0.6, 0.42 + random(k) * 0.22, weathered))
   }
 
-  stones + moor.gates.map(gate => Stone { at: gate.hinge, radius: stone_radius, color: lichen })
+  stones + moor.gates.map(gate => stone(gate.hinge, 0.95, frosted))
+}
+
+fn stone(at: Vec2, radius: F32, color: Rgb) -> Stone {
+  Stone { at, grain: direction(at.x * 7 + at.y * 5), radius, color }
 }
 
 pub fn shadows_of(moor: Moor) -> List<Shadow> {
@@ -31,9 +35,14 @@ pub fn shadows_of(moor: Moor) -> List<Shadow> {
 
 pub fn Stone.quad(self) -> Quad { Quad.square(@at, @radius * 1.3) }
 
+// A slab with rounded corners, a flat top and a beveled edge.
 pub fn Stone.color_at(self, at: Vec2, dawn: Dawn) -> Rgba {
-  bulge = (at - @at) / (@radius * (0.8 + noise(at * 2.5 + @at * 9) * 0.4))
-  (@color * dawn.light_on_top(at, bulge)).with_alpha(dawn.coverage((bulge.length() - 1) * @radius))
+  point = (at - @at).rotate(@grain) / (vec2(1, 0.75) * @radius)
+  grit = noise(at * 4) - 0.5
+  from_middle = sqrt((point * point).length()) + grit * 0.2
+  bevel = (at - @at).normalize_or_zero() * smoothstep(0.55, 0.9, from_middle)
+  lit = @color * (1 + grit * 0.4) * dawn.light_on_top(at, bevel)
+  lit.with_alpha(dawn.coverage((from_middle - 1) * @radius))
 }
 
 pub fn gate_quad(gate: Gate) -> Quad { Quad.stroke(gate.hinge, gate.latch, 0.5) }
