@@ -32,6 +32,10 @@ pub type Field {
 }
 
 pub fn Field.new(moor: Moor) -> Field {
+  claim every cell in 0..cell_count {
+    result.flock.occupants[cell] == :barred or moor.open_cells().has(cell)
+  }
+
   flock = Flock.turn_out(scattered(moor.open_cells(), moor.seed))
     else panic("a moor has room for twice as many sheep")
 
@@ -47,8 +51,12 @@ pub fn Field.new(moor: Moor) -> Field {
 
 // Puts first one cell for each sheep, chosen evenly from all over the moor, but in no pattern.
 fn scattered(open: [Cell], seed: u32) -> List<Cell> {
+  claim every cell in result { open.has(cell) }
+
   var rng = random.new(seed), chosen = List<Cell>()
   for sheep in 0..head_count {
+    invariant every cell in chosen { open.has(cell) }
+
     (first, next) = (sheep * open.size / head_count, (sheep + 1) * open.size / head_count)
     chosen.push(open[first + rng.below(next - first)])
   }

@@ -42,6 +42,7 @@ pub fn Mission.new(briefing: Briefing) -> Mission {
 pub fn Mission.step(edit self, controls: Controls) {
   claim @field.flock.keeps_bars_of(old @field.flock)
   claim @booster.fuel <= old @booster.fuel
+  claim if old @phase is :flying { @booster.fuel == old @booster.fuel - @booster.throttle }
   claim if old @phase is not :flying { identical(@phase, old @phase) }
 
   // It touches down only on flat ground, with no sheep anywhere between its feet.

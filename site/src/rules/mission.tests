@@ -98,3 +98,19 @@ test "dawdling low over a bare spot brings the sheep back" {
   mission.hold(:skim, spot, 9)
   expect mission.hazard() == :sheep
 }
+
+data Whim { mode: Mode, east: u8, south: u8 }
+
+test "however it's flown, the booster is never down among sheep" (whims: [Whim; 3]) {
+  var mission = new_mission(seconds_of_fuel: 5)
+  for tick in 0..10 * 60 {
+    whim = whims[min(tick / 45, 2)]
+    mission.step(Controls {
+      target: vec2(F32(whim.east), F32(whim.south)) / 255 * extent,
+      mode: whim.mode,
+    })
+
+    is_clear = mission.sheep_within(mission.booster.at, footprint_radius) == 0
+    expect mission.booster.height > 0 or is_clear
+  }
+}

@@ -12,18 +12,25 @@ const fade_along_trail = 10
 pub type Scent = List<i16> where it.size == cell_count
 
 pub fn scent_of(pasture: Pasture, flock: Flock) -> Scent {
+  // With no grass, there's nothing to smell.
+  claim if pasture.tufts.is_empty() {
+    every strength in result { strength == 0 }
+  }
+
   noticed = spread(pasture, fade_across_frost, cell => flock.occupants[cell] is not :barred)
   spread(pasture, fade_along_trail, cell => noticed[cell] > 0)
 }
 
 // Floods outward from every tuft. The strongest waves go first, so each cell is settled only once.
 fn spread(pasture: Pasture, fade: Int, can_enter: fn(Cell) -> Bool) -> Scent {
+  var scent = List.filled(cell_count, i16(0))
+  if pasture.tufts.is_empty() { return scent }
+
   var waves = List.filled(sweetest / fade + 1, List<Cell>())
   for cell, tuft in pasture.tufts {
     if can_enter(cell) { waves[tuft.grass / fade].push(cell) }
   }
 
-  var scent = List.filled(cell_count, i16(0))
   for strength in reverse 1..waves.size {
     for cell in replace(edit waves[strength], []) {
       if scent[cell] > 0 { continue }
