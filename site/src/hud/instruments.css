@@ -3,7 +3,7 @@ dt { font-size: 0.68rem; letter-spacing: 0.08em; text-transform: uppercase; colo
 dd { margin: 0; font-size: 1.35rem; font-weight: 650; line-height: 1.2; font-variant-numeric: tabular-nums; }
 .fuel dd { display: grid; grid-template-columns: 3.5rem 5.5rem; align-items: center; }
 .gauge { height: 0.55rem; border-radius: 1rem; overflow: hidden; background: #ffffff26; }
-.gauge span { display: block; height: 100%; background: currentColor; transition: width 1s linear; }
+.gauge span { display: block; height: 100%; background: currentColor; }
 .good { color: var(--grass); }
 .bad { color: var(--alarm); }
 

@@ -46,11 +46,14 @@ pub fn Autopilot.steer(edit self, mission: Mission) -> Controls {
 
 fn Autopilot.next_job(self, mission: Mission) -> Job {
   booster = mission.booster
+
+  // Looking for a bare spot takes longer than moving all of the sheep does.
+  is_time_to_look = mission.field.tick % 12 == 0
   match @job {
     :approach if booster.height < skim_height + 2 => :paint(0)
     :paint(meters) if meters >= trail_meters => :come_back
     :paint(meters) if (booster.at - @trail(meters)).length() < 13 => :paint(meters + 1)
-    :come_back if (booster.at - @flat.center).length() < 8 => {
+    :come_back if is_time_to_look and (booster.at - @flat.center).length() < 8 => {
       if @bare_spot(mission) is some(spot) { :drop(spot) } else { :come_back }
     }
     else => @job
