@@ -13,7 +13,7 @@
 
 html, body { height: 100%; overflow: hidden; background: linear-gradient(70deg, #3c4680, #8a86b4 60%, #f0c0a4); }
 
-canvas { position: fixed; inset: 0; width: 100%; height: 100%; touch-action: none; cursor: crosshair; }
+canvas { position: fixed; inset: 0; width: 100%; height: 100%; touch-action: none; user-select: none; cursor: crosshair; }
 
 /* Everything else floats over the canvas, and only its buttons take the pointer. */
 .hud {
@@ -67,6 +67,17 @@ canvas { position: fixed; inset: 0; width: 100%; height: 100%; touch-action: non
 .actions { grid-area: actions; place-self: end; display: grid; grid-template-columns: auto 1fr; gap: 0.5rem; padding: 0.6rem; }
 .actions small { grid-column: span 2; text-align: center; }
 .actions button { min-height: 2.9rem; font-size: 1.05rem; }
+
+/* In a small window, a notice would cover the booster. */
+@media (max-width: 1050px) {
+  .notice { max-width: 19.5rem; gap: 0.45rem; padding: 0.8rem; font-size: 0.8rem; }
+  .notice :is(h1, h2) { font-size: 1.25rem; }
+}
+
+@media (max-height: 480px) {
+  .notice p { display: none; }
+  .radio { font-size: 0.95rem; }
+}
 
 @media (max-width: 640px) {
   .hud {

@@ -194,3 +194,18 @@ test "the whole moor can be seen, with its trees and gates, and it outlasts a lo
   wait(2.5s)
   expect onlooker.tab.is_visible("75 s")
 }
+
+test "holding the pointer down thaws grass, and a double click lands" {
+  set_time_limit(15m)
+  tab = Onlooker().tab
+  tab.point_at(css("canvas"), 420.0, 200.0)
+  tab.pointer_down()
+  tab.point_at(css("canvas"), 500.0, 100.0)
+  wait(9s)
+  tab.pointer_up()
+  expect tab.is_visible("That's grass. You have made grass. With a rocket.")
+    and tab.is_visible("Land")
+
+  tab.double_click(css("canvas"))
+  expect tab.is_visible("Go around")
+}
