@@ -39,7 +39,7 @@ The moor is a honeycomb of cells a meter apart. A cell is *barred* if it has wat
 
 **After touchdown, the flock closes around the legs, and one has a scratch.** This is only tested, as is the braking flame making the tastiest patch.
 
-Nothing that's drawn is proved. A sheep's drawn body trails its cell as it walks, and leans away from its neighbors. The page's tests look in the picture for sheep, frost, grass, walls, gates, trees, ponds, the rings, and the booster with its flame, legs and shadow. They play the sounds, but can't hear them.
+Nothing that's drawn is proved. A sheep's drawn body trails its cell as it walks, and leans away from its neighbors. The page's tests look in the picture for sheep and their heads, the scratch, frost, grass, walls, gates, trees, ponds, the splash, the rings, the siren, and the booster with its flame, legs and shadow. They play the sounds, but can't hear them.
 
 ## The code
 

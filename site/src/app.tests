@@ -1,7 +1,8 @@
-import shading { vec2 }
+import shading { direction, vec2 }
 import test_tabs { css, open_tab, wait }
 import ./colors {
-  is_autumnal, is_flame, is_frost, is_gold, is_grass, is_stone, is_vermilion, is_water, is_wool,
+  is_autumnal, is_black, is_flame, is_frost, is_gold, is_grass, is_spray, is_stone, is_vermilion,
+  is_water, is_white, is_wool,
 }
 import ./onlooker { Onlooker }
 import ./rules/lattice { cells_within, center_of }
@@ -70,6 +71,11 @@ test "a click takes over and sends the booster there, and rings mark the flat an
 
   flat = onlooker.twin.mission.moor.flats[0]
   expect is_gold(onlooker.color_at(flat.center + vec2(11.45, -1)))
+
+  // In half a second, the siren's first ring spreads 28.5 meters from the top of the booster.
+  onlooker.tab.click("Siren")
+  onlooker.watch(500ms)
+  expect is_vermilion(onlooker.color_at(Pose.of(onlooker.twin.mission).along(25) - vec2(28.5, 0)))
 }
 
 test "mission control lands with the fuel that its rehearsal had left, and goes on to the next moor" {
@@ -85,10 +91,20 @@ test "mission control lands with the fuel that its rehearsal had left, and goes 
 
   // The legs are out, with wool between them.
   onlooker.watch(14s)
-  foot = scratch_in(onlooker.twin.mission)?.foot else panic("nobody is scratching")
-  expect is_stone(onlooker.color_at(foot))
+  itch = scratch_in(onlooker.twin.mission) else panic("nobody is scratching")
+  expect is_black(onlooker.color_at(itch.foot))
   in_front = cells_within(onlooker.twin.mission.booster.at + vec2(0, 5), 2.5).map(center_of)
   expect in_front.count(place => is_wool(onlooker.color_at(place))) > in_front.size / 2
+
+  // In a crush, some of the cells have a neighbor's black head over them.
+  expect in_front.any(place => is_black(onlooker.color_at(place + vec2(9, 0))))
+
+  // There are white arcs beside the one that's scratching.
+  away = (
+    center_of(onlooker.twin.mission.field.flock.places[itch.sheep]) - itch.foot
+  ).normalize_or_zero()
+  beside = List.filled_by(25, k => itch.foot + away + away.perpendicular() * (0.5 + F32(k) / 25))
+  expect beside.any(place => is_white(onlooker.color_at(place)))
   expect tab.has_text(css(".radio"), "She's having a scratch.")
 
   wait(7s)
@@ -137,7 +153,12 @@ test "landing on sheep ends in a pond, and trying again fills the tank" {
   onlooker.land()
   expect tab.is_visible("Go around")
   tab.click("Turn the sound on or off")
-  onlooker.watch(10s)
+  while onlooker.twin.mission.booster.height >= 0 { onlooker.wait(100ms) }
+  onlooker.watch(500ms)
+  south_side = List.filled_by(12, k => onlooker.twin.mission.booster.at + direction(F32(k) / 4) * 6)
+  expect south_side.count(place => is_spray(onlooker.color_at(place))) >= 3
+
+  onlooker.watch(3s)
   expect tab.is_visible("The booster is in a pond")
   expect tab.has_text(css(".notice"), "There was a sheep.")
 

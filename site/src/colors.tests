@@ -18,3 +18,9 @@ pub fn is_flame(color: TestColor) -> Bool { color.r > 248 and color.r > color.g 
 pub fn is_gold(color: TestColor) -> Bool { color.r > 220 and color.g > 160 and color.b < 110 }
 
 pub fn is_autumnal(color: TestColor) -> Bool { color.r > color.g + 20 and color.r > color.b + 20 }
+
+pub fn is_black(color: TestColor) -> Bool { color.r < 110 and color.g < 90 and color.b < 100 }
+
+pub fn is_spray(color: TestColor) -> Bool { color.g > 160 and color.b > 170 }
+
+pub fn is_white(color: TestColor) -> Bool { color.g > 235 and color.b > 235 }
