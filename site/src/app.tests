@@ -35,7 +35,7 @@ test "sheep, walls and ponds are drawn where the rules have them" {
   expect is_water(onlooker.color_at(pond.center - vec2(0, 13)))
 }
 
-test "a low pass has a booster, a flame and a shadow, and leaves a green stripe" {
+test "a low pass has a booster and a flame, and leaves a green stripe" {
   set_time_limit(15m)
   var onlooker = Onlooker()
   fold = onlooker.twin.mission.moor.flats[0]
@@ -51,10 +51,6 @@ test "a low pass has a booster, a flame and a shadow, and leaves a green stripe"
   below = onlooker.twin.mission.booster.at
   expect is_vermilion(onlooker.color_at(below - vec2(0, 16)))
   expect is_flame(onlooker.color_at(below - vec2(0, 5)))
-
-  // The sun is in the east.
-  expect onlooker.redness_around(below + vec2(-28, 11)) + 25
-    < onlooker.redness_around(below + vec2(-28, 18))
 }
 
 test "a click takes over and sends the booster there, and rings mark the flat and the sheep below" {
@@ -71,6 +67,12 @@ test "a click takes over and sends the booster there, and rings mark the flat an
 
   flat = onlooker.twin.mission.moor.flats[0]
   expect is_gold(onlooker.color_at(flat.center + vec2(11.45, -1)))
+
+  // The sun is in the east. A hill's shade is broad, so it wouldn't have sunlight on both sides.
+  shaded = below + vec2(-29.8, 11.8)
+  for side in [vec2(0, -4.5), vec2(0, 4.5)] {
+    expect onlooker.redness_around(shaded) + 25 < onlooker.redness_around(shaded + side)
+  }
 
   // In half a second, the siren's first ring spreads 28.5 meters from the top of the booster.
   onlooker.tab.click("Siren")
