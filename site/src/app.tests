@@ -69,9 +69,10 @@ test "a click takes over and sends the booster there, and rings mark the flat an
   expect is_gold(onlooker.color_at(flat.center + vec2(11.45, -1)))
 
   // The sun is in the east. A hill's shade is broad, so it wouldn't have sunlight on both sides.
-  shaded = below + vec2(-29.8, 11.8)
+  shaded = List.filled_by(5, k => below + vec2(-0.93, 0.37) * (28 + F32(k) * 2))
   for side in [vec2(0, -4.5), vec2(0, 4.5)] {
-    expect onlooker.redness_around(shaded) + 25 < onlooker.redness_around(shaded + side)
+    sunlit = shaded.sum(place => onlooker.redness_around(place + side))
+    expect shaded.sum(place => onlooker.redness_around(place)) < sunlit * 3 / 4
   }
 
   // In half a second, the siren's first ring spreads 28.5 meters from the top of the booster.
