@@ -1,0 +1,49 @@
+// What happens after touchdown, wherever and whenever that is.
+import ./autopilot { Autopilot }
+import ./booster { Controls }
+import ./legs { footprint }
+import ./survey { MoorNumber, survey }
+
+fn landed_by_mission_control(number: MoorNumber) -> Mission {
+  var mission = Mission(survey(number).briefing)
+  var autopilot = Autopilot(mission)
+  while mission.phase is :flying { mission.step(autopilot.steer(mission)) }
+  mission
+}
+
+fn stand(edit mission: Mission, seconds: Int) {
+  for _ in 0..seconds * 60 {
+    mission.step(Controls { target: mission.booster.at, mode: :land })
+  }
+}
+
+fn expect_a_welcome(take mission: Mission, within_seconds: Int) {
+  expect mission.phase is :landed and scratch_in(mission) is none
+  spot = mission.booster.at
+
+  // Once it has come up, all the grass between the legs is sweeter than any beyond the flame.
+  stand(edit mission, 1)
+  pasture = copy mission.field.pasture
+  least = footprint(spot).map(cell => pasture.grass_in(cell)).min() else panic("it has cells")
+  expect least > 13_000
+  expect pasture.tufts.all((cell, tuft) => {
+    tuft.grass < least or (center_of(cell) - spot).length() <= 7
+  })
+
+  // Sheep fill at least nine tenths of the room between the legs.
+  stand(edit mission, within_seconds - 1)
+  flock = mission.field.flock
+  sheep = footprint(spot).count(cell => flock.has_sheep_in(cell))
+  expect sheep > 40 and footprint(spot).count(cell => flock.is_free(cell)) * 9 <= sheep
+
+  scratch = scratch_in(mission) else panic("nobody is scratching")
+  expect feet.any(foot => scratch.foot == spot + foot)
+  expect (center_of(flock.places[scratch.sheep]) - scratch.foot).length() < 2
+}
+
+test "after a landing in the open, the flock closes in on the tastiest patch, and one scratches" {
+  set_time_limit(3m)
+  mission = landed_by_mission_control(each(2, 3, 7, 12))
+  expect not mission.moor.flat_nearest(mission.booster.at).is_fold
+  expect_a_welcome(mission, 10)
+}
