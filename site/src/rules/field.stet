@@ -5,7 +5,7 @@ import ./flock { Flock, Sheep, head_count }
 import ./lattice { Cell, cell_count, strides }
 import ./moor { Moor }
 import ./pasture { Pasture, Percent, Sweetness }
-import ./scent { Scent, scent_of }
+import ./scent { Scent, drift_from, scent_of }
 
 // The grass grows, and its smell spreads, once in each round.
 pub const ticks_per_round = 16
@@ -27,6 +27,7 @@ pub type Field {
   pub readonly scent: Scent,
   pub readonly tick: Size = 0,
   crowding: Crowding,
+  drift: Set<Cell> = Set(),
   rests_until: List<Size>,
   luck: u32,
 }
@@ -71,7 +72,7 @@ pub fn Field.step(edit self) {
   @tick += 1
   if @tick % ticks_per_round == 0 {
     @pasture.age(@flock)
-    @scent = scent_of(@pasture, @flock)
+    @scent = scent_of(@pasture, @flock, @drift)
   }
 
   idle_turn = @tick % idle_ticks
@@ -137,6 +138,10 @@ pub fn Field.thaw(edit self, cells: [Cell], warmth: Sweetness, throttle: Percent
     if @flock.occupants[cell] is not :barred { @pasture.thaw(cell, warmth, throttle) }
   }
 }
+
+// From now on, any grass in these cells can be smelled by the nearest sheep, however far off they
+// are.
+pub fn Field.waft(edit self, cells: [Cell]) { @drift = drift_from(cells, @flock) }
 
 // Keeps the sheep out of these cells from now on. It never moves or covers one.
 pub fn Field.bar(edit self, cells: [Cell]) {

@@ -84,6 +84,9 @@ fn Mission.land_or_veer(edit self) {
       :ditching(Ditch { cause, from: @booster, pond: @moor.pond_nearest(@booster.at).center })
   } else if @booster.height <= 0 {
     @field.bar(underfoot(@booster.at))
+
+    // The flock may have been led too far away to notice the patch that the braking flame left.
+    @field.waft(footprint(@booster.at))
     @phase = :landed
   }
 }

@@ -9,7 +9,7 @@ fn scent_after_thawing(spots: [(Cell, Sweetness)]) -> Scent {
   }
 
   for _ in 0..5 { pasture.age(flock) }
-  scent_of(pasture, flock)
+  scent_of(pasture, flock, Set())
 }
 
 test "frost has no smell" {
@@ -34,4 +34,11 @@ test "the smell along a trail leads all the way to its sweeter end" {
   }))
 
   for spot in start..start + 99 { expect scent[spot] < scent[spot + 1] }
+}
+
+test "a smell drifts until it has reached four hundred sheep, and not through a wall" {
+  flock = northern_flock()
+  drift = drift_from([cell(190, 200)], flock)
+  expect flock.places.count(place => drift.has(place)) == 400
+  expect drift.has(cell(197, 200)) and not drift.has(cell(203, 200))
 }

@@ -47,3 +47,29 @@ test "after a landing in the open, the flock closes in on the tastiest patch, an
   expect not mission.moor.flat_nearest(mission.booster.at).is_fold
   expect_a_welcome(mission, 10)
 }
+
+// Flies mission control's trail, and then hovers until the tank is nearly dry before it lands. By
+// then the trail has frozen over, and left the sheep wherever it led them.
+fn landed_late(number: MoorNumber, meters_from_middle: F32) -> Mission {
+  var mission = Mission(survey(number).briefing)
+  var autopilot = Autopilot(mission)
+  flat = copy mission.moor.flat_nearest(mission.booster.at)
+  loop {
+    controls = autopilot.steer(mission)
+    if controls.mode is :land { break }
+    mission.step(controls)
+  }
+
+  target = flat.center - flat.facing * meters_from_middle
+  while mission.phase is :flying {
+    is_time = mission.booster.seconds_of_fuel() <= 6
+    mission.step(Controls { target, mode: if is_time { :land } else { :cruise } })
+  }
+
+  mission
+}
+
+test "the flock comes back to a fold even if the trail that emptied it has frozen over" {
+  set_time_limit(3m)
+  expect_a_welcome(landed_late(each(1, 4), F32(each(0, 4))), 25)
+}
