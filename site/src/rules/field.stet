@@ -67,7 +67,7 @@ fn scattered(open: [Cell], seed: u32) -> List<Cell> {
 
 // A sixtieth of a second.
 pub fn Field.step(edit self) {
-  claim @flock.keeps_bars_of(old @flock)
+  claim @flock.keeps_bars_of(old @flock) and @tick == old @tick + 1
 
   @tick += 1
   if @tick % ticks_per_round == 0 {

@@ -3,7 +3,7 @@ import shading { Vec2, noise, vec2 }
 import ./booster { Booster, Controls, cruise_height, flame_radius, fuel_per_second, tick_seconds }
 import ./ditch { Ditch, Hazard }
 import ./field { Field }
-import ./lattice { cells_within, extent }
+import ./lattice { cell_count, cells_within, extent }
 import ./layout { lay_out }
 import ./legs { footprint, footprint_radius, underfoot }
 import ./moor { Moor }
@@ -23,11 +23,25 @@ pub type Mission {
   pub readonly phase: Phase = :flying,
   ticks_flown: Size = 0,
 }
+  claim @ticks_flown <= @field.tick
   // A booster that has landed stands only on barred cells, where no sheep can ever be.
   claim if @phase is :landed {
     every cell in underfoot(@booster.at) { @field.flock.occupants[cell] == :barred }
   }
-  claim if @phase is :ditching(ditch) { ditch.from.fuel == @booster.fuel }
+  claim if @phase is :ditching(ditch) {
+    ditch.from.fuel == @booster.fuel and not (ditch.from.height < 0)
+  }
+  // The booster is never below the sheep's backs, except in the middle of a pond.
+  claim if @booster.height < 0 {
+    @phase is :ditching(ditch) and identical(@booster.at, ditch.pond)
+  }
+  claim if @phase is :ditching(ditch) {
+    any pond in @moor.ponds { identical(pond.center, ditch.pond) }
+  }
+  // No sheep is ever anywhere but on this moor's open ground.
+  claim every cell in 0..cell_count {
+    @field.flock.occupants[cell] == :barred or @moor.open_cells().has(cell)
+  }
 
 pub fn Mission.new(briefing: Briefing) -> Mission {
   moor = lay_out(briefing.seed, briefing.folds)
@@ -68,7 +82,7 @@ spec fn Mission.is_over_a_sheep(self) -> Bool {
 }
 
 fn Mission.fly(edit self, controls: Controls) {
-  proved require @phase is :flying
+  proved require @phase is :flying and @ticks_flown < @field.tick
 
   @ticks_flown += 1
   @booster.fly(controls, @wind())

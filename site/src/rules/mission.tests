@@ -49,6 +49,20 @@ test "coming down over sheep ends in the nearest pond, without ever dipping amon
   expect mission.phase is :ditching(Ditch { cause: :sheep, .. }) and mission.booster.height < -5
 }
 
+test "veering off from any of the first moor's rings ends in its nearest pond, clear of the sheep" {
+  var mission = Mission(Briefing { seed: 13, seconds_of_fuel: 75 })
+  ring = mission.moor.flats[each(0..mission.moor.flats.size)].center
+  mission.hold(:cruise, ring, 10)
+  for _ in 0..15 * 60 {
+    mission.step(Controls { target: ring, mode: :land })
+    expect mission.booster.height > 0 or mission.sheep_within(mission.booster.at, 4.5) == 0
+  }
+
+  splash = mission.booster.at
+  expect mission.booster.height < -5 and mission.moor.ponds.any(pond => pond.center == splash)
+  expect mission.moor.ponds.all(pond => (pond.center - ring).length() >= (splash - ring).length())
+}
+
 test "a place with no sheep won't do unless it's flat" {
   var mission = new_mission()
   pond = mission.moor.pond_nearest(extent / 2).center
