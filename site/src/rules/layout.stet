@@ -9,6 +9,9 @@ const stone_spacing: F32 = 0.6
 const gate_width: F32 = 13
 const shortest_wall: F32 = 4
 
+// A corner field has only three gates, so if ponds stopped up any more, it could be sealed off.
+const most_drowned_gates = 2
+
 pub fn lay_out(seed: u32, fold_count: Int) -> Moor {
   var rng = random.new(seed)
   var moor = Moor { seed, wind: direction(between(edit rng, 0, tau)) * between(edit rng, 0.6, 2) }
@@ -70,18 +73,19 @@ fn build_boundary(edit moor: Moor) {
 }
 
 fn build_field_walls(edit rng: Rng, edit moor: Moor) {
+  var drowned_gates = 0
   for east in [F32(0.26), 0.5, 0.74] {
     top = vec2(east + between(edit rng, -0.08, 0.08), 0)
     bottom = vec2(east + between(edit rng, -0.08, 0.08), 1)
-    build_wall(edit moor, top * extent, bottom * extent, 4)
+    build_wall(edit moor, edit drowned_gates, top * extent, bottom * extent, 4)
   }
 
   (west, east) = (vec2(0, between(edit rng, 0.42, 0.58)), vec2(1, between(edit rng, 0.42, 0.58)))
-  build_wall(edit moor, west * extent, east * extent, 4)
+  build_wall(edit moor, edit drowned_gates, west * extent, east * extent, 4)
 }
 
 // A wandering wall with evenly spaced gates, which breaks off at ponds and flats.
-fn build_wall(edit moor: Moor, from: Vec2, to: Vec2, gate_count: Int) {
+fn build_wall(edit moor: Moor, edit drowned_gates: Int, from: Vec2, to: Vec2, gate_count: Int) {
   stone_count = ((to - from).length() / stone_spacing).to_int_clamped()
   sideways = (to - from).normalize_or_zero().perpendicular()
   line = List.filled_by(stone_count, k => {
@@ -92,8 +96,12 @@ fn build_wall(edit moor: Moor, from: Vec2, to: Vec2, gate_count: Int) {
   half_gap = (gate_width / stone_spacing / 2).to_int_clamped()
   for stretch in line.chunks(stone_count.ceil_div(gate_count)) {
     (left, right) = (stretch.size / 2 - half_gap, stretch.size / 2 + half_gap)
+    is_drowned = moor.ponds.any(pond => pond.shore_distance(stretch[stretch.size / 2]) < 1)
+    if is_drowned { drowned_gates += 1 }
+    needs_a_path = is_drowned and drowned_gates > most_drowned_gates
+    clearance = if needs_a_path { gate_width / 2 } else { 1 }
     for side in [stretch[..left + 1], stretch[right..]] {
-      stones = side.filter(stone => room_at(moor, stone) > 1)
+      stones = side.filter(stone => room_at(moor, stone) > clearance)
       if F32(stones.size) * stone_spacing >= shortest_wall { moor.stones.extend(stones) }
     }
 

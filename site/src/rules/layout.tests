@@ -1,6 +1,9 @@
 import ./flock { head_count }
 import ./lattice { Cell, cell_at, cell_count, cells_within, center_of, strides }
+import ./legs { footprint }
 import ./moor { flat_radius }
+
+type FoldCount = Int where 0 <= it <= 2
 
 // For each cell, whether a sheep could walk there from `start` through the open ones.
 fn reachable(open: [Cell], start: Cell) -> List<Bool> {
@@ -23,7 +26,7 @@ test "a seed always gives the same moor, and another seed gives another" {
 }
 
 test "a moor has a pond, unobstructed flats, and about two cells for each sheep" (seed: u32) {
-  moor = lay_out(seed, 2)
+  moor = lay_out(seed, each(0..=2))
   expect moor.ponds.size >= 3 and moor.flats.size >= 2
 
   is_reached = reachable(moor.open_cells(), cell_at(moor.flats[0].center))
@@ -33,8 +36,39 @@ test "a moor has a pond, unobstructed flats, and about two cells for each sheep"
   }
 }
 
+test "a moor has the folds that were asked for, and its other flats have no wall" (
+  seed: u32,
+  folds: FoldCount,
+) {
+  moor = lay_out(seed, folds)
+  expect moor.flats.count(flat => flat.is_fold) == folds
+  for flat in moor.flats {
+    expect flat.is_fold == moor.stones.any(stone => (stone - flat.center).length() < 20)
+  }
+}
+
+test "no sheep can stand under a booster that's in the middle of a pond" (
+  seed: u32,
+  folds: FoldCount,
+) {
+  moor = lay_out(seed, folds)
+  open = Set.of(moor.open_cells())
+  for pond in moor.ponds {
+    for cell in footprint(pond.center) {
+      expect not open.has(cell) and pond.shore_distance(center_of(cell)) < 0
+    }
+  }
+}
+
+test "no sheep can stand in a wall, a gate or a tree" (seed: u32, folds: FoldCount) {
+  moor = lay_out(seed, folds)
+  open = Set.of(moor.open_cells())
+  gates = moor.gates.flat_map(gate => [gate.hinge, gate.hinge.mix(gate.latch, 0.5), gate.latch])
+  for place in moor.stones + moor.trees + gates { expect not open.has(cell_at(place)) }
+}
+
 test "no open cell is in the water or outside the boundary" {
-  moor = lay_out(1, 2)
+  moor = lay_out(u32(each(1, 29, 46)), each(0..=2))
   for cell in moor.open_cells() {
     expect boundary_distance(center_of(cell)) < 0
     expect moor.ponds.all(pond => pond.shore_distance(center_of(cell)) > 0)
@@ -42,10 +76,15 @@ test "no open cell is in the water or outside the boundary" {
 }
 
 test "the only way out of a fold is its gate" {
-  moor = lay_out(each(u32(1), u32(2), u32(3)), 2)
-  fold = moor.flats[0]
+  moor = lay_out(each(u32(1), u32(2), u32(3)), each(1, 2))
+  fold = each(moor.flats.filter(flat => flat.is_fold))
   gateway = cells_within(fold.center + fold.facing * fold_radius, 7)
   is_reached =
     reachable(moor.open_cells().filter(cell => not gateway.has(cell)), cell_at(fold.center))
   expect 600 < is_reached.count(it => it) < 750
+}
+
+test "a field that has a pond in each of its gates can still be left, along a shore" {
+  moor = lay_out(645_306_153, each(0..=2))
+  expect reachable(moor.open_cells(), cell_at(moor.flats[0].center))[cell_at(vec2(57, 66))]
 }

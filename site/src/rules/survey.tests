@@ -14,3 +14,12 @@ test "a moor is turned down if its rehearsal ditches, or lands with too little t
   expect try_out(Briefing { ..home, seconds_of_fuel: u8(used + 9) }) is none
   expect try_out(Briefing { ..home, seconds_of_fuel: u8(used + 10) })?.par == 10
 }
+
+test "the moors have two folds, one and none in turn, and less and less fuel" {
+  set_time_limit(120s)
+  (number, folds, fuel) =
+    each((1, 2, 75), (2, 1, 60), (3, 0, 50), (4, 2, 50), (6, 0, 45), (9, 0, 40))
+  mission = Mission(survey(MoorNumber(number)).briefing)
+  expect mission.moor.flats.count(flat => flat.is_fold) == folds
+  expect mission.booster.seconds_of_fuel() == fuel
+}
