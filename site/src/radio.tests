@@ -22,6 +22,19 @@ test "coming down on sheep gets a warning first" {
   expect radio_after(12, :land).said == [:greeting, :sheep_below, :veered, :splash]
 }
 
+test "veering off from bare ground that isn't flat is blamed on neither the sheep nor the tank" {
+  var flight = Flight(Briefing { seed: 13, seconds_of_fuel: 60 }, 0)
+  target = flight.mission.moor.pond_nearest(extent / 2).center
+  for tenth in 0..160 {
+    flight.advance(0.1, by_hand: Controls {
+      target,
+      mode: if tenth < 50 { :cruise } else { :land },
+    })
+  }
+
+  expect flight.radio.said == [:greeting, :plan, :veered, :splash]
+}
+
 test "nerves fray as the fuel goes" {
   expect [20, 35, 45].map(seconds => radio_after(seconds, :cruise).nerves)
     == [:calm, :tense, :frayed]

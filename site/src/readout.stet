@@ -19,6 +19,12 @@ pub data Readout {
 }
 
 pub fn Readout.of(flight: Flight) -> Readout {
+  // The ending that's shown is the true one, and so is its cause.
+  claim if result.ending is some(:landed) { flight.mission.phase is :landed }
+  claim if result.ending is some(:ditched(cause)) {
+    flight.mission.phase is :ditching(ditch) and ditch.cause == cause
+  }
+
   mission = flight.mission
   booster = mission.booster
   Readout {

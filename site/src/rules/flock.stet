@@ -13,6 +13,10 @@ pub type Flock { pub readonly places: List<Cell>, pub readonly occupants: List<O
   where places.size == head_count and occupants.size == cell_count
   // Each sheep is the one occupant of its cell.
   claim every sheep in 0..head_count { @occupants[@places[sheep]] == :sheep(sheep) }
+  // A cell is said to have a sheep in it only if that sheep is really there.
+  claim every cell in 0..cell_count {
+    if @occupants[cell] is :sheep(sheep) { @places[sheep] == cell }
+  }
 
 // No sheep is ever lost, squashed by another, or in a barred cell.
 pub proof fn nobody_is_hurt(flock: Flock, one: Sheep, other: Sheep) {

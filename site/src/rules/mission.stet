@@ -65,8 +65,16 @@ pub fn Mission.step(edit self, controls: Controls) {
   }
 
   // If it comes down over a sheep, it veers off.
-  claim if old @phase is :flying and @booster.height <= decision_height and @is_over_a_sheep() {
-    @phase is :ditching(_)
+  claim if old @phase is :flying and @is_real(:sheep) { @phase is :ditching(_) }
+
+  // It veers off only for a real hazard, which it names, and from just where it was.
+  claim if old @phase is :flying and @phase is :ditching(ditch) {
+    @is_real(ditch.cause) and identical(ditch.from, @booster)
+  }
+
+  // It can't fly on with no fuel, or on the ground, or low over a slope.
+  claim if @phase is :flying {
+    not (@booster.height <= 0 or @is_real(:dry_tank) or @is_real(:slope))
   }
 
   @field.step()
@@ -74,6 +82,14 @@ pub fn Mission.step(edit self, controls: Controls) {
     :flying => @fly(controls)
     :landed => @booster = Booster { at: @booster.at, height: 0, fuel: @booster.fuel }
     :ditching(ditch) => @booster = ditch.booster_after(@seconds_since_flight())
+  }
+}
+
+spec fn Mission.is_real(self, hazard: Hazard) -> Bool {
+  match hazard {
+    :dry_tank => @booster.fuel == 0
+    :sheep => @booster.height <= 2 and @is_over_a_sheep()
+    :slope => @booster.height <= 2 and not @moor.is_flat(@booster.at, footprint_radius)
   }
 }
 
