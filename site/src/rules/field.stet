@@ -31,6 +31,8 @@ pub type Field {
   rests_until: List<Size>,
   luck: u32,
 }
+  // The crowding that a sheep feels comes from where the sheep really are.
+  claim @crowding.is_of(@flock.places)
 
 pub fn Field.new(moor: Moor) -> Field {
   claim every cell in 0..cell_count {
