@@ -5,7 +5,7 @@ import ./flock { Flock, Sheep, head_count }
 import ./lattice { Cell, cell_count, strides }
 import ./moor { Moor }
 import ./pasture { Pasture, Percent, Sweetness }
-import ./scent { Scent, drift_from, scent_of }
+import ./scent { Scent, drift_from, is_true_to, scent_of }
 
 // The grass grows, and its smell spreads, once in each round.
 pub const ticks_per_round = 16
@@ -33,6 +33,8 @@ pub type Field {
 }
   // The crowding that a sheep feels comes from where the sheep really are.
   claim @crowding.is_of(@flock.places)
+  // The smell that it follows comes from the grass that's really there.
+  claim is_true_to(@scent, @pasture, @flock)
 
 pub fn Field.new(moor: Moor) -> Field {
   claim every cell in 0..cell_count {

@@ -59,3 +59,15 @@ test "the crowding that sheep feel keeps up with where they are" {
   field.paint(vec2(180, 126), vec2(1, 0), 5)
   expect field.crowding == Crowding.of(field.flock.places)
 }
+
+test "the smell keeps up with the grass as it's thawed, eaten and frozen, and ends with it" {
+  var field = Field(walled_moor())
+  field.paint(vec2(180, 126), vec2(1, 0), 5)
+  expect field.scent.any(strength => strength > 0)
+  for _ in 0..55 {
+    expect field.scent == scent_of(field.pasture, field.flock, Set())
+    field.run(1)
+  }
+
+  expect field.scent.all(strength => strength == 0)
+}

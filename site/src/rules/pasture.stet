@@ -1,6 +1,6 @@
 // The grass that a flame has thawed. All the rest of the moor is frost.
 import ./flock { Flock }
-import ./lattice { Cell }
+import ./lattice { Cell, cell_count }
 
 pub const sweetest = 14_000
 
@@ -43,6 +43,9 @@ fn Tuft.aged(self, is_grazed: Bool) -> Tuft {
 }
 
 pub fn Pasture.thaw(edit self, cell: Cell, warmth: Sweetness, throttle: Percent) {
+  // What's thawed doesn't come up until the next round.
+  claim every other in 0..cell_count { @grass_in(other) == (old self).grass_in(other) }
+
   tuft = (@tufts.get(cell) else Tuft {}).thawed(warmth, throttle)
   if tuft.total() > 0 { @tufts[cell] = tuft }
 }

@@ -11,8 +11,44 @@ const fade_along_trail = 10
 // This is enough sheep to cover the patch that a flame thaws three times over.
 const crowd = 400
 
+type Fade = Int where it > 0
+
 // A strength for each cell, which rises by one with each step toward the best grass.
 pub type Scent = List<i16> where it.size == cell_count
+
+// Every smell has a source, and any grass that's well up has its full smell, unless it's barred.
+pub spec fn is_true_to(scent: Scent, pasture: Pasture, flock: Flock) -> Bool {
+  every cell in 0..cell_count {
+    grass = pasture.grass_in(cell)
+    is_smelly = grass >= 750 and flock.occupants[cell] != :barred
+    (scent[cell] == 0 or has_source(scent, pasture, fade_along_trail, cell, scent[cell]))
+      and (not is_smelly or scent[cell] >= grass / fade_along_trail)
+  }
+}
+
+// A smell of this strength is that of the cell's own grass, or else it's stronger next door.
+spec fn has_source(scent: Scent, pasture: Pasture, fade: Fade, cell: Cell, strength: Int) -> Bool {
+  is_stronger_next_door = any stride in strides {
+    0 <= cell - stride < cell_count and scent[cell - stride] == strength + 1
+  }
+
+  strength > 0 and (strength == pasture.grass_in(cell) / fade or is_stronger_next_door)
+}
+
+// Following any smell uphill leads to grass that's at least as sweet as the smell promised.
+pub proof fn leads_to_grass(scent: Scent, pasture: Pasture, flock: Flock, cell: Cell) {
+  require is_true_to(scent, pasture, flock) and scent[cell] != 0
+  claim any source in 0..cell_count {
+    pasture.grass_in(source) >= scent[cell] * fade_along_trail > 0
+  }
+
+  decreases i16.max_value() - scent[cell]
+
+  uphill = strides.first_where(
+    stride => 0 <= cell - stride < cell_count and scent[cell - stride] > scent[cell]
+  )
+  if uphill is some(stride) { leads_to_grass(scent, pasture, flock, cell - stride) }
+}
 
 // A smell carries through the cells of `drift` as well as it does along a trail.
 pub fn scent_of(pasture: Pasture, flock: Flock, drift: Set<Cell>) -> Scent {
@@ -21,12 +57,21 @@ pub fn scent_of(pasture: Pasture, flock: Flock, drift: Set<Cell>) -> Scent {
     every strength in result { strength == 0 }
   }
 
+  claim is_true_to(result, pasture, flock)
+
+  // A smell gets into no wall or pond.
+  claim every cell in 0..cell_count {
+    if flock.occupants[cell] == :barred and not drift.has(cell) { result[cell] == 0 }
+  }
+
   noticed = spread(pasture, fade_across_frost, cell => flock.occupants[cell] is not :barred)
   spread(pasture, fade_along_trail, cell => noticed[cell] > 0 or drift.has(cell))
 }
 
 // The cells that a smell drifts through, around any walls, before it has reached a crowd of sheep.
 pub fn drift_from(sources: [Cell], flock: Flock) -> Set<Cell> {
+  claim every cell in result { flock.occupants[cell] != :barred }
+
   var drift = Set<Cell>(), waiting = Deque<Cell>(), noses = 0
   for cell in sources { waiting.push_back(cell) }
   while noses < crowd and waiting.pop_front() is some(cell) {
@@ -40,17 +85,50 @@ pub fn drift_from(sources: [Cell], flock: Flock) -> Set<Cell> {
 }
 
 // Floods outward from every tuft. The strongest waves go first, so each cell is settled only once.
-fn spread(pasture: Pasture, fade: Int, can_enter: fn(Cell) -> Bool) -> Scent {
-  var scent = List.filled(cell_count, i16(0))
+fn spread(pasture: Pasture, fade: Fade, can_enter: fn(Cell) -> Bool) -> Scent {
+  claim is_settled_down_to(1, result, pasture, fade, can_enter)
+  claim every cell in 0..cell_count {
+    if can_enter(cell) { result[cell] >= pasture.grass_in(cell) / fade }
+  }
+
+  var scent: Scent = List.filled(cell_count, i16(0))
   if pasture.tufts.is_empty() { return scent }
 
   var waves = List.filled(sweetest / fade + 1, List<Cell>())
   for cell, tuft in pasture.tufts {
+    invariant waves.size == sweetest / fade + 1
+    invariant have_sources(waves, scent, pasture, fade, can_enter)
+    invariant misses_no_tuft(
+      waves,
+      scent,
+      pasture,
+      fade,
+      other => can_enter(other) and not _rest.has(other),
+    )
+
     if can_enter(cell) { waves[tuft.grass / fade].push(cell) }
   }
 
   for strength in reverse 1..waves.size {
-    for cell in replace(edit waves[strength], []) {
+    invariant waves.size == sweetest / fade + 1
+    invariant is_settled_down_to(strength, scent, pasture, fade, can_enter)
+    invariant have_sources(waves, scent, pasture, fade, can_enter)
+    invariant misses_no_tuft(waves[..strength], scent, pasture, fade, can_enter)
+
+    wave = replace(edit waves[strength], [])
+    for k, cell in wave {
+      invariant waves.size == sweetest / fade + 1
+      invariant is_settled_down_to(strength, scent, pasture, fade, can_enter)
+      invariant have_sources(waves, scent, pasture, fade, can_enter)
+      invariant every other in wave {
+        can_enter(other) and has_source(scent, pasture, fade, other, strength)
+      }
+
+      invariant every other in wave[..k] { scent[other] >= strength }
+      invariant misses_no_tuft(waves[..strength], scent, pasture, fade, other => {
+        can_enter(other) and not (wave.has(other) and pasture.grass_in(other) / fade == strength)
+      })
+
       if scent[cell] > 0 { continue }
       scent[cell] = i16(strength)
       for stride in strides {
@@ -61,4 +139,50 @@ fn spread(pasture: Pasture, fade: Int, can_enter: fn(Cell) -> Bool) -> Scent {
   }
 
   scent
+}
+
+spec fn is_settled_down_to(
+  weakest: Int,
+  scent: Scent,
+  pasture: Pasture,
+  fade: Fade,
+  can_enter: fn(Cell) -> Bool,
+) -> Bool {
+  every cell in 0..cell_count {
+    if scent[cell] != 0 {
+      scent[cell] >= weakest
+        and can_enter(cell)
+        and has_source(scent, pasture, fade, cell, scent[cell])
+    }
+  }
+}
+
+spec fn have_sources(
+  waves: [List<Cell>],
+  scent: Scent,
+  pasture: Pasture,
+  fade: Fade,
+  can_enter: fn(Cell) -> Bool,
+) -> Bool {
+  every strength in 1..waves.size {
+    every cell in waves[strength] {
+      can_enter(cell) and has_source(scent, pasture, fade, cell, strength)
+    }
+  }
+}
+
+// Each tuft that counts has its smell already, or is waiting in one of the waves.
+spec fn misses_no_tuft(
+  waves: [List<Cell>],
+  scent: Scent,
+  pasture: Pasture,
+  fade: Fade,
+  counts: fn(Cell) -> Bool,
+) -> Bool {
+  every cell in 0..cell_count {
+    strength = pasture.grass_in(cell) / fade
+    if counts(cell) and scent[cell] < strength {
+      strength < waves.size and waves[strength].has(cell)
+    }
+  }
 }
