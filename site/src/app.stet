@@ -7,8 +7,13 @@ import ./hud/instruments { Instruments }
 import ./hud/verdict { Verdict }
 import ./hud/welcome { Welcome }
 import ./readout { Readout }
+import ./rules/field { Field }
+import ./rules/flock { Flock }
 import ./rules/survey { Survey }
 import ./session
+
+// Nothing on the page can move a sheep, except by a tick that has to give a reason.
+claim never uses Flock.walk except [Field.step]
 
 view Page() {
   <main class="dark" on.keydown={commands.hear(event)} on.keyup={session.set_key(event, false)}>

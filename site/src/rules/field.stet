@@ -5,6 +5,7 @@ import ./flock { Flock, Sheep, head_count }
 import ./lattice { Cell, cell_count, strides }
 import ./moor { Moor }
 import ./pasture { Pasture, Percent, Sweetness }
+import ./reasons { all_have_reasons, has_reason, is_next_door, one_more_turn }
 import ./scent { Scent, drift_from, is_true_to, scent_of }
 
 // The grass grows, and its smell spreads, once in each round.
@@ -72,6 +73,8 @@ fn scattered(open: [Cell], seed: u32) -> List<Cell> {
 // A sixtieth of a second.
 pub fn Field.step(edit self) {
   claim @flock.keeps_bars_of(old @flock) and @tick == old @tick + 1
+  claim all_have_reasons(@scent, (old @flock).places, @flock.places)
+  claim every cell, _ in @pasture.tufts { (old @pasture).tufts.has(cell) }
 
   @tick += 1
   if @tick % ticks_per_round == 0 {
@@ -81,38 +84,46 @@ pub fn Field.step(edit self) {
 
   idle_turn = @tick % idle_ticks
   for sheep in @tick % keen_ticks..head_count by keen_ticks {
+    invariant every other in sheep..head_count {
+      @flock.places[other] == (old @flock).places[other]
+    }
+
+    invariant all_have_reasons(@scent, (old @flock).places, @flock.places)
+
     looks_up = sheep % idle_ticks == idle_turn or @scent[@flock.places[sheep]] > 0
-    if looks_up and @rests_until[sheep] <= @tick { @give_turn(sheep) }
+    if looks_up and @rests_until[sheep] <= @tick {
+      spec earlier = @flock.places
+      @give_turn(sheep)
+      proof one_more_turn(@scent, (old @flock).places, earlier, @flock.places, sheep)
+    }
   }
 }
 
 // This is the only place where a sheep moves.
 fn Field.give_turn(edit self, sheep: Sheep) {
-  spec from = (old @flock).places[sheep]
-  claim @flock.places[sheep] == from or (old self).has_reason(from, @flock.places[sheep])
-  claim every other in 0..head_count {
-    other == sheep or @flock.places[other] == (old @flock).places[other]
-  }
+  spec earlier = (old @flock).places
+  spec others = earlier[..sheep] + earlier[sheep + 1..]
+  claim has_reason(@scent, others, earlier[sheep], @flock.places[sheep])
+  claim every other in 0..head_count { other == sheep or @flock.places[other] == earlier[other] }
 
   claim @flock.keeps_bars_of(old @flock)
 
   @luck = @luck *% 1_664_525 +% 1_013_904_223
   here = @flock.places[sheep]
+  prove earlier == earlier[..sheep] + [here] + earlier[sheep + 1..]
   next = @best_step(here, @luck) else return
   @flock.walk(sheep, next)
   @crowding.follow(here, next)
   @rests_until[sheep] = @tick + ticks_per_stride
 }
 
-// A sheep moves one cell at a time, and only for grass or for elbow room.
-spec fn Field.has_reason(self, from: Cell, to: Cell) -> Bool {
-  is_next_door = any stride in strides { to == from + stride }
-  is_next_door and (@scent[to] > @scent[from] or @crowding.relief(from, to) > 0)
+spec fn Field.feels_better(self, from: Cell, to: Cell) -> Bool {
+  is_next_door(from, to) and (@scent[to] > @scent[from] or @crowding.relief(from, to) > 0)
 }
 
 // Four bits of `luck` go to each direction. They sway the choice among steps that are worth taking.
 fn Field.best_step(self, from: Cell, luck: u32) -> Cell? {
-  claim if result is some(to) { @flock.is_free(to) and @has_reason(from, to) }
+  claim if result is some(to) { @flock.is_free(to) and @feels_better(from, to) }
 
   var best: Cell? = none, best_worth = 0
   for k, stride in strides {

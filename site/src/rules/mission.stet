@@ -7,6 +7,7 @@ import ./lattice { cell_count, cells_within, extent }
 import ./layout { lay_out }
 import ./legs { footprint, footprint_radius, underfoot }
 import ./moor { Moor }
+import ./reasons { all_have_reasons }
 
 // Below this height, a hazard makes the booster veer off.
 pub const decision_height: F32 = 2
@@ -58,6 +59,15 @@ pub fn Mission.step(edit self, controls: Controls) {
   claim @booster.fuel <= old @booster.fuel
   claim if old @phase is :flying { @booster.fuel == old @booster.fuel - @booster.throttle }
   claim if old @phase is not :flying { identical(@phase, old @phase) }
+
+  // Whatever the booster does, sheep move only for grass and elbow room.
+  claim all_have_reasons(@field.scent, (old @field).flock.places, @field.flock.places)
+
+  // Grass appears only under a lit engine.
+  claim every cell, _ in @field.pasture.tufts {
+    (old @field).pasture.tufts.has(cell)
+      or (@booster.throttle > 0 and cells_within(@booster.at, flame_radius).has(cell))
+  }
 
   // It touches down only on flat ground, with no sheep anywhere between its feet.
   claim if old @phase is :flying and @phase is :landed {

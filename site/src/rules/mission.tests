@@ -28,6 +28,18 @@ test "sheep ignore a booster that's too high to thaw anything" {
   expect buzzed.field == left_alone
 }
 
+test "a settled flock stands still for five minutes, while a booster runs dry and ditches" {
+  var mission = new_mission()
+  mission.hold(:cruise, vec2(100, 100), 30)
+  settled = copy mission.field.flock.places
+  for _ in 0..300 {
+    mission.hold(:cruise, vec2(300, 200), 1)
+    expect mission.field.flock.places == settled
+  }
+
+  expect mission.phase is :ditching(Ditch { cause: :dry_tank, .. })
+}
+
 test "a low pass leaves a stripe of grass" {
   var mission = new_mission()
   mission.hold(:skim, extent / 2 + vec2(0, 60), 6)

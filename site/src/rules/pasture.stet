@@ -52,6 +52,8 @@ pub fn Pasture.thaw(edit self, cell: Cell, warmth: Sweetness, throttle: Percent)
 
 // One round of growing, freezing and being eaten.
 pub fn Pasture.age(edit self, flock: Flock) {
+  claim every cell, _ in @tufts { (old @tufts).has(cell) }
+
   for cell, edit tuft in @tufts { tuft = tuft.aged(flock.has_sheep_in(cell)) }
   @tufts.retain((_, tuft) => tuft.total() > 0)
 }
