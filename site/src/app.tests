@@ -114,6 +114,42 @@ test "mission control lands with the fuel that its rehearsal had left, and goes 
   expect tab.is_visible("Nether Cud Fell No. 2") and tab.address() == "/?moor=2"
 }
 
+test "mission control lands in the open on moors with one fold and with none, as it rehearsed" {
+  set_time_limit(15m)
+  (number, par) = each((2, 35), (3, 24))
+  var onlooker = Onlooker(moor: survey.MoorNumber(number))
+  tab = copy onlooker.tab
+  onlooker.wait(30s)
+  mission = copy onlooker.twin.mission
+  expect mission.phase is :landed and not mission.moor.flat_nearest(mission.booster.at).is_fold
+  expect tab.is_visible("{par} s") and tab.is_visible("Flat")
+
+  // The flock fills all 54 of the cells between the legs.
+  onlooker.wait(10s)
+  expect tab.texts(css(".instruments dd")) == ["{par} s", "54", "Flat"]
+  expect tab.has_text(css(".radio"), "She's having a scratch.")
+}
+
+test "a person can land in the open on moors with one fold and with none" {
+  set_time_limit(15m)
+  (number, left, par) = each((2, 31, 35), (3, 21, 24))
+  var onlooker = Onlooker(moor: survey.MoorNumber(number))
+  mission = copy onlooker.twin.mission
+  flat = mission.moor.flat_nearest(mission.booster.at)
+  expect not flat.is_fold
+
+  onlooker.head_for(flat.center - flat.facing * 8, 6)
+  onlooker.fly_low()
+  onlooker.wait(2s)
+  onlooker.head_for(flat.center + flat.facing * 130, 10)
+  onlooker.climb()
+  onlooker.head_for(flat.center, 8)
+  onlooker.land()
+  onlooker.wait(7s)
+  expect onlooker.tab.is_visible("The booster has landed")
+  expect onlooker.tab.texts(css(".notice dd")) == ["{left} s", "{par} s", "0", "0"]
+}
+
 test "a person can lead the sheep out of a fold, and land in it" {
   set_time_limit(15m)
   var onlooker = Onlooker()
@@ -174,6 +210,31 @@ test "landing on sheep ends in a pond, and trying again fills the tank" {
   tab.click("Try again")
   wait(300ms)
   expect tab.is_visible("75 s") and tab.is_visible("Land")
+}
+
+test "coming down where it's bare but isn't flat is blamed on the ground" {
+  set_time_limit(15m)
+  var onlooker = Onlooker()
+  mission = copy onlooker.twin.mission
+  onlooker.head_for(mission.moor.pond_nearest(mission.booster.at).center, 4)
+  expect onlooker.tab.texts(css(".instruments dd")) == ["71 s", "0", "Unfit"]
+
+  onlooker.land()
+  onlooker.wait(8s)
+  expect onlooker.tab.is_visible("The booster is in a pond")
+  expect onlooker.tab.has_text(css(".notice"), "That wasn't flat.")
+}
+
+test "running dry over sheep is blamed on the tank, and not until it's empty" {
+  set_time_limit(15m)
+  tab = Onlooker(moor: 9).tab
+  tab.press("left")
+  wait(39.5s)
+  expect tab.is_visible("1 s") and tab.is_visible("Land")
+
+  wait(8s)
+  expect tab.is_visible("0 s") and tab.is_visible("The booster is in a pond")
+  expect tab.has_text(css(".notice"), "The tank ran dry.")
 }
 
 test "an address chooses the moor, and the keys steer, sound the siren, pause and start again" {

@@ -3,7 +3,8 @@
 import shading { Vec2, direction, vec2 }
 import test_tabs { BrowserTab, TestColor, css, open_blank_tab, wait }
 import ./flight { Flight }
-import ./rules/mission { Briefing }
+import ./rules/booster { at_most }
+import ./rules/survey { MoorNumber, survey }
 import ./stick { Stick }
 
 const window_size: Vec2 = vec2(800, 500)
@@ -15,17 +16,17 @@ pub data Onlooker {
   has_taken_over: Bool = false,
 }
 
-pub fn Onlooker.new() -> Onlooker {
+pub fn Onlooker.new(moor: MoorNumber = 1) -> Onlooker {
   tab = open_blank_tab()
   tab.add_gpu()
   tab.resize(800, 500)
   tab.set_frame_rate(10)
-  tab.visit("/")
+  tab.visit(if moor == 1 { "/" } else { "/?moor={moor}" })
   wait(150ms)
   tab.set_gpu_drawing(false)
 
   // The page's first frame is a short one.
-  var twin = Flight(Briefing { seed: 13, seconds_of_fuel: 75 }, 0)
+  var twin = Flight(survey(moor).briefing, 0)
   twin.advance(0.05)
   Onlooker { tab, twin }
 }
@@ -65,6 +66,16 @@ pub fn Onlooker.click(edit self, place: Vec2) {
   @stick.press(vec2(F32(x), F32(y)) / window_size)
   @stick.release()
   @has_taken_over = true
+}
+
+// Clicks once a second on a place, or toward it if it's out of the window.
+pub fn Onlooker.head_for(edit self, place: Vec2, seconds: Int) {
+  for _ in 0..seconds {
+    view = @twin.view()
+    middle = view.top_left + view.size / 2
+    @click(middle + at_most((place - middle) / view.size, 0.4) * view.size)
+    @wait(1s)
+  }
 }
 
 pub fn Onlooker.fly_low(edit self) {
