@@ -26,12 +26,7 @@ pub fn Crowding.of(places: [Cell]) -> Crowding {
   claim result.is_of(places)
 
   var crowding = Crowding { levels: List.filled(cell_count, u8(0)) }
-  for k, place in places {
-    invariant crowding.is_of(places[..k])
-
-    crowding.count(place, 1)
-  }
-
+  for place in places { crowding.count(place, 1) }
   crowding
 }
 

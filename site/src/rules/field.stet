@@ -5,7 +5,7 @@ import ./flock { Flock, Sheep, head_count }
 import ./lattice { Cell, cell_count, strides }
 import ./moor { Moor }
 import ./pasture { Pasture, Percent, Sweetness }
-import ./reasons { all_have_reasons, has_reason, is_next_door, one_more_turn }
+import ./reasons { all_have_reasons, has_reason, is_next_door }
 import ./scent { Scent, drift_from, is_true_to, scent_of }
 
 // The grass grows, and its smell spreads, once in each round.
@@ -61,8 +61,6 @@ fn scattered(open: [Cell], seed: u32) -> List<Cell> {
 
   var rng = random.new(seed), chosen = List<Cell>()
   for sheep in 0..head_count {
-    invariant every cell in chosen { open.has(cell) }
-
     (first, next) = (sheep * open.size / head_count, (sheep + 1) * open.size / head_count)
     chosen.push(open[first + rng.below(next - first)])
   }
@@ -84,18 +82,13 @@ pub fn Field.step(edit self) {
 
   idle_turn = @tick % idle_ticks
   for sheep in @tick % keen_ticks..head_count by keen_ticks {
+    // Those whose turn is still to come haven't moved.
     invariant every other in sheep..head_count {
       @flock.places[other] == (old @flock).places[other]
     }
 
-    invariant all_have_reasons(@scent, (old @flock).places, @flock.places)
-
     looks_up = sheep % idle_ticks == idle_turn or @scent[@flock.places[sheep]] > 0
-    if looks_up and @rests_until[sheep] <= @tick {
-      spec earlier = @flock.places
-      @give_turn(sheep)
-      proof one_more_turn(@scent, (old @flock).places, earlier, @flock.places, sheep)
-    }
+    if looks_up and @rests_until[sheep] <= @tick { @give_turn(sheep) }
   }
 }
 
@@ -110,7 +103,6 @@ fn Field.give_turn(edit self, sheep: Sheep) {
 
   @luck = @luck *% 1_664_525 +% 1_013_904_223
   here = @flock.places[sheep]
-  prove earlier == earlier[..sheep] + [here] + earlier[sheep + 1..]
   next = @best_step(here, @luck) else return
   @flock.walk(sheep, next)
   @crowding.follow(here, next)

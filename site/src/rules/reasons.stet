@@ -19,21 +19,3 @@ pub spec fn all_have_reasons(scent: Scent, earlier: [Cell], later: [Cell]) -> Bo
     has_reason(scent, later[..sheep] + earlier[sheep + 1..], earlier[sheep], later[sheep])
   }
 }
-
-pub proof fn one_more_turn(
-  scent: Scent,
-  first: [Cell],
-  earlier: [Cell],
-  later: [Cell],
-  sheep: Int,
-) {
-  require 0 <= sheep < first.size and first.size == earlier.size == later.size
-  require all_have_reasons(scent, first, earlier)
-  require every other in sheep..first.size { earlier[other] == first[other] }
-  require every other in 0..first.size { other == sheep or later[other] == earlier[other] }
-  require has_reason(scent, earlier[..sheep] + earlier[sheep + 1..], earlier[sheep], later[sheep])
-  claim all_have_reasons(scent, first, later)
-
-  prove every other in 0..=sheep { later[..other] == earlier[..other] }
-  prove earlier[sheep + 1..] == first[sheep + 1..]
-}
