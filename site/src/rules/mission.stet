@@ -59,6 +59,8 @@ pub fn Mission.step(edit self, controls: Controls) {
   claim @booster.fuel <= old @booster.fuel
   claim if old @phase is :flying { @booster.fuel == old @booster.fuel - @booster.throttle }
   claim if old @phase is not :flying { identical(@phase, old @phase) }
+  claim if old @phase is :landed { identical(@booster.at, old @booster.at) }
+  claim identical(@moor, old @moor)
 
   // Whatever the booster does, sheep move only for grass and elbow room.
   claim all_have_reasons(@field.scent, (old @field).flock.places, @field.flock.places)
