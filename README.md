@@ -17,7 +17,7 @@ It's written in Stet, and needs a browser that has WebGPU.
 
     stet run      # serves it at http://127.0.0.1:8080
     stet prove    # proves the claims
-    stet test     # takes about five minutes, since the page's tests draw in software
+    stet test     # takes about eight minutes, since the page's tests draw in software
 
 ## The rules
 
@@ -25,19 +25,27 @@ The moor is a honeycomb of cells a meter apart. A cell is *barred* if it has wat
 
 **No sheep is ever hurt.**
 - Proved: there are always 50,000, no two share a cell, and none is in a barred cell. Every cell that the moor doesn't list as open starts barred, and stays so.
-- Proved: the booster touches down only when no sheep is in its footprint and the moor calls that ground flat. If it's within two meters of a sheep's back, with that sheep in its footprint, it veers off. Once it has landed, the cells under its feet and engine are barred.
-- Only tested: the geometry that says which cells are open, flat, in the footprint or under a foot, and that a booster which veers off stays in the air until it's over a pond.
+- Proved: the booster touches down only when no sheep is in its footprint and the moor calls that ground flat. If it's within two meters of a sheep's back, with that sheep in its footprint, it veers off. Once it has landed it stays put, and the cells under its feet and engine are barred.
+- Proved: the booster is never below the level of the sheep's backs, except in the very middle of one of the moor's ponds.
+- Only tested: the geometry that says which cells are open, flat, in the footprint or under a foot, and that no cell in the middle of a pond is open. So is that a booster which veers off picks the nearest pond, and flies all the way there without a jump.
+
+**The booster veers off only for a real hazard.**
+- Proved: it veers off only if the tank is empty, or if it's within two meters of the sheep's backs and has a sheep or unflat ground in its footprint. The cause that it records is true, and is the one that the page is given to show.
+- Only tested: the words that the notice and the radio have for each cause.
 
 **Sheep move only for grass and elbow room.**
-- Proved: on its turn, a sheep stays put or steps to a neighboring cell that smells more strongly or is less crowded, and no other sheep moves. With no grass on the moor, nothing smells. Sounding the siren changes nothing in the mission.
-- Only tested: that the smell leads to the grass and stops at walls, that the record of crowding keeps up with the sheep, that a flock with no grass comes to rest, and that a booster which thaws nothing makes no difference to it.
+- Proved: in every tick of a mission, each sheep stays put or steps to a neighboring cell that smells more strongly or is less crowded. The crowding is worked out from where the other sheep really are on its turn. The compiler checks that nothing else on the page walks a sheep.
+- Proved: every smell is either that of the grass in its own cell, or stronger next door, so following it leads to grass that's really there. With no grass, nothing smells. Grass that's well up, in a cell that isn't barred, always does. Frost turns to grass only under a lit engine, and sounding the siren changes nothing in the mission.
+- Only tested: that sheep do move when they have a reason, since a flock that never stirred would satisfy the proofs. So are how far a smell carries, that it goes around walls, that a flock with no grass comes to rest, and that a booster which thaws nothing makes no difference to it.
 
 **Every moor can be landed on with the fuel given.**
-- This is checked for each moor, before it's offered. An autopilot rehearses it, with the same sheep, wind, fuel and controls, and has to land with ten seconds to spare. If it doesn't, another layout is tried, and after sixteen you get the first moor again. It's proved that no moor comes out of a survey without such a rehearsal.
-- Only tested: that the first moor passes, so that a survey has an answer, and that the page's flight goes as the rehearsal did.
+- This is checked at run time for each moor, before it's offered. An autopilot rehearses it, with the same sheep, wind, fuel and controls, and has to land with ten seconds on the gauge. If it doesn't, another layout is tried, and after sixteen you get the first moor again. It's proved that no moor comes out of a survey without such a rehearsal.
+- Only tested: that the first moor passes, so that a survey has an answer, and that layouts with two folds, one or none have ponds, clear rings and room for the flock. On moors 1 to 3, which have one of each, the page's tests see mission control land as it rehearsed, and land with a person's controls too.
 - Proved: the tank never gains fuel, and each tick of flight takes just what the throttle burns.
 
-**After touchdown, the flock closes around the legs, and one has a scratch.** This is only tested, as is the braking flame making the tastiest patch.
+**After touchdown, the flock closes around the legs, and one has a scratch.** The smell of the landing patch drifts out until it has reached the nearest 400 sheep, however far they were led. This rule is only tested, as is the braking flame making the tastiest patch. The tests land in folds and in the open, and in a fold whose trail is stale or gone.
+
+A proof says nothing about a call that panics, and it's only tested that none does.
 
 Nothing that's drawn is proved. A sheep's drawn body trails its cell as it walks, and leans away from its neighbors. The page's tests look in the picture for sheep and their heads, the scratch, frost, grass, walls, gates, trees, ponds, the splash, the rings, the siren, and the booster with its flame, legs and shadow. They play the sounds, but can't hear them.
 
@@ -45,7 +53,7 @@ Nothing that's drawn is proved. A sheep's drawn body trails its cell as it walks
 
 It's all in site/src.
 
-- rules/ has the world, and needs no browser. Start with mission.stet, and then field.stet and flock.stet.
+- rules/ has the world, and needs no browser. Start with mission.stet, and then field.stet and flock.stet. reasons.stet says what counts as a reason for a sheep to move.
 - scene/ draws it. scene.stet has the order, and there are no images or meshes.
 - flight.stet plays a mission in real time, with the camera and the radio. session.stet connects that to the page, whose views are app.stet and hud/.
 

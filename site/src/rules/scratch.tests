@@ -49,7 +49,7 @@ test "after a landing in the open, the flock closes in on the tastiest patch, an
 }
 
 // Flies mission control's trail, and then hovers until the tank is nearly dry before it lands. By
-// then the trail has frozen over, and left the sheep wherever it led them.
+// then the trail is stale or gone, and has left the sheep wherever it led them.
 fn landed_late(number: MoorNumber, meters_from_middle: F32) -> Mission {
   var mission = Mission(survey(number).briefing)
   var autopilot = Autopilot(mission)
@@ -69,7 +69,7 @@ fn landed_late(number: MoorNumber, meters_from_middle: F32) -> Mission {
   mission
 }
 
-test "the flock comes back to a fold even if the trail that emptied it has frozen over" {
+test "the flock comes back to a fold even if the trail that emptied it is stale or gone" {
   set_time_limit(3m)
   expect_a_welcome(landed_late(each(1, 4), F32(each(0, 4))), 25)
 }
