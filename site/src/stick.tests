@@ -52,3 +52,12 @@ test "a landing waits until the booster is nearly there, and can be called off" 
   stick.set_landing(false)
   expect stick.controls(nearly_there, view).mode == :cruise
 }
+
+test "an arrow goes on steering after the letter for the same way comes up" {
+  var stick = Stick()
+  for (name, is_down) in [("w", true), ("arrowup", true), ("w", false)] {
+    stick.set_key(key_named(name) else panic("it's a key"), is_down)
+  }
+
+  expect stick.controls(flying, view).target == vec2(180, 70)
+}
