@@ -23,8 +23,8 @@ view Page() {
       on.mount={session.attach(element)}
       on.pointerdown={session.press(event)}
       on.pointermove={session.drag(event)}
-      on.pointerup={session.release()}
-      on.pointercancel={session.release()}
+      on.pointerup={session.release(event)}
+      on.pointercancel={session.release(event)}
       on.wheel.prevent={session.zoom(event)}
       on.dblclick={session.set_landing(true)}
     ></canvas>

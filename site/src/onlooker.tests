@@ -63,8 +63,8 @@ pub fn Onlooker.click(edit self, place: Vec2) {
   @tab.point_at(css("canvas"), x, y)
   @tab.pointer_down()
   @tab.pointer_up()
-  @stick.press(vec2(F32(x), F32(y)) / window_size)
-  @stick.release()
+  @stick.press(1, vec2(F32(x), F32(y)) / window_size)
+  @stick.release(1)
   @has_taken_over = true
 }
 
@@ -80,12 +80,12 @@ pub fn Onlooker.head_for(edit self, place: Vec2, seconds: Int) {
 
 pub fn Onlooker.fly_low(edit self) {
   @tab.key_down("space")
-  @stick.set_key(:low, true)
+  @stick.set_key("Space", :low, true)
 }
 
 pub fn Onlooker.climb(edit self) {
   @tab.key_up("space")
-  @stick.set_key(:low, false)
+  @stick.set_key("Space", :low, false)
 }
 
 pub fn Onlooker.land(edit self) {

@@ -124,18 +124,18 @@ fn uv_of(event: PointerEvent) -> Vec2 {
 pub fn press(event: PointerEvent) {
   if event.button != 0 { return }
   take_over()
-  @stick.press(uv_of(event))
+  @stick.press(event.id, uv_of(event))
 }
 
-pub fn drag(event: PointerEvent) { @stick.drag(uv_of(event)) }
+pub fn drag(event: PointerEvent) { @stick.drag(event.id, uv_of(event)) }
 
-pub fn release() { @stick.release() }
+pub fn release(event: PointerEvent) { @stick.release(event.id) }
 
 pub fn set_key(event: KeyEvent, is_down: Bool) {
   key = key_named(event.key.lower_ascii()) else return
   if is_down and (event.ctrl or event.meta or event.alt) { return }
   if is_down { take_over() }
-  @stick.set_key(key, is_down)
+  @stick.set_key(event.code, key, is_down)
 
   // When there's nothing to fly, Space can go back to pressing buttons.
   if @instruments?.is_flying == true and not @is_paused { event.prevent_default() }

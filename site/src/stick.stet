@@ -36,15 +36,15 @@ pub type Stick {
 
 pub fn Stick.new() -> Stick { Stick {} }
 
-pub fn Stick.press(edit self, uv: Vec2) { (@pointer, @is_pressed) = (uv, true) }
+pub fn Stick.press(edit self, _id: Int, uv: Vec2) { (@pointer, @is_pressed) = (uv, true) }
 
-pub fn Stick.drag(edit self, uv: Vec2) {
+pub fn Stick.drag(edit self, _id: Int, uv: Vec2) {
   if @is_pressed { @pointer = uv }
 }
 
-pub fn Stick.release(edit self) { @is_pressed = false }
+pub fn Stick.release(edit self, _id: Int) { @is_pressed = false }
 
-pub fn Stick.set_key(edit self, key: Key, is_down: Bool) {
+pub fn Stick.set_key(edit self, _code: Str, key: Key, is_down: Bool) {
   @held.retain(other => other != key)
   if is_down { @held.push(key) }
 }

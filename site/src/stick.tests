@@ -3,35 +3,35 @@ const flying = Booster { at: vec2(180, 100), height: 30, fuel: 1000, velocity: v
 
 test "holding the pointer down flies low toward it, and letting go climbs over the same place" {
   var stick = Stick()
-  stick.drag(vec2(0, 0))
+  stick.drag(1, vec2(0, 0))
   expect stick.controls(flying, view) == Controls { target: flying.at, mode: :cruise }
 
-  stick.press(vec2(0, 0))
-  stick.drag(vec2(0.25, 1))
+  stick.press(1, vec2(0, 0))
+  stick.drag(1, vec2(0.25, 1))
   expect stick.controls(flying, view) == Controls { target: vec2(140, 150), mode: :skim }
 
-  stick.release()
+  stick.release(1)
   expect stick.controls(flying, view) == Controls { target: vec2(140, 150), mode: :cruise }
 }
 
 test "a click chooses a place, which stays put when the view moves" {
   var stick = Stick()
-  stick.press(vec2(1, 0))
-  stick.release()
+  stick.press(1, vec2(1, 0))
+  stick.release(1)
   expect stick.controls(flying, view).target == vec2(260, 50)
   expect stick.controls(flying, Camera2d { ..view, top_left: vec2(0, 0) }).target == vec2(260, 50)
 }
 
 test "the target can't leave the moor" {
   var stick = Stick()
-  stick.press(vec2(-5, 9))
+  stick.press(1, vec2(-5, 9))
   expect stick.controls(flying, view).target == vec2(0, extent.y)
 }
 
 test "keys steer while they're held, and then the booster coasts" {
   var stick = Stick()
   for name in ["arrowup", "w", " "] {
-    stick.set_key(key_named(name) else panic("it's a key"), true)
+    stick.set_key(name, key_named(name) else panic("it's a key"), true)
   }
 
   expect stick.controls(flying, view) == Controls { target: vec2(180, 70), mode: :skim }
@@ -42,8 +42,8 @@ test "keys steer while they're held, and then the booster coasts" {
 
 test "a landing waits until the booster is nearly there, and can be called off" {
   var stick = Stick()
-  stick.press(vec2(1, 0))
-  stick.release()
+  stick.press(1, vec2(1, 0))
+  stick.release(1)
   stick.set_landing(true)
   nearly_there = Booster { ..flying, at: vec2(255, 50) }
   expect stick.controls(flying, view).mode == :cruise
@@ -56,8 +56,54 @@ test "a landing waits until the booster is nearly there, and can be called off" 
 test "an arrow goes on steering after the letter for the same way comes up" {
   var stick = Stick()
   for (name, is_down) in [("w", true), ("arrowup", true), ("w", false)] {
-    stick.set_key(key_named(name) else panic("it's a key"), is_down)
+    stick.set_key(name, key_named(name) else panic("it's a key"), is_down)
   }
 
   expect stick.controls(flying, view).target == vec2(180, 70)
+}
+
+type Finger = Int where 1 <= it <= 3
+type KeyCap = w | arrowup | d | arrowright | s | space
+type Move = touch(Finger, u8) | slide(Finger, u8) | lift(Finger) | down(KeyCap) | up(KeyCap)
+
+test "whatever is held down counts, whatever else has come and gone" (moves: List<Move>) {
+  var stick = Stick(), fingers = List<(Finger, u8)>(), caps = Set<KeyCap>()
+  for move in moves {
+    match move {
+      :touch(finger, x) => {
+        stick.press(finger, vec2(F32(x) / 256, 0))
+        fingers = fingers.filter(it => it.0 != finger) + [(finger, x)]
+      }
+      :slide(finger, x) => {
+        stick.drag(finger, vec2(F32(x) / 256, 0))
+        fingers = fingers.map(it => if it.0 == finger { (finger, x) } else { it })
+      }
+      :lift(finger) => {
+        stick.release(finger)
+        fingers.retain(it => it.0 != finger)
+      }
+      :down(cap) => {
+        stick.set_key(cap.name, key_named(cap.name) else :low, true)
+        caps.add(cap)
+      }
+      :up(cap) => {
+        stick.set_key(cap.name, key_named(cap.name) else :low, false)
+        _ = caps.swap_remove(cap)
+      }
+    }
+
+    // There's one frame of coasting after the keys come up.
+    _ = stick.controls(flying, view)
+    controls = stick.controls(flying, view)
+    expect (controls.mode is :skim) == (caps.has(:space) or not fingers.is_empty())
+
+    east = if caps.has(:d) or caps.has(:arrowright) { F32(1) } else { 0 }
+    north = if caps.has(:w) or caps.has(:arrowup) { F32(1) } else { 0 }
+    south = if caps.has(:s) { F32(1) } else { 0 }
+    if vec2(east, south - north).normalize() is some(way) {
+      expect controls.target == flying.at + way * 30
+    } else if fingers.last() is some((_, x)) {
+      expect controls.target == vec2(100 + F32(x) / 256 * 160, 50)
+    }
+  }
 }
