@@ -80,12 +80,12 @@ pub fn Onlooker.head_for(edit self, place: Vec2, seconds: Int) {
 
 pub fn Onlooker.fly_low(edit self) {
   @tab.key_down("space")
-  @stick.set_key("Space", :low, true)
+  @stick.press_key("Space", :low)
 }
 
 pub fn Onlooker.climb(edit self) {
   @tab.key_up("space")
-  @stick.set_key("Space", :low, false)
+  @stick.release_key("Space")
 }
 
 pub fn Onlooker.land(edit self) {

@@ -132,10 +132,13 @@ pub fn drag(event: PointerEvent) { @stick.drag(event.id, uv_of(event)) }
 pub fn release(event: PointerEvent) { @stick.release(event.id) }
 
 pub fn set_key(event: KeyEvent, is_down: Bool) {
+  if not is_down { @stick.release_key(event.code) }
   key = key_named(event.key.lower_ascii()) else return
   if is_down and (event.ctrl or event.meta or event.alt) { return }
-  if is_down { take_over() }
-  @stick.set_key(event.code, key, is_down)
+  if is_down {
+    take_over()
+    @stick.press_key(event.code, key)
+  }
 
   // When there's nothing to fly, Space can go back to pressing buttons.
   if @instruments?.is_flying == true and not @is_paused { event.prevent_default() }

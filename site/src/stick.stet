@@ -23,33 +23,45 @@ pub table key_named(name: Str) -> Key? {
   else                => none
 }
 
-// `pointer` runs from (0, 0) to (1, 1) across the window. It's kept until it has been read, so even
-// a click between two frames counts.
+// A finger, or a mouse with its button down. `uv` runs from (0, 0) to (1, 1) across the window.
+data Pointer { id: Int, uv: Vec2 }
+
+// The last of the `pressed` pointers steers. Where it's lifted is kept as `click` until that has
+// been read, so even a click between two frames counts.
+//
+// `held` goes by a key's place on the keyboard, since its name can change while it's down.
 pub type Stick {
   target: Vec2? = none,
-  pointer: Vec2? = none,
-  is_pressed: Bool = false,
-  held: List<Key> = [],
+  pressed: List<Pointer> = [],
+  click: Vec2? = none,
+  held: Map<Text, Key> = Map(),
   was_pushed: Bool = false,
   pub readonly is_landing: Bool = false,
 }
 
 pub fn Stick.new() -> Stick { Stick {} }
 
-pub fn Stick.press(edit self, _id: Int, uv: Vec2) { (@pointer, @is_pressed) = (uv, true) }
-
-pub fn Stick.drag(edit self, _id: Int, uv: Vec2) {
-  if @is_pressed { @pointer = uv }
+pub fn Stick.press(edit self, id: Int, uv: Vec2) {
+  @release(id)
+  @pressed.push(Pointer { id, uv })
 }
 
-pub fn Stick.release(edit self, _id: Int) { @is_pressed = false }
-
-pub fn Stick.set_key(edit self, _code: Str, key: Key, is_down: Bool) {
-  @held.retain(other => other != key)
-  if is_down { @held.push(key) }
+pub fn Stick.drag(edit self, id: Int, uv: Vec2) {
+  for edit pointer in @pressed {
+    if pointer.id == id { pointer.uv = uv }
+  }
 }
 
-pub fn Stick.let_go(edit self) { (@is_pressed, @held) = (false, []) }
+pub fn Stick.release(edit self, id: Int) {
+  if @pressed.last() is some(last) and last.id == id { @click = last.uv }
+  @pressed.retain(pointer => pointer.id != id)
+}
+
+pub fn Stick.press_key(edit self, code: Str, key: Key) { @held[code] = key }
+
+pub fn Stick.release_key(edit self, code: Str) { _ = @held.swap_remove(code) }
+
+pub fn Stick.let_go(edit self) { (@pressed, @held) = ([], Map()) }
 
 pub fn Stick.set_landing(edit self, is_landing: Bool) { @is_landing = is_landing }
 
@@ -61,18 +73,23 @@ pub fn Stick.controls(edit self, booster: Booster, view: Camera2d) -> Controls {
 
 fn Stick.aim(edit self, booster: Booster, view: Camera2d) -> Vec2 {
   var push = Vec2.zero()
-  for key in @held { push += key.push }
+  for key in Key.all {
+    if @holds(key) { push += key.push }
+  }
 
   // When the keys come up, the booster coasts to a stop.
   was_pushed = replace(edit @was_pushed, push != Vec2.zero())
   if push.normalize() is some(way) { return booster.at + way * 30 }
   if was_pushed { return booster.at + booster.velocity * 0.8 }
 
-  pointer = if @is_pressed { @pointer } else { @pointer.take() }
+  click = @click.take()
+  pointer = if @pressed.last() is some(last) { some(last.uv) } else { click }
   if pointer is some(uv) { view.top_left + uv * view.size } else { @target else booster.at }
 }
 
 fn Stick.mode(self, distance: F32) -> Mode {
   if @is_landing and distance < drop_distance { return :land }
-  if @is_pressed or @held.has(:low) { :skim } else { :cruise }
+  if @pressed.is_empty() and not @holds(:low) { :cruise } else { :skim }
 }
+
+fn Stick.holds(self, key: Key) -> Bool { @held.any((_, other) => other == key) }

@@ -31,7 +31,7 @@ test "the target can't leave the moor" {
 test "keys steer while they're held, and then the booster coasts" {
   var stick = Stick()
   for name in ["arrowup", "w", " "] {
-    stick.set_key(name, key_named(name) else panic("it's a key"), true)
+    stick.press_key(name, key_named(name) else panic("it's a key"))
   }
 
   expect stick.controls(flying, view) == Controls { target: vec2(180, 70), mode: :skim }
@@ -55,10 +55,8 @@ test "a landing waits until the booster is nearly there, and can be called off" 
 
 test "an arrow goes on steering after the letter for the same way comes up" {
   var stick = Stick()
-  for (name, is_down) in [("w", true), ("arrowup", true), ("w", false)] {
-    stick.set_key(name, key_named(name) else panic("it's a key"), is_down)
-  }
-
+  for code in ["KeyW", "ArrowUp"] { stick.press_key(code, :north) }
+  stick.release_key("KeyW")
   expect stick.controls(flying, view).target == vec2(180, 70)
 }
 
@@ -83,11 +81,11 @@ test "whatever is held down counts, whatever else has come and gone" (moves: Lis
         fingers.retain(it => it.0 != finger)
       }
       :down(cap) => {
-        stick.set_key(cap.name, key_named(cap.name) else :low, true)
+        stick.press_key(cap.name, key_named(cap.name) else :low)
         caps.add(cap)
       }
       :up(cap) => {
-        stick.set_key(cap.name, key_named(cap.name) else :low, false)
+        stick.release_key(cap.name)
         _ = caps.swap_remove(cap)
       }
     }
