@@ -13,3 +13,31 @@ test "a finger goes on thawing after another one brushes the screen" {
   wait(9s)
   expect tab.is_visible("That's grass. You have made grass. With a rocket.")
 }
+
+test "letting go of Space after a ditching doesn't press the button that was last clicked" {
+  set_time_limit(15m)
+  tab = Onlooker().tab
+  tab.click("Start this moor again")
+  wait(300ms)
+  tab.key_down("space")
+  tab.press("l")
+  wait(8s)
+  tab.key_repeat("space")
+  expect tab.is_visible("The booster is in a pond")
+
+  tab.key_up("space")
+  wait(300ms)
+  expect tab.is_visible("The booster is in a pond")
+}
+
+test "once mission control has landed, Space presses a button and doesn't start a flight" {
+  set_time_limit(15m)
+  tab = Onlooker().tab
+  wait(27s)
+  tab.focus("Skip to the next moor")
+  tab.key_down("space")
+  wait(200ms)
+  tab.key_up("space")
+  wait(300ms)
+  expect tab.is_visible("Nether Cud Fell No. 2") and tab.is_visible("Mission control is flying.")
+}
