@@ -41,3 +41,28 @@ test "once mission control has landed, Space presses a button and doesn't start 
   wait(300ms)
   expect tab.is_visible("Nether Cud Fell No. 2") and tab.is_visible("Mission control is flying.")
 }
+
+table Meanwhile | hotkey: Str | takes: Duration {
+  flies_on      | "h"         | 200ms
+  veers_off     | "l"         | 4s
+  starts_again  | "r"         | 0s
+  skips_ahead   | "n"         | 0s
+}
+
+test "Space presses no button if it went down to fly low, whatever happens before it comes up" {
+  set_time_limit(15m)
+  (meanwhile, tab) = (each(Meanwhile.all), Onlooker().tab)
+  tab.focus("How to fly")
+  tab.key_down("space")
+  tab.press(meanwhile.hotkey)
+  wait(meanwhile.takes)
+  tab.key_repeat("space")
+  tab.key_up("space")
+  expect not tab.is_visible("How to land on a sheep farm")
+
+  // With nothing to fly, it does press one.
+  if meanwhile is :veers_off {
+    tab.press("space")
+    expect tab.is_visible("How to land on a sheep farm")
+  }
+}
