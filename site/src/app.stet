@@ -16,7 +16,7 @@ import ./session
 claim never uses Flock.walk except [Field.step]
 
 view Page() {
-  <main class="dark" on.keydown={commands.hear(event)} on.keyup={session.set_key(event, false)}>
+  <main class="dark" on.keydown={commands.hear(event)} on.keyup={session.release_key(event)}>
     <canvas
       role="img"
       aria-label="A rocket booster over a frosty moor that's covered in sheep"

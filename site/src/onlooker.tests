@@ -85,7 +85,7 @@ pub fn Onlooker.fly_low(edit self) {
 
 pub fn Onlooker.climb(edit self) {
   @tab.key_up("space")
-  @stick.release_key("Space")
+  _ = @stick.release_key("Space")
 }
 
 pub fn Onlooker.land(edit self) {

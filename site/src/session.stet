@@ -23,6 +23,7 @@ var stick = Stick()
 var attempt = 0
 var pull_back: F32 = 0
 var wants_siren = false
+live is_flying = @instruments?.is_flying == true
 
 pub fn attach(canvas: HTMLCanvasElement) { @screen = canvas }
 
@@ -131,17 +132,23 @@ pub fn drag(event: PointerEvent) { @stick.drag(event.id, uv_of(event)) }
 
 pub fn release(event: PointerEvent) { @stick.release(event.id) }
 
-pub fn set_key(event: KeyEvent, is_down: Bool) {
-  if not is_down { @stick.release_key(event.code) }
+pub fn press_key(event: KeyEvent) {
   key = key_named(event.key.lower_ascii()) else return
-  if is_down and (event.ctrl or event.meta or event.alt) { return }
-  if is_down {
-    take_over()
-    @stick.press_key(event.code, key)
+  if event.ctrl or event.meta or event.alt { return }
+
+  // When there's nothing to fly, Space goes back to pressing buttons, unless it was down already.
+  if key is :low and not @is_flying {
+    if event.repeat { event.prevent_default() }
+    return
   }
 
-  // When there's nothing to fly, Space can go back to pressing buttons.
-  if @instruments?.is_flying == true and not @is_paused { event.prevent_default() }
+  take_over()
+  @stick.press_key(event.code, key)
+  event.prevent_default()
+}
+
+pub fn release_key(event: KeyEvent) {
+  if @stick.release_key(event.code) { event.prevent_default() }
 }
 
 pub fn set_landing(is_landing: Bool) {

@@ -59,7 +59,8 @@ pub fn Stick.release(edit self, id: Int) {
 
 pub fn Stick.press_key(edit self, code: Str, key: Key) { @held[code] = key }
 
-pub fn Stick.release_key(edit self, code: Str) { _ = @held.swap_remove(code) }
+// Returns whether the key was being held.
+pub fn Stick.release_key(edit self, code: Str) -> Bool { @held.swap_remove(code) is not none }
 
 pub fn Stick.let_go(edit self) { (@pressed, @held) = ([], Map()) }
 

@@ -56,7 +56,7 @@ test "a landing waits until the booster is nearly there, and can be called off" 
 test "an arrow goes on steering after the letter for the same way comes up" {
   var stick = Stick()
   for code in ["KeyW", "ArrowUp"] { stick.press_key(code, :north) }
-  stick.release_key("KeyW")
+  expect stick.release_key("KeyW")
   expect stick.controls(flying, view).target == vec2(180, 70)
 }
 
@@ -85,7 +85,7 @@ test "whatever is held down counts, whatever else has come and gone" (moves: Lis
         caps.add(cap)
       }
       :up(cap) => {
-        stick.release_key(cap.name)
+        expect stick.release_key(cap.name) == caps.has(cap)
         _ = caps.swap_remove(cap)
       }
     }

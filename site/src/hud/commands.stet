@@ -24,7 +24,7 @@ pub fn hear(event: KeyEvent) {
   if @listener.press(event, commands) is some(order) {
     if not event.repeat { obey(order) }
   } else {
-    session.set_key(event, true)
+    session.press_key(event)
   }
 }
 
