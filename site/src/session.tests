@@ -66,3 +66,11 @@ test "Space presses no button if it went down to fly low, whatever happens befor
     expect tab.is_visible("How to land on a sheep farm")
   }
 }
+
+test "a double click on Fly it yourself doesn't send the new flight down onto the sheep" {
+  set_time_limit(15m)
+  tab = Onlooker().tab
+  tab.double_click("Fly it yourself")
+  wait(4s)
+  expect tab.is_visible("71 s") and tab.is_visible("Land")
+}
