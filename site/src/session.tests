@@ -74,3 +74,30 @@ test "a double click on Fly it yourself doesn't send the new flight down onto th
   wait(4s)
   expect tab.is_visible("71 s") and tab.is_visible("Land")
 }
+
+type Hurry = trying_again | moving_on | ordering_early | clicking_the_moor | ordering_late
+
+test "a flight never begins with an order to land, however it's started, but it takes one later" {
+  set_time_limit(15m)
+  (hurry, tab) = (each(Hurry.all), Onlooker().tab)
+  if hurry is :trying_again | :moving_on {
+    tab.press("l")
+    wait(8s)
+  }
+
+  // By then, mission control has landed.
+  if hurry is :clicking_the_moor | :ordering_late { wait(27s) }
+  match hurry {
+    :trying_again => tab.double_click("Try again")
+    :moving_on => tab.double_click("Next moor")
+    :ordering_early => for key in ["n", "l"] { tab.press(key) }
+    :clicking_the_moor => tab.double_click(css("canvas"))
+    :ordering_late => tab.press("l")
+  }
+
+  wait(300ms)
+  expect tab.is_visible("Land")
+
+  tab.double_click(css("canvas"))
+  expect tab.is_visible("Go around")
+}
