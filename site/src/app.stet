@@ -26,7 +26,7 @@ view Page() {
       on.pointerup={session.release(event)}
       on.pointercancel={session.release(event)}
       on.wheel.prevent={session.zoom(event)}
-      on.dblclick={session.set_landing(true)}
+      on.dblclick={session.double_click()}
     ></canvas>
     <div class="hud">
       if session.has_gpu == false {

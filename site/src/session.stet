@@ -23,13 +23,14 @@ var stick = Stick()
 var attempt = 0
 var pull_back: F32 = 0
 var wants_siren = false
+var presses_in_flight = 0
 live is_flying = @instruments?.is_flying == true
 
 pub fn attach(canvas: HTMLCanvasElement) { @screen = canvas }
 
 // Starts the moor afresh.
 pub fn start(by: Pilot) {
-  (@pilot, @stick, @instruments) = (by, Stick(), none)
+  (@pilot, @stick, @instruments, @presses_in_flight) = (by, Stick(), none, 0)
   @attempt += 1
 }
 
@@ -124,6 +125,7 @@ fn uv_of(event: PointerEvent) -> Vec2 {
 
 pub fn press(event: PointerEvent) {
   if event.button != 0 { return }
+  if @is_flying { @presses_in_flight += 1 }
   take_over()
   @stick.press(event.id, uv_of(event))
 }
@@ -131,6 +133,11 @@ pub fn press(event: PointerEvent) {
 pub fn drag(event: PointerEvent) { @stick.drag(event.id, uv_of(event)) }
 
 pub fn release(event: PointerEvent) { @stick.release(event.id) }
+
+// The first of the two clicks may have been the one that started this flight.
+pub fn double_click() {
+  if @presses_in_flight >= 2 { set_landing(true) }
+}
 
 pub fn press_key(event: KeyEvent) {
   key = key_named(event.key.lower_ascii()) else return
@@ -151,9 +158,10 @@ pub fn release_key(event: KeyEvent) {
   if @stick.release_key(event.code) { event.prevent_default() }
 }
 
+// An order to land is only for a booster that's already in the air.
 pub fn set_landing(is_landing: Bool) {
+  if @is_flying { @stick.set_landing(is_landing) }
   take_over()
-  @stick.set_landing(is_landing)
 }
 
 // A touch takes the controls in midair, or starts a new flight if mission control's is over.
