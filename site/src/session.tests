@@ -1,5 +1,7 @@
 // What the page makes of a person's keys and pointers.
+import shading { vec2 }
 import test_tabs { css, wait }
+import ./colors { is_vermilion }
 import ./onlooker { Onlooker }
 
 with test_tabs
@@ -100,4 +102,14 @@ test "a flight never begins with an order to land, however it's started, but it 
 
   tab.double_click(css("canvas"))
   expect tab.is_visible("Go around")
+}
+
+test "the keys can zoom in close" {
+  set_time_limit(15m)
+  var onlooker = Onlooker()
+  onlooker.click(vec2(208, 125))
+  for _ in 0..4 { onlooker.tab.press("+") }
+  onlooker.twin.pull_back = -1
+  onlooker.watch(3s)
+  expect is_vermilion(onlooker.color_at(onlooker.twin.mission.booster.at + vec2(5, 0)))
 }
