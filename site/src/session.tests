@@ -113,3 +113,24 @@ test "the keys can zoom in close" {
   onlooker.watch(3s)
   expect is_vermilion(onlooker.color_at(onlooker.twin.mission.booster.at + vec2(5, 0)))
 }
+
+test "the wheel and the keys give the same views, in and out, and stop at the same close-up" {
+  set_time_limit(15m)
+  has_mouse = each(true, false)
+  var onlooker = Onlooker()
+  onlooker.click(vec2(208, 125))
+  for (steps, pull_back) in [(-2, F32(-0.5)), (-5, -1), (5, 0.25)] {
+    if has_mouse {
+      onlooker.tab.scroll_by(css("canvas"), 0.0, F64(steps) * 175)
+    } else {
+      for _ in 0..steps.abs() {
+        onlooker.tab.press(if steps < 0 { "+" } else { "-" })
+      }
+    }
+
+    onlooker.twin.pull_back = pull_back
+    onlooker.watch(2s)
+    below = onlooker.twin.mission.booster.at
+    expect [F32(-5), 5].all(east => is_vermilion(onlooker.color_at(below + vec2(east, 0))))
+  }
+}
