@@ -9,7 +9,7 @@ Mission control flies until you take over. The moors go on without end, with les
 | Fly somewhere | Click | Arrows, or WASD |
 | Fly low, and thaw | Hold and drag | Space |
 | Land | Double-click, or the Land button | L, and again to go around |
-| Zoom | Wheel | M for the whole moor |
+| Zoom | Wheel | I and O, or M for the whole moor |
 | Sound the siren | The Siren button | H |
 | Start again, skip a moor, turn on the sound, get help | The toolbar | R, N, V, ? |
 

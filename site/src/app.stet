@@ -25,7 +25,7 @@ view Page() {
       on.pointermove={session.drag(event)}
       on.pointerup={session.release(event)}
       on.pointercancel={session.release(event)}
-      on.wheel.prevent={session.zoom(event)}
+      on.wheel.prevent={session.turn_wheel(event)}
       on.dblclick={session.double_click()}
     ></canvas>
     <div class="hud">

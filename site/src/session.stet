@@ -53,7 +53,10 @@ pub fn toggle_overview() {
   @pull_back = if @pull_back > 0.5 { 0 } else { 1 }
 }
 
-pub fn zoom(wheel: PointerEvent) { @pull_back = (@pull_back + F32(wheel.dy) / 700).clamp(-1, 1) }
+// It's four steps in to a close-up, and four out to the whole moor.
+pub fn zoom_out(steps: F32) { @pull_back = (@pull_back + steps / 4).clamp(-1, 1) }
+
+pub fn turn_wheel(wheel: PointerEvent) { zoom_out(F32(wheel.dy) / 175) }
 
 // Left to itself, mission control tours the moors.
 task tour {

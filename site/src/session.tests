@@ -108,7 +108,7 @@ test "the keys can zoom in close" {
   set_time_limit(15m)
   var onlooker = Onlooker()
   onlooker.click(vec2(208, 125))
-  for _ in 0..4 { onlooker.tab.press("+") }
+  for _ in 0..4 { onlooker.tab.press("i") }
   onlooker.twin.pull_back = -1
   onlooker.watch(3s)
   expect is_vermilion(onlooker.color_at(onlooker.twin.mission.booster.at + vec2(5, 0)))
@@ -124,7 +124,7 @@ test "the wheel and the keys give the same views, in and out, and stop at the sa
       onlooker.tab.scroll_by(css("canvas"), 0.0, F64(steps) * 175)
     } else {
       for _ in 0..steps.abs() {
-        onlooker.tab.press(if steps < 0 { "+" } else { "-" })
+        onlooker.tab.press(if steps < 0 { "i" } else { "o" })
       }
     }
 

@@ -10,6 +10,8 @@ pub table Order | label: Str                 | hotkey: Str {
   land          | "Land, or go around"       | "l"
   siren         | "Sound the siren"          | "h"
   overview      | "See the whole moor"       | "m"
+  zoom_in | "Zoom in" | "i"
+  zoom_out | "Zoom out" | "o"
   retry         | "Start this moor again"    | "r"
   next          | "Skip to the next moor"    | "n"
   sound         | "Turn the sound on or off" | "v"
@@ -33,6 +35,8 @@ fn obey(order: Order) {
     :land => session.set_landing(not session.is_landing)
     :siren => session.sound_siren()
     :overview => session.toggle_overview()
+    :zoom_in => session.zoom_out(-1)
+    :zoom_out => session.zoom_out(1)
     :retry => session.start(:you)
     :next => session.move_on()
     :sound => noises.toggle()
