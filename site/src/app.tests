@@ -294,3 +294,19 @@ test "holding the pointer down thaws grass, and a double click lands" {
   tab.double_click(css("canvas"))
   expect tab.is_visible("Go around")
 }
+
+test "in a short window, the help opens at its top" {
+  set_time_limit(15m)
+  tab = Onlooker().tab
+  tab.press("?")
+  expect tab.bounding_box(css("dialog h2")).y > 0
+}
+
+test "on a phone that's held sideways, the notice says why the booster is in a pond" {
+  set_time_limit(15m)
+  tab = Onlooker().tab
+  tab.resize(667, 320)
+  tab.press("l")
+  wait(8s)
+  expect tab.has_text(css(".notice"), "There was a sheep.")
+}
