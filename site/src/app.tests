@@ -1,5 +1,5 @@
 import shading { direction, vec2 }
-import test_tabs { css, open_tab, wait }
+import test_tabs { BoundingBox, css, open_tab, wait }
 import ./colors {
   is_autumnal, is_black, is_flame, is_frost, is_gold, is_grass, is_spray, is_stone, is_vermilion,
   is_water, is_white, is_wool,
@@ -309,4 +309,32 @@ test "on a phone that's held sideways, the notice says why the booster is in a p
   tab.press("l")
   wait(8s)
   expect tab.has_text(css(".notice"), "There was a sheep.")
+}
+
+fn is_in_window(box: BoundingBox, width: Int, height: Int) -> Bool {
+  box.x >= 0
+    and box.y >= 0
+    and box.x + box.width <= F64(width)
+    and box.y + box.height <= F64(height)
+}
+
+test "in a window of any shape, the cause of a ditching and the start of the help can be read" {
+  set_time_limit(15m)
+  tab = Onlooker().tab
+  tab.press("l")
+  wait(8s)
+  for width in [360, 667, 844, 1280] {
+    for height in [340, 480, 640, 800] {
+      if width == 360 and height < 640 { continue }
+      tab.resize(width, height)
+      notice = tab.bounding_box(css(".notice"))
+      expect tab.has_text(css(".notice"), "There was a sheep.")
+      expect is_in_window(notice, width, height)
+      expect not tab.bounding_boxes(css(".panel:not(.notice)")).any(it => it.overlaps(notice))
+
+      tab.press("?")
+      expect is_in_window(tab.bounding_box(css("dialog li:first-child")), width, height)
+      tab.press("escape")
+    }
+  }
 }
