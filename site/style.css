@@ -34,6 +34,7 @@ canvas { position: fixed; inset: 0; width: 100%; height: 100%; touch-action: non
 .hud :is(h1, h2, p, dl) { margin: 0; }
 .hud :is(button, dialog) { pointer-events: auto; }
 .hud dialog { background: var(--night); }
+.hud dialog h2 { outline: none; }
 .hud button:not(.primary, .ghost) { background: #ffffff1f; }
 .hud button:not(.primary):hover { background: #ffffff33; }
 
@@ -75,7 +76,7 @@ canvas { position: fixed; inset: 0; width: 100%; height: 100%; touch-action: non
 }
 
 @media (max-height: 480px) {
-  .notice p { display: none; }
+  .notice .aside { display: none; }
   .radio { font-size: 0.95rem; }
 }
 

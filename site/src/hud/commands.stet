@@ -81,7 +81,8 @@ pub view Actions() {
 view Help() {
   <Dialog aria-label="Flying" on.close={session.set_paused(false)}>
     <div class="stack">
-      <h2>"How to land on a sheep farm"</h2>
+      // If the focus began on the button, a short window would scroll down to it.
+      <h2 tabindex="-1" autofocus>"How to land on a sheep farm"</h2>
       <ol>
         <li>"Click a gold ring to fly there. Only those are flat."</li>
         <li>

@@ -22,8 +22,8 @@ pub view Verdict(ending: Ending, seconds_left: Int, par: Int) {
         <div><dt>"Fuel to spare"</dt><dd>"{seconds_left} s"</dd></div>
         <div><dt>"Mission control had"</dt><dd>"{par} s"</dd></div>
       }
-      <div><dt>"Sheep harmed"</dt><dd>"0"</dd></div>
-      <div><dt>"Sheep that looked up"</dt><dd>"0"</dd></div>
+      <div class="aside"><dt>"Sheep harmed"</dt><dd>"0"</dd></div>
+      <div class="aside"><dt>"Sheep that looked up"</dt><dd>"0"</dd></div>
     </dl>
     <div class="row">
       <button class.primary={ending is not :landed} on.click={session.start(:you)}>

@@ -3,7 +3,7 @@ import ../session
 pub view Welcome() {
   <section class="panel notice" aria-label="Welcome">
     <h1>"Sheep Will Not Move"</h1>
-    <p>
+    <p class="aside">
       "Fifty thousand sheep are standing where you need to land. They will walk only to grass, and your engine thaws it."
     </p>
     <div class="row">
