@@ -21,7 +21,7 @@ data Strut { from: Vec2, to: Vec2, radius: F32, color: Rgb }
 pub fn draw(edit pass: RenderPass, pose: Pose, dawn: Dawn) {
   poses = gpu.Buffer.of([pose])
   draw_struts(edit pass, fins(pose) + feet[..2].flat_map(foot => leg(pose, foot)), dawn)
-  draw_all(edit pass, poses, :alpha, flame_quad, (at, _) => flame_at(at, pose, dawn))
+  draw_all(edit pass, poses, :alpha, flame_quad, (at, _) => flame_at(at, pose, dawn.time))
   draw_all(edit pass, poses, :alpha, hull_quad, (at, _) => hull_at(at, pose, dawn))
   draw_struts(edit pass, feet[2..].flat_map(foot => leg(pose, foot)), dawn)
 }
@@ -121,12 +121,12 @@ fn Strut.color_at(self, at: Vec2, dawn: Dawn) -> Rgba {
 fn flame_quad(pose: Pose) -> Quad { Quad.stroke(pose.along(0), pose.along(-18), 3) }
 
 // The flame spreads as it nears the ground, and stops short of any wool.
-fn flame_at(at: Vec2, pose: Pose, dawn: Dawn) -> Rgba {
+fn flame_at(at: Vec2, pose: Pose, time: F32) -> Rgba {
   point = pose.local(at)
   full_length = 7 + pose.burn * 12
   length = min(full_length, max(pose.height, 0) + leg_height + 0.5)
   down = saturate(-point.y / length)
-  lick = noise(vec2(point.x * 1.6, point.y * 0.45 + dawn.time * 17))
+  lick = noise(vec2(point.x * 1.6, point.y * 0.45 + time * 17))
   width = (0.9 + down * (4.2 - length / full_length * 2)) * sqrt(1 - down) * (0.7 + lick * 0.55)
 
   heat = saturate(1 - abs(point.x) / max(width, 0.001)) * (1 - down * down) * step(point.y, 0)
