@@ -120,11 +120,12 @@ fn Strut.color_at(self, at: Vec2, dawn: Dawn) -> Rgba {
 
 fn flame_quad(pose: Pose) -> Quad { Quad.stroke(pose.along(0), pose.along(-18), 3) }
 
-// The flame spreads as it nears the ground, and stops short of any wool.
+// The flame spreads as it nears the ground, and stops short of any wool. It reaches the ground only
+// just before touchdown, when there can't be a sheep below.
 fn flame_at(at: Vec2, pose: Pose, time: F32) -> Rgba {
   point = pose.local(at)
   full_length = 7 + pose.burn * 12
-  length = min(full_length, max(pose.height, 0) + leg_height + 0.5)
+  length = min(full_length, leg_height + max(pose.height - 1.5, 1.5))
   down = saturate(-point.y / length)
   lick = noise(vec2(point.x * 1.6, point.y * 0.45 + time * 17))
   width = (0.9 + down * (4.2 - length / full_length * 2)) * sqrt(1 - down) * (0.7 + lick * 0.55)
