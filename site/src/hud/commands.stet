@@ -10,8 +10,8 @@ pub table Order | label: Str                 | hotkey: Str {
   land          | "Land, or go around"       | "l"
   siren         | "Sound the siren"          | "h"
   overview      | "See the whole moor"       | "m"
-  zoom_in | "Zoom in" | "i"
-  zoom_out | "Zoom out" | "o"
+  zoom_in       | "Zoom in"                  | "i"
+  zoom_out      | "Zoom out"                 | "o"
   retry         | "Start this moor again"    | "r"
   next          | "Skip to the next moor"    | "n"
   sound         | "Turn the sound on or off" | "v"

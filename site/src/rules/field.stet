@@ -73,6 +73,9 @@ pub fn Field.step(edit self) {
   claim @flock.keeps_bars_of(old @flock) and @tick == old @tick + 1
   claim all_have_reasons(@scent, (old @flock).places, @flock.places)
   claim every cell, _ in @pasture.tufts { (old @pasture).tufts.has(cell) }
+  claim every cell in 0..cell_count {
+    @pasture.sweetness_in(cell) <= (old @pasture).sweetness_in(cell)
+  }
 
   @tick += 1
   if @tick % ticks_per_round == 0 {

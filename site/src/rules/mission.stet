@@ -71,9 +71,16 @@ pub fn Mission.step(edit self, controls: Controls) {
       or (@booster.throttle > 0 and cells_within(@booster.at, flame_radius).has(cell))
   }
 
-  // It touches down only on flat ground, with no sheep anywhere between its feet.
+  // And only there does it get any sweeter.
+  claim every cell in 0..cell_count {
+    @field.pasture.sweetness_in(cell) <= (old @field).pasture.sweetness_in(cell)
+      or (@booster.throttle > 0 and cells_within(@booster.at, flame_radius).has(cell))
+  }
+
+  // It touches down only when it's all the way down, on flat ground, with no sheep between its
+  // feet.
   claim if old @phase is :flying and @phase is :landed {
-    @moor.is_flat(@booster.at, footprint_radius) and not @is_over_a_sheep()
+    @booster.height <= 0 and @moor.is_flat(@booster.at, footprint_radius) and not @is_over_a_sheep()
   }
 
   // If it comes down over a sheep, it veers off.

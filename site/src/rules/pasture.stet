@@ -53,9 +53,15 @@ pub fn Pasture.thaw(edit self, cell: Cell, warmth: Sweetness, throttle: Percent)
 // One round of growing, freezing and being eaten.
 pub fn Pasture.age(edit self, flock: Flock) {
   claim every cell, _ in @tufts { (old @tufts).has(cell) }
+  claim every cell in 0..cell_count { @sweetness_in(cell) <= (old self).sweetness_in(cell) }
 
   for cell, edit tuft in @tufts { tuft = tuft.aged(flock.has_sheep_in(cell)) }
   @tufts.retain((_, tuft) => tuft.total() > 0)
 }
 
 pub fn Pasture.grass_in(self, cell: Cell) -> Sweetness { @tufts.get(cell)?.grass else 0 }
+
+// All that has been thawed in a cell and is still there, whether or not it has come up.
+pub spec fn Pasture.sweetness_in(self, cell: Cell) -> Int {
+  (@tufts.get(cell) else Tuft {}).total()
+}

@@ -18,7 +18,7 @@ pub data Survey { briefing: Briefing, par: Int }
 
 pub fn survey(number: MoorNumber) -> Survey {
   claim rehearse(result.briefing).phase is :landed
-  claim rehearse(result.briefing).booster.seconds_of_fuel() == result.par >= least_to_spare
+  claim rehearse(result.briefing).booster.seconds_of_fuel() == result.par >= 10
 
   for k in 0..seeds_per_moor {
     seed = home.seed +% (number - 1) *% seeds_per_moor +% u32(k)
@@ -49,6 +49,9 @@ fn try_out(briefing: Briefing) -> Survey? {
 
 // The mission as it stands when the autopilot's flight is over.
 fn rehearse(briefing: Briefing) -> Mission {
+  // It has the same moor and the same fuel as a person will.
+  claim before Mission.new(flown) { flown == briefing }
+
   var mission = Mission(briefing)
   var autopilot = Autopilot(mission)
   while mission.phase is :flying { mission.step(autopilot.steer(mission)) }
