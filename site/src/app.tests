@@ -338,3 +338,18 @@ test "in a window of any shape, the cause of a ditching and the start of the hel
     }
   }
 }
+
+fn expect_an_opening_view_of_the_whole_moor(width: Int, height: Int) {
+  var onlooker = Onlooker()
+  onlooker.start_again_in(width, height)
+  onlooker.watch(100ms)
+  for flat in onlooker.twin.mission.moor.flats {
+    ring = List.filled_by(24, k => flat.center + direction(F32(k)) * 11.5)
+    expect ring.count(place => is_gold(onlooker.color_at(place))) >= 6
+  }
+}
+
+test "on a phone that's held upright, a person's flight opens with every ring in view" {
+  set_time_limit(15m)
+  expect_an_opening_view_of_the_whole_moor(390, 800)
+}

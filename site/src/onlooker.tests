@@ -7,11 +7,10 @@ import ./rules/booster { at_most }
 import ./rules/survey { MoorNumber, survey }
 import ./stick { Stick }
 
-const window_size: Vec2 = vec2(800, 500)
-
 pub data Onlooker {
   tab: BrowserTab,
   twin: Flight,
+  window_size: Vec2 = vec2(800, 500),
   stick: Stick = Stick(),
   has_taken_over: Bool = false,
 }
@@ -29,6 +28,16 @@ pub fn Onlooker.new(moor: MoorNumber = 1) -> Onlooker {
   var twin = Flight(survey(moor).briefing, 0)
   twin.advance(0.05)
   Onlooker { tab, twin }
+}
+
+// Changes the window, and then starts the first moor again by hand.
+pub fn Onlooker.start_again_in(edit self, width: Int, height: Int) {
+  @tab.resize(width, height)
+  @tab.press("r")
+  @window_size = vec2(F32(width), F32(height))
+  (@twin, @stick, @has_taken_over) = (Flight(survey(1).briefing, 0), Stick(), true)
+  @twin.aspect = @window_size.x / @window_size.y
+  @twin.cut_to_whole_moor()
 }
 
 pub fn Onlooker.wait(edit self, time: Duration) {
@@ -53,7 +62,7 @@ pub fn Onlooker.color_at(self, place: Vec2) -> TestColor {
 }
 
 fn Onlooker.pixel_of(self, place: Vec2) -> (F64, F64) {
-  pixel = (place - @twin.view().top_left) / @twin.view().size * window_size
+  pixel = (place - @twin.view().top_left) / @twin.view().size * @window_size
   (F64(pixel.x), F64(pixel.y))
 }
 
@@ -63,7 +72,7 @@ pub fn Onlooker.click(edit self, place: Vec2) {
   @tab.point_at(css("canvas"), x, y)
   @tab.pointer_down()
   @tab.pointer_up()
-  @stick.press(1, vec2(F32(x), F32(y)) / window_size)
+  @stick.press(1, vec2(F32(x), F32(y)) / @window_size)
   @stick.release(1)
   @has_taken_over = true
 }
