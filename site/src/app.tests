@@ -339,17 +339,15 @@ test "in a window of any shape, the cause of a ditching and the start of the hel
   }
 }
 
-fn expect_an_opening_view_of_the_whole_moor(width: Int, height: Int) {
-  var onlooker = Onlooker()
-  onlooker.start_again_in(width, height)
-  onlooker.watch(100ms)
-  for flat in onlooker.twin.mission.moor.flats {
-    ring = List.filled_by(24, k => flat.center + direction(F32(k)) * 11.5)
-    expect ring.count(place => is_gold(onlooker.color_at(place))) >= 6
-  }
-}
-
-test "on a phone that's held upright, a person's flight opens with every ring in view" {
+test "a person's flight opens on the whole moor, whether the window is tall, square or wide" {
   set_time_limit(15m)
-  expect_an_opening_view_of_the_whole_moor(390, 800)
+  var onlooker = Onlooker()
+  for (width, height) in [(390, 800), (600, 600), (800, 500), (1100, 400)] {
+    onlooker.start_again_in(width, height)
+    onlooker.watch(100ms)
+    for flat in onlooker.twin.mission.moor.flats {
+      ring = List.filled_by(24, k => flat.center + direction(F32(k)) * 11.5)
+      expect ring.count(place => is_gold(onlooker.color_at(place))) >= 6
+    }
+  }
 }
