@@ -85,6 +85,7 @@ task animate {
   restart on @attempt, atlas.number
 
   var flight = Flight(found.briefing, @attempt)
+  fit_to_window(edit flight, canvas)
   if @pilot is :you { flight.cut_to_whole_moor() }
   var scene = Scene(flight.mission)
   var last_frame = await Window.next_frame()
@@ -93,8 +94,7 @@ task animate {
 
     // A hidden tab gets no frames, so the gap is limited.
     seconds = F32(min(now - replace(edit last_frame, now), 100.0) / 1000.0)
-    graphics.resize_to_display(canvas)
-    flight.aspect = F32(canvas.width) / F32(canvas.height)
+    fit_to_window(edit flight, canvas)
     if not @is_paused {
       fly(edit flight, seconds)
       scene.follow(flight.mission, seconds)
@@ -102,6 +102,11 @@ task animate {
 
     scene.draw(canvas, flight)
   }
+}
+
+fn fit_to_window(edit flight: Flight, canvas: HTMLCanvasElement) {
+  graphics.resize_to_display(canvas)
+  flight.aspect = F32(canvas.width) / F32(canvas.height)
 }
 
 fn fly(edit flight: Flight, seconds: F32) {
