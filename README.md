@@ -13,11 +13,19 @@ Mission control flies until you take over. The moors go on without end, with les
 | Sound the siren | The Siren button | H |
 | Start again, skip a moor, turn on the sound, get help | The toolbar | R, N, V, ? |
 
+With several fingers down, the newest one steers. An order to land counts only for a booster that was already in the air. When there's nothing to fly, Space presses buttons as usual.
+
 It's written in Stet, and needs a browser that has WebGPU.
 
     stet run      # serves it at http://127.0.0.1:8080
     stet prove    # proves the claims
     stet test     # takes about eight minutes, since the page's tests draw in software
+
+## Open questions
+
+- If the browser takes its GPU away, as it may after a long sleep, the moor starts again, and the flight or its result is lost. Should it carry on instead?
+- A moor for which sixteen layouts fail gets the first moor's layout and fuel, under its own name, and nobody is told. None of the first 400 needs more than five. Should it keep looking instead?
+- The landing patch is smelled from farther off than any other grass, so that the flock always comes. Does that still count as moving only for grass?
 
 ## The rules
 
@@ -25,7 +33,7 @@ The moor is a honeycomb of cells a meter apart. A cell is *barred* if it has wat
 
 **No sheep is ever hurt.**
 - Proved: there are always 50,000, no two share a cell, and none is in a barred cell. Every cell that the moor doesn't list as open starts barred, and stays so.
-- Proved: the booster touches down only when no sheep is in its footprint and the moor calls that ground flat. If it's within two meters of a sheep's back, with that sheep in its footprint, it veers off. Once it has landed it stays put, and the cells under its feet and engine are barred.
+- Proved: the booster touches down only when it's all the way down, no sheep is in its footprint, and the moor calls that ground flat. If it's within two meters of a sheep's back, with that sheep in its footprint, it veers off. Once it has landed it stays put, and the cells under its feet and engine are barred.
 - Proved: the booster is never below the level of the sheep's backs, except in the very middle of one of the moor's ponds.
 - Only tested: the geometry that says which cells are open, flat, in the footprint or under a foot, and that no cell in the middle of a pond is open. So is that a booster which veers off picks the nearest pond, and flies all the way there without a jump.
 
@@ -35,11 +43,11 @@ The moor is a honeycomb of cells a meter apart. A cell is *barred* if it has wat
 
 **Sheep move only for grass and elbow room.**
 - Proved: in every tick of a mission, each sheep stays put or steps to a neighboring cell that smells more strongly or is less crowded. The crowding is worked out from where the other sheep really are on its turn. The compiler checks that nothing else on the page walks a sheep.
-- Proved: every smell is either that of the grass in its own cell, or stronger next door, so following it leads to grass that's really there. With no grass, nothing smells. Grass that's well up, in a cell that isn't barred, always does. Frost turns to grass only under a lit engine, and sounding the siren changes nothing in the mission.
-- Only tested: that sheep do move when they have a reason, since a flock that never stirred would satisfy the proofs. So are how far a smell carries, that it goes around walls, that a flock with no grass comes to rest, and that a booster which thaws nothing makes no difference to it.
+- Proved: every smell is either that of the grass in its own cell, or stronger next door, so following it leads to grass that's really there. With no grass, nothing smells. Grass that's well up, in a cell that isn't barred, always does. Frost turns to grass, and what's been thawed gets sweeter, only under a lit engine. Sounding the siren changes nothing in the mission.
+- Only tested: that sheep do move when they have a reason, since a flock that never stirred would satisfy the proofs. So are how far the flame reaches, how far a smell carries, that it goes around walls, that a flock with no grass comes to rest, and that a booster which thaws nothing makes no difference to it.
 
 **Every moor can be landed on with the fuel given.**
-- This is checked at run time for each moor, before it's offered. An autopilot rehearses it, with the same sheep, wind, fuel and controls, and has to land with ten seconds on the gauge. If it doesn't, another layout is tried, and after sixteen you get the first moor again. It's proved that no moor comes out of a survey without such a rehearsal.
+- This is checked at run time for each moor, before it's offered. An autopilot rehearses it, with the same sheep, wind, fuel and controls, and has to land with ten seconds on the gauge. If it doesn't, another layout is tried, and after sixteen you get the first moor again. It's proved that no moor comes out of a survey without such a rehearsal. That the page then flies the moor that was surveyed is only tested.
 - Only tested: that the first moor passes, so that a survey has an answer, and that layouts with two folds, one or none have ponds, clear rings and room for the flock. On moors 1 to 3, which have one of each, the page's tests see mission control land as it rehearsed, and land with a person's controls too.
 - Proved: the tank never gains fuel, and each tick of flight takes just what the throttle burns.
 
@@ -47,7 +55,7 @@ The moor is a honeycomb of cells a meter apart. A cell is *barred* if it has wat
 
 A proof says nothing about a call that panics, and it's only tested that none does.
 
-Nothing that's drawn is proved. A sheep's drawn body trails its cell as it walks, and leans away from its neighbors. The page's tests look in the picture for sheep and their heads, the scratch, frost, grass, walls, gates, trees, ponds, the splash, the rings, the siren, and the booster with its flame, legs and shadow. They play the sounds, but can't hear them.
+Nothing that's drawn is proved. A sheep's drawn body trails its cell as it walks, and leans away from its neighbors. It's tested that the flame ends above the sheep's backs. The page's tests look in the picture for sheep and their heads, the scratch, frost, grass, walls, gates, trees, ponds, the splash, the rings, the siren, and the booster with its flame, legs and shadow. They play the sounds, but can't hear them. The keys, the pointer and the layout in windows of different shapes are only tested too.
 
 ## The code
 
