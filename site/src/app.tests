@@ -240,9 +240,9 @@ test "running dry over sheep is blamed on the tank, and not until it's empty" {
 test "an address chooses the moor, and the keys steer, sound the siren, pause and start again" {
   set_time_limit(15m)
   tab = Onlooker().tab
-  tab.visit("/?moor=3")
+  tab.visit("/?moor=5")
   wait(300ms)
-  expect tab.is_visible("Mutton Rigg No. 3") and tab.is_visible("Fly it yourself")
+  expect tab.is_visible("Woolly Bottom No. 5") and tab.is_visible("Fly it yourself")
 
   tab.press("left")
   tab.press("v")
