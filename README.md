@@ -19,7 +19,7 @@ It's written in Stet, and needs a browser that has WebGPU.
 
     stet run      # serves it at http://127.0.0.1:8080
     stet prove    # proves the claims
-    stet test     # takes about eight minutes, since the page's tests draw in software
+    stet test     # takes about twelve minutes, since the page's tests draw in software
 
 ## Open questions
 
