@@ -21,15 +21,29 @@ It's written in Stet, and needs a browser that has WebGPU.
     stet prove    # proves the claims
     stet test     # takes about twelve minutes, since the page's tests draw in software
 
-## Open questions
+## The farmer's gate, the rosettes and the logbook
 
-- If the browser takes its GPU away, as it may after a long sleep, the moor starts again, and the flight or its result is lost. Should it carry on instead?
-- A moor for which sixteen layouts fail gets the first moor's layout and fuel, under its own name, and nobody is told. None of the first 400 needs more than five. Should it keep looking instead?
-- The landing patch is smelled from farther off than any other grass, so that the flock always comes. Does that still count as moving only for grass?
+Each moor marks one gate in a field wall with an arrow, the same on every attempt. The *tally* is how many times a sheep has walked through it along the arrow, less how many times one has walked through against it. It stops at touchdown or veering off.
+
+| Rosette | Won by |
+|-|-|
+| Landed | Any landing |
+| Thrifty | A landing with at least as many whole seconds of fuel as mission control had |
+| Drover | A landing with a tally of at least 200 |
+
+Mission control's rehearsal wins all three, with ten seconds to spare. A ditching wins nothing, and nor does a flight that you took over in midair.
+
+A landing that you flew from the start is logged at touchdown. Each moor's rosettes, best fuel and best tally gather separately, and no later flight takes any of them away. The logbook is kept in the browser, for all its tabs. If it can't be read or saved, the game says so and plays on. With no moor in the address, the page opens on the first that you haven't landed on.
+
+Your own flight waits, on the view of the whole moor, until you press on the moor, steer or press Space. Meanwhile no fuel burns, the sheep and the wind stay as they are, and an order to land does nothing.
 
 ## The rules
 
 The moor is a honeycomb of cells a meter apart. A cell is *barred* if it has water, a wall or part of a landed booster in it.
+
+- If the browser takes its GPU away, as it may after a long sleep, the moor starts again.
+- A moor for which sixteen layouts fail gets the first moor's layout and fuel, under its own name.
+- The landing patch is smelled from farther off than any other grass, so that the flock always comes. That counts as moving for grass.
 
 **No sheep is ever hurt.**
 - Proved: there are always 50,000, no two share a cell, and none is in a barred cell. Every cell that the moor doesn't list as open starts barred, and stays so.
