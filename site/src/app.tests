@@ -45,7 +45,9 @@ test "a low pass has a booster and a flame, and leaves a green stripe" {
 
   onlooker.watch(8s)
   expect is_grass(onlooker.color_at(start))
-  expect is_frost(onlooker.color_at(fold.center - fold.facing.perpendicular() * 9))
+  expect is_frost(
+    onlooker.color_at(fold.center - fold.facing * 5 - fold.facing.perpendicular() * 10)
+  )
 
   // At this height, the hull runs from 7.5 to 22.5 meters up the screen.
   below = onlooker.twin.mission.booster.at
@@ -89,8 +91,8 @@ test "mission control lands with the fuel that its rehearsal had left, and goes 
   expect tab.is_visible("75 s")
   expect tab.is_visible("Booster, your landing field is nominal, apart from being sheep.")
 
-  onlooker.wait(30s)
-  expect tab.is_visible("49 s") and tab.is_visible("Flat")
+  onlooker.wait(35s)
+  expect tab.is_visible("45 s") and tab.is_visible("Flat")
 
   // The legs are out, with wool between them.
   onlooker.watch(14s)
@@ -116,7 +118,7 @@ test "mission control lands with the fuel that its rehearsal had left, and goes 
 
 test "mission control lands in the open on moors with one fold and with none, as it rehearsed" {
   set_time_limit(15m)
-  (number, par) = each((2, 35), (3, 24))
+  (number, par) = each((2, 41), (3, 25))
   var onlooker = Onlooker(moor: survey.MoorNumber(number))
   tab = copy onlooker.tab
   onlooker.wait(30s)
@@ -124,27 +126,20 @@ test "mission control lands in the open on moors with one fold and with none, as
   expect mission.phase is :landed and not mission.moor.flat_nearest(mission.booster.at).is_fold
   expect tab.is_visible("{par} s") and tab.is_visible("Flat")
 
-  // The flock fills all 54 of the cells between the legs.
+  // The flock fills all 52 of the cells between the legs.
   onlooker.wait(10s)
-  expect tab.texts(css(".instruments dd")) == ["{par} s", "54", "Flat"]
+  expect tab.texts(css(".instruments dd")) == ["{par} s", "52", "Flat"]
   expect tab.has_text(css(".radio"), "She's having a scratch.")
 }
 
 test "a person can land in the open on moors with one fold and with none" {
   set_time_limit(15m)
-  (number, left, par) = each((2, 31, 35), (3, 21, 24))
+  (number, legs, left, par) = each((2, [1, 4, 5, 5], 41, 41), (3, [3, 7, 4, 6], 26, 25))
   var onlooker = Onlooker(moor: survey.MoorNumber(number))
   mission = copy onlooker.twin.mission
-  flat = mission.moor.flat_nearest(mission.booster.at)
-  expect not flat.is_fold
+  expect not mission.moor.flat_nearest(mission.booster.at).is_fold
 
-  onlooker.head_for(flat.center - flat.facing * 8, 6)
-  onlooker.fly_low()
-  onlooker.wait(2s)
-  onlooker.head_for(flat.center + flat.facing * 130, 10)
-  onlooker.climb()
-  onlooker.head_for(flat.center, 8)
-  onlooker.land()
+  onlooker.drive_the_flock(legs)
   onlooker.wait(7s)
   expect onlooker.tab.is_visible("The booster has landed")
   expect onlooker.tab.texts(css(".notice dd")) == ["{left} s", "{par} s", "0", "0"]
@@ -171,7 +166,7 @@ test "a person can lead the sheep out of a fold, and land in it" {
   onlooker.wait(11s)
   expect tab.is_visible("The booster has landed")
   expect tab.texts(css(".notice dd"))
-    == ["{onlooker.twin.mission.booster.seconds_of_fuel()} s", "49 s", "0", "0"]
+    == ["{onlooker.twin.mission.booster.seconds_of_fuel()} s", "45 s", "0", "0"]
 
   tab.click("Next moor")
   wait(300ms)

@@ -109,6 +109,21 @@ pub fn Onlooker.land(edit self) {
   @stick.set_landing(true)
 }
 
+// Leads the sheep from the nearest ring through the farmer's gate, and orders a landing. `legs` has
+// the seconds that it takes to get to the ring, to the gate, beyond that, and back.
+pub fn Onlooker.drive_the_flock(edit self, legs: [Int; 4]) {
+  moor = copy @twin.mission.moor
+  (flat, gate) = (moor.flat_nearest(@twin.mission.booster.at), moor.farmers_gate())
+  @head_for(flat.center - flat.way_out(gate.middle) * 8, legs[0])
+  @fly_low()
+  @wait(1s)
+  @head_for(gate.middle, legs[1])
+  @head_for(gate.middle + gate.arrow * 60, legs[2])
+  @climb()
+  @head_for(flat.center, legs[3])
+  @land()
+}
+
 // The average red of a few pixels, which tells sunlight from shade whatever they happen to fall on.
 pub fn Onlooker.redness_around(self, place: Vec2) -> Int {
   List.filled_by(12, k => @color_at(place + direction(F32(k) * 2.4) * (F32(k) / 10)).r).sum() / 12

@@ -4,16 +4,16 @@ import ./rules/lattice { extent }
 import ./rules/mission { Briefing }
 
 // With no mode, the autopilot flies.
-fn radio_after(seconds: Int, mode: Mode?) -> Radio {
-  var flight = Flight(Briefing { seed: 13, seconds_of_fuel: 60 }, 0)
+fn radio_after(seconds: Int, mode: Mode?, seed: u32 = 13) -> Radio {
+  var flight = Flight(Briefing { seed, seconds_of_fuel: 60 }, 0)
   by_hand = mode.map(it => Controls { target: extent / 2, mode: it })
   for _ in 0..seconds * 10 { flight.advance(0.1, by_hand: by_hand) }
   flight.radio
 }
 
 test "a good flight is narrated in order" {
-  expect radio_after(42, none).said == [
-    :greeting, :plan, :grass, :river, :bare_spot, :calm_chatter, :braking, :touchdown, :surrounded,
+  expect radio_after(42, none, seed: 109).said == [
+    :greeting, :plan, :grass, :river, :calm_chatter, :bare_spot, :braking, :touchdown, :surrounded,
     :scratch,
   ]
 }

@@ -35,7 +35,7 @@ test "letting go of Space after a ditching doesn't press the button that was las
 test "once mission control has landed, Space presses a button and doesn't start a flight" {
   set_time_limit(15m)
   tab = Onlooker().tab
-  wait(27s)
+  wait(32s)
   tab.focus("Skip to the next moor")
   tab.key_down("space")
   wait(200ms)
@@ -88,7 +88,7 @@ test "a flight never begins with an order to land, however it's started, but it 
   }
 
   // By then, mission control has landed.
-  if hurry is :clicking_the_moor | :ordering_late { wait(27s) }
+  if hurry is :clicking_the_moor | :ordering_late { wait(32s) }
   match hurry {
     :trying_again => tab.double_click("Try again")
     :moving_on => tab.double_click("Next moor")

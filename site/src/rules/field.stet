@@ -2,6 +2,7 @@
 import random
 import ./crowding { Crowding }
 import ./flock { Flock, Sheep, head_count }
+import ./gateway { Gateway }
 import ./lattice { Cell, cell_count, strides }
 import ./moor { Moor }
 import ./pasture { Pasture, Percent, Sweetness }
@@ -22,11 +23,14 @@ const appetite = 6
 // A sheep that's no more crowded than this has all the room that it wants.
 const comfortable = 13
 
+// `tally` counts the sheep through the farmer's gate. It makes no difference to them.
 pub type Field {
   pub readonly flock: Flock,
   pub readonly pasture: Pasture,
   pub readonly scent: Scent,
   pub readonly tick: Size = 0,
+  pub readonly farmers_gate: Gateway,
+  pub readonly tally: Int = 0,
   crowding: Crowding,
   drift: Set<Cell> = Set(),
   rests_until: List<Size>,
@@ -50,6 +54,7 @@ pub fn Field.new(moor: Moor) -> Field {
     flock,
     pasture: Pasture(),
     scent: List.filled(cell_count, i16(0)),
+    farmers_gate: moor.farmers_gate(),
     rests_until: List.filled(head_count, 0),
     luck: moor.seed,
   }
@@ -109,6 +114,7 @@ fn Field.give_turn(edit self, sheep: Sheep) {
   next = @best_step(here, @luck) else return
   @flock.walk(sheep, next)
   @crowding.follow(here, next)
+  @tally += @farmers_gate.passage(here, next)
   @rests_until[sheep] = @tick + ticks_per_stride
 }
 

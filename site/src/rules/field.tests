@@ -1,6 +1,6 @@
 import shading { Vec2, vec2 }
 import ./helpers { walled_moor }
-import ./lattice { cells_within }
+import ./lattice { cells_within, center_of }
 import ./layout { lay_out }
 
 fn Field.run(edit self, seconds: Int) {
@@ -70,4 +70,27 @@ test "the smell keeps up with the grass as it's thawed, eaten and frozen, and en
   }
 
   expect field.scent.all(strength => strength == 0)
+}
+
+fn Field.sheep_in_the_east(self) -> Int { @flock.places.count(cell => center_of(cell).x > 200) }
+
+test "where the farmer's gate is the only way through, the tally is what the far side has gained" {
+  var field = Field(walled_moor())
+  at_first = field.sheep_in_the_east()
+  field.paint(vec2(160, 126), vec2(1, 0), 9)
+  field.run(6)
+  expect field.tally > 200 and field.tally == field.sheep_in_the_east() - at_first
+
+  field.paint(vec2(250, 126), vec2(-1, 0), 11)
+  field.run(25)
+  expect field.tally < 0 and field.tally == field.sheep_in_the_east() - at_first
+}
+
+test "sheep that get past by another gap aren't in the tally" {
+  moor = walled_moor()
+  var field = Field(Moor { ..moor, stones: moor.stones.filter(stone => not (50 < stone.y < 62)) })
+  field.run(20)
+  (at_first, tally) = (field.sheep_in_the_east(), field.tally)
+  field.paint(vec2(160, 56), vec2(1, 0), 9)
+  expect field.sheep_in_the_east() > at_first + 40 and field.tally == tally
 }

@@ -2,6 +2,7 @@
 import math { tau }
 import random { Rng }
 import shading { Vec2, direction, noise, vec2 }
+import ./gateway { Gateway }
 import ./lattice { extent }
 import ./moor { Flat, Gate, Moor, Pond, boundary_distance, fold_radius }
 
@@ -36,6 +37,7 @@ pub fn lay_out(seed: u32, fold_count: Int) -> Moor {
   build_field_walls(edit rng, edit moor)
   for flat in moor.flats.filter(flat => flat.is_fold) { build_fold(edit moor, flat) }
   for _ in 0..16 { plant_copse(edit rng, edit moor) }
+  choose_farmers_gate(edit moor)
   moor
 }
 
@@ -107,6 +109,7 @@ fn build_wall(edit moor: Moor, edit drowned_gates: Int, from: Vec2, to: Vec2, ga
 
     if min(room_at(moor, stretch[left]), room_at(moor, stretch[right])) > shortest_wall * 1.5 {
       hang_gates(edit moor, stretch[left], stretch[right])
+      moor.gateways.push(Gateway.between(stretch[left], stretch[right]))
     }
   }
 }
@@ -134,4 +137,27 @@ fn plant_copse(edit rng: Rng, edit moor: Moor) {
   for k in 0..1 + rng.below(3) {
     moor.trees.push(middle + direction(F32(k) * 2.2 + middle.x) * between(edit rng, 3, 7))
   }
+}
+
+// There's little fuel, so it's the gate that's easiest to lead sheep to from the middlemost flat.
+fn choose_farmers_gate(edit moor: Moor) {
+  flat = moor.flat_nearest(extent / 2)
+  var gateways = moor.gateways.map(gateway => gateway.leading_from(flat.center))
+  gateways.sort_by(gateway => trouble_in_reaching(moor, flat, gateway))
+  moor.gateways = gateways
+}
+
+// The length of the way there in meters, and more for each wall, pond or tree that would dam it.
+fn trouble_in_reaching(moor: Moor, flat: Flat, gateway: Gateway) -> F32 {
+  exit = flat.center + flat.way_out(gateway.middle) * (fold_radius + 4)
+  (before, beyond) = (gateway.middle - gateway.arrow * 8, gateway.middle + gateway.arrow * 12)
+  way = List.filled_by(20, k => exit.mix(before, F32(k) / 20))
+    + List.filled_by(10, k => before.mix(beyond, F32(k) / 9))
+  dams = way.count(point => {
+    moor.stones.any(stone => (stone - point).length() < 3)
+      or moor.trees.any(tree => (tree - point).length() < 3)
+      or moor.ponds.any(pond => pond.shore_distance(point) < 3)
+  })
+
+  (before - exit).length() + F32(dams) * 15
 }

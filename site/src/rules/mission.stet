@@ -22,6 +22,7 @@ pub type Mission {
   pub readonly field: Field,
   pub readonly booster: Booster,
   pub readonly phase: Phase = :flying,
+  pub readonly tally: Int = 0,
   ticks_flown: Size = 0,
 }
   claim @ticks_flown <= @field.tick
@@ -120,6 +121,7 @@ fn Mission.fly(edit self, controls: Controls) {
   proved require @phase is :flying and @ticks_flown < @field.tick
 
   @ticks_flown += 1
+  @tally = @field.tally
   @booster.fly(controls, @wind())
   @field.thaw(cells_within(@booster.at, flame_radius), @booster.warmth(), @booster.throttle)
   if @booster.height <= decision_height or @booster.fuel == 0 { @land_or_veer() }

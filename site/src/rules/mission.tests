@@ -1,3 +1,4 @@
+import ./autopilot { Autopilot }
 import ./booster { Mode }
 import ./lattice { cell_at, center_of }
 import ./scratch { scratch_in }
@@ -139,4 +140,17 @@ test "however it's flown, the booster is never down among sheep" (whims: [Whim; 
     is_clear = mission.sheep_within(mission.booster.at, footprint_radius) == 0
     expect mission.booster.height > 0 or is_clear
   }
+}
+
+test "the tally stops at touchdown or veering off, though sheep go on walking through the gate" {
+  var mission = Mission(Briefing { seed: 13, seconds_of_fuel: each(75, 20) })
+  var autopilot = Autopilot(mission)
+  while mission.phase is :flying {
+    mission.step(autopilot.steer(mission))
+    expect mission.tally == mission.field.tally
+  }
+
+  at_the_end = mission.tally
+  mission.hold(:cruise, extent / 2, 10)
+  expect mission.tally == at_the_end and mission.field.tally != at_the_end
 }

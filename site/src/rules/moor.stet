@@ -1,6 +1,7 @@
 // The lie of the land: ponds, dry stone walls, trees, and a few places that are flat enough to land
 // on. layout.stet makes one from a seed.
 import shading { Vec2, direction, sin }
+import ./gateway { Gateway }
 import ./lattice { Cell, cell_count, cells_within, center_of, extent }
 
 // A wall's stones overlap, and each is this wide, so that no sheep can step between them.
@@ -16,6 +17,7 @@ pub data Flat { center: Vec2, facing: Vec2, is_fold: Bool }
 // Each gap in a wall has two of these, which stand open.
 pub data Gate { hinge: Vec2, latch: Vec2 }
 
+// `gateways` are the gaps in the field walls, and the first of them is the farmer's gate.
 pub data Moor {
   seed: u32,
   wind: Vec2,
@@ -23,6 +25,7 @@ pub data Moor {
   ponds: List<Pond> = [],
   stones: List<Vec2> = [],
   gates: List<Gate> = [],
+  gateways: List<Gateway> = [],
   trees: List<Vec2> = [],
 }
 
@@ -52,6 +55,15 @@ pub fn Moor.flat_nearest(self, point: Vec2) -> Flat {
 
 pub fn Moor.pond_nearest(self, point: Vec2) -> Pond {
   @ponds.min_by(pond => (pond.center - point).length()) else panic("every moor has a pond")
+}
+
+pub fn Moor.farmers_gate(self) -> Gateway {
+  @gateways.first() else panic("every moor has a gate in a field wall")
+}
+
+// Where a trail has to leave a flat to reach a place, since a fold has only one way out.
+pub fn Flat.way_out(self, toward: Vec2) -> Vec2 {
+  if @is_fold { @facing } else { (toward - @center).normalize_or_zero() }
 }
 
 // The cells that a sheep can stand in.

@@ -1,0 +1,42 @@
+// A gap in a field wall, and what it is to walk through one.
+import shading { Vec2 }
+import ./lattice { Cell, center_of }
+
+// `arrow` is a unit vector that points straight through it. A post is `half_width` to each side.
+pub data Gateway { middle: Vec2, arrow: Vec2, half_width: F32 }
+
+pub fn Gateway.between(left: Vec2, right: Vec2) -> Gateway {
+  Gateway {
+    middle: left.mix(right, 0.5),
+    arrow: (right - left).normalize_or_zero().perpendicular(),
+    half_width: (right - left).length() / 2,
+  }
+}
+
+pub fn Gateway.posts(self) -> [Vec2; 2] {
+  reach = @arrow.perpendicular() * @half_width
+  [@middle + reach, @middle - reach]
+}
+
+// The same gap, with its arrow turned so that it leads away from a point.
+pub fn Gateway.leading_from(self, point: Vec2) -> Gateway {
+  if @is_past(point) { Gateway { ..self, arrow: -@arrow } } else { self }
+}
+
+// What a step adds to the tally: 1 if it goes through along the arrow, and -1 if against it.
+pub fn Gateway.passage(self, from: Cell, to: Cell) -> Int {
+  (start, end) = (center_of(from), center_of(to))
+
+  // A post is thicker than a step is long, so no step goes half inside it and half outside.
+  if @is_past(start) == @is_past(end) or not (@is_between_posts(start) and @is_between_posts(end)) {
+    return 0
+  }
+
+  if @is_past(end) { 1 } else { -1 }
+}
+
+fn Gateway.is_past(self, point: Vec2) -> Bool { (point - @middle).dot(@arrow) > 0 }
+
+fn Gateway.is_between_posts(self, point: Vec2) -> Bool {
+  @arrow.cross(point - @middle).abs() < @half_width
+}
