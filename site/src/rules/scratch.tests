@@ -18,7 +18,7 @@ fn stand(edit mission: Mission, seconds: Int) {
 }
 
 fn expect_a_welcome(take mission: Mission, within_seconds: Int) {
-  expect mission.phase is :landed and scratch_in(mission) is none
+  expect mission.phase is :landed
   spot = mission.booster.at
 
   // Once it has come up, all the grass between the legs is sweeter than any beyond the flame.
@@ -45,7 +45,17 @@ test "after a landing in the open, the flock closes in on the tastiest patch, an
   set_time_limit(3m)
   mission = landed_by_mission_control(each(2, 3, 7, 12))
   expect not mission.moor.flat_nearest(mission.booster.at).is_fold
+  expect scratch_in(mission) is none
   expect_a_welcome(mission, 10)
+}
+
+test "mission control wins all three rosettes on the first forty moors, and the flock closes in" {
+  set_time_limit(10m)
+  number = MoorNumber(each(1..=40))
+  mission = landed_by_mission_control(number)
+  expect mission.tally >= 200 and mission.booster.seconds_of_fuel() >= 10
+  expect (mission.moor.seed == 13) == (number == 1)
+  expect_a_welcome(mission, 15)
 }
 
 // Flies mission control's trail, and then hovers until the tank is nearly dry before it lands. By
@@ -71,5 +81,7 @@ fn landed_late(number: MoorNumber, meters_from_middle: F32) -> Mission {
 
 test "the flock comes back to a fold even if the trail that emptied it is stale or gone" {
   set_time_limit(3m)
-  expect_a_welcome(landed_late(each(1, 4), F32(each(0, 4))), 25)
+  mission = landed_late(each(1, 4), F32(each(0, 4)))
+  expect scratch_in(mission) is none
+  expect_a_welcome(mission, 25)
 }

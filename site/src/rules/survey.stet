@@ -1,7 +1,8 @@
-// Every moor can be landed on, because nobody is sent to one until mission control has rehearsed it
-// and landed, with the same sheep, wind and fuel.
+// Every moor can be won, because nobody is sent to one until mission control has rehearsed it
+// and won all three rosettes, with the same sheep, wind and fuel.
 import ./autopilot { Autopilot }
 import ./mission { Briefing, Mission }
+import ./rosettes { Landing, Rosette, drove }
 
 const seeds_per_moor = 16
 
@@ -19,6 +20,8 @@ pub data Survey { briefing: Briefing, par: Int }
 pub fn survey(number: MoorNumber) -> Survey {
   claim rehearse(result.briefing).phase is :landed
   claim rehearse(result.briefing).booster.seconds_of_fuel() == result.par >= 10
+  claim Landing.of(rehearse(result.briefing), result.par) is some(landing)
+    and every rosette: Rosette { landing.wins(rosette) }
 
   for k in 0..seeds_per_moor {
     seed = home.seed +% (number - 1) *% seeds_per_moor +% u32(k)
@@ -44,7 +47,8 @@ fn folds_on(number: MoorNumber) -> u8 { u8(2 - (number - 1) % 3) }
 fn try_out(briefing: Briefing) -> Survey? {
   flown = rehearse(briefing)
   par = flown.booster.seconds_of_fuel()
-  if flown.phase is :landed and par >= least_to_spare { Survey { briefing, par } } else { none }
+  if flown.phase is not :landed or par < least_to_spare or flown.tally < drove { return none }
+  Survey { briefing, par }
 }
 
 // The mission as it stands when the autopilot's flight is over.

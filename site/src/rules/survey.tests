@@ -23,3 +23,10 @@ test "the moors have two folds, one and none in turn, and less and less fuel" {
   expect mission.moor.flats.count(flat => flat.is_fold) == folds
   expect mission.booster.seconds_of_fuel() == fuel
 }
+
+test "a moor is turned down if its rehearsal lands with too few sheep through the farmer's gate" {
+  briefing = Briefing { seed: 32, seconds_of_fuel: 60 }
+  flown = rehearse(briefing)
+  expect flown.phase is :landed and flown.booster.seconds_of_fuel() > 10 and flown.tally < 200
+  expect try_out(briefing) is none
+}
