@@ -8,6 +8,7 @@
   --faint: #b9bfdf;
   --gold: #ffd257;
   --grass: #a5ec6c;
+  --farmer: #ff9bf0;
   --alarm: #ff9485;
 }
 

@@ -118,7 +118,7 @@ test "mission control lands with the fuel that its rehearsal had left, and goes 
 
 test "mission control lands in the open on moors with one fold and with none, as it rehearsed" {
   set_time_limit(15m)
-  (number, par) = each((2, 41), (3, 25))
+  (number, par, tally) = each((2, 41, 231), (3, 25, 356))
   var onlooker = Onlooker(moor: survey.MoorNumber(number))
   tab = copy onlooker.tab
   onlooker.wait(30s)
@@ -128,7 +128,8 @@ test "mission control lands in the open on moors with one fold and with none, as
 
   // The flock fills all 52 of the cells between the legs.
   onlooker.wait(10s)
-  expect tab.texts(css(".instruments dd")) == ["{par} s", "52", "Flat"]
+  expect tab.texts(css(".instruments dd")) == ["{par} s", "52", "Flat", "{tally} of 200"]
+  expect tab.count(css(".instruments .bad")) == 0
   expect tab.has_text(css(".radio"), "She's having a scratch.")
 }
 
@@ -182,7 +183,9 @@ test "landing on sheep ends in a pond, and trying again fills the tank" {
   onlooker.watch(2s)
   (tab, twin) = (onlooker.tab, onlooker.twin.mission)
   below = twin.field.flock.places.count(cell => (center_of(cell) - twin.booster.at).length() <= 4.5)
-  expect tab.texts(css(".instruments dd")) == ["73 s", "{below}", "Unfit"]
+  expect tab.texts(css(".instruments dd"))
+    == ["73 s", "{below}", "Unfit", "{max(twin.tally, 0)} of 200"]
+  expect tab.texts(css(".instruments .bad dt")) == ["Sheep below"]
 
   onlooker.land()
   expect tab.is_visible("Go around")
@@ -212,7 +215,7 @@ test "coming down where it's bare but isn't flat is blamed on the ground" {
   var onlooker = Onlooker()
   mission = copy onlooker.twin.mission
   onlooker.head_for(mission.moor.pond_nearest(mission.booster.at).center, 4)
-  expect onlooker.tab.texts(css(".instruments dd")) == ["71 s", "0", "Unfit"]
+  expect onlooker.tab.texts(css(".instruments dd"))[..3] == ["71 s", "0", "Unfit"]
 
   onlooker.land()
   onlooker.wait(8s)

@@ -3,11 +3,15 @@ import ./remarks { Topic, remarks_on }
 import ./rules/booster { skim_height }
 import ./rules/legs { footprint_radius }
 import ./rules/mission { Mission }
+import ./rules/rosettes { drove }
 import ./rules/scratch { scratch_in }
 
 // In seconds: how long a remark stays up before ordinary news, or small talk, can replace it.
 const time_to_read: F32 = 4
 const awkward_silence: F32 = 7
+
+// This many through the farmer's gate is more than a shuffle for elbow room.
+const stream = 25
 
 pub table Nerves | chatter: Topic {
   calm           | :calm_chatter
@@ -82,6 +86,9 @@ fn Radio.news_in_flight(self, mission: Mission) -> List<Topic> {
     (:fumes, fuel <= 5),
     (:braking, is_landing and mission.hazard() is none),
     (:low_tank, 11 < fuel <= 15),
+    (:full_tally, mission.tally >= drove),
+    (:through_gate, stream <= mission.tally < drove),
+    (:wrong_way, mission.tally <= -stream),
     (
       :bare_spot,
       mission.moor.flats.any(flat => mission.sheep_within(flat.center, footprint_radius) == 0),

@@ -13,8 +13,8 @@ fn radio_after(seconds: Int, mode: Mode?, seed: u32 = 13) -> Radio {
 
 test "a good flight is narrated in order" {
   expect radio_after(42, none, seed: 109).said == [
-    :greeting, :plan, :grass, :river, :calm_chatter, :bare_spot, :braking, :touchdown, :surrounded,
-    :scratch,
+    :greeting, :plan, :grass, :river, :through_gate, :full_tally, :bare_spot, :braking, :touchdown,
+    :surrounded, :scratch,
   ]
 }
 
@@ -42,4 +42,21 @@ test "nerves fray as the fuel goes" {
     :greeting, :plan, :half_tank, :tense_chatter, :frayed_chatter, :low_tank, :fumes, :ran_dry,
     :splash,
   ]
+}
+
+test "leading sheep through the farmer's gate against the arrow gets a remark" {
+  var flight = Flight(Briefing { seed: 29, seconds_of_fuel: 60 }, 0)
+  gate = flight.mission.moor.farmers_gate()
+  for tenth in 0..220 {
+    controls = if tenth < 60 {
+      Controls { target: gate.middle + gate.arrow * 25, mode: :cruise }
+    } else {
+      Controls { target: gate.middle - gate.arrow * 70, mode: :skim }
+    }
+
+    flight.advance(0.1, by_hand: controls)
+  }
+
+  expect flight.radio.said.filter(topic => topic is :through_gate | :wrong_way | :full_tally)
+    == [:wrong_way]
 }

@@ -12,7 +12,9 @@ pub data Readout {
   seconds_of_fuel: Int,
   sheep_below: Int,
   is_over_flat: Bool,
+  tally: Int,
   is_flying: Bool,
+  has_landed: Bool,
   ending: Ending?,
   remark: Text,
   nerves: Nerves,
@@ -25,13 +27,17 @@ pub fn Readout.of(flight: Flight) -> Readout {
     flight.mission.phase is :ditching(ditch) and ditch.cause == cause
   }
 
+  claim result.tally == flight.mission.tally
+
   mission = flight.mission
   booster = mission.booster
   Readout {
     seconds_of_fuel: booster.seconds_of_fuel(),
     sheep_below: mission.sheep_within(booster.at, footprint_radius),
     is_over_flat: mission.moor.is_flat(booster.at, footprint_radius),
+    tally: mission.tally,
     is_flying: mission.phase is :flying,
+    has_landed: mission.phase is :landed,
     ending: ending_of(mission),
     remark: flight.radio.remark,
     nerves: flight.radio.nerves,

@@ -5,6 +5,9 @@ pub type Topic =
   | plan
   | grass
   | river
+  | through_gate
+  | wrong_way
+  | full_tally
   | bare_spot
   | braking
   | sheep_below
@@ -30,8 +33,8 @@ pub fn remarks_on(topic: Topic) -> List<Text> {
       "We did book the field. We have it in writing.",
     ]
     :plan => [
-      "Gold rings are flat. Start a low pass inside one, and lead them a long way off.",
-      "New plan: thaw a trail from a gold ring to somewhere else. Anywhere else.",
+      "Gold rings are flat. Start a low pass inside one, and lead them through the farmer's gate.",
+      "New plan: thaw a trail from a gold ring through the gate with the arrow. And keep going.",
     ]
     :grass => [
       "That's grass. You have made grass. With a rocket.",
@@ -41,6 +44,18 @@ pub fn remarks_on(topic: Topic) -> List<Text> {
     :river => [
       "They're following the freshest bite. Keep it coming.",
       "We have flow. Fluid Dynamics would like a word afterward.",
+    ]
+    :through_gate => [
+      "They're going through the farmer's gate. He's asking what you charge.",
+      "The tally is climbing. We have reassigned Orbital Mechanics to counting.",
+    ]
+    :wrong_way => [
+      "The tally is going down. The farmer says that the arrow was a hint.",
+      "Wrong way through the gate, booster. We now owe the farmer sheep.",
+    ]
+    :full_tally => [
+      "Two hundred through the gate! The farmer very nearly nodded.",
+      "That's the tally made. You are the most expensive sheepdog in history.",
     ]
     :bare_spot => [
       "Ground! There's actual ground in that ring. Draw them well clear, then hurry back.",

@@ -1,14 +1,17 @@
-.instruments { display: flex; gap: 1.1rem; margin: 0; white-space: nowrap; }
+.instruments { display: flex; flex-wrap: wrap; gap: 0.2rem 1.1rem; margin: 0; white-space: nowrap; }
 dt { font-size: 0.68rem; letter-spacing: 0.08em; text-transform: uppercase; color: var(--faint); }
 dd { margin: 0; font-size: 1.35rem; font-weight: 650; line-height: 1.2; font-variant-numeric: tabular-nums; }
 .fuel dd { display: grid; grid-template-columns: 3.5rem 5.5rem; align-items: center; }
 .gauge { height: 0.55rem; border-radius: 1rem; overflow: hidden; background: #ffffff26; }
 .gauge span { display: block; height: 100%; background: currentColor; }
+.tally { min-width: 7.2rem; }
+.tally dt { color: var(--farmer); }
 .good { color: var(--grass); }
 .bad { color: var(--alarm); }
 
 @media (max-width: 640px) {
-  .instruments { gap: 0.8rem; }
+  .instruments { column-gap: 0.8rem; }
+  .tally { display: flex; flex-basis: 100%; gap: 0.6rem; align-items: baseline; }
   dd { font-size: 1.1rem; }
   .fuel dd { grid-template-columns: 2.7rem 3rem; }
 }

@@ -1,4 +1,5 @@
 import ../readout { Readout }
+import ../rules/rosettes { drove }
 
 // The gauge turns red at this many seconds.
 const low_fuel = 15
@@ -14,7 +15,7 @@ pub view Instruments(readout: Readout, full_tank: Int) {
         </span>
       </dd>
     </div>
-    <div class={if readout.sheep_below == 0 { "good" } else { "bad" }}>
+    <div class={if readout.sheep_below == 0 or readout.has_landed { "good" } else { "bad" }}>
       <dt>"Sheep below"</dt>
       <dd>"{readout.sheep_below}"</dd>
     </div>
@@ -24,5 +25,11 @@ pub view Instruments(readout: Readout, full_tank: Int) {
         if readout.is_over_flat { "Flat" } else { "Unfit" }
       </dd>
     </div>
+    <div class="tally" class.good={readout.tally >= drove}>
+      <dt>"Farmer's gate"</dt>
+      <dd>{tally_text(readout.tally)}</dd>
+    </div>
   </dl>
 }
+
+fn tally_text(tally: Int) -> Text { "{max(tally, 0)} of {drove}" }

@@ -34,6 +34,13 @@ test "going round counts nothing, and nor does coming up to the gate" {
   expect tally_of([(195, 126), (205, 126), (205, 110), (195, 110), (195, 126), (205, 126)]) == 2
 }
 
+test "230 through, 25 of them back, and 40 by another gap make a tally of 205" {
+  through = tally_of([(195, 126), (205, 126)])
+  through_and_back = tally_of([(195, 123), (205, 123), (195, 129)])
+  by_another_gap = tally_of([(195, 56), (205, 56)])
+  expect 205 * through + 25 * through_and_back + 40 * by_another_gap == 205
+}
+
 test "the farmer's gate is a gap in a field wall, and never a fold's" (seed: u32) {
   moor = lay_out(seed, each(0..=2))
   gate = moor.farmers_gate()
