@@ -67,7 +67,8 @@ canvas { position: fixed; inset: 0; width: 100%; height: 100%; touch-action: non
 .toolbar button { color: inherit; }
 
 .actions { grid-area: actions; place-self: end; display: grid; grid-template-columns: auto 1fr; gap: 0.5rem; padding: 0.6rem; }
-.actions small { grid-column: span 2; text-align: center; }
+.actions :is(small, p) { grid-column: span 2; text-align: center; }
+.actions p { justify-self: center; max-width: 17rem; color: var(--gold); font-weight: 650; line-height: 1.3; }
 .actions button { min-height: 2.9rem; font-size: 1.05rem; }
 
 /* In a small window, a notice would cover the booster. */

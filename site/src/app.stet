@@ -28,7 +28,7 @@ view Page() {
       on.wheel.prevent={session.turn_wheel(event)}
       on.dblclick={session.double_click()}
     ></canvas>
-    <div class="hud">
+    <div class="hud" on.pointerdown={session.note_press(event)}>
       if session.has_gpu == false {
         <p class="panel">"This page needs WebGPU."</p>
       } else if atlas.surveyed is some(found) and session.instruments is some(reading) {

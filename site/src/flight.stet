@@ -17,7 +17,9 @@ pub type Flight {
   camera: Camera,
   autopilot: Autopilot,
   unspent_seconds: F32 = tick_seconds / 2,
-  siren_began: F32? = none,
+
+  // From 0 to 1 while the siren is sounding.
+  pub readonly siren_progress: F32? = none,
 
   // The window's width over its height.
   pub aspect: F32 = 1.6,
@@ -47,7 +49,18 @@ pub fn Flight.advance(edit self, seconds: F32, by_hand: Controls? = none) {
   }
 
   @radio.watch(@mission)
+  @wait(seconds)
+}
+
+// Time passes for the camera and the siren, and for nothing else.
+pub fn Flight.wait(edit self, seconds: F32) {
+  claim identical(self, Flight { ..old self, camera: @camera, siren_progress: @siren_progress })
+
   @camera.glide(Camera.on(@mission).pulled_back(@pull_back, @aspect), seconds)
+  if @siren_progress is some(earlier) {
+    progress = earlier + seconds / siren_seconds
+    @siren_progress = if progress < 1 { progress } else { none }
+  }
 }
 
 // The camera glides back in from there.
@@ -57,14 +70,8 @@ pub fn Flight.sound_siren(edit self) {
   // Sirens do nothing.
   claim identical(@mission, old @mission)
 
-  @siren_began = @mission.seconds()
+  @siren_progress = 0
   @radio.speak(:siren, @mission)
-}
-
-// From 0 to 1 while the siren is sounding.
-pub fn Flight.siren_progress(self) -> F32? {
-  progress = (@mission.seconds() - try @siren_began) / siren_seconds
-  if progress < 1 { progress } else { none }
 }
 
 pub fn Flight.view(self) -> Camera2d { @camera.view(@aspect) }

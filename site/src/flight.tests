@@ -17,3 +17,18 @@ test "the autopilot's flight is the same at any frame rate" {
   for _ in 0..8 * 10 { jerky.advance(0.1) }
   expect smooth.mission == jerky.mission and smooth.mission.field.tick == 480
 }
+
+test "after a wait, the same controls give the same flight" {
+  var patient = Flight(first_moor, 0), hasty = Flight(first_moor, 0)
+  patient.sound_siren()
+  for _ in 0..300 { patient.wait(0.1013) }
+  expect patient.mission == hasty.mission and patient.siren_progress is none
+
+  controls = Controls { target: hasty.mission.moor.flats[0].center, mode: :skim }
+  for _ in 0..50 {
+    patient.advance(0.11, by_hand: controls)
+    hasty.advance(0.11, by_hand: controls)
+  }
+
+  expect patient.mission == hasty.mission
+}

@@ -4,15 +4,18 @@ import shading { Vec2, direction, vec2 }
 import test_tabs { BrowserTab, TestColor, css, open_blank_tab, wait }
 import ./flight { Flight }
 import ./rules/booster { at_most }
+import ./rules/mission { Briefing }
 import ./rules/survey { MoorNumber, survey }
 import ./stick { Stick }
 
 pub data Onlooker {
   tab: BrowserTab,
+  briefing: Briefing,
   twin: Flight,
   window_size: Vec2 = vec2(800, 500),
   stick: Stick = Stick(),
   has_taken_over: Bool = false,
+  is_waiting: Bool = false,
 }
 
 pub fn Onlooker.new(moor: MoorNumber = 1) -> Onlooker {
@@ -32,24 +35,40 @@ pub fn Onlooker.new(moor: MoorNumber = 1) -> Onlooker {
   tab.set_gpu_drawing(false)
 
   // The page's first frame is a short one.
-  var twin = Flight(survey(moor).briefing, 0)
+  briefing = survey(moor).briefing
+  var twin = Flight(briefing, 0)
   twin.advance(0.05)
-  Onlooker { tab, twin }
+  Onlooker { tab, briefing, twin }
 }
 
-// Changes the window, and then starts the first moor again by hand.
+// Changes the window, and then starts the moor again by hand.
 pub fn Onlooker.start_again_in(edit self, width: Int, height: Int) {
   @tab.resize(width, height)
-  @tab.press("r")
   @window_size = vec2(F32(width), F32(height))
-  (@twin, @stick, @has_taken_over) = (Flight(survey(1).briefing, 0), Stick(), true)
+  @start_again()
+}
+
+// Sets up a person's own flight, which waits. The hills are drawn as it's set up.
+pub fn Onlooker.start_again(edit self) {
+  @tab.set_gpu_drawing(true)
+  @tab.press("r")
+  @tab.set_gpu_drawing(false)
+  (@twin, @stick) = (Flight(@briefing, 0), Stick())
+  (@has_taken_over, @is_waiting) = (true, true)
   @twin.aspect = @window_size.x / @window_size.y
   @twin.cut_to_whole_moor()
+  @twin.pull_back = 1
+  @wait(200ms)
 }
 
 pub fn Onlooker.wait(edit self, time: Duration) {
   wait(time)
   for _ in 0..time.ms() / 100 {
+    if @is_waiting {
+      @twin.wait(0.1)
+      continue
+    }
+
     controls = @stick.controls(@twin.mission.booster, @twin.view())
     @twin.advance(0.1, by_hand: if @has_taken_over { controls } else { none })
   }
@@ -81,7 +100,8 @@ pub fn Onlooker.click(edit self, place: Vec2) {
   @tab.pointer_up()
   @stick.press(1, vec2(F32(x), F32(y)) / @window_size)
   @stick.release(1)
-  @has_taken_over = true
+  if @is_waiting { @twin.pull_back = 0 }
+  (@has_taken_over, @is_waiting) = (true, false)
 }
 
 // Clicks once a second on a place, or toward it if it's out of the window.

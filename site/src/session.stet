@@ -16,21 +16,29 @@ pub var has_gpu: Bool? = none
 pub var pilot = Pilot.mission_control
 pub var instruments: Readout? = none
 pub var is_paused = false
+
+// A person's own flight waits until they begin it, so that there's time to plan.
+pub var is_waiting = false
 pub live is_landing = @stick.is_landing
 
 var screen: HTMLCanvasElement? = none
 var stick = Stick()
 var attempt = 0
-var pull_back: F32 = 0
+var pull_back_in_flight: F32 = 0
+var pull_back_while_waiting: F32 = 1
+live pull_back = if @is_waiting { @pull_back_while_waiting } else { @pull_back_in_flight }
 var wants_siren = false
 var presses_in_flight = 0
+var last_press: Press? = none
 live is_flying = @instruments?.is_flying == true
+live is_under_way = @is_flying and not @is_waiting
 
 pub fn attach(canvas: HTMLCanvasElement) { @screen = canvas }
 
 // Starts the moor afresh.
 pub fn start(by: Pilot) {
   (@pilot, @stick, @instruments, @presses_in_flight) = (by, Stick(), none, 0)
+  (@is_waiting, @pull_back_while_waiting) = (by is :you, 1)
   @attempt += 1
 }
 
@@ -50,11 +58,15 @@ pub fn sound_siren() {
 }
 
 pub fn toggle_overview() {
-  @pull_back = if @pull_back > 0.5 { 0 } else { 1 }
+  set_pull_back(if @pull_back > 0.5 { 0 } else { 1 })
 }
 
 // It's four steps in to a close-up, and four out to the whole moor.
-pub fn zoom_out(steps: F32) { @pull_back = (@pull_back + steps / 4).clamp(-1, 1) }
+pub fn zoom_out(steps: F32) { set_pull_back((@pull_back + steps / 4).clamp(-1, 1)) }
+
+fn set_pull_back(amount: F32) {
+  if @is_waiting { @pull_back_while_waiting = amount } else { @pull_back_in_flight = amount }
+}
 
 pub fn turn_wheel(wheel: PointerEvent) { zoom_out(F32(wheel.dy) / 175) }
 
@@ -97,7 +109,7 @@ task animate {
     fit_to_window(edit flight, canvas)
     if not @is_paused {
       fly(edit flight, seconds)
-      scene.follow(flight.mission, seconds)
+      if not @is_waiting { scene.follow(flight.mission, seconds) }
     }
 
     scene.draw(canvas, flight)
@@ -112,6 +124,11 @@ fn fit_to_window(edit flight: Flight, canvas: HTMLCanvasElement) {
 fn fly(edit flight: Flight, seconds: F32) {
   flight.pull_back = @pull_back
   if replace(edit @wants_siren, false) { flight.sound_siren() }
+  if @is_waiting { flight.wait(seconds) } else { advance(edit flight, seconds) }
+  @instruments = Readout.of(flight)
+}
+
+fn advance(edit flight: Flight, seconds: F32) {
   by_hand = if @pilot is :you {
     some(@stick.controls(flight.mission.booster, flight.view()))
   } else {
@@ -122,7 +139,6 @@ fn fly(edit flight: Flight, seconds: F32) {
   flight.advance(seconds, by_hand: by_hand)
   if was_dry and flight.mission.booster.height < 0 { noises.splash() }
   noises.roar(flight.mission.booster.throttle)
-  @instruments = Readout.of(flight)
 }
 
 // ## Steering
@@ -133,10 +149,26 @@ fn uv_of(event: PointerEvent) -> Vec2 {
 
 pub fn press(event: PointerEvent) {
   if event.button != 0 { return }
-  if @is_flying { @presses_in_flight += 1 }
-  take_over()
-  @stick.press(event.id, uv_of(event))
+
+  // The second half of a double click on "Try again" falls on the moor, and isn't meant for it.
+  if @is_waiting and @last_press is some(first) and first.is_doubled_by(Press.of(event)) { return }
+  if not @is_waiting { note_press(event) }
+  if @is_under_way { @presses_in_flight += 1 }
+  if take_controls() { @stick.press(event.id, uv_of(event)) }
 }
+
+// `at` is in pixels, and `time` is in milliseconds.
+data Press { at: Vec2, time: F64 }
+
+fn Press.of(event: PointerEvent) -> Press {
+  Press { at: vec2(F32(event.client_x), F32(event.client_y)), time: event.time_stamp }
+}
+
+fn Press.is_doubled_by(self, next: Press) -> Bool {
+  next.time - @time < 500 and (next.at - @at).length() < 12
+}
+
+pub fn note_press(event: PointerEvent) { @last_press = Press.of(event) }
 
 pub fn drag(event: PointerEvent) { @stick.drag(event.id, uv_of(event)) }
 
@@ -157,8 +189,7 @@ pub fn press_key(event: KeyEvent) {
     return
   }
 
-  take_over()
-  @stick.press_key(event.code, key)
+  if take_controls() { @stick.press_key(event.code, key) }
   event.prevent_default()
 }
 
@@ -168,14 +199,16 @@ pub fn release_key(event: KeyEvent) {
 
 // An order to land is only for a booster that's already in the air.
 pub fn set_landing(is_landing: Bool) {
-  if @is_flying { @stick.set_landing(is_landing) }
-  take_over()
+  if not @is_waiting and take_controls() and @is_flying { @stick.set_landing(is_landing) }
 }
 
-// A touch takes the controls in midair, or starts a new flight if mission control's is over.
-fn take_over() {
-  if @pilot is :mission_control and @instruments?.is_flying == false { start(:you) }
-  @pilot = :you
+// A touch takes the controls in midair, or begins a flight that's waiting and can be seen. If
+// mission control isn't in the air, it sets up a new flight. Returns whether the touch steers.
+fn take_controls() -> Bool {
+  if @pilot is :mission_control and not @is_flying { start(:you) }
+  if @instruments is none { return false }
+  (@pilot, @is_waiting) = (:you, false)
+  true
 }
 
 // A key that's let go in another window is never reported.

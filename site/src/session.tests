@@ -6,6 +6,8 @@ import ./onlooker { Onlooker }
 
 with test_tabs
 
+const how_to_begin = "Take your time. To begin, press on the moor, steer, or press Space."
+
 test "a finger goes on thawing after another one brushes the screen" {
   set_time_limit(15m)
   tab = Onlooker().tab
@@ -74,7 +76,60 @@ test "a double click on Fly it yourself doesn't send the new flight down onto th
   tab = Onlooker().tab
   tab.double_click("Fly it yourself")
   wait(4s)
+  expect tab.is_visible("75 s") and tab.is_visible(how_to_begin)
+
+  tab.press("left")
+  wait(4s)
   expect tab.is_visible("71 s") and tab.is_visible("Land")
+}
+
+test "a slower double click on a button doesn't begin the flight, and a third click does" {
+  set_time_limit(15m)
+  tab = Onlooker().tab
+  tab.point_at("Fly it yourself", 20.0, 10.0)
+  for is_waiting in [true, true, false] {
+    tab.pointer_down()
+    tab.pointer_up()
+    wait(300ms)
+    expect tab.is_visible(how_to_begin) == is_waiting
+  }
+}
+
+test "a person's own flight waits, whatever else they do, and then goes as if it hadn't" {
+  set_time_limit(15m)
+  var onlooker = Onlooker()
+  onlooker.start_again()
+  tab = copy onlooker.tab
+  at_first = tab.texts(css(".instruments dd"))
+  onlooker.wait(30s)
+  for key in ["i", "h", "l", "o"] { tab.press(key) }
+  onlooker.wait(2s)
+  expect at_first[0] == "75 s" and tab.texts(css(".instruments dd")) == at_first
+  expect tab.is_visible(how_to_begin) and tab.is_disabled("Land")
+  expect tab.has_text(css(".radio"), "We think one swallowed.")
+
+  // The twin's mission has had no ticks yet.
+  onlooker.click(vec2(190, 105))
+  onlooker.watch(4s)
+  twin = onlooker.twin.mission
+  expect tab.texts(css(".instruments dd"))[..2]
+    == ["71 s", "{twin.sheep_within(twin.booster.at, 4.5)}"]
+  expect is_vermilion(onlooker.color_at(twin.booster.at + vec2(5, 0)))
+  expect tab.is_enabled("Land") and not tab.is_visible(how_to_begin)
+}
+
+test "a press, a steering key or Space begins a waiting flight, and a double click doesn't land it" {
+  set_time_limit(15m)
+  tab = Onlooker().tab
+  for way in ["left", "w", "space", "double click"] {
+    tab.press("r")
+    wait(600ms)
+    expect tab.is_visible(how_to_begin)
+
+    if way == "double click" { tab.double_click(css("canvas")) } else { tab.press(way) }
+    wait(1.5s)
+    expect tab.is_visible("74 s") and tab.is_enabled("Land") and not tab.is_visible(how_to_begin)
+  }
 }
 
 type Hurry = trying_again | moving_on | ordering_early | clicking_the_moor | ordering_late
@@ -97,6 +152,10 @@ test "a flight never begins with an order to land, however it's started, but it 
     :ordering_late => tab.press("l")
   }
 
+  wait(300ms)
+  expect tab.is_visible("Land") and tab.is_visible(how_to_begin)
+
+  tab.press("left")
   wait(300ms)
   expect tab.is_visible("Land")
 

@@ -70,9 +70,13 @@ view Tool(order: Order, icon: Drawing) {
 
 pub view Actions() {
   <div class="panel actions">
-    <small>"Click to fly there. Hold to fly low, and thaw."</small>
+    if session.is_waiting {
+      <p>"Take your time. To begin, press on the moor, steer, or press Space."</p>
+    } else {
+      <small>"Click to fly there. Hold to fly low, and thaw."</small>
+    }
     <button on.click={obey(:siren)}><Icon name={icons.siren}/>"Siren"</button>
-    <button class="primary" on.click={obey(:land)}>
+    <button class="primary" disabled={session.is_waiting} on.click={obey(:land)}>
       if session.is_landing { "Go around" } else { "Land" }
     </button>
   </div>

@@ -29,7 +29,7 @@ pub fn draw(edit pass: RenderPass, flight: Flight, dawn: Dawn) {
 
 // The siren's sound spreads from the top of the booster.
 fn wails(flight: Flight, dawn: Dawn) -> List<Ring> {
-  progress = flight.siren_progress() else return []
+  progress = flight.siren_progress else return []
   List
     .filled_by(4, k => {
       age = saturate(progress * 1.9 - F32(k) * 0.3)
