@@ -52,6 +52,16 @@ canvas { position: fixed; inset: 0; width: 100%; height: 100%; touch-action: non
 .notice dt { color: var(--faint); }
 .notice dd { margin: 0; font-weight: 650; }
 
+.unrewarded { color: var(--gold); }
+
+.rosettes { display: grid; grid-template-columns: repeat(3, auto); gap: 0.3rem; margin: 0; padding: 0; list-style: none; }
+.rosettes li { display: grid; justify-items: center; margin: 0; padding: 0.4rem 0.3rem; border-radius: 0.6rem; border: 1px dashed #ffffff40; color: var(--faint); line-height: 1.25; white-space: nowrap; }
+.rosettes svg { width: 1.7rem; height: 1.7rem; }
+.rosettes .won { border: 1px solid; background: #ffffff14; color: var(--ribbon); }
+.rosette-landed { --ribbon: var(--gold); }
+.rosette-thrifty { --ribbon: var(--grass); }
+.rosette-drover { --ribbon: var(--farmer); }
+
 .radio { grid-area: radio; align-self: end; display: flex; gap: 0.7rem; align-items: center; font: italic 1.15rem/1.3 var(--font-heading); }
 .radio svg { flex: none; color: var(--grass); }
 .nerves-tense svg { color: var(--gold); }
@@ -78,7 +88,11 @@ canvas { position: fixed; inset: 0; width: 100%; height: 100%; touch-action: non
 }
 
 @media (max-height: 480px) {
-  .notice .aside { display: none; }
+  .notice { max-width: 27rem; gap: 0.3rem; padding: 0.55rem 0.8rem; }
+  .notice .aside, .rosettes svg { display: none; }
+  .notice dl { display: flex; gap: 1.2rem; }
+  .notice dl div { gap: 0.5rem; }
+  .rosettes li { display: block; padding: 0.15rem 0.3rem; text-align: center; }
   .radio { font-size: 0.95rem; }
 }
 

@@ -49,7 +49,7 @@ view Cockpit(found: Survey, reading: Readout) {
   if session.pilot is :mission_control {
     <Welcome/>
   } else if reading.ending is some(ending) {
-    <Verdict ending={ending} seconds_left={reading.seconds_of_fuel} par={found.par}/>
+    <Verdict ending={ending} readout={reading} par={found.par}/>
   }
   <div class="panel radio nerves-{reading.nerves.name}">
     <Icon name={icons.headset}/>

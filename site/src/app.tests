@@ -1,5 +1,5 @@
 import shading { direction, vec2 }
-import test_tabs { BoundingBox, css, open_tab, wait }
+import test_tabs { BoundingBox, BrowserTab, css, open_tab, wait }
 import ./colors {
   is_autumnal, is_black, is_flame, is_frost, is_gold, is_grass, is_spray, is_stone, is_vermilion,
   is_water, is_white, is_wool,
@@ -135,8 +135,9 @@ test "mission control lands in the open on moors with one fold and with none, as
 
 test "a person can land in the open on moors with one fold and with none" {
   set_time_limit(15m)
-  (number, legs, left, par) = each((2, [1, 4, 5, 5], 41, 41), (3, [3, 7, 4, 6], 26, 25))
+  (number, legs, left, par) = each((2, [1, 5, 7, 7], 36, 41), (3, [3, 6, 5, 6], 26, 25))
   var onlooker = Onlooker(moor: survey.MoorNumber(number))
+  onlooker.start_again()
   mission = copy onlooker.twin.mission
   expect not mission.moor.flat_nearest(mission.booster.at).is_fold
 
@@ -144,6 +145,10 @@ test "a person can land in the open on moors with one fold and with none" {
   onlooker.wait(7s)
   expect onlooker.tab.is_visible("The booster has landed")
   expect onlooker.tab.texts(css(".notice dd")) == ["{left} s", "{par} s", "0", "0"]
+
+  thrifty = if number == 2 { "Thrifty 5 s short" } else { "Thrifty Won" }
+  expect onlooker.tab.texts(css(".rosettes li")) == ["Landed Won", thrifty, "Drover Won"]
+  expect_a_clear_notice_in_any_window(onlooker.tab, "Drover")
 }
 
 test "a person can lead the sheep out of a fold, and land in it" {
@@ -168,6 +173,8 @@ test "a person can lead the sheep out of a fold, and land in it" {
   expect tab.is_visible("The booster has landed")
   expect tab.texts(css(".notice dd"))
     == ["{onlooker.twin.mission.booster.seconds_of_fuel()} s", "45 s", "0", "0"]
+  expect tab.is_visible("No rosettes, since you took over in midair.")
+  expect tab.count(css(".rosettes")) == 0
 
   tab.click("Next moor")
   wait(300ms)
@@ -226,6 +233,8 @@ test "coming down where it's bare but isn't flat is blamed on the ground" {
 test "running dry over sheep is blamed on the tank, and not until it's empty" {
   set_time_limit(15m)
   tab = Onlooker(moor: 9).tab
+  tab.press("r")
+  wait(200ms)
   tab.press("left")
   wait(39.5s)
   expect tab.is_visible("1 s") and tab.is_visible("Land")
@@ -233,6 +242,7 @@ test "running dry over sheep is blamed on the tank, and not until it's empty" {
   wait(8s)
   expect tab.is_visible("0 s") and tab.is_visible("The booster is in a pond")
   expect tab.has_text(css(".notice"), "The tank ran dry.")
+  expect tab.is_visible("A ditching wins no rosettes.")
 }
 
 test "an address chooses the moor, and the keys steer, sound the siren, pause and start again" {
@@ -298,6 +308,7 @@ test "in a short window, the help opens at its top" {
   tab = Onlooker().tab
   tab.press("?")
   expect tab.bounding_box(css("dialog h2")).y > 0
+  expect tab.texts(css("dialog li b")) == ["Landed", "Thrifty", "Drover"]
 }
 
 test "on a phone that's held sideways, the notice says why the booster is in a pond" {
@@ -316,24 +327,31 @@ fn is_in_window(box: BoundingBox, width: Int, height: Int) -> Bool {
     and box.y + box.height <= F64(height)
 }
 
+const windows: List<(Int, Int)> = [360, 667, 844, 1280]
+  .flat_map(width => [340, 480, 640, 800].map(height => (width, height)))
+  .filter(((width, height)) => width > 360 or height >= 640)
+
+fn expect_a_clear_notice_in_any_window(tab: BrowserTab, words: Str) {
+  for (width, height) in windows {
+    tab.resize(width, height)
+    notice = tab.bounding_box(css(".notice"))
+    expect tab.has_text(css(".notice"), words)
+    expect is_in_window(notice, width, height)
+    expect not tab.bounding_boxes(css(".panel:not(.notice)")).any(it => it.overlaps(notice))
+  }
+}
+
 test "in a window of any shape, the cause of a ditching and the start of the help can be read" {
   set_time_limit(15m)
   tab = Onlooker().tab
   tab.press("l")
   wait(8s)
-  for width in [360, 667, 844, 1280] {
-    for height in [340, 480, 640, 800] {
-      if width == 360 and height < 640 { continue }
-      tab.resize(width, height)
-      notice = tab.bounding_box(css(".notice"))
-      expect tab.has_text(css(".notice"), "There was a sheep.")
-      expect is_in_window(notice, width, height)
-      expect not tab.bounding_boxes(css(".panel:not(.notice)")).any(it => it.overlaps(notice))
-
-      tab.press("?")
-      expect is_in_window(tab.bounding_box(css("dialog li:first-child")), width, height)
-      tab.press("escape")
-    }
+  expect_a_clear_notice_in_any_window(tab, "There was a sheep.")
+  for (width, height) in windows {
+    tab.resize(width, height)
+    tab.press("?")
+    expect is_in_window(tab.bounding_box(css("dialog ol li:first-child")), width, height)
+    tab.press("escape")
   }
 }
 

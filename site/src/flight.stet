@@ -5,6 +5,7 @@ import ./radio { Radio }
 import ./rules/autopilot { Autopilot }
 import ./rules/booster { Controls, tick_seconds }
 import ./rules/mission { Briefing, Mission }
+import ./rules/rosettes { Landing }
 
 // A flight opens close enough to see the sheep chew.
 const opening_span: F32 = 62
@@ -14,6 +15,9 @@ pub type Flight {
   pub readonly mission: Mission,
   pub readonly controls: Controls,
   pub readonly radio: Radio,
+
+  // Whether a person has had the controls for every tick so far.
+  pub readonly is_solo: Bool = true,
   camera: Camera,
   autopilot: Autopilot,
   unspent_seconds: F32 = tick_seconds / 2,
@@ -41,9 +45,17 @@ pub fn Flight.new(briefing: Briefing, attempt: Size) -> Flight {
 // Ticks are all the same length, however often the screen is drawn. With no controls from a person,
 // the autopilot flies.
 pub fn Flight.advance(edit self, seconds: F32, by_hand: Controls? = none) {
+  // Once the autopilot has flown a single tick, it's never a solo flight again.
+  claim if @is_solo {
+    old @is_solo and (by_hand is not none or identical(@mission, old @mission))
+  }
+
+  claim if by_hand is not none { @is_solo == old @is_solo }
+
   @unspent_seconds += seconds
   while @unspent_seconds >= tick_seconds {
     @unspent_seconds -= tick_seconds
+    if by_hand is none { @is_solo = false }
     @controls = by_hand else @autopilot.steer(@mission)
     @mission.step(@controls)
   }
@@ -61,6 +73,14 @@ pub fn Flight.wait(edit self, seconds: F32) {
     progress = earlier + seconds / siren_seconds
     @siren_progress = if progress < 1 { progress } else { none }
   }
+}
+
+// The landing that a person has made, if they flew the whole flight.
+pub fn Flight.earned(self, par: Int) -> Landing? {
+  claim result == if @is_solo { Landing.of(@mission, par) } else { none }
+
+  if not @is_solo { return none }
+  Landing.of(@mission, par)
 }
 
 // The camera glides back in from there.

@@ -4,6 +4,7 @@ import ./radio { Nerves }
 import ./rules/ditch { Hazard }
 import ./rules/legs { footprint_radius }
 import ./rules/mission { Mission }
+import ./rules/rosettes { Landing }
 
 pub type Ending = landed | ditched(Hazard)
 
@@ -15,19 +16,21 @@ pub data Readout {
   tally: Int,
   is_flying: Bool,
   has_landed: Bool,
+  is_solo: Bool,
+  earned: Landing?,
   ending: Ending?,
   remark: Text,
   nerves: Nerves,
 }
 
-pub fn Readout.of(flight: Flight) -> Readout {
+pub fn Readout.of(flight: Flight, par: Int) -> Readout {
   // The ending that's shown is the true one, and so is its cause.
   claim if result.ending is some(:landed) { flight.mission.phase is :landed }
   claim if result.ending is some(:ditched(cause)) {
     flight.mission.phase is :ditching(ditch) and ditch.cause == cause
   }
 
-  claim result.tally == flight.mission.tally
+  claim result.tally == flight.mission.tally and result.earned == flight.earned(par)
 
   mission = flight.mission
   booster = mission.booster
@@ -38,6 +41,8 @@ pub fn Readout.of(flight: Flight) -> Readout {
     tally: mission.tally,
     is_flying: mission.phase is :flying,
     has_landed: mission.phase is :landed,
+    is_solo: flight.is_solo,
+    earned: flight.earned(par),
     ending: ending_of(mission),
     remark: flight.radio.remark,
     nerves: flight.radio.nerves,

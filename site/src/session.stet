@@ -109,6 +109,7 @@ task animate {
     fit_to_window(edit flight, canvas)
     if not @is_paused {
       fly(edit flight, seconds)
+      @instruments = Readout.of(flight, found.par)
       if not @is_waiting { scene.follow(flight.mission, seconds) }
     }
 
@@ -125,7 +126,6 @@ fn fly(edit flight: Flight, seconds: F32) {
   flight.pull_back = @pull_back
   if replace(edit @wants_siren, false) { flight.sound_siren() }
   if @is_waiting { flight.wait(seconds) } else { advance(edit flight, seconds) }
-  @instruments = Readout.of(flight)
 }
 
 fn advance(edit flight: Flight, seconds: F32) {

@@ -4,6 +4,7 @@ import widgets/dialog { Dialog }
 import widgets/shortcuts { Command, Listener }
 import widgets/tooltips { Tooltips }
 import ../noises
+import ../rules/rosettes { drove }
 import ../session
 
 pub table Order | label: Str                 | hotkey: Str {
@@ -96,6 +97,16 @@ view Help() {
           "Let go, hurry back, and double-click to land. Your own ring turns green over bare, flat ground."
         </li>
       </ol>
+      <p>
+        "The pink arrow marks the farmer's gate. Each sheep that walks through along it adds one to the tally, and each that walks through against it takes one away. Fly a whole flight yourself, and the landing wins rosettes:"
+      </p>
+      <ul>
+        <li><b>"Landed"</b>", for any landing."</li>
+        <li>
+          <b>"Thrifty"</b>", with at least as many seconds of fuel left as mission control had."
+        </li>
+        <li><b>"Drover"</b>", with a tally of at least {drove} at touchdown."</li>
+      </ul>
       <p>"The arrows or WASD steer too, and Space flies low. The wheel zooms."</p>
       <shortcuts.Sheet commands={commands}/>
       <button class="primary" on.click={session.set_paused(false)}>"Carry on"</button>

@@ -9,9 +9,14 @@ dd { margin: 0; font-size: 1.35rem; font-weight: 650; line-height: 1.2; font-var
 .good { color: var(--grass); }
 .bad { color: var(--alarm); }
 
-@media (max-width: 640px) {
-  .instruments { column-gap: 0.8rem; }
-  .tally { display: flex; flex-basis: 100%; gap: 0.6rem; align-items: baseline; }
+@media (max-width: 780px) {
+  .instruments { column-gap: 0.7rem; }
+  dt { letter-spacing: 0.02em; }
   dd { font-size: 1.1rem; }
-  .fuel dd { grid-template-columns: 2.7rem 3rem; }
+  .fuel dd { grid-template-columns: 2.7rem 2.6rem; }
+  .tally { min-width: 5.9rem; }
+}
+
+@media (max-width: 640px) {
+  .tally { display: flex; flex-basis: 100%; gap: 0.6rem; align-items: baseline; }
 }

@@ -1,4 +1,6 @@
-import ../readout { Ending }
+import icons { Icon }
+import ../readout { Ending, Readout }
+import ../rules/rosettes { Landing, Rosette }
 import ../session
 
 table headline(ending: Ending) -> Str {
@@ -13,13 +15,20 @@ table advice(ending: Ending) -> Str {
   :ditched(:dry_tank) => "The tank ran dry. One long trail, starting inside a gold ring, is usually enough."
 }
 
-pub view Verdict(ending: Ending, seconds_left: Int, par: Int) {
+pub view Verdict(ending: Ending, readout: Readout, par: Int) {
   <section class="panel notice" aria-label="Result">
     <h2>{headline(ending)}</h2>
-    <p>{advice(ending)}</p>
+    <p class.aside={ending is :landed}>{advice(ending)}</p>
+    if readout.earned is some(landing) {
+      <Rosettes landing={landing}/>
+    } else if readout.is_solo {
+      <p class="unrewarded">"A ditching wins no rosettes."</p>
+    } else {
+      <p class="unrewarded">"No rosettes, since you took over in midair."</p>
+    }
     <dl>
       if ending is :landed {
-        <div><dt>"Fuel to spare"</dt><dd>"{seconds_left} s"</dd></div>
+        <div><dt>"Fuel to spare"</dt><dd>"{readout.seconds_of_fuel} s"</dd></div>
         <div><dt>"Mission control had"</dt><dd>"{par} s"</dd></div>
       }
       <div class="aside"><dt>"Sheep harmed"</dt><dd>"0"</dd></div>
@@ -33,4 +42,23 @@ pub view Verdict(ending: Ending, seconds_left: Int, par: Int) {
       <button on.click={session.start(:mission_control)}>"Show me how"</button>
     </div>
   </section>
+}
+
+view Rosettes(landing: Landing) {
+  <ul class="rosettes" aria-label="Rosettes">
+    for rosette in Rosette.all {
+      <li class="rosette-{rosette.name}" class.won={landing.wins(rosette)}>
+        <Icon name={icons.award}/>
+        <b>{rosette.label}</b>
+        " "
+        <small>{outcome(landing, rosette)}</small>
+      </li>
+    }
+  </ul>
+}
+
+fn outcome(landing: Landing, rosette: Rosette) -> Text {
+  if landing.wins(rosette) { return "Won" }
+  unit = if rosette is :thrifty { "s" } else { "sheep" }
+  "{landing.shortfall(rosette)} {unit} short"
 }
