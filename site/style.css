@@ -43,6 +43,7 @@ canvas { position: fixed; inset: 0; width: 100%; height: 100%; touch-action: non
 
 .flight { grid-area: flight; }
 .flight h2 { padding-bottom: 0.3rem; font: 700 1.15rem var(--font-heading); }
+.trouble { color: var(--alarm); font-size: 0.85rem; }
 .hud small { color: var(--faint); font: 0.8rem var(--font-sans); }
 
 .notice { grid-area: notice; align-self: end; display: grid; gap: 0.7rem; max-width: 24.5rem; padding: 1.1rem 1.2rem; }

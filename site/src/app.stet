@@ -2,11 +2,13 @@
 import browser
 import icons { Icon }
 import ./atlas
+import ./flight { Flight }
 import ./hud/commands { Actions, Toolbar }
 import ./hud/instruments { Instruments }
 import ./hud/verdict { Verdict }
 import ./hud/welcome { Welcome }
 import ./readout { Readout }
+import ./records
 import ./rules/field { Field }
 import ./rules/flock { Flock }
 import ./rules/survey { Survey }
@@ -14,6 +16,10 @@ import ./session
 
 // Nothing on the page can move a sheep, except by a tick that has to give a reason.
 claim never uses Flock.walk except [Field.step]
+
+// Nor can anything write in the logbook, except for a landing that a person has flown.
+claim before records.log(_, landing) { Flight.earned returned some(landing) }
+claim never uses Storage.set except [records.log]
 
 view Page() {
   <main class="dark" on.keydown={commands.hear(event)} on.keyup={session.release_key(event)}>
@@ -45,6 +51,7 @@ view Cockpit(found: Survey, reading: Readout) {
   <div class="panel flight">
     <h2>"{atlas.name} " <small>"No. {atlas.number}"</small></h2>
     <Instruments readout={reading} full_tank={found.briefing.seconds_of_fuel}/>
+    if records.trouble is some(trouble) { <p class="trouble" role="alert">{trouble}</p> }
   </div>
   if session.pilot is :mission_control {
     <Welcome/>

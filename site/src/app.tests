@@ -114,6 +114,7 @@ test "mission control lands with the fuel that its rehearsal had left, and goes 
 
   wait(7s)
   expect tab.is_visible("Nether Cud Fell No. 2") and tab.address() == "/?moor=2"
+  expect tab.stored_keys(:local).is_empty()
 }
 
 test "mission control lands in the open on moors with one fold and with none, as it rehearsed" {
@@ -135,14 +136,13 @@ test "mission control lands in the open on moors with one fold and with none, as
 
 test "a person can land in the open on moors with one fold and with none" {
   set_time_limit(15m)
-  (number, legs, left, par) = each((2, [1, 5, 7, 7], 36, 41), (3, [3, 6, 5, 6], 26, 25))
+  (number, left, par) = each((2, 36, 41), (3, 26, 25))
   var onlooker = Onlooker(moor: survey.MoorNumber(number))
-  onlooker.start_again()
   mission = copy onlooker.twin.mission
   expect not mission.moor.flat_nearest(mission.booster.at).is_fold
 
-  onlooker.drive_the_flock(legs)
-  onlooker.wait(7s)
+  onlooker.fly_and_land()
+  onlooker.wait(3s)
   expect onlooker.tab.is_visible("The booster has landed")
   expect onlooker.tab.texts(css(".notice dd")) == ["{left} s", "{par} s", "0", "0"]
 
@@ -174,7 +174,7 @@ test "a person can lead the sheep out of a fold, and land in it" {
   expect tab.texts(css(".notice dd"))
     == ["{onlooker.twin.mission.booster.seconds_of_fuel()} s", "45 s", "0", "0"]
   expect tab.is_visible("No rosettes, since you took over in midair.")
-  expect tab.count(css(".rosettes")) == 0
+  expect tab.count(css(".rosettes")) == 0 and tab.stored_keys(:local).is_empty()
 
   tab.click("Next moor")
   wait(300ms)
@@ -242,7 +242,7 @@ test "running dry over sheep is blamed on the tank, and not until it's empty" {
   wait(8s)
   expect tab.is_visible("0 s") and tab.is_visible("The booster is in a pond")
   expect tab.has_text(css(".notice"), "The tank ran dry.")
-  expect tab.is_visible("A ditching wins no rosettes.")
+  expect tab.is_visible("A ditching wins no rosettes.") and tab.stored_keys(:local).is_empty()
 }
 
 test "an address chooses the moor, and the keys steer, sound the siren, pause and start again" {

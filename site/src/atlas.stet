@@ -1,6 +1,7 @@
 // Which moor the page is on. That's kept in its address, so that a moor can be shared.
 import router
 import worker
+import ./records
 import ./rules/survey { MoorNumber, Survey, survey }
 
 // The lists' sizes have no common factor, so every pair comes up before any repeats.
@@ -11,10 +12,12 @@ const first_words: List<Text> = [
 
 const second_words: List<Text> = ["Moor", "Fell", "Rigg", "Moss", "Bottom", "Common", "Knowe"]
 
-pub live number = number_in(router.query("moor") else "") else 1
+pub live number = number_in(router.query("moor") else "") else @opening_number
 pub live name = name_of(@number)
 pub live surveyed: Survey? = @surveys.get(@number)
 
+// It's settled as the page opens, so that a landing doesn't change the moor.
+var opening_number = records.logbook.first_unlanded()
 var surveys = Map<MoorNumber, Survey>()
 
 fn number_in(text: Str) -> MoorNumber? { MoorNumber.of(try text.to_int()) }

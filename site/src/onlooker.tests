@@ -10,6 +10,7 @@ import ./stick { Stick }
 
 pub data Onlooker {
   tab: BrowserTab,
+  number: MoorNumber,
   briefing: Briefing,
   twin: Flight,
   window_size: Vec2 = vec2(800, 500),
@@ -38,7 +39,13 @@ pub fn Onlooker.new(moor: MoorNumber = 1) -> Onlooker {
   briefing = survey(moor).briefing
   var twin = Flight(briefing, 0)
   twin.advance(0.05)
-  Onlooker { tab, briefing, twin }
+  Onlooker { tab, number: moor, briefing, twin }
+}
+
+pub fn Onlooker.skip_to_next_moor(edit self) {
+  @tab.press("n")
+  @number += 1
+  @briefing = survey(@number).briefing
 }
 
 // Changes the window, and then starts the moor again by hand.
@@ -58,7 +65,7 @@ pub fn Onlooker.start_again(edit self) {
   @twin.aspect = @window_size.x / @window_size.y
   @twin.cut_to_whole_moor()
   @twin.pull_back = 1
-  @wait(200ms)
+  @wait(300ms)
 }
 
 pub fn Onlooker.wait(edit self, time: Duration) {
@@ -129,19 +136,30 @@ pub fn Onlooker.land(edit self) {
   @stick.set_landing(true)
 }
 
-// Leads the sheep from the nearest ring through the farmer's gate, and orders a landing. `legs` has
-// the seconds that it takes to get to the ring, to the gate, beyond that, and back.
-pub fn Onlooker.drive_the_flock(edit self, legs: [Int; 4]) {
+// The seconds that it takes to get to the ring, to the gate, beyond that, and back.
+table legs_on(number: MoorNumber) -> [Int; 4] {
+  1    => [3, 12, 0, 7]
+  2    => [1, 5, 7, 7]
+  else => [3, 7, 4, 6]
+}
+
+// Flies one of the first three moors from the start, until just after touchdown. It leads the sheep
+// through the farmer's gate, except from the first moor's fold, where it leads them straight out.
+pub fn Onlooker.fly_and_land(edit self) {
+  @start_again()
+  legs = legs_on(@number)
   moor = copy @twin.mission.moor
   (flat, gate) = (moor.flat_nearest(@twin.mission.booster.at), moor.farmers_gate())
-  @head_for(flat.center - flat.way_out(gate.middle) * 8, legs[0])
+  out = flat.way_out(gate.middle)
+  @head_for(flat.center - out * 8, legs[0])
   @fly_low()
   @wait(1s)
-  @head_for(gate.middle, legs[1])
-  @head_for(gate.middle + gate.arrow * 60, legs[2])
+  @head_for(if flat.is_fold { flat.center + flat.facing * 120 } else { gate.middle }, legs[1])
+  @head_for(gate.middle + gate.arrow * 70, legs[2])
   @climb()
-  @head_for(flat.center, legs[3])
+  @head_for(flat.center - out * 4, legs[3])
   @land()
+  while @twin.mission.phase is :flying { @wait(100ms) }
 }
 
 // The average red of a few pixels, which tells sunlight from shade whatever they happen to fall on.

@@ -7,6 +7,8 @@ import ./atlas
 import ./flight { Flight }
 import ./noises
 import ./readout { Readout }
+import ./records
+import ./rules/survey { MoorNumber }
 import ./scene/scene { Scene }
 import ./stick { Stick, key_named }
 
@@ -96,6 +98,7 @@ task animate {
   run while @has_gpu == true and @screen is some(canvas) and atlas.surveyed is some(found)
   restart on @attempt, atlas.number
 
+  moor = copy atlas.number
   var flight = Flight(found.briefing, @attempt)
   fit_to_window(edit flight, canvas)
   if @pilot is :you { flight.cut_to_whole_moor() }
@@ -109,7 +112,7 @@ task animate {
     fit_to_window(edit flight, canvas)
     if not @is_paused {
       fly(edit flight, seconds)
-      @instruments = Readout.of(flight, found.par)
+      take_readings(flight, moor, found.par)
       if not @is_waiting { scene.follow(flight.mission, seconds) }
     }
 
@@ -126,6 +129,12 @@ fn fly(edit flight: Flight, seconds: F32) {
   flight.pull_back = @pull_back
   if replace(edit @wants_siren, false) { flight.sound_siren() }
   if @is_waiting { flight.wait(seconds) } else { advance(edit flight, seconds) }
+}
+
+// A landing is logged in the frame that it's made in, since the next key may start another flight.
+fn take_readings(flight: Flight, moor: MoorNumber, par: Int) {
+  if @is_flying and flight.earned(par) is some(landing) { records.log(moor, landing) }
+  @instruments = Readout.of(flight, par)
 }
 
 fn advance(edit flight: Flight, seconds: F32) {

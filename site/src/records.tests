@@ -1,0 +1,64 @@
+import test_tabs { BrowserTab, wait }
+import ./onlooker { Onlooker }
+import ./rules/logbook { Entry }
+
+with test_tabs
+
+fn stored_in(tab: BrowserTab) -> Logbook {
+  json.try_decode<Logbook>(tab.stored(:local, name) else "") else panic("there's no logbook")
+}
+
+test "nonsense for a logbook is reported, and a landing is still logged, as soon as it's made" {
+  set_time_limit(15m)
+  var onlooker = Onlooker()
+  tab = copy onlooker.tab
+  tab.store(:local, name, "baa")
+  tab.reload()
+  wait(200ms)
+  expect tab.is_visible("The logbook couldn't be read.") and tab.is_visible("Stubborn Moor No. 1")
+
+  onlooker.fly_and_land()
+  expect not tab.is_visible("The booster has landed")
+  tab.press("r")
+  wait(200ms)
+  expect tab.is_visible("Stubborn Moor No. 1")
+    and not tab.is_visible("The logbook couldn't be read.")
+  expect stored_in(tab).entries.get(1)
+    == Entry { is_thrifty: true, is_drover: false, best_fuel: 49, best_tally: -1 }
+}
+
+test "two tabs keep each other's landings, and the page then opens on the next moor" {
+  set_time_limit(15m)
+  var second = Onlooker(moor: 2)
+  second.start_again()
+  var first = Onlooker()
+  first.fly_and_land()
+  first.start_again()
+  second.fly_and_land()
+
+  for tab in [first.tab, second.tab] { tab.reload() }
+  wait(200ms)
+  expect stored_in(first.tab).entries.keys() == [1, 2]
+  expect first.tab.is_visible("Mutton Rigg No. 3")
+    and second.tab.is_visible("Nether Cud Fell No. 2")
+}
+
+test "a landing that can't be saved is reported, and is saved with the next, beside another tab's" {
+  set_time_limit(15m)
+  var onlooker = Onlooker(moor: 2)
+  tab = copy onlooker.tab
+  tab.set_storage_full(true)
+  onlooker.fly_and_land()
+  onlooker.wait(3s)
+  expect tab.is_visible("The logbook couldn't be saved.")
+    and tab.is_visible("The booster has landed")
+
+  var other = Logbook()
+  other.enter(9, Landing { fuel: 3, tally: 4, par: 18 })
+  tab.set_storage_full(false)
+  tab.store(:local, name, json.encode(other))
+  onlooker.skip_to_next_moor()
+  onlooker.fly_and_land()
+  expect stored_in(tab).listed() == [1, 2, 3, 9]
+  expect not tab.is_visible("The logbook couldn't be saved.")
+}
