@@ -36,8 +36,8 @@ canvas { position: fixed; inset: 0; width: 100%; height: 100%; touch-action: non
 .hud :is(button, dialog) { pointer-events: auto; }
 .hud dialog { background: var(--night); }
 .hud dialog h2 { outline: none; }
-.hud button:not(.primary, .ghost) { background: #ffffff1f; }
-.hud button:not(.primary):hover { background: #ffffff33; }
+.hud button:not(.primary, .ghost, .link) { background: #ffffff1f; }
+.hud button:not(.primary, .link):hover { background: #ffffff33; }
 
 .panel { padding: 0.65rem 1rem; border-radius: 0.8rem; background: var(--night); box-shadow: 0 4px 18px #0b0d2455; }
 
@@ -62,6 +62,10 @@ canvas { position: fixed; inset: 0; width: 100%; height: 100%; touch-action: non
 .rosette-landed { --ribbon: var(--gold); }
 .rosette-thrifty { --ribbon: var(--grass); }
 .rosette-drover { --ribbon: var(--farmer); }
+
+.hud .logbook { width: 42rem; max-width: calc(100vw - 1rem); }
+.logbook :is(th, td) { background: var(--night); }
+.logbook .link { text-align: start; white-space: normal; }
 
 .radio { grid-area: radio; align-self: end; display: flex; gap: 0.7rem; align-items: center; font: italic 1.15rem/1.3 var(--font-heading); }
 .radio svg { flex: none; color: var(--grass); }
@@ -108,6 +112,8 @@ canvas { position: fixed; inset: 0; width: 100%; height: 100%; touch-action: non
     gap: 0.4rem;
   }
 
+  .hud .logbook { padding: 1rem 0.7rem; }
+  .logbook :is(th, td) { padding-inline: 0.3rem; white-space: normal; }
   .toolbar { flex-direction: column; }
   .radio { font-size: 1rem; }
   .radio, .actions, .notice { justify-self: stretch; max-width: none; }

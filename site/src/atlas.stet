@@ -20,15 +20,17 @@ pub live surveyed: Survey? = @surveys.get(@number)
 var opening_number = records.logbook.first_unlanded()
 var surveys = Map<MoorNumber, Survey>()
 
-fn number_in(text: Str) -> MoorNumber? { MoorNumber.of(try text.to_int()) }
+pub fn number_in(text: Str) -> MoorNumber? { MoorNumber.of(try text.to_int()) }
 
-fn name_of(moor: MoorNumber) -> Text {
+pub fn name_of(moor: MoorNumber) -> Text {
   "{first_words[(moor - 1) % first_words.size]} {second_words[(moor - 1) % second_words.size]}"
 }
 
 fn after(moor: MoorNumber) -> MoorNumber { MoorNumber.of(Int(moor) + 1) else 1 }
 
-pub fn turn_page() { router.replace("?moor={after(@number)}") }
+pub fn turn_to(moor: MoorNumber) { router.replace("?moor={moor}") }
+
+pub fn turn_page() { turn_to(after(@number)) }
 
 // A survey takes a second or more, so the next moor's is made while this one is being flown.
 task survey_ahead {

@@ -14,10 +14,14 @@ import ./stick { Stick, key_named }
 
 pub type Pilot = you | mission_control
 
+// The flight is paused while one of these is open.
+pub type Booklet = help | logbook
+
 pub var has_gpu: Bool? = none
 pub var pilot = Pilot.mission_control
 pub var instruments: Readout? = none
-pub var is_paused = false
+pub var booklet: Booklet? = none
+pub live is_paused = @booklet is not none
 
 // A person's own flight waits until they begin it, so that there's time to plan.
 pub var is_waiting = false
@@ -49,8 +53,14 @@ pub fn move_on() {
   start(@pilot)
 }
 
-pub fn set_paused(pauses: Bool) {
-  @is_paused = pauses
+pub fn fly_moor(moor: MoorNumber) {
+  atlas.turn_to(moor)
+  start(:you)
+  @booklet = none
+}
+
+pub fn set_booklet(opened: Booklet?) {
+  @booklet = opened
   @stick.let_go()
 }
 

@@ -6,6 +6,7 @@ import widgets/tooltips { Tooltips }
 import ../noises
 import ../rules/rosettes { drove }
 import ../session
+import ./pages { Pages }
 
 pub table Order | label: Str                 | hotkey: Str {
   land          | "Land, or go around"       | "l"
@@ -15,6 +16,7 @@ pub table Order | label: Str                 | hotkey: Str {
   zoom_out      | "Zoom out"                 | "o"
   retry         | "Start this moor again"    | "r"
   next          | "Skip to the next moor"    | "n"
+  logbook       | "Open the logbook"         | "b"
   sound         | "Turn the sound on or off" | "v"
   help          | "How to fly"               | "?"
 }
@@ -41,7 +43,8 @@ fn obey(order: Order) {
     :retry => session.start(:you)
     :next => session.move_on()
     :sound => noises.toggle()
-    :help => session.set_paused(true)
+    :logbook => session.set_booklet(:logbook)
+    :help => session.set_booklet(:help)
   }
 }
 
@@ -50,11 +53,13 @@ pub view Toolbar() {
     <Tool order={:overview} icon={icons.map}/>
     <Tool order={:retry} icon={icons.rotate_ccw}/>
     <Tool order={:next} icon={icons.skip_forward}/>
+    <Tool order={:logbook} icon={icons.book_open}/>
     <Tool order={:sound} icon={if noises.is_on { icons.volume_2 } else { icons.volume_x }}/>
     <Tool order={:help} icon={icons.info}/>
   </div>
   <Tooltips/>
-  if session.is_paused { <Help/> }
+  if session.booklet == :help { <Help/> }
+  if session.booklet == :logbook { <Pages/> }
 }
 
 view Tool(order: Order, icon: Drawing) {
@@ -84,7 +89,7 @@ pub view Actions() {
 }
 
 view Help() {
-  <Dialog aria-label="Flying" on.close={session.set_paused(false)}>
+  <Dialog aria-label="Flying" on.close={session.set_booklet(none)}>
     <div class="stack">
       // If the focus began on the button, a short window would scroll down to it.
       <h2 tabindex="-1" autofocus>"How to land on a sheep farm"</h2>
@@ -109,7 +114,7 @@ view Help() {
       </ul>
       <p>"The arrows or WASD steer too, and Space flies low. The wheel zooms."</p>
       <shortcuts.Sheet commands={commands}/>
-      <button class="primary" on.click={session.set_paused(false)}>"Carry on"</button>
+      <button class="primary" on.click={session.set_booklet(none)}>"Carry on"</button>
     </div>
   </Dialog>
 }
