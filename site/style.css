@@ -39,6 +39,8 @@ canvas { position: fixed; inset: 0; width: 100%; height: 100%; touch-action: non
 .hud button:not(.primary, .ghost, .link) { background: #ffffff1f; }
 .hud button:not(.primary, .link):hover { background: #ffffff33; }
 
+.sign svg { fill: currentColor; }
+
 .panel { padding: 0.65rem 1rem; border-radius: 0.8rem; background: var(--night); box-shadow: 0 4px 18px #0b0d2455; }
 
 .flight { grid-area: flight; }
@@ -65,6 +67,7 @@ canvas { position: fixed; inset: 0; width: 100%; height: 100%; touch-action: non
 
 .hud .logbook { width: 42rem; max-width: calc(100vw - 1rem); }
 .logbook :is(th, td) { background: var(--night); }
+.logbook input { user-select: text; }
 .logbook .link { text-align: start; white-space: normal; }
 
 .radio { grid-area: radio; align-self: end; display: flex; gap: 0.7rem; align-items: center; font: italic 1.15rem/1.3 var(--font-heading); }

@@ -5,6 +5,7 @@ import ./atlas
 import ./flight { Flight }
 import ./hud/commands { Actions, Toolbar }
 import ./hud/instruments { Instruments }
+import ./hud/signposts { Signposts }
 import ./hud/verdict { Verdict }
 import ./hud/welcome { Welcome }
 import ./readout { Readout }
@@ -48,6 +49,7 @@ view Page() {
 }
 
 view Cockpit(found: Survey, reading: Readout) {
+  <Signposts signs={session.signs}/>
   <div class="panel flight">
     <h2>"{atlas.name} " <small>"No. {atlas.number}"</small></h2>
     <Instruments readout={reading} full_tank={found.briefing.seconds_of_fuel}/>

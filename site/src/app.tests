@@ -367,3 +367,31 @@ test "a person's flight opens on the whole moor, whether the window is tall, squ
     }
   }
 }
+
+test "signs count the sheep in the rings and point to what's out of sight, clear of the panels" {
+  set_time_limit(15m)
+  var onlooker = Onlooker()
+  tab = copy onlooker.tab
+  onlooker.wait(2s)
+  mission = copy onlooker.twin.mission
+  counts = mission.moor.flats.map(flat => "{mission.sheep_within(flat.center, 11)}")
+  expect tab.texts(css(".sign")).map(text => text.replace(" sheep", ""))
+    == ["Farmer's gate"] + counts
+
+  // The gate is to the north, and y runs south.
+  expect (tab.attribute(css(".farmers span"), "style") else "").contains("rotate: -1.")
+
+  for is_mine in [false, true] {
+    if is_mine { tab.press("left") }
+    for (width, height) in windows {
+      tab.resize(width, height)
+      wait(200ms)
+      (signs, panels) = (tab.bounding_boxes(css(".sign")), tab.bounding_boxes(css(".panel")))
+      expect signs.size >= counts.size and tab.count(css(".pointer")) > 0
+      for sign in signs {
+        expect is_in_window(sign, width, height)
+        expect (signs + panels).count(other => other.overlaps(sign)) == 1
+      }
+    }
+  }
+}

@@ -2,6 +2,7 @@
 import browser
 import gpu
 import graphics
+import page
 import shading { Vec2, vec2 }
 import ./atlas
 import ./flight { Flight }
@@ -10,6 +11,7 @@ import ./readout { Readout }
 import ./records
 import ./rules/survey { MoorNumber }
 import ./scene/scene { Scene }
+import ./signs { Area, Sign, signs_for }
 import ./stick { Stick, key_named }
 
 pub type Pilot = you | mission_control
@@ -20,6 +22,7 @@ pub type Booklet = help | logbook
 pub var has_gpu: Bool? = none
 pub var pilot = Pilot.mission_control
 pub var instruments: Readout? = none
+pub var signs = List<Sign>()
 pub var booklet: Booklet? = none
 pub live is_paused = @booklet is not none
 
@@ -127,12 +130,25 @@ task animate {
     }
 
     scene.draw(canvas, flight)
+    put_up_signs(flight)
   }
 }
 
 fn fit_to_window(edit flight: Flight, canvas: HTMLCanvasElement) {
   graphics.resize_to_display(canvas)
   flight.aspect = F32(canvas.width) / F32(canvas.height)
+}
+
+fn put_up_signs(flight: Flight) {
+  panels = [".flight", ".toolbar", ".notice", ".radio", ".actions"].filter_map(panel => {
+    page.rect(panel).map(box => {
+      size = vec2(F32(box.width), F32(box.height))
+      Area { center: vec2(F32(box.x), F32(box.y)) + size / 2, size }
+    })
+  })
+
+  (width, height) = Window.size()
+  @signs = signs_for(flight.mission, flight.view(), vec2(F32(width), F32(height)), panels)
 }
 
 fn fly(edit flight: Flight, seconds: F32) {

@@ -1,5 +1,6 @@
 .instruments { display: flex; flex-wrap: wrap; gap: 0.2rem 1.1rem; margin: 0; white-space: nowrap; }
-dt { font-size: 0.68rem; letter-spacing: 0.08em; text-transform: uppercase; color: var(--faint); }
+/* Not text-transform, which a test's browser turns off while the page measures this panel. */
+dt { font-size: 0.97rem; line-height: 1.02rem; letter-spacing: 0.055em; font-variant-caps: all-small-caps; color: var(--faint); }
 dd { margin: 0; font-size: 1.35rem; font-weight: 650; line-height: 1.2; font-variant-numeric: tabular-nums; }
 .fuel dd { display: grid; grid-template-columns: 3.5rem 5.5rem; align-items: center; }
 .gauge { height: 0.55rem; border-radius: 1rem; overflow: hidden; background: #ffffff26; }
@@ -11,7 +12,7 @@ dd { margin: 0; font-size: 1.35rem; font-weight: 650; line-height: 1.2; font-var
 
 @media (max-width: 780px) {
   .instruments { column-gap: 0.7rem; }
-  dt { letter-spacing: 0.02em; }
+  dt { letter-spacing: 0.01em; }
   dd { font-size: 1.1rem; }
   .fuel dd { grid-template-columns: 2.7rem 2.6rem; }
   .tally { min-width: 5.9rem; }

@@ -48,7 +48,14 @@ fn guides(mission: Mission, target: Vec2, view: Camera2d) -> List<Ring> {
   width = (view.size.x + view.size.y) / 1150
   (booster, color) = (mission.booster, warning(mission.hazard()))
 
-  var marks = mission.moor.flats.map(flat => flat_ring(flat.center, view, width))
+  var marks = mission.moor.flats.map(flat => Ring {
+    at: flat.center,
+    radius: flat_radius + 0.5,
+    width: width * 1.2,
+    color: gold,
+    dashes: 18,
+  })
+
   marks.push(Ring { at: target, radius: width * 4, width, color: chalk })
   marks.push(Ring { at: booster.at, radius: footprint_radius + 0.5, width, color })
 
@@ -64,28 +71,6 @@ table warning(hazard: Hazard?) -> Rgb {
   none         => mint
   some(:slope) => gold
   else         => red
-}
-
-// A flat that's out of sight is a dot at the edge of the view, on the way to it.
-fn flat_ring(center: Vec2, view: Camera2d, width: F32) -> Ring {
-  middle = view.top_left + view.size / 2
-  if ((center - middle) / (view.size / 2 + flat_radius / 2)).max_abs_component() < 1 {
-    return Ring {
-      at: center,
-      radius: flat_radius + 0.5,
-      width: width * 1.2,
-      color: gold,
-      dashes: 18,
-    }
-  }
-
-  overshoot = ((center - middle) / (view.size / 2 - width * 8)).max_abs_component()
-  Ring {
-    at: middle + (center - middle) / overshoot,
-    radius: width * 3,
-    width: width * 1.6,
-    color: gold,
-  }
 }
 
 fn Ring.quad(self) -> Quad { Quad.square(@at, @radius + @width * 3) }
