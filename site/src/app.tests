@@ -1,8 +1,8 @@
 import shading { direction, vec2 }
 import test_tabs { BoundingBox, BrowserTab, css, open_tab, wait }
 import ./colors {
-  is_autumnal, is_black, is_flame, is_frost, is_gold, is_grass, is_spray, is_stone, is_vermilion,
-  is_water, is_white, is_wool,
+  is_autumnal, is_black, is_flame, is_frost, is_gold, is_grass, is_pink, is_spray, is_stone,
+  is_vermilion, is_water, is_white, is_wool,
 }
 import ./onlooker { Onlooker }
 import ./rules/lattice { cells_within, center_of }
@@ -365,6 +365,20 @@ test "a person's flight opens on the whole moor, whether the window is tall, squ
       ring = List.filled_by(24, k => flat.center + direction(F32(k)) * 11.5)
       expect ring.count(place => is_gold(onlooker.color_at(place))) >= 6
     }
+
+    // The arrow has barbs at its front end only.
+    moor = onlooker.twin.mission.moor
+    gate = moor.farmers_gate()
+    reach = (onlooker.twin.view().size.x + onlooker.twin.view().size.y) / 57.5
+    barb = gate.arrow * (reach * 0.6) + gate.arrow.perpendicular() * (reach * 0.27)
+    expect [gate.middle, gate.middle + barb].all(place => is_pink(onlooker.color_at(place)))
+    expect not is_pink(onlooker.color_at(gate.middle - barb))
+    for gateway in moor.gateways[1..] {
+      expect gateway.posts().all(post => onlooker.color_at(post).g > 220)
+    }
+
+    // The sunrise is warm in the east, and has hardly reached the west.
+    expect onlooker.warmth_along(380) > max(onlooker.warmth_along(25), 0) + 50
   }
 }
 

@@ -24,3 +24,5 @@ pub fn is_black(color: TestColor) -> Bool { color.r < 110 and color.g < 90 and c
 pub fn is_spray(color: TestColor) -> Bool { color.g > 160 and color.b > 170 }
 
 pub fn is_white(color: TestColor) -> Bool { color.g > 235 and color.b > 235 }
+
+pub fn is_pink(color: TestColor) -> Bool { color.r > 220 and color.b > 200 and color.g < 170 }

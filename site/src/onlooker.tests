@@ -166,3 +166,8 @@ pub fn Onlooker.fly_and_land(edit self) {
 pub fn Onlooker.redness_around(self, place: Vec2) -> Int {
   List.filled_by(12, k => @color_at(place + direction(F32(k) * 2.4) * (F32(k) / 10)).r).sum() / 12
 }
+
+// How much redder than blue the moor is, on average, along a line from north to south.
+pub fn Onlooker.warmth_along(self, east: F32) -> Int {
+  List.filled_by(20, k => @color_at(vec2(east, 60 + F32(k) * 7))).sum(it => it.r - it.b) / 20
+}

@@ -1,30 +1,67 @@
-// The flight computer's marks on the picture: the flats, the target, and the ground below the
-// booster.
+// The flight computer's marks on the picture: the gates, the flats, the target, and the ground
+// below the booster.
 import gpu
 import graphics { RenderPass }
-import shading { Camera2d, Quad, Rgb, Rgba, Vec2, abs, rgb, saturate, sin }
+import shading { Camera2d, Quad, Rgb, Rgba, Vec2, abs, direction, rgb, saturate, sin }
 import ../flight { Flight }
 import ../rules/ditch { Hazard }
 import ../rules/legs { footprint_radius }
 import ../rules/mission { Mission }
-import ../rules/moor { flat_radius }
+import ../rules/moor { Moor, flat_radius }
 import ./dawn { Dawn }
 import ./pose { hull_length, raised }
 import ./quads { draw_all }
+import ./shapes { from_stroke }
 
 const gold: Rgb = rgb(2.2, 0.8, 0.03)
 const red: Rgb = rgb(1.5, 0.05, 0.05)
 const mint: Rgb = rgb(0.22, 2.4, 0.5)
+const pink: Rgb = rgb(2.4, 0.16, 1.5)
 const chalk: Rgb = rgb(2, 2, 2)
 const ink: Rgb = rgb(0.015, 0.02, 0.06)
 
 // With no radius it's a dot, and with no dashes it's unbroken.
 data Ring { at: Vec2, radius: F32 = 0, width: F32, color: Rgb, dashes: F32 = 0 }
 
+// A line with round ends, which is a dot if they're in the same place.
+data Stroke { from: Vec2, to: Vec2, radius: F32, color: Rgb }
+
 pub fn draw(edit pass: RenderPass, flight: Flight, dawn: Dawn) {
+  strokes = gpu.Buffer.of(gate_marks(flight.mission.moor, line_width(dawn.view)))
+  draw_all(edit pass, strokes, :alpha, Stroke.quad, (at, stroke) => stroke.color_at(at, dawn))
   marks =
     gpu.Buffer.of(guides(flight.mission, flight.controls.target, dawn.view) + wails(flight, dawn))
   draw_all(edit pass, marks, :alpha, Ring.quad, (at, ring) => ring.color_at(at, dawn))
+}
+
+// Lines are as wide on the screen whatever the zoom.
+fn line_width(view: Camera2d) -> F32 { (view.size.x + view.size.y) / 1150 }
+
+// Every gate has white posts. The farmer's are pink, with an arrow between them.
+fn gate_marks(moor: Moor, width: F32) -> List<Stroke> {
+  gate = moor.farmers_gate()
+  reach = gate.arrow * max(width * 20, 8)
+  tip = gate.middle + reach
+  arrow = [-reach * 2, reach.rotate(direction(2.55)) * 0.6, reach.rotate(direction(-2.55)) * 0.6]
+  marks = moor.gates.map(it => Stroke {
+    from: it.hinge,
+    to: it.hinge,
+    radius: width * 2,
+    color: chalk,
+  })
+    + gate.posts().map(post => Stroke { from: post, to: post, radius: width * 2.8, color: pink })
+    + arrow.map(line => Stroke { from: tip, to: tip + line, radius: width * 1.7, color: pink })
+
+  // All the dark rims go underneath.
+  marks.map(mark => Stroke { ..mark, radius: mark.radius + width * 1.3, color: ink }) + marks
+}
+
+fn Stroke.quad(self) -> Quad {
+  Quad.square(@from.mix(@to, 0.5), (@to - @from).length() / 2 + @radius * 2)
+}
+
+fn Stroke.color_at(self, at: Vec2, dawn: Dawn) -> Rgba {
+  @color.with_alpha(dawn.coverage(from_stroke(at, @from, @to).length() - @radius))
 }
 
 // The siren's sound spreads from the top of the booster.
@@ -45,7 +82,7 @@ fn wails(flight: Flight, dawn: Dawn) -> List<Ring> {
 
 fn guides(mission: Mission, target: Vec2, view: Camera2d) -> List<Ring> {
   if mission.phase is not :flying { return [] }
-  width = (view.size.x + view.size.y) / 1150
+  width = line_width(view)
   (booster, color) = (mission.booster, warning(mission.hazard()))
 
   var marks = mission.moor.flats.map(flat => Ring {

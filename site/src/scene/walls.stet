@@ -1,10 +1,11 @@
 // Dry stone walls, and the wooden gates that stand open in them.
 import shading {
-  Quad, Rgb, Rgba, Vec2, abs, direction, noise, random, rgb, sin, smoothstep, sqrt, vec2,
+  Quad, Rgb, Rgba, Vec2, clamp, direction, noise, random, rgb, sin, smoothstep, sqrt, vec2,
 }
 import ../rules/moor { Gate, Moor, stone_radius }
 import ./dawn { Dawn }
 import ./shadows { Shadow }
+import ./shapes { from_stroke }
 
 const slate: Rgb = rgb(0.07, 0.085, 0.13)
 const frosted: Rgb = rgb(0.25, 0.3, 0.4)
@@ -45,11 +46,14 @@ pub fn Stone.color_at(self, at: Vec2, dawn: Dawn) -> Rgba {
   lit.with_alpha(dawn.coverage((from_middle - 1) * @radius))
 }
 
-pub fn gate_quad(gate: Gate) -> Quad { Quad.stroke(gate.hinge, gate.latch, 0.5) }
+pub fn gate_quad(gate: Gate) -> Quad { Quad.stroke(gate.hinge, gate.latch, 1.3) }
 
 pub fn gate_at(at: Vec2, gate: Gate, dawn: Dawn) -> Rgba {
   way = (gate.latch - gate.hinge).normalize_or_zero()
   uprights = smoothstep(0.7, 0.9, sin(way.dot(at - gate.hinge) * 5)) * 0.1
-  edge = abs(way.cross(at - gate.hinge)) - 0.24 - uprights
+
+  // From far off, it's drawn thicker than it is.
+  edge =
+    from_stroke(at, gate.hinge, gate.latch).length() - clamp(dawn.pixel * 1.6, 0.24, 0.9) - uprights
   (timber * dawn.light_on_top(at, Vec2.zero())).with_alpha(dawn.coverage(edge))
 }
