@@ -6,6 +6,7 @@ import ./colors {
 }
 import ./onlooker { Onlooker }
 import ./rules/lattice { cells_within, center_of }
+import ./rules/legs { feet }
 import ./rules/scratch { scratch_in }
 import ./scene/pose { Pose }
 
@@ -98,6 +99,14 @@ test "mission control lands with the fuel that its rehearsal had left, and goes 
   onlooker.watch(14s)
   itch = scratch_in(onlooker.twin.mission) else panic("nobody is scratching")
   expect is_black(onlooker.color_at(itch.foot))
+
+  // On the side that no leg hides, each foot has grass beside it, which is far less blue than wool.
+  for foot in feet {
+    outward = vec2(foot.x, 0).normalize_or_zero() * 0.62
+    around = List.filled_by(9, k => foot + outward.rotate(direction(F32(k - 4) * 0.3)))
+    expect around.all(it => onlooker.color_at(onlooker.twin.mission.booster.at + it).b < 110)
+  }
+
   in_front = cells_within(onlooker.twin.mission.booster.at + vec2(0, 5), 2.5).map(center_of)
   expect in_front.count(place => is_wool(onlooker.color_at(place))) > in_front.size / 2
 
@@ -108,7 +117,8 @@ test "mission control lands with the fuel that its rehearsal had left, and goes 
   away = (
     center_of(onlooker.twin.mission.field.flock.places[itch.sheep]) - itch.foot
   ).normalize_or_zero()
-  beside = List.filled_by(25, k => itch.foot + away + away.perpendicular() * (0.5 + F32(k) / 25))
+  beside =
+    List.filled_by(25, k => itch.foot + away * 1.25 + away.perpendicular() * (0.5 + F32(k) / 25))
   expect beside.any(place => is_white(onlooker.color_at(place)))
   expect tab.has_text(css(".radio"), "She's having a scratch.")
 

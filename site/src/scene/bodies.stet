@@ -6,10 +6,20 @@ import shading { Vec2, direction, exp, mix, noise, random, saturate, sin, vec2 }
 import ../rules/booster { at_most }
 import ../rules/flock { Flock, Sheep, head_count }
 import ../rules/lattice { cell_count, center_of, strides }
+import ../rules/legs { feet }
 import ../rules/scratch { Scratch }
+import ./shapes { from_stroke }
 
 // A body at rest is never farther than this from the center of its cell.
 const tether: F32 = 0.5
+
+// A sheep, with its curls and ears, fits within `girth` of a line from its haunches to its nose.
+const haunches: F32 = -0.13
+const nose: F32 = 0.6
+const girth: F32 = 0.68
+
+// A foot, with a little grass showing around it.
+const foot_room: F32 = 0.66
 
 const nobody: u32 = head_count
 
@@ -53,9 +63,21 @@ pub fn Bodies.rub(edit self, scratch: Scratch, time: F32, seconds: F32) {
     if sheep != scratch.sheep { return }
     away = (body.aim - scratch.foot).normalize_or_zero()
     (wiggle, ease) = (sin(time * 11), (1 - exp(-25 * seconds)) * (1 - body.pace))
-    body.at = body.at.mix(scratch.foot + away + away.perpendicular() * (wiggle * 0.2), ease)
+    body.at = body.at.mix(scratch.foot + away * 1.4 + away.perpendicular() * (wiggle * 0.2), ease)
     body.facing =
       body.facing.mix(away.rotate(direction(wiggle * -0.35)), ease).normalize() else away
+  })
+}
+
+// A body is larger than its cell, so those beside a landed booster's feet have to lean away.
+pub fn Bodies.keep_off_feet(edit self, booster: Vec2) {
+  @all.each((_, edit body) => {
+    for foot in feet {
+      to_foot =
+        from_stroke(booster + foot, body.at + body.facing * haunches, body.at + body.facing * nose)
+      way = to_foot.normalize() else body.facing.perpendicular()
+      body.at -= way * max(girth + foot_room - to_foot.length(), 0)
+    }
   })
 }
 

@@ -1,4 +1,8 @@
+import ../rules/autopilot { Autopilot }
 import ../rules/helpers { cell, northern_flock }
+import ../rules/mission { Mission }
+import ../rules/scratch { scratch_in }
+import ../rules/survey { MoorNumber, survey }
 
 test "a body catches up with its sheep, and ends up facing the way that it went" {
   var flock = northern_flock()
@@ -13,4 +17,41 @@ test "a body catches up with its sheep, and ends up facing the way that it went"
   }
 
   expect bodies.all.items()[walker].facing.y > 0.9
+}
+
+// Points around the edge of the largest sheep's fleece, skull and ears, as sheep.stet draws them.
+fn outline_of(body: Body) -> List<Vec2> {
+  List
+    .filled_by(16, k => direction(F32(k) / 16 * tau))
+    .flat_map(way => [
+      way * vec2(0.77, 0.58),
+      vec2(0.5, 0) + vec2(way.x.abs(), way.y) * vec2(0.5, 0.42),
+    ])
+    .map(point => body.at + point.rotate(body.facing) * 1.1)
+}
+
+// On moor 11, a sheep is already beside a foot at touchdown.
+test "from touchdown on, no part of any sheep is under a foot, even if it's scratching" {
+  set_time_limit(5m)
+  var mission = Mission(survey(MoorNumber(each(1, 11))).briefing)
+  var autopilot = Autopilot(mission)
+  while mission.phase is :flying { mission.step(autopilot.steer(mission)) }
+
+  var bodies = Bodies.of(mission.field.flock), nearest: F32 = 100
+  for _ in 0..120 {
+    bodies.follow(mission.field.flock, 0.1)
+    if scratch_in(mission) is some(found) { bodies.rub(found, mission.seconds(), 0.1) }
+    bodies.keep_off_feet(mission.booster.at)
+    near = bodies.all.items().filter(body => (body.at - mission.booster.at).length() < 7)
+    for point in near.flat_map(outline_of) {
+      for foot in feet {
+        nearest = min(nearest, (mission.booster.at + foot - point).length())
+      }
+    }
+
+    for _ in 0..6 { mission.step(autopilot.steer(mission)) }
+  }
+
+  // A foot is half a meter in radius, and they do come right up to it.
+  expect 0.6 < nearest < 0.8
 }

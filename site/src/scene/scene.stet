@@ -12,7 +12,7 @@ import ./ground
 import ./land { Land }
 import ./lens
 import ./markers
-import ./pose { Pose }
+import ./pose { Pose, raised }
 import ./rocket
 import ./scenery { Scenery }
 import ./shadows
@@ -38,6 +38,10 @@ pub fn Scene.follow(edit self, mission: Mission, seconds: F32) {
   @turf.follow(mission.field.pasture, seconds)
   @bodies.follow(mission.field.flock, seconds)
   if scratch_in(mission) is some(found) { @bodies.rub(found, mission.seconds(), seconds) }
+  if mission.phase is :landed {
+    pose = Pose.of(mission)
+    @bodies.keep_off_feet(raised(pose.at, pose.height))
+  }
 }
 
 pub fn Scene.draw(self, canvas: HTMLCanvasElement, flight: Flight) {
