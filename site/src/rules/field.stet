@@ -77,6 +77,7 @@ fn scattered(open: [Cell], seed: u32) -> List<Cell> {
 pub fn Field.step(edit self) {
   claim @flock.keeps_bars_of(old @flock) and @tick == old @tick + 1
   claim all_have_reasons(@scent, (old @flock).places, @flock.places)
+  claim @tally == old @tally + @farmers_gate.passages((old @flock).places, @flock.places)
   claim every cell, _ in @pasture.tufts { (old @pasture).tufts.has(cell) }
   claim every cell in 0..cell_count {
     @pasture.sweetness_in(cell) <= (old @pasture).sweetness_in(cell)
@@ -95,6 +96,8 @@ pub fn Field.step(edit self) {
       @flock.places[other] == (old @flock).places[other]
     }
 
+    invariant @tally == old @tally + @farmers_gate.passages((old @flock).places, @flock.places)
+
     looks_up = sheep % idle_ticks == idle_turn or @scent[@flock.places[sheep]] > 0
     if looks_up and @rests_until[sheep] <= @tick { @give_turn(sheep) }
   }
@@ -108,6 +111,7 @@ fn Field.give_turn(edit self, sheep: Sheep) {
   claim every other in 0..head_count { other == sheep or @flock.places[other] == earlier[other] }
 
   claim @flock.keeps_bars_of(old @flock)
+  claim @tally == old @tally + @farmers_gate.passage(earlier[sheep], @flock.places[sheep])
 
   @luck = @luck *% 1_664_525 +% 1_013_904_223
   here = @flock.places[sheep]

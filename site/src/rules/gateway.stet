@@ -35,6 +35,17 @@ pub fn Gateway.passage(self, from: Cell, to: Cell) -> Int {
   if @is_past(end) { 1 } else { -1 }
 }
 
+// Standing still counts nothing, and walking back takes away just what walking there added.
+pub proof fn going_back_undoes_it(gateway: Gateway, here: Cell, there: Cell) {
+  claim gateway.passage(here, here) == 0
+  claim gateway.passage(there, here) == -gateway.passage(here, there)
+}
+
+// What all of the sheep add to the tally in one tick.
+pub spec fn Gateway.passages(self, earlier: [Cell], later: [Cell]) -> Int {
+  range_list(0, later.size).sum(sheep => @passage(earlier[sheep], later[sheep]))
+}
+
 fn Gateway.is_past(self, point: Vec2) -> Bool { (point - @middle).dot(@arrow) > 0 }
 
 fn Gateway.is_between_posts(self, point: Vec2) -> Bool {

@@ -26,6 +26,8 @@ pub type Mission {
   ticks_flown: Size = 0,
 }
   claim @ticks_flown <= @field.tick
+  claim @moor.gateways.first() is some(gate) and identical(gate, @field.farmers_gate)
+  claim if @phase is :flying { @tally == @field.tally }
   // A booster that has landed stands only on barred cells, where no sheep can ever be.
   claim if @phase is :landed {
     every cell in underfoot(@booster.at) { @field.flock.occupants[cell] == :barred }
@@ -46,6 +48,8 @@ pub type Mission {
   }
 
 pub fn Mission.new(briefing: Briefing) -> Mission {
+  claim result.tally == 0
+
   moor = lay_out(briefing.seed, briefing.folds)
   fuel = Int(briefing.seconds_of_fuel) * fuel_per_second
   Mission {
@@ -65,6 +69,14 @@ pub fn Mission.step(edit self, controls: Controls) {
 
   // Whatever the booster does, sheep move only for grass and elbow room.
   claim all_have_reasons(@field.scent, (old @field).flock.places, @field.flock.places)
+
+  // The tally counts the steps that sheep really take through the gate, until the flight ends.
+  claim if old @phase is :flying {
+    @tally - old @tally
+      == @field.farmers_gate.passages((old @field).flock.places, @field.flock.places)
+  }
+
+  claim if old @phase is not :flying { @tally == old @tally }
 
   // Grass appears only under a lit engine.
   claim every cell, _ in @field.pasture.tufts {
@@ -98,6 +110,7 @@ pub fn Mission.step(edit self, controls: Controls) {
   }
 
   @field.step()
+  if @phase is :flying { @tally = @field.tally }
   match @phase {
     :flying => @fly(controls)
     :landed => @booster = Booster { at: @booster.at, height: 0, fuel: @booster.fuel }
@@ -121,7 +134,6 @@ fn Mission.fly(edit self, controls: Controls) {
   proved require @phase is :flying and @ticks_flown < @field.tick
 
   @ticks_flown += 1
-  @tally = @field.tally
   @booster.fly(controls, @wind())
   @field.thaw(cells_within(@booster.at, flame_radius), @booster.warmth(), @booster.throttle)
   if @booster.height <= decision_height or @booster.fuel == 0 { @land_or_veer() }
