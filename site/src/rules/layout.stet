@@ -142,9 +142,11 @@ fn plant_copse(edit rng: Rng, edit moor: Moor) {
 // There's little fuel, so it's the gate that's easiest to lead sheep to from the middlemost flat.
 fn choose_farmers_gate(edit moor: Moor) {
   flat = moor.flat_nearest(extent / 2)
-  var gateways = moor.gateways.map(gateway => gateway.leading_from(flat.center))
-  gateways.sort_by(gateway => trouble_in_reaching(moor, flat, gateway))
-  moor.gateways = gateways
+  moor.gateways = moor.gateways
+    .map(gateway => gateway.leading_from(flat.center))
+    .map(gateway => (gateway, trouble_in_reaching(moor, flat, gateway)))
+    .sorted_by(((_, trouble)) => trouble)
+    .map(((gateway, _)) => gateway)
 }
 
 // The length of the way there in meters, and more for each wall, pond or tree that would dam it.
@@ -153,8 +155,10 @@ fn trouble_in_reaching(moor: Moor, flat: Flat, gateway: Gateway) -> F32 {
   (before, beyond) = (gateway.middle - gateway.arrow * 8, gateway.middle + gateway.arrow * 12)
   way = List.filled_by(20, k => exit.mix(before, F32(k) / 20))
     + List.filled_by(10, k => before.mix(beyond, F32(k) / 9))
+  (low, high) = (exit.min(before).min(beyond) - 3, exit.max(before).max(beyond) + 3)
+  nearby = moor.stones.filter(stone => low.x < stone.x < high.x and low.y < stone.y < high.y)
   dams = way.count(point => {
-    moor.stones.any(stone => (stone - point).length() < 3)
+    nearby.any(stone => (stone - point).length() < 3)
       or moor.trees.any(tree => (tree - point).length() < 3)
       or moor.ponds.any(pond => pond.shore_distance(point) < 3)
   })
