@@ -1,6 +1,6 @@
 # Sheep Will Not Move
 
-Land a rocket booster on a frosty moor that fifty thousand sheep are standing on. They ignore you, but they'll walk to grass, and a low pass thaws some. Paint a trail out of one of the gold rings, let it draw the sheep away, then hurry back and drop in before your braking flame brings them home.
+Land a rocket booster on a frosty moor that fifty thousand sheep are standing on. They ignore you, but they'll walk to grass, and a low pass thaws some. Paint a trail out of one of the gold rings and through the farmer's gate, let it draw the sheep away, then hurry back and drop in before your braking flame brings them home.
 
 Mission control flies until you take over. The moors go on without end, with less fuel and often fewer walled folds to shelter in, and `?moor=7` in the address chooses one.
 
@@ -11,7 +11,7 @@ Mission control flies until you take over. The moors go on without end, with les
 | Land | Double-click, or the Land button | L, and again to go around |
 | Zoom | Wheel | I and O, or M for the whole moor |
 | Sound the siren | The Siren button | H |
-| Start again, skip a moor, turn on the sound, get help | The toolbar | R, N, V, ? |
+| Start again, skip a moor, open the logbook, turn on the sound, get help | The toolbar | R, N, B, V, ? |
 
 With several fingers down, the newest one steers. An order to land counts only for a booster that was already in the air. When there's nothing to fly, Space presses buttons as usual.
 
@@ -19,11 +19,11 @@ It's written in Stet, and needs a browser that has WebGPU.
 
     stet run      # serves it at http://127.0.0.1:8080
     stet prove    # proves the claims
-    stet test     # takes about twelve minutes, since the page's tests draw in software
+    stet test     # takes about fifteen minutes, since the page's tests draw in software
 
 ## The farmer's gate, the rosettes and the logbook
 
-Each moor marks one gate in a field wall with an arrow, the same on every attempt. The *tally* is how many times a sheep has walked through it along the arrow, less how many times one has walked through against it. It stops at touchdown or veering off.
+Each moor marks one gate in a field wall with an arrow, the same on every attempt. It's the one that's easiest to lead sheep to from the ring nearest the middle, and the arrow leads away from that ring. The *tally* is how many times a sheep has walked through it along the arrow, less how many times one has walked through against it. It stops at touchdown or veering off. The instruments and the logbook show a negative tally as 0, but the result counts from the real one, so -3 is 203 sheep short.
 
 | Rosette | Won by |
 |-|-|
@@ -33,9 +33,11 @@ Each moor marks one gate in a field wall with an arrow, the same on every attemp
 
 Mission control's rehearsal wins all three, with ten seconds to spare. A ditching wins nothing, and nor does a flight that you took over in midair.
 
-A landing that you flew from the start is logged at touchdown. Each moor's rosettes, best fuel and best tally gather separately, and no later flight takes any of them away. The logbook is kept in the browser, for all its tabs. If it can't be read or saved, the game says so and plays on. With no moor in the address, the page opens on the first that you haven't landed on.
+A landing that you flew from the start is logged at touchdown. Each moor's rosettes, best fuel and best tally gather separately, and no later flight takes any of them away. The logbook is kept in the browser, for all its tabs. If it can't be read or saved, the game says so and plays on. The next landing starts a new one in place of one that couldn't be read, or tries again to save what couldn't be saved. With no moor in the address, the page opens on the first that you haven't landed on.
 
-Your own flight waits, on the view of the whole moor, until you press on the moor, steer or press Space. Meanwhile no fuel burns, the sheep and the wind stay as they are, and an order to land does nothing.
+Your own flight waits, on the view of the whole moor, until you press on the moor, steer or press Space. Meanwhile no fuel burns, the sheep and the wind stay as they are, and an order to land does nothing. You can zoom, which doesn't carry over into the flight. The click or key that sets a flight up doesn't also begin it, and nor does the second half of a double click.
+
+During a flight, each ring has a sign that says how many sheep are in it. If a ring or the farmer's gate is off the screen or under a panel, a sign points to it.
 
 ## The rules
 
@@ -60,23 +62,34 @@ The moor is a honeycomb of cells a meter apart. A cell is *barred* if it has wat
 - Proved: every smell is either that of the grass in its own cell, or stronger next door, so following it leads to grass that's really there. With no grass, nothing smells. Grass that's well up, in a cell that isn't barred, always does. Frost turns to grass, and what's been thawed gets sweeter, only under a lit engine. Sounding the siren changes nothing in the mission.
 - Only tested: that sheep do move when they have a reason, since a flock that never stirred would satisfy the proofs. So are how far the flame reaches, how far a smell carries, that it goes around walls, that a flock with no grass comes to rest, and that a booster which thaws nothing makes no difference to it.
 
-**Every moor can be landed on with the fuel given.**
-- This is checked at run time for each moor, before it's offered. An autopilot rehearses it, with the same sheep, wind, fuel and controls, and has to land with ten seconds on the gauge. If it doesn't, another layout is tried, and after sixteen you get the first moor again. It's proved that no moor comes out of a survey without such a rehearsal. That the page then flies the moor that was surveyed is only tested.
-- Only tested: that the first moor passes, so that a survey has an answer, and that layouts with two folds, one or none have ponds, clear rings and room for the flock. On moors 1 to 3, which have one of each, the page's tests see mission control land as it rehearsed, and land with a person's controls too.
+**The tally counts only sheep that really walked through the farmer's gate.**
+- Proved: it starts at 0, and in each tick of flight it changes by just what the steps that the sheep took are worth at this moor's gate. Standing still is worth nothing, and a step back undoes a step there. It never changes once the flight is over, and it's the one that the page is given to show.
+- Only tested: the geometry that says which steps go between the posts, and which way. So is that every layout has such a gate, in a field wall.
+
+**All three rosettes can be won on every moor, with the fuel given.**
+- This is checked at run time for each moor, before it's offered. An autopilot rehearses it, with the same sheep, wind, fuel and controls, and has to land with ten seconds on the gauge and a tally of 200. If it doesn't, another layout is tried, and after sixteen you get the first moor again. It's proved that no moor comes out of a survey without such a rehearsal. That the page then flies the moor that was surveyed is only tested.
+- Only tested: that the first moor passes, so that a survey has an answer, and that layouts with two folds, one or none have ponds, clear rings and room for the flock. Mission control wins all three on moors 1 to 40, each with its own layout. On moors 1 to 3, which have one of each kind, the page's tests see it land as it rehearsed, and land with a person's controls too, which win all three on moor 3.
 - Proved: the tank never gains fuel, and each tick of flight takes just what the throttle burns.
+
+**The logbook holds only what you earned, and no later flight takes any of it away.**
+- Proved: a flight earns a landing only if it has touched down, and the autopilot flew none of it. That landing has the mission's own fuel and tally, and wins just the rosettes in the table above. The page logs nothing but such a landing, and saves nothing else.
+- Proved: entering a landing adds what it won to that moor, keeps the better of each best, and changes no other moor. The logbook's list has each moor that's been landed on and the first that hasn't, in order.
+- Only tested: that a landing is logged at touchdown, under the right moor and against the right fuel for mission control. So are saving, reloading, two tabs, and what the logbook and the result show.
+
+**Your own flight waits for you.** It's proved that waiting changes nothing in a flight but its camera and its siren. When the page waits, and what begins the flight, are only tested.
 
 **After touchdown, the flock closes around the legs, and one has a scratch.** The smell of the landing patch drifts out until it has reached the nearest 400 sheep, however far they were led. This rule is only tested, as is the braking flame making the tastiest patch. The tests land in folds and in the open, and in a fold whose trail is stale or gone.
 
 A proof says nothing about a call that panics, and it's only tested that none does.
 
-Nothing that's drawn is proved. A sheep's drawn body trails its cell as it walks, and leans away from its neighbors. It's tested that the flame ends above the sheep's backs. The page's tests look in the picture for sheep and their heads, the scratch, frost, grass, walls, gates, trees, ponds, the splash, the rings, the siren, and the booster with its flame, legs and shadow. They play the sounds, but can't hear them. The keys, the pointer and the layout in windows of different shapes are only tested too.
+Nothing that's drawn is proved. A sheep's drawn body trails its cell as it walks, and leans away from its neighbors. It's tested that the flame ends above the sheep's backs, and that no part of a sheep is under a landed booster's foot. The page's tests look in the picture for sheep and their heads, the scratch, frost, grass, walls, gates, trees, ponds, the splash, the rings, the farmer's arrow, the sunrise, the siren, and the booster with its flame, legs and shadow. They play the sounds, but can't hear them. The keys, the pointer, the signs and the layout in windows of different shapes are only tested too.
 
 ## The code
 
 It's all in site/src.
 
-- rules/ has the world, and needs no browser. Start with mission.stet, and then field.stet and flock.stet. reasons.stet says what counts as a reason for a sheep to move.
+- rules/ has the world, and needs no browser. Start with mission.stet, and then field.stet and flock.stet. reasons.stet says what counts as a reason for a sheep to move. gateway.stet, rosettes.stet and logbook.stet keep the score.
 - scene/ draws it. scene.stet has the order, and there are no images or meshes.
-- flight.stet plays a mission in real time, with the camera and the radio. session.stet connects that to the page, whose views are app.stet and hud/.
+- flight.stet plays a mission in real time, with the camera and the radio. session.stet connects that to the page, whose views are app.stet and hud/. records.stet saves the logbook, and signs.stet places the signs.
 
-The page uses Stet's look, icons, dialog, tooltips and shortcuts. It leaves out toasts, because each of mission control's remarks replaces the last and stays up. It leaves out extra/zoomable, which scales markup, because here a camera follows the booster and dragging steers. The keys that are held to fly don't go through shortcuts, which only hears presses.
+The page uses Stet's look, icons, dialog, tooltips, shortcuts and data table. It leaves out toasts, because each of mission control's remarks replaces the last and stays up, as trouble with the logbook does. It leaves out extra/zoomable, which scales markup, because here a camera follows the booster and dragging steers. The keys that are held to fly don't go through shortcuts, which only hears presses.
