@@ -39,7 +39,7 @@ canvas { position: fixed; inset: 0; width: 100%; height: 100%; touch-action: non
 .hud button:not(.primary, .ghost, .link) { background: #ffffff1f; }
 .hud button:not(.primary, .link):hover { background: #ffffff33; }
 
-.sign svg { fill: currentColor; }
+.sign svg { stroke-width: 3.2; }
 
 .panel { padding: 0.65rem 1rem; border-radius: 0.8rem; background: var(--night); box-shadow: 0 4px 18px #0b0d2455; }
 
@@ -117,6 +117,9 @@ canvas { position: fixed; inset: 0; width: 100%; height: 100%; touch-action: non
 
   .hud .logbook { padding: 1rem 0.7rem; }
   .logbook :is(th, td) { padding-inline: 0.3rem; white-space: normal; }
+  .notice dl { display: grid; grid-template-columns: auto auto; column-gap: 1.2rem; }
+  .rosettes li { grid-template-columns: auto auto; justify-content: center; justify-items: start; column-gap: 0.15rem; padding: 0.2rem; white-space: normal; }
+  .rosettes svg { grid-row: span 2; align-self: center; width: 1.4rem; }
   .toolbar { flex-direction: column; }
   .radio { font-size: 1rem; }
   .radio, .actions, .notice { justify-self: stretch; max-width: none; }

@@ -12,7 +12,7 @@ pub view Signposts(signs: List<Sign>) {
     >
       if sign.way is some(way) {
         <span style.rotate="{way.y.atan2(way.x).round_to(2)}rad">
-          <Icon name={icons.arrow_big_right}/>
+          <Icon name={icons.arrow_right}/>
         </span>
       }
       match sign.subject {
