@@ -19,7 +19,7 @@ It's written in Stet, and needs a browser that has WebGPU.
 
     stet run      # serves it at http://127.0.0.1:8080
     stet prove    # proves the claims
-    stet test     # takes about fifteen minutes, since the page's tests draw in software
+    stet test     # takes about eighteen minutes, since the page's tests draw in software
 
 ## The farmer's gate, the rosettes and the logbook
 
@@ -74,7 +74,7 @@ The moor is a honeycomb of cells a meter apart. A cell is *barred* if it has wat
 **The logbook holds only what you earned, and no later flight takes any of it away.**
 - Proved: a flight earns a landing only if it has touched down, and the autopilot flew none of it. That landing has the mission's own fuel and tally, and wins just the rosettes in the table above. The page logs nothing but such a landing, and saves nothing else.
 - Proved: entering a landing adds what it won to that moor, keeps the better of each best, and changes no other moor. The logbook's list has each moor that's been landed on and the first that hasn't, in order.
-- Only tested: that a landing is logged at touchdown, under the right moor and against the right fuel for mission control. So are saving, reloading, two tabs, and what the logbook and the result show.
+- Only tested: that the page tells a flight truly who has the controls, and that a landing is logged at touchdown, under the right moor and against the right fuel for mission control. So are saving, reloading, two tabs, and what the logbook and the result show.
 
 **Your own flight waits for you.** It's proved that waiting changes nothing in a flight but its camera and its siren. When the page waits, and what begins the flight, are only tested.
 

@@ -114,7 +114,10 @@ pub fn Mission.step(edit self, controls: Controls) {
   match @phase {
     :flying => @fly(controls)
     :landed => @booster = Booster { at: @booster.at, height: 0, fuel: @booster.fuel }
-    :ditching(ditch) => @booster = ditch.booster_after(@seconds_since_flight())
+    :ditching(ditch) => {
+      prove @seconds_since_flight() >= 0
+      @booster = ditch.booster_after(@seconds_since_flight())
+    }
   }
 }
 
