@@ -11,6 +11,7 @@ Mission control flies until you take over. The moors go on without end, with les
 | Land | Double-click, or the Land button | L, and again to go around |
 | Zoom | Wheel | I and O, or M for the whole moor |
 | Sound the siren | The Siren button | H |
+| Ask the farmer to shut his gate | The Shut gate button | G |
 | Start again, skip a moor, open the logbook, turn on the sound, get help | The toolbar | R, N, B, V, ? |
 
 With several fingers down, the newest one steers. An order to land counts only for a booster that was already in the air. When there's nothing to fly, Space presses buttons as usual.
@@ -24,6 +25,8 @@ It's written in Stet, and needs a browser that has WebGPU.
 ## The farmer's gate, the rosettes and the logbook
 
 Each moor marks one gate in a field wall with an arrow, the same on every attempt. It's the one that's easiest to lead sheep to from the ring nearest the middle, and the arrow leads away from that ring. The *tally* is how many times a sheep has walked through it along the arrow, less how many times one has walked through against it. It stops at touchdown or veering off. The instruments and the logbook show a negative tally as 0, but the result counts from the real one, so -3 is 203 sheep short.
+
+To keep the tally that you have, ask the farmer to shut his gate. That works from anywhere, at any tally, and costs no fuel. From the moment that you ask, neither a sheep nor the smell of grass gets between its posts, and its arrow goes. He takes a second to swing the two halves together, and then the instruments say "243 of 200, shut" and mission control remarks on it. It stays shut until the moor is started again, and the other gates stay open. Asking does nothing a second time, or while your flight waits, or after touchdown or veering off. While mission control is in the air, G takes over and asks. Mission control never asks for itself.
 
 | Rosette | Won by |
 |-|-|
@@ -45,6 +48,7 @@ The moor is a honeycomb of cells a meter apart. A cell is *barred* if it has wat
 
 - If the browser takes its GPU away, as it may after a long sleep, the moor starts again.
 - A moor for which sixteen layouts fail gets the first moor's layout and fuel, under its own name.
+- The farmer's gate shuts between cells, so it never has to wait for a sheep, move one or shut on one. A sheep in the gateway stays on the side that the middle of its cell is on. The cells where the halves stood open stay barred.
 - The landing patch is smelled from farther off than any other grass, so that the flock always comes. That counts as moving for grass.
 
 **No sheep is ever hurt.**
