@@ -154,3 +154,29 @@ test "the tally stops at touchdown or veering off, though sheep go on walking th
   mission.hold(:cruise, extent / 2, 10)
   expect mission.tally == at_the_end and mission.field.tally != at_the_end
 }
+
+// It sums up every sheep, every smell, the tally and the fuel, once a second.
+fn fingerprint_of_rehearsal(briefing: Briefing) -> u32 {
+  var mission = Mission(briefing), print: u32 = 0
+  var autopilot = Autopilot(mission)
+  for _ in 0..45 {
+    for _ in 0..60 { mission.step(autopilot.steer(mission)) }
+    for place in mission.field.flock.places { print = print *% 31 +% u32(place) }
+    for strength in mission.field.scent { print = print *% 31 +% u32(strength) }
+    print = print *% 31 +% u32.wrap(mission.tally + mission.booster.fuel)
+  }
+
+  print
+}
+
+// These are the first three moors.
+test "a flight in which nobody asks goes exactly as it did before the gate could be shut" {
+  set_time_limit(2m)
+  (briefing, fingerprint) = each(
+    (Briefing { seed: 13, seconds_of_fuel: 75, folds: 2 }, 129_471_556),
+    (Briefing { seed: 29, seconds_of_fuel: 60, folds: 1 }, 49_921_234),
+    (Briefing { seed: 45, seconds_of_fuel: 50, folds: 0 }, 1_754_491_167),
+  )
+
+  expect fingerprint_of_rehearsal(briefing) == fingerprint
+}
