@@ -2,7 +2,7 @@
 import random
 import ./crowding { Crowding }
 import ./flock { Flock, Sheep, head_count }
-import ./gateway { Gateway }
+import ./gateway { Gateway, is_stopped_by }
 import ./lattice { Cell, cell_count, strides }
 import ./moor { Moor }
 import ./pasture { Pasture, Percent, Sweetness }
@@ -24,6 +24,7 @@ const appetite = 6
 const comfortable = 13
 
 // `tally` counts the sheep through the farmer's gate. It makes no difference to them.
+// `shut_at` is the tick on which that gate was shut.
 pub type Field {
   pub readonly flock: Flock,
   pub readonly pasture: Pasture,
@@ -31,6 +32,7 @@ pub type Field {
   pub readonly tick: Size = 0,
   pub readonly farmers_gate: Gateway,
   pub readonly tally: Int = 0,
+  pub readonly shut_at: Size? = none,
   crowding: Crowding,
   drift: Set<Cell> = Set(),
   rests_until: List<Size>,
@@ -38,8 +40,9 @@ pub type Field {
 }
   // The crowding that a sheep feels comes from where the sheep really are.
   claim @crowding.is_of(@flock.places)
-  // The smell that it follows comes from the grass that's really there.
-  claim is_true_to(@scent, @pasture, @flock)
+  // The smell that it follows comes from the grass that's really there, and not through a shut
+  // gate.
+  claim is_true_to(@scent, @pasture, @flock, if_shut(@farmers_gate, @shut_at))
 
 pub fn Field.new(moor: Moor) -> Field {
   claim every cell in 0..cell_count {
@@ -73,6 +76,19 @@ fn scattered(open: [Cell], seed: u32) -> List<Cell> {
   chosen + open
 }
 
+fn if_shut(gate: Gateway, shut_at: Size?) -> Gateway? {
+  if shut_at is none { none } else { gate }
+}
+
+fn Field.barrier(self) -> Gateway? { if_shut(@farmers_gate, @shut_at) }
+
+// Shuts the farmer's gate for good. Any smell that had come through it is gone at once.
+pub fn Field.shut_gate(edit self) {
+  if @shut_at is not none { return }
+  @shut_at = @tick
+  @scent = scent_of(@pasture, @flock, @farmers_gate, @drift)
+}
+
 // A sixtieth of a second.
 pub fn Field.step(edit self) {
   claim @flock.keeps_bars_of(old @flock) and @tick == old @tick + 1
@@ -86,7 +102,7 @@ pub fn Field.step(edit self) {
   @tick += 1
   if @tick % ticks_per_round == 0 {
     @pasture.age(@flock)
-    @scent = scent_of(@pasture, @flock, @drift)
+    @scent = scent_of(@pasture, @flock, if_shut(@farmers_gate, @shut_at), @drift)
   }
 
   idle_turn = @tick % idle_ticks
@@ -135,7 +151,7 @@ fn Field.best_step(self, from: Cell, luck: u32) -> Cell? {
     to = Cell(from + stride)
     if not @flock.is_free(to) { continue }
     worth = @appeal(from, to)
-    if worth <= 0 { continue }
+    if worth <= 0 or is_stopped_by(@barrier(), from, to) { continue }
 
     swayed = worth * (6 + Int((luck >> (8 + 4 * k)) & 15))
     if swayed > best_worth { (best, best_worth) = (to, swayed) }
@@ -161,7 +177,7 @@ pub fn Field.thaw(edit self, cells: [Cell], warmth: Sweetness, throttle: Percent
 
 // From now on, any grass in these cells can be smelled by the nearest sheep, however far off they
 // are.
-pub fn Field.waft(edit self, cells: [Cell]) { @drift = drift_from(cells, @flock) }
+pub fn Field.waft(edit self, cells: [Cell]) { @drift = drift_from(cells, @flock, @barrier()) }
 
 // Keeps the sheep out of these cells from now on. It never moves or covers one.
 pub fn Field.bar(edit self, cells: [Cell]) {

@@ -65,7 +65,7 @@ test "the smell keeps up with the grass as it's thawed, eaten and frozen, and en
   field.paint(vec2(180, 126), vec2(1, 0), 5)
   expect field.scent.any(strength => strength > 0)
   for _ in 0..55 {
-    expect field.scent == scent_of(field.pasture, field.flock, Set())
+    expect field.scent == scent_of(field.pasture, field.flock, none, Set())
     field.run(1)
   }
 
@@ -93,4 +93,36 @@ test "sheep that get past by another gap aren't in the tally" {
   (at_first, tally) = (field.sheep_in_the_east(), field.tally)
   field.paint(vec2(160, 56), vec2(1, 0), 9)
   expect field.sheep_in_the_east() > at_first + 40 and field.tally == tally
+}
+
+test "a gate that's shut on a river of sheep moves none of them, and none gets through after" {
+  set_time_limit(2m)
+  var field = Field(walled_moor())
+  field.paint(vec2(160, 126), vec2(1, 0), 8)
+  (flock, tally, in_the_east) = (copy field.flock, copy field.tally, field.sheep_in_the_east())
+  expect field.sheep_within(vec2(200, 126), 4) > 30
+
+  field.shut_gate()
+  expect field.flock == flock
+  for (from, way) in [(vec2(180, 126), vec2(1, 0)), (vec2(230, 126), vec2(-1, 0))] {
+    field.paint(from, way, 8)
+    expect field.tally == tally and field.sheep_in_the_east() == in_the_east
+  }
+}
+
+test "the smell that had come through the gate is gone as soon as it's shut" {
+  var field = Field(walled_moor())
+  field.paint(vec2(192, 126), vec2(0, 0), 2)
+  expect cells_within(vec2(204, 126), 3).all(cell => field.scent[cell] > 0)
+  field.shut_gate()
+  expect cells_within(vec2(204, 126), 3).all(cell => field.scent[cell] == 0)
+}
+
+test "shutting the farmer's gate leaves another gap open" {
+  moor = walled_moor()
+  var field = Field(Moor { ..moor, stones: moor.stones.filter(stone => not (50 < stone.y < 62)) })
+  field.shut_gate()
+  at_first = field.sheep_in_the_east()
+  field.paint(vec2(160, 56), vec2(1, 0), 9)
+  expect field.sheep_in_the_east() > at_first + 40 and field.tally == 0
 }

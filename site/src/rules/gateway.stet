@@ -41,6 +41,12 @@ pub proof fn going_back_undoes_it(gateway: Gateway, here: Cell, there: Cell) {
   claim gateway.passage(there, here) == -gateway.passage(here, there)
 }
 
+// Whether a step from one cell to the next would go through the gate that's `shut`, if one is. It
+// stands between cells and takes up none, so it can be shut however many sheep are in the gateway.
+pub fn is_stopped_by(shut: Gateway?, from: Cell, to: Cell) -> Bool {
+  shut is some(gate) and gate.passage(from, to) != 0
+}
+
 // What all of the sheep add to the tally in one tick.
 pub spec fn Gateway.passages(self, earlier: [Cell], later: [Cell]) -> Int {
   range_list(0, later.size).sum(sheep => @passage(earlier[sheep], later[sheep]))

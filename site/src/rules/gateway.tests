@@ -52,7 +52,9 @@ test "the farmer's gate is a gap in a field wall, and never a fold's" (seed: u32
 }
 
 // The model knows a step by where its own line meets the line from one post to the other.
-test "of all the steps that a sheep could take, just those between the posts count" (seed: u32) {
+test "of all the steps that a sheep could take, just those between the posts count or are stopped" (
+  seed: u32,
+) {
   moor = lay_out(seed, 2)
   (gate, open) = (moor.farmers_gate(), Set.of(moor.open_cells()))
   [left, right] = gate.posts()
@@ -68,6 +70,7 @@ test "of all the steps that a sheep could take, just those between the posts cou
       is_through = 0 < along_step < 1 and 0 < along_gate < 1
       expect gate.passage(from, to)
         == if not is_through { 0 } else if step.dot(gate.arrow) > 0 { 1 } else { -1 }
+      expect is_stopped_by(gate, from, to) == is_through and not is_stopped_by(none, from, to)
       if is_through { ways_through += 1 }
     }
   }

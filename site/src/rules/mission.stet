@@ -121,6 +121,11 @@ pub fn Mission.step(edit self, controls: Controls) {
   }
 }
 
+// Asks the farmer to shut his gate, which he does only for a booster that's still flying.
+pub fn Mission.shut_gate(edit self) {
+  if @phase is :flying { @field.shut_gate() }
+}
+
 spec fn Mission.is_real(self, hazard: Hazard) -> Bool {
   match hazard {
     :dry_tank => @booster.fuel == 0

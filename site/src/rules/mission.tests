@@ -30,6 +30,7 @@ test "sheep ignore a booster that's too high to thaw anything" {
 }
 
 test "a settled flock stands still for five minutes, while a booster runs dry and ditches" {
+  set_time_limit(2m)
   var mission = new_mission()
   mission.hold(:cruise, vec2(100, 100), 30)
   settled = copy mission.field.flock.places
@@ -179,4 +180,57 @@ test "a flight in which nobody asks goes exactly as it did before the gate could
   )
 
   expect fingerprint_of_rehearsal(briefing) == fingerprint
+}
+
+// On the first moor, it leads the sheep 100 m along the arrow, climbs, and hovers for 12 s.
+fn drove_through_the_gate() -> Mission {
+  var mission = Mission(Briefing { seed: 13, seconds_of_fuel: 75 })
+  gate = mission.moor.farmers_gate()
+  mission.hold(:cruise, gate.middle, 5)
+  mission.hold(:skim, gate.middle, 2)
+  mission.hold(:skim, gate.middle + gate.arrow * 100, 10)
+  mission.hold(:cruise, gate.middle + gate.arrow * 100, 12)
+  mission
+}
+
+test "a trail back over the shut gate brings sheep up to it, and none through" {
+  set_time_limit(2m)
+  var mission = drove_through_the_gate()
+  (gate, tally) = (mission.moor.farmers_gate(), copy mission.tally)
+  var left_open = copy mission
+  mission.shut_gate()
+  expect mission.booster == left_open.booster and tally == 240
+
+  back = gate.middle - gate.arrow * 60
+  for _ in 0..25 * 60 {
+    earlier = copy mission.field.flock
+    mission.step(Controls { target: back, mode: :skim })
+    for cell in cells_within(gate.middle, gate.half_width) {
+      :sheep(sheep) = earlier.occupants[cell] else continue
+      (was, now) = (center_of(cell), center_of(mission.field.flock.places[sheep]))
+      expect (gate.arrow.dot(was - gate.middle) > 0) == (gate.arrow.dot(now - gate.middle) > 0)
+    }
+  }
+
+  expect mission.phase is :flying and mission.tally == tally
+  expect mission.sheep_within(gate.middle + gate.arrow * 3, 3) > 28
+
+  left_open.hold(:skim, back, 25)
+  expect left_open.tally < tally - 100
+}
+
+test "asking again does nothing, and nor does asking after touchdown or veering off" {
+  set_time_limit(2m)
+  var mission = Mission(Briefing { seed: 13, seconds_of_fuel: each(75, 5) })
+  var autopilot = Autopilot(mission), asked = copy mission
+  asked.shut_gate()
+  asked.hold(:cruise, extent / 2, 1)
+  while mission.phase is :flying { mission.step(autopilot.steer(mission)) }
+  expect asked.field.shut_at == 0 and mission.field.shut_at is none
+
+  for earlier in [asked, mission] {
+    var later = copy earlier
+    later.shut_gate()
+    expect later == earlier
+  }
 }

@@ -1,7 +1,7 @@
-import ./helpers { cell, northern_flock }
+import ./helpers { cell, northern_flock, walled_moor }
 import ./pasture { Sweetness }
 
-fn scent_after_thawing(spots: [(Cell, Sweetness)]) -> Scent {
+fn scent_after_thawing(spots: [(Cell, Sweetness)], shut: Gateway? = none) -> Scent {
   flock = northern_flock()
   var pasture = Pasture()
   for (spot, warmth) in spots {
@@ -9,7 +9,7 @@ fn scent_after_thawing(spots: [(Cell, Sweetness)]) -> Scent {
   }
 
   for _ in 0..5 { pasture.age(flock) }
-  scent_of(pasture, flock, Set())
+  scent_of(pasture, flock, shut, Set())
 }
 
 test "frost has no smell" {
@@ -38,7 +38,31 @@ test "the smell along a trail leads all the way to its sweeter end" {
 
 test "a smell drifts until it has reached four hundred sheep, and not through a wall" {
   flock = northern_flock()
-  drift = drift_from([cell(190, 200)], flock)
+  drift = drift_from([cell(190, 200)], flock, none)
   expect flock.places.count(place => drift.has(place)) == 400
   expect drift.has(cell(197, 200)) and not drift.has(cell(203, 200))
+}
+
+test "a smell comes up to a shut gate from either side, and doesn't go through" {
+  (near, far) = each((F32(197), F32(203)), (F32(203), F32(197)))
+  scent = scent_after_thawing([(cell(near, 126), 9000)], shut: walled_moor().farmers_gate())
+  expect scent[cell((near + 400) / 3, 126)] > 0 and scent[cell(far, 126)] == 0
+}
+
+test "with grass on both sides of a shut gate, each side smells only its own" {
+  gate = walled_moor().farmers_gate()
+  poor = (cell(197, 126), Sweetness(7000))
+  sweet = (cell(203, 126), Sweetness(9000))
+  alone = scent_after_thawing([poor], shut: gate)
+  expect scent_after_thawing([poor, sweet], shut: gate)[cell(199, 126)] == alone[cell(199, 126)]
+  expect scent_after_thawing([poor, sweet])[cell(199, 126)] > alone[cell(199, 126)]
+}
+
+test "a drifting smell finds all of its four hundred sheep on its own side of a shut gate" {
+  (flock, source) = (northern_flock(), cell(195, 126))
+  expect drift_from([source], flock, none).has(cell(203, 126))
+
+  drift = drift_from([source], flock, walled_moor().farmers_gate())
+  expect flock.places.count(place => drift.has(place) and lattice.center_of(place).x < 200) == 400
+  expect not drift.has(cell(203, 126))
 }

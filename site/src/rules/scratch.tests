@@ -85,3 +85,18 @@ test "the flock comes back to a fold even if the trail that emptied it is stale 
   expect scratch_in(mission) is none
   expect_a_welcome(mission, 25)
 }
+
+// It asks at the last moment, since the autopilot doesn't allow for a shut gate, which dams the
+// sheep and cuts them off from the sweet end of its trail.
+test "the flock closes in on a booster that landed with the gate shut" {
+  set_time_limit(10m)
+  var mission = Mission(survey(MoorNumber(each(1..=20))).briefing)
+  var autopilot = Autopilot(mission)
+  while mission.phase is :flying {
+    if mission.booster.height < 0.1 { mission.shut_gate() }
+    mission.step(autopilot.steer(mission))
+  }
+
+  expect mission.field.shut_at is not none
+  expect_a_welcome(mission, 15)
+}
