@@ -84,8 +84,8 @@ canvas { position: fixed; inset: 0; width: 100%; height: 100%; touch-action: non
 .toolbar { grid-area: toolbar; justify-self: end; display: flex; padding: 0.3rem; }
 .toolbar button { color: inherit; }
 
-.actions { grid-area: actions; place-self: end; display: grid; grid-template-columns: auto 1fr; gap: 0.5rem; padding: 0.6rem; }
-.actions :is(small, p) { grid-column: span 2; text-align: center; }
+.actions { grid-area: actions; place-self: end; display: grid; grid-template-columns: auto auto 1fr; gap: 0.5rem; padding: 0.6rem; }
+.actions :is(small, p) { grid-column: span 3; text-align: center; }
 .actions p { justify-self: center; max-width: 17rem; color: var(--gold); font-weight: 650; line-height: 1.3; }
 .actions button { min-height: 2.9rem; font-size: 1.05rem; }
 

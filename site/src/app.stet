@@ -64,5 +64,5 @@ view Cockpit(found: Survey, reading: Readout) {
     <Icon name={icons.headset}/>
     <p role="status">{reading.remark}</p>
   </div>
-  if reading.is_flying and session.pilot is :you { <Actions/> }
+  if reading.is_flying and session.pilot is :you { <Actions is_gate_open={reading.gate is :open}/> }
 }

@@ -419,3 +419,28 @@ test "signs count the sheep in the rings and point to what's out of sight, clear
     }
   }
 }
+
+test "in a window of any shape, Siren, Shut gate and Land can be read, and so can a shut tally" {
+  set_time_limit(15m)
+  tab = Onlooker().tab
+  for key in ["g", "l"] {
+    tab.press(key)
+    if key == "g" { wait(1.5s) }
+    for (width, height) in windows {
+      tab.resize(width, height)
+      (buttons, panels) =
+        (tab.bounding_boxes(css(".actions button")), tab.bounding_boxes(css(".panel")))
+      expect tab.texts(css(".actions button"))
+        == ["Siren", "Shut gate", if key == "g" { "Land" } else { "Go around" }]
+      expect panels.all(
+        it => is_in_window(it, width, height) and panels.count(other => other.overlaps(it)) == 1
+      )
+
+      // They're side by side in their panel, with no label broken over two lines.
+      (actions, tally) = (tab.bounding_box(css(".actions")), tab.bounding_box(css(".tally dd")))
+      expect buttons.all(it => it.y == buttons[0].y and 44 <= it.height < 50 and it.width >= 44)
+      expect buttons[2].x + buttons[2].width < actions.x + actions.width
+      expect tally.x + tally.width < panels[0].x + panels[0].width
+    }
+  }
+}

@@ -94,4 +94,6 @@ pub fn Flight.sound_siren(edit self) {
   @radio.speak(:siren, @mission)
 }
 
+pub fn Flight.shut_gate(edit self) { @mission.shut_gate() }
+
 pub fn Flight.view(self) -> Camera2d { @camera.view(@aspect) }

@@ -4,6 +4,7 @@ import shading { Vec2, direction, vec2 }
 import test_tabs { BrowserTab, TestColor, css, open_blank_tab, wait }
 import ./flight { Flight }
 import ./rules/booster { at_most }
+import ./rules/lattice { extent }
 import ./rules/mission { Briefing }
 import ./rules/survey { MoorNumber, survey }
 import ./stick { Stick }
@@ -136,6 +137,29 @@ pub fn Onlooker.land(edit self) {
   @stick.set_landing(true)
 }
 
+pub fn Onlooker.shut_gate(edit self, by_button: Bool = false) {
+  if by_button { @tab.click("Shut gate") } else { @tab.press("g") }
+  @twin.shut_gate()
+  @has_taken_over = true
+}
+
+// From the start of the first moor, it makes a low pass from the farmer's gate to 100 m along its
+// arrow, climbs, and hovers for 12 s.
+pub fn Onlooker.drive_through_the_gate(edit self) {
+  gate = @twin.mission.moor.farmers_gate()
+  @head_for(gate.middle, 5)
+  @fly_low()
+  @wait(2s)
+  @head_for(gate.middle + gate.arrow * 100, 10)
+  @climb()
+  @wait(12s)
+}
+
+// As the instruments show it, while the gate is open.
+pub fn Onlooker.tally(self) -> Int {
+  @tab.texts(css(".tally dd"))[0].strip_suffix(" of 200")?.to_int() else panic("it isn't a tally")
+}
+
 // The seconds that it takes to get to the ring, to the gate, beyond that, and back.
 table legs_on(number: MoorNumber) -> [Int; 4] {
   1    => [3, 12, 0, 7]
@@ -147,9 +171,13 @@ table legs_on(number: MoorNumber) -> [Int; 4] {
 // through the farmer's gate, except from the first moor's fold, where it leads them straight out.
 pub fn Onlooker.fly_and_land(edit self) {
   @start_again()
-  legs = legs_on(@number)
+  @clear_a_ring_and_land(legs_on(@number))
+}
+
+// The ring is the one that's nearest to the middle of the moor.
+pub fn Onlooker.clear_a_ring_and_land(edit self, legs: [Int; 4]) {
   moor = copy @twin.mission.moor
-  (flat, gate) = (moor.flat_nearest(@twin.mission.booster.at), moor.farmers_gate())
+  (flat, gate) = (moor.flat_nearest(extent / 2), moor.farmers_gate())
   out = flat.way_out(gate.middle)
   @head_for(flat.center - out * 8, legs[0])
   @fly_low()

@@ -69,11 +69,13 @@ fn Radio.news(self, mission: Mission) -> List<Topic> {
       (:touchdown, true),
       (:scratch, scratch_in(mission) is not none and mission.seconds_since_flight() > 11),
       (:surrounded, mission.sheep_within(mission.booster.at, footprint_radius) > 10),
+      (:gate_shut, mission.gate_state() is :shut),
     ])
     :ditching(ditch) => those_that_apply([
       (:ran_dry, ditch.cause is :dry_tank),
       (:veered, ditch.cause is not :dry_tank),
       (:splash, mission.booster.height < 0),
+      (:gate_shut, mission.gate_state() is :shut),
     ])
   }
 }
@@ -81,20 +83,22 @@ fn Radio.news(self, mission: Mission) -> List<Topic> {
 fn Radio.news_in_flight(self, mission: Mission) -> List<Topic> {
   (fuel, green) = (mission.booster.seconds_of_fuel(), mission.field.pasture.tufts.size)
   is_landing = mission.booster.height < skim_height - 2
+  gate = mission.gate_state()
   those_that_apply([
     (:sheep_below, is_landing and mission.hazard() == :sheep),
     (:fumes, fuel <= 5),
     (:braking, is_landing and mission.hazard() is none),
     (:low_tank, 11 < fuel <= 15),
+    (:gate_shut, gate is :shut),
     (:full_tally, mission.tally >= drove),
-    (:through_gate, stream <= mission.tally < drove),
-    (:wrong_way, mission.tally <= -stream),
+    (:through_gate, gate is :open and stream <= mission.tally < drove),
+    (:wrong_way, gate is :open and mission.tally <= -stream),
     (
       :bare_spot,
       mission.moor.flats.any(flat => mission.sheep_within(flat.center, footprint_radius) == 0),
     ),
     (:half_tank, @nerves is :tense),
-    (:plan, true),
+    (:plan, gate is :open),
     (:grass, green > 200),
     (:river, green > 900),
   ])

@@ -60,3 +60,28 @@ test "leading sheep through the farmer's gate against the arrow gets a remark" {
   expect flight.radio.said.filter(topic => topic is :through_gate | :wrong_way | :full_tally)
     == [:wrong_way]
 }
+
+test "the shut gate is the next remark, and nothing afterward speaks of going through it" {
+  var flight = Flight(Briefing { seed: 13, seconds_of_fuel: 60 }, 0)
+  tally = each(0, stream)
+  while flight.mission.tally < tally { flight.advance(0.1) }
+  flight.shut_gate()
+  flight.advance(0.9)
+  earlier = flight.radio.said.size
+  for _ in 0..150 { flight.advance(0.1) }
+
+  later = flight.radio.said[earlier..]
+  expect later[0] == :gate_shut
+    and not later[1..].any(it => it is :gate_shut | :plan | :through_gate)
+}
+
+test "a gate that was shut at the last moment gets its remark after the flight" {
+  var flight = Flight(Briefing { seed: 13, seconds_of_fuel: each(75, 20) }, 0)
+  while flight.mission.booster.height > 0.1 and flight.mission.booster.fuel > 200 {
+    flight.advance(1.0 / 60.0)
+  }
+
+  flight.shut_gate()
+  for _ in 0..200 { flight.advance(0.1) }
+  expect flight.radio.said.has(:gate_shut)
+}

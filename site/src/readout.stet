@@ -3,7 +3,7 @@ import ./flight { Flight }
 import ./radio { Nerves }
 import ./rules/ditch { Hazard }
 import ./rules/legs { footprint_radius }
-import ./rules/mission { Mission }
+import ./rules/mission { GateState, Mission }
 import ./rules/rosettes { Landing }
 
 pub type Ending = landed | ditched(Hazard)
@@ -14,6 +14,7 @@ pub data Readout {
   sheep_below: Int,
   is_over_flat: Bool,
   tally: Int,
+  gate: GateState,
   is_flying: Bool,
   has_landed: Bool,
   is_solo: Bool,
@@ -39,6 +40,7 @@ pub fn Readout.of(flight: Flight, par: Int) -> Readout {
     sheep_below: mission.sheep_within(booster.at, footprint_radius),
     is_over_flat: mission.moor.is_flat(booster.at, footprint_radius),
     tally: mission.tally,
+    gate: mission.gate_state(),
     is_flying: mission.phase is :flying,
     has_landed: mission.phase is :landed,
     is_solo: flight.is_solo,

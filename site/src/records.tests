@@ -1,4 +1,4 @@
-import test_tabs { BrowserTab, wait }
+import test_tabs { BrowserTab, css, wait }
 import ./onlooker { Onlooker }
 import ./rules/logbook { Entry }
 
@@ -61,4 +61,23 @@ test "a landing that can't be saved is reported, and is saved with the next, bes
   onlooker.fly_and_land()
   expect stored_in(tab).listed() == [1, 2, 3, 9]
   expect not tab.is_visible("The logbook couldn't be saved.")
+}
+
+test "a landing wins Drover, and is logged, with the tally that the gate was shut on" {
+  set_time_limit(15m)
+  var onlooker = Onlooker()
+  tab = copy onlooker.tab
+  onlooker.start_again()
+  onlooker.drive_through_the_gate()
+  tally = onlooker.tally()
+  onlooker.shut_gate()
+  onlooker.clear_a_ring_and_land([9, 12, 0, 7])
+  onlooker.wait(3s)
+  expect tab.texts(css(".rosettes .won b")) == ["Landed", "Drover"]
+  expect tab.is_visible("{tally} of 200, shut")
+    and stored_in(tab).entries.get(1)?.best_tally == tally
+
+  onlooker.wait(14s)
+  expect (tab.texts(css(".instruments dd"))[1].to_int() else 0) > 40
+  expect tab.has_text(css(".radio"), "That leg cost four million")
 }

@@ -8,6 +8,7 @@ pub type Topic =
   | through_gate
   | wrong_way
   | full_tally
+  | gate_shut
   | bare_spot
   | braking
   | sheep_below
@@ -56,6 +57,10 @@ pub fn remarks_on(topic: Topic) -> List<Text> {
     :full_tally => [
       "Two hundred through the gate! The farmer very nearly nodded.",
       "That's the tally made. You are the most expensive sheepdog in history.",
+    ]
+    :gate_shut => [
+      "The farmer has shut the gate. It's the first thing today that has done as it was asked.",
+      "Gate shut and latched. The farmer would like to know if you were born in a barn.",
     ]
     :bare_spot => [
       "Ground! There's actual ground in that ring. Draw them well clear, then hurry back.",

@@ -37,6 +37,7 @@ var pull_back_in_flight: F32 = 0
 var pull_back_while_waiting: F32 = 1
 live pull_back = if @is_waiting { @pull_back_while_waiting } else { @pull_back_in_flight }
 var wants_siren = false
+var wants_gate_shut = false
 var presses_in_flight = 0
 var last_press: Press? = none
 live is_flying = @instruments?.is_flying == true
@@ -47,7 +48,7 @@ pub fn attach(canvas: HTMLCanvasElement) { @screen = canvas }
 // Starts the moor afresh.
 pub fn start(by: Pilot) {
   (@pilot, @stick, @instruments, @presses_in_flight) = (by, Stick(), none, 0)
-  (@is_waiting, @pull_back_while_waiting) = (by is :you, 1)
+  (@is_waiting, @pull_back_while_waiting, @wants_gate_shut) = (by is :you, 1, false)
   @attempt += 1
 }
 
@@ -154,6 +155,7 @@ fn put_up_signs(flight: Flight) {
 fn fly(edit flight: Flight, seconds: F32) {
   flight.pull_back = @pull_back
   if replace(edit @wants_siren, false) { flight.sound_siren() }
+  if replace(edit @wants_gate_shut, false) { flight.shut_gate() }
   if @is_waiting { flight.wait(seconds) } else { advance(edit flight, seconds) }
 }
 
@@ -235,6 +237,11 @@ pub fn release_key(event: KeyEvent) {
 // An order to land is only for a booster that's already in the air.
 pub fn set_landing(is_landing: Bool) {
   if not @is_waiting and take_controls() and @is_flying { @stick.set_landing(is_landing) }
+}
+
+// Unlike an order to land, this sets up no new flight once mission control's is over.
+pub fn ask_to_shut_gate() {
+  if @is_under_way and take_controls() { @wants_gate_shut = true }
 }
 
 // A touch takes the controls in midair, or begins a flight that's waiting and can be seen. If

@@ -1,6 +1,6 @@
 // What the page makes of a person's keys and pointers.
 import shading { vec2 }
-import test_tabs { css, wait }
+import test_tabs { BrowserTab, css, wait }
 import ./colors { is_vermilion }
 import ./onlooker { Onlooker }
 
@@ -191,5 +191,84 @@ test "the wheel and the keys give the same views, in and out, and stop at the sa
     onlooker.watch(2s)
     below = onlooker.twin.mission.booster.at
     expect [F32(-5), 5].all(east => is_vermilion(onlooker.color_at(below + vec2(east, 0))))
+  }
+}
+
+fn tally_in(tab: BrowserTab) -> Text { tab.texts(css(".tally dd"))[0] }
+
+test "G or the button shuts the gate on the tally, until the moor is started again" {
+  set_time_limit(15m)
+  is_on_a_phone = each(false, true)
+  var onlooker = Onlooker()
+  tab = copy onlooker.tab
+  if is_on_a_phone { onlooker.start_again_in(360, 640) } else { onlooker.start_again() }
+  onlooker.drive_through_the_gate()
+  tally = onlooker.tally()
+  expect 230 <= tally <= 250
+
+  onlooker.shut_gate(by_button: is_on_a_phone)
+  onlooker.wait(3s)
+  expect tally_in(tab) == "{tally} of 200, shut" and tab.is_disabled("Shut gate")
+  expect tab.texts(css(".instruments dd"))[0] == "43 s"
+  onlooker.wait(2s)
+  expect tab.has_text(css(".radio"), "Gate shut and latched.")
+
+  // Asking again doesn't open it, and nor does a trail back over it.
+  onlooker.shut_gate()
+  onlooker.fly_low()
+  gate = onlooker.twin.mission.moor.farmers_gate()
+  onlooker.head_for(gate.middle - gate.arrow * 60, 25)
+  expect onlooker.twin.mission.sheep_within(gate.middle + gate.arrow * 3, 3) > 28
+  expect tally_in(tab) == "{tally} of 200, shut"
+
+  // A request that the old flight never heard isn't passed on to the new one.
+  for key in ["g", "r"] { tab.press(key) }
+  wait(300ms)
+  expect tally_in(tab) == "0 of 200"
+  tab.press("left")
+  wait(2s)
+  expect not tally_in(tab).contains("shut") and tab.is_enabled("Shut gate")
+}
+
+test "asking does nothing while a flight waits or is paused, or after veering off" {
+  set_time_limit(15m)
+  tab = Onlooker().tab
+  tab.press("r")
+  wait(300ms)
+  expect tab.is_disabled("Shut gate")
+  tab.press("g")
+  wait(2s)
+  expect tab.is_visible(how_to_begin) and tab.is_visible("75 s")
+
+  tab.press("left")
+  tab.press("?")
+  expect tab.has_text(css("dialog"), "To keep your tally, press G or Shut gate")
+  tab.press("g")
+  tab.press("escape")
+  wait(5s)
+  expect not tally_in(tab).contains("shut") and tab.is_enabled("Shut gate")
+
+  tab.press("l")
+  wait(4s)
+  expect not tab.is_visible("Shut gate")
+  tab.press("g")
+  wait(5s)
+  expect tab.is_visible("The booster is in a pond") and not tally_in(tab).contains("shut")
+}
+
+test "G takes over from mission control in midair, and does nothing once it has landed" {
+  set_time_limit(15m)
+  (has_landed, tab) = (each(false, true), Onlooker().tab)
+  wait(if has_landed { 32s } else { 2s })
+  tab.press("g")
+  wait(3s)
+  expect tab.is_visible("Mission control is flying.") == has_landed
+  if has_landed {
+    expect tab.is_visible("45 s") and tally_in(tab) == "399 of 200"
+  } else {
+    expect tab.is_visible("70 s") and tally_in(tab).ends_with(" of 200, shut")
+    tab.press("l")
+    wait(9s)
+    expect tab.is_visible("No rosettes, since you took over in midair.")
   }
 }

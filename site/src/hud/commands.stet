@@ -11,6 +11,7 @@ import ./pages { Pages }
 pub table Order | label: Str                 | hotkey: Str {
   land          | "Land, or go around"       | "l"
   siren         | "Sound the siren"          | "h"
+  shut_gate     | "Shut the farmer's gate"   | "g"
   overview      | "See the whole moor"       | "m"
   zoom_in       | "Zoom in"                  | "i"
   zoom_out      | "Zoom out"                 | "o"
@@ -37,6 +38,7 @@ fn obey(order: Order) {
   match order {
     :land => session.set_landing(not session.is_landing)
     :siren => session.sound_siren()
+    :shut_gate => session.ask_to_shut_gate()
     :overview => session.toggle_overview()
     :zoom_in => session.zoom_out(-1)
     :zoom_out => session.zoom_out(1)
@@ -74,7 +76,7 @@ view Tool(order: Order, icon: Drawing) {
   </button>
 }
 
-pub view Actions() {
+pub view Actions(is_gate_open: Bool) {
   <div class="panel actions">
     if session.is_waiting {
       <p>"Take your time. To begin, press on the moor, steer, or press Space."</p>
@@ -82,6 +84,9 @@ pub view Actions() {
       <small>"Click to fly there. Hold to fly low, and thaw."</small>
     }
     <button on.click={obey(:siren)}><Icon name={icons.siren}/>"Siren"</button>
+    <button disabled={session.is_waiting or not is_gate_open} on.click={obey(:shut_gate)}>
+      "Shut gate"
+    </button>
     <button class="primary" disabled={session.is_waiting} on.click={obey(:land)}>
       if session.is_landing { "Go around" } else { "Land" }
     </button>
@@ -112,6 +117,9 @@ view Help() {
         </li>
         <li><b>"Drover"</b>", with a tally of at least {drove} at touchdown."</li>
       </ul>
+      <p>
+        "Sheep wander back. To keep your tally, press G or Shut gate, from anywhere, and the farmer shuts it at no cost in fuel. Then neither sheep nor the smell of grass can get through, until you start the moor again."
+      </p>
       <p>"The arrows or WASD steer too, and Space flies low. The wheel zooms."</p>
       <shortcuts.Sheet commands={commands}/>
       <button class="primary" on.click={session.set_booklet(none)}>"Carry on"</button>

@@ -1,4 +1,5 @@
 import ../readout { Readout }
+import ../rules/mission { GateState }
 import ../rules/rosettes { drove }
 
 // The gauge turns red at this many seconds.
@@ -27,9 +28,12 @@ pub view Instruments(readout: Readout, full_tank: Int) {
     </div>
     <div class="tally" class.good={readout.tally >= drove}>
       <dt>"Farmer's gate"</dt>
-      <dd>{tally_text(readout.tally)}</dd>
+      <dd>{tally_text(readout.tally, readout.gate)}</dd>
     </div>
   </dl>
 }
 
-fn tally_text(tally: Int) -> Text { "{max(tally, 0)} of {drove}" }
+fn tally_text(tally: Int, gate: GateState) -> Text {
+  count = "{max(tally, 0)} of {drove}"
+  if gate is :shut { "{count}, shut" } else { count }
+}

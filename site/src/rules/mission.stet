@@ -12,10 +12,16 @@ import ./reasons { all_have_reasons }
 // Below this height, a hazard makes the booster veer off.
 pub const decision_height: F32 = 2
 
+// How long the farmer takes to swing his gate's halves together.
+const ticks_to_swing = 60
+
 // Everything that a mission starts from.
 pub data Briefing { seed: u32, seconds_of_fuel: u8, folds: u8 = 2 }
 
 pub type Phase = flying | landed | ditching(Ditch)
+
+// Nothing gets through a gate that's swinging, any more than through one that's shut.
+pub type GateState = open | swinging | shut
 
 pub type Mission {
   pub readonly moor: Moor,
@@ -172,6 +178,11 @@ pub fn Mission.hazard(self) -> Hazard? {
 
 pub fn Mission.sheep_within(self, center: Vec2, radius: F32) -> Int {
   cells_within(center, radius).count(cell => @field.flock.has_sheep_in(cell))
+}
+
+pub fn Mission.gate_state(self) -> GateState {
+  shut_at = @field.shut_at else return :open
+  if @field.tick - shut_at < ticks_to_swing { :swinging } else { :shut }
 }
 
 pub fn Mission.wind(self) -> Vec2 { @moor.wind * (0.3 + 1.4 * noise(vec2(@seconds() * 0.3, 0))) }
