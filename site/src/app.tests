@@ -444,3 +444,28 @@ test "in a window of any shape, Siren, Shut gate and Land can be read, and so ca
     }
   }
 }
+
+test "a shut gate is timber from post to post close up, and pink from far off, with no arrow" {
+  set_time_limit(15m)
+  var onlooker = Onlooker()
+  gate = onlooker.twin.mission.moor.farmers_gate()
+  [left, right] = gate.posts()
+  gap = List.filled_by(9, k => left.mix(right, 0.18 + F32(k) * 0.08))
+  onlooker.head_for(gate.middle + gate.arrow * 16, 4)
+  for _ in 0..4 { onlooker.tab.press("i") }
+  onlooker.twin.pull_back = -1
+  onlooker.watch(2s)
+  expect is_pink(onlooker.color_at(gate.middle - gate.arrow * 6))
+  expect gap.count(place => is_vermilion(onlooker.color_at(place))) < 2
+
+  onlooker.shut_gate()
+  onlooker.watch(2s)
+  expect gap.all(place => is_vermilion(onlooker.color_at(place)))
+  expect not is_pink(onlooker.color_at(gate.middle - gate.arrow * 6))
+
+  onlooker.tab.press("m")
+  onlooker.twin.pull_back = 1
+  onlooker.watch(4s)
+  expect gap.all(place => is_pink(onlooker.color_at(place)))
+  expect not is_pink(onlooker.color_at(gate.middle - gate.arrow * 6))
+}

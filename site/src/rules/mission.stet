@@ -1,5 +1,5 @@
 // One attempt to land on one moor. The same controls always give the same flight.
-import shading { Vec2, noise, vec2 }
+import shading { Vec2, noise, smoothstep, vec2 }
 import ./booster { Booster, Controls, cruise_height, flame_radius, fuel_per_second, tick_seconds }
 import ./ditch { Ditch, Hazard }
 import ./field { Field }
@@ -183,6 +183,12 @@ pub fn Mission.sheep_within(self, center: Vec2, radius: F32) -> Int {
 pub fn Mission.gate_state(self) -> GateState {
   shut_at = @field.shut_at else return :open
   if @field.tick - shut_at < ticks_to_swing { :swinging } else { :shut }
+}
+
+// How far the farmer has swung his gate's halves, from 0 to 1.
+pub fn Mission.gate_swing(self) -> F32 {
+  shut_at = @field.shut_at else return 0
+  smoothstep(0, ticks_to_swing, F32(@field.tick - shut_at))
 }
 
 pub fn Mission.wind(self) -> Vec2 { @moor.wind * (0.3 + 1.4 * noise(vec2(@seconds() * 0.3, 0))) }

@@ -14,7 +14,7 @@ pub data Pond { center: Vec2, radius: F32 }
 // A fold is a flat place with a round wall, whose gate is on the side that it's `facing`.
 pub data Flat { center: Vec2, facing: Vec2, is_fold: Bool }
 
-// Each gap in a wall has two of these, which stand open.
+// Each gap in a wall has two of these. This is where they stand when they're open.
 pub data Gate { hinge: Vec2, latch: Vec2 }
 
 // `gateways` are the gaps in the field walls, and the first of them is the farmer's gate.

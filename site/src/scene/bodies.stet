@@ -5,6 +5,7 @@ import math { tau }
 import shading { Vec2, direction, exp, mix, noise, random, saturate, sin, vec2 }
 import ../rules/booster { at_most }
 import ../rules/flock { Flock, Sheep, head_count }
+import ../rules/gateway { Gateway }
 import ../rules/lattice { cell_count, center_of, strides }
 import ../rules/legs { feet }
 import ../rules/scratch { Scratch }
@@ -20,6 +21,9 @@ const girth: F32 = 0.68
 
 // A foot, with a little grass showing around it.
 const foot_room: F32 = 0.66
+
+// Half the thickness of a gate.
+const gate_room: F32 = 0.3
 
 const nobody: u32 = head_count
 
@@ -78,6 +82,18 @@ pub fn Bodies.keep_off_feet(edit self, booster: Vec2) {
       way = to_foot.normalize() else body.facing.perpendicular()
       body.at -= way * max(girth + foot_room - to_foot.length(), 0)
     }
+  })
+}
+
+// Those in the gateway lean back to their own side of it, as `swing` goes from 0 to 1.
+pub fn Bodies.keep_off_gate(edit self, gate: Gateway, swing: F32) {
+  @all.each((_, edit body) => {
+    offset = body.aim - gate.middle
+    if gate.arrow.cross(offset).abs() > gate.half_width { return }
+    away = if offset.dot(gate.arrow) > 0 { gate.arrow } else { -gate.arrow }
+    heading = body.facing.dot(away)
+    clearance = (body.at - gate.middle).dot(away) + min(heading * haunches, heading * nose)
+    body.at += away * (max(girth + gate_room - clearance, 0) * swing)
   })
 }
 

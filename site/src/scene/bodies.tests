@@ -55,3 +55,29 @@ test "from touchdown on, no part of any sheep is under a foot, even if it's scra
   // A foot is half a meter in radius, and they do come right up to it.
   expect 0.6 < nearest < 0.8
 }
+
+test "once the gate is shut on a crush, every sheep is drawn clear of it, and on its own side" {
+  set_time_limit(5m)
+  var mission = Mission(survey(1).briefing)
+  var autopilot = Autopilot(mission)
+  while mission.tally < 100 { mission.step(autopilot.steer(mission)) }
+
+  gate = mission.moor.farmers_gate()
+  var bodies = Bodies.of(mission.field.flock), nearest: F32 = 100
+  mission.shut_gate()
+  for _ in 0..50 {
+    for _ in 0..6 { mission.step(autopilot.steer(mission)) }
+    bodies.follow(mission.field.flock, 0.1)
+    bodies.keep_off_gate(gate, mission.gate_swing())
+    if mission.gate_state() is not :shut { continue }
+    for sheep, body in bodies.all.items() {
+      offset = center_of(mission.field.flock.places[sheep]) - gate.middle
+      if offset.length() > gate.half_width - 1 { continue }
+      away = if offset.dot(gate.arrow) > 0 { gate.arrow } else { -gate.arrow }
+      for point in outline_of(body) { nearest = min(nearest, (point - gate.middle).dot(away)) }
+    }
+  }
+
+  // The gate is half a meter thick, and they do come right up to it.
+  expect 0.25 < nearest < 0.45
+}

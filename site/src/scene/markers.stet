@@ -7,11 +7,12 @@ import ../flight { Flight }
 import ../rules/ditch { Hazard }
 import ../rules/legs { footprint_radius }
 import ../rules/mission { Mission }
-import ../rules/moor { Moor, flat_radius }
+import ../rules/moor { flat_radius }
 import ./dawn { Dawn }
 import ./pose { hull_length, raised }
 import ./quads { draw_all }
 import ./shapes { from_stroke }
+import ./walls { farmers_halves }
 
 const gold: Rgb = rgb(2.2, 0.8, 0.03)
 const red: Rgb = rgb(1.5, 0.05, 0.05)
@@ -20,6 +21,9 @@ const pink: Rgb = rgb(2.4, 0.16, 1.5)
 const chalk: Rgb = rgb(2, 2, 2)
 const ink: Rgb = rgb(0.015, 0.02, 0.06)
 
+// From farther off than where lines are this wide, a shut gate's timber is too thin to notice.
+const rail_from_width: F32 = 0.35
+
 // With no radius it's a dot, and with no dashes it's unbroken.
 data Ring { at: Vec2, radius: F32 = 0, width: F32, color: Rgb, dashes: F32 = 0 }
 
@@ -27,7 +31,7 @@ data Ring { at: Vec2, radius: F32 = 0, width: F32, color: Rgb, dashes: F32 = 0 }
 data Stroke { from: Vec2, to: Vec2, radius: F32, color: Rgb }
 
 pub fn draw(edit pass: RenderPass, flight: Flight, dawn: Dawn) {
-  strokes = gpu.Buffer.of(gate_marks(flight.mission.moor, line_width(dawn.view)))
+  strokes = gpu.Buffer.of(gate_marks(flight.mission, line_width(dawn.view)))
   draw_all(edit pass, strokes, :alpha, Stroke.quad, (at, stroke) => stroke.color_at(at, dawn))
   marks =
     gpu.Buffer.of(guides(flight.mission, flight.controls.target, dawn.view) + wails(flight, dawn))
@@ -37,12 +41,9 @@ pub fn draw(edit pass: RenderPass, flight: Flight, dawn: Dawn) {
 // Lines are as wide on the screen whatever the zoom.
 fn line_width(view: Camera2d) -> F32 { (view.size.x + view.size.y) / 1150 }
 
-// Every gate has white posts. The farmer's are pink, with an arrow between them.
-fn gate_marks(moor: Moor, width: F32) -> List<Stroke> {
-  gate = moor.farmers_gate()
-  reach = gate.arrow * max(width * 20, 8)
-  tip = gate.middle + reach
-  arrow = [-reach * 2, reach.rotate(direction(2.55)) * 0.6, reach.rotate(direction(-2.55)) * 0.6]
+// Every gate has white posts. The farmer's are pink, with an arrow or a rail between them.
+fn gate_marks(mission: Mission, width: F32) -> List<Stroke> {
+  (moor, gate) = (mission.moor, mission.moor.farmers_gate())
   marks = moor.gates.map(it => Stroke {
     from: it.hinge,
     to: it.hinge,
@@ -50,10 +51,26 @@ fn gate_marks(moor: Moor, width: F32) -> List<Stroke> {
     color: chalk,
   })
     + gate.posts().map(post => Stroke { from: post, to: post, radius: width * 2.8, color: pink })
-    + arrow.map(line => Stroke { from: tip, to: tip + line, radius: width * 1.7, color: pink })
+    + between_posts(mission, width)
 
   // All the dark rims go underneath.
   marks.map(mark => Stroke { ..mark, radius: mark.radius + width * 1.3, color: ink }) + marks
+}
+
+// Once the farmer has been asked to shut his gate, the arrow goes. From far off, each half then has
+// a pink rail.
+fn between_posts(mission: Mission, width: F32) -> List<Stroke> {
+  if mission.gate_state() is not :open {
+    if width < rail_from_width { return [] }
+    return farmers_halves(mission)
+      .map(half => Stroke { from: half.hinge, to: half.latch, radius: width * 1.2, color: pink })
+  }
+
+  gate = mission.moor.farmers_gate()
+  reach = gate.arrow * max(width * 20, 8)
+  tip = gate.middle + reach
+  arrow = [-reach * 2, reach.rotate(direction(2.55)) * 0.6, reach.rotate(direction(-2.55)) * 0.6]
+  arrow.map(line => Stroke { from: tip, to: tip + line, radius: width * 1.7, color: pink })
 }
 
 fn Stroke.quad(self) -> Quad {

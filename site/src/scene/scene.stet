@@ -37,6 +37,10 @@ pub fn Scene.follow(edit self, mission: Mission, seconds: F32) {
   @steam.follow(mission, seconds)
   @turf.follow(mission.field.pasture, seconds)
   @bodies.follow(mission.field.flock, seconds)
+  if mission.gate_state() is not :open {
+    @bodies.keep_off_gate(mission.moor.farmers_gate(), mission.gate_swing())
+  }
+
   if scratch_in(mission) is some(found) { @bodies.rub(found, mission.seconds(), seconds) }
   if mission.phase is :landed {
     pose = Pose.of(mission)
@@ -86,6 +90,6 @@ fn Scene.draw_moor(self, edit pass: RenderPass, mission: Mission, dawn: Dawn) {
     sheep.draw_scratching(edit pass, @bodies.only(found.sheep), @turf, dawn)
   }
 
-  @scenery.draw_over_sheep(edit pass, dawn)
+  @scenery.draw_over_sheep(edit pass, mission, dawn)
   @steam.draw(edit pass, dawn)
 }

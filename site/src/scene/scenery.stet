@@ -1,7 +1,8 @@
-// The things on a moor that never move.
+// The things on a moor that stay where they are.
 import gpu
 import graphics { RenderPass }
-import ../rules/moor { Gate, Moor, Pond }
+import ../rules/mission { Mission }
+import ../rules/moor { Moor, Pond }
 import ./dawn { Dawn }
 import ./ponds
 import ./quads { draw_all }
@@ -12,7 +13,6 @@ import ./walls { Stone }
 pub type Scenery {
   ponds: gpu.Buffer<Pond>,
   stones: gpu.Buffer<Stone>,
-  gates: gpu.Buffer<Gate>,
   boughs: gpu.Buffer<Bough>,
   pub readonly shadows: gpu.Buffer<Shadow>,
 }
@@ -21,7 +21,6 @@ pub fn Scenery.of(moor: Moor) -> Scenery {
   Scenery {
     ponds: gpu.Buffer.of(moor.ponds),
     stones: gpu.Buffer.of(walls.stones_of(moor)),
-    gates: gpu.Buffer.of(moor.gates),
     boughs: gpu.Buffer.of(trees.boughs_of(moor)),
     shadows: gpu.Buffer.of(walls.shadows_of(moor) + trees.shadows_of(moor)),
   }
@@ -31,8 +30,9 @@ pub fn Scenery.draw_under_sheep(self, edit pass: RenderPass, dawn: Dawn) {
   draw_all(edit pass, @ponds, :alpha, ponds.quad, (at, pond) => ponds.color_at(at, pond, dawn))
 }
 
-pub fn Scenery.draw_over_sheep(self, edit pass: RenderPass, dawn: Dawn) {
-  draw_all(edit pass, @gates, :alpha, walls.gate_quad, (at, gate) => walls.gate_at(at, gate, dawn))
+pub fn Scenery.draw_over_sheep(self, edit pass: RenderPass, mission: Mission, dawn: Dawn) {
+  gates = gpu.Buffer.of(walls.gates_in(mission))
+  draw_all(edit pass, gates, :alpha, walls.gate_quad, (at, gate) => walls.gate_at(at, gate, dawn))
   draw_all(edit pass, @stones, :alpha, Stone.quad, (at, stone) => stone.color_at(at, dawn))
   draw_all(edit pass, @boughs, :alpha, Bough.quad, (at, bough) => bough.color_at(at, dawn))
 }

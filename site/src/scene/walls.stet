@@ -1,7 +1,8 @@
-// Dry stone walls, and the wooden gates that stand open in them.
+// Dry stone walls, and the wooden gates that hang in them.
 import shading {
-  Quad, Rgb, Rgba, Vec2, clamp, direction, noise, random, rgb, sin, smoothstep, sqrt, vec2,
+  Quad, Rgb, Rgba, Vec2, clamp, direction, mix, noise, random, rgb, sin, smoothstep, sqrt, vec2,
 }
+import ../rules/mission { Mission }
 import ../rules/moor { Gate, Moor, stone_radius }
 import ./dawn { Dawn }
 import ./shadows { Shadow }
@@ -44,6 +45,25 @@ pub fn Stone.color_at(self, at: Vec2, dawn: Dawn) -> Rgba {
   bevel = (at - @at).normalize_or_zero() * smoothstep(0.55, 0.9, from_middle)
   lit = @color * (1 + grit * 0.4) * dawn.light_on_top(at, bevel)
   lit.with_alpha(dawn.coverage((from_middle - 1) * @radius))
+}
+
+// The halves of all the gates, as they stand just now.
+pub fn gates_in(mission: Mission) -> List<Gate> {
+  mission.moor.gates.filter(gate => not is_farmers(gate, mission.moor)) + farmers_halves(mission)
+}
+
+// An open half is short of half the gap, so it's drawn longer as it swings, until the two meet.
+pub fn farmers_halves(mission: Mission) -> List<Gate> {
+  (middle, swing) = (mission.moor.farmers_gate().middle, mission.gate_swing())
+  mission.moor.gates.filter(gate => is_farmers(gate, mission.moor)).map(gate => {
+    (open, shut) = (gate.latch - gate.hinge, middle - gate.hinge)
+    turned = open.rotate(direction(open.cross(shut).atan2(open.dot(shut)) * swing))
+    Gate { ..gate, latch: gate.hinge + turned * mix(1, shut.length() / open.length(), swing) }
+  })
+}
+
+fn is_farmers(gate: Gate, moor: Moor) -> Bool {
+  moor.farmers_gate().posts().any(post => (post - gate.hinge).length() < 0.01)
 }
 
 pub fn gate_quad(gate: Gate) -> Quad { Quad.stroke(gate.hinge, gate.latch, 1.3) }
