@@ -22,6 +22,9 @@ claim never uses Flock.walk except [Field.step]
 claim before records.log(_, landing) { Flight.earned returned some(landing) }
 claim never uses Storage.set except [records.log]
 
+// The farmer's gate is shut only on request.
+claim never uses Field.shut_gate except [Flight.shut_gate]
+
 view Page() {
   <main class="dark" on.keydown={commands.hear(event)} on.keyup={session.release_key(event)}>
     <canvas

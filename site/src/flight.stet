@@ -52,6 +52,9 @@ pub fn Flight.advance(edit self, seconds: F32, by_hand: Controls? = none) {
 
   claim if by_hand is not none { @is_solo == old @is_solo }
 
+  // Mission control never asks for the gate to be shut, and nobody can open it again.
+  claim @mission.field.shut_at == old @mission.field.shut_at
+
   @unspent_seconds += seconds
   while @unspent_seconds >= tick_seconds {
     @unspent_seconds -= tick_seconds

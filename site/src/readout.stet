@@ -32,6 +32,7 @@ pub fn Readout.of(flight: Flight, par: Int) -> Readout {
   }
 
   claim result.tally == flight.mission.tally and result.earned == flight.earned(par)
+  claim (result.gate is :open) == (flight.mission.field.shut_at is none)
 
   mission = flight.mission
   booster = mission.booster

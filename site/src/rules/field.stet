@@ -84,6 +84,10 @@ fn Field.barrier(self) -> Gateway? { if_shut(@farmers_gate, @shut_at) }
 
 // Shuts the farmer's gate for good. Any smell that had come through it is gone at once.
 pub fn Field.shut_gate(edit self) {
+  claim @shut_at is not none
+  claim identical(self, Field { ..old self, shut_at: @shut_at, scent: @scent })
+  claim if old @shut_at is not none { identical(self, old self) }
+
   if @shut_at is not none { return }
   @shut_at = @tick
   @scent = scent_of(@pasture, @flock, @farmers_gate, @drift)
@@ -94,6 +98,10 @@ pub fn Field.step(edit self) {
   claim @flock.keeps_bars_of(old @flock) and @tick == old @tick + 1
   claim all_have_reasons(@scent, (old @flock).places, @flock.places)
   claim @tally == old @tally + @farmers_gate.passages((old @flock).places, @flock.places)
+  claim if @shut_at is not none {
+    @tally == old @tally and @farmers_gate.lets_none_through((old @flock).places, @flock.places)
+  }
+
   claim every cell, _ in @pasture.tufts { (old @pasture).tufts.has(cell) }
   claim every cell in 0..cell_count {
     @pasture.sweetness_in(cell) <= (old @pasture).sweetness_in(cell)
@@ -128,6 +136,9 @@ fn Field.give_turn(edit self, sheep: Sheep) {
 
   claim @flock.keeps_bars_of(old @flock)
   claim @tally == old @tally + @farmers_gate.passage(earlier[sheep], @flock.places[sheep])
+  claim if @shut_at is not none {
+    @farmers_gate.passage(earlier[sheep], @flock.places[sheep]) == 0
+  }
 
   @luck = @luck *% 1_664_525 +% 1_013_904_223
   here = @flock.places[sheep]
@@ -145,6 +156,7 @@ spec fn Field.feels_better(self, from: Cell, to: Cell) -> Bool {
 // Four bits of `luck` go to each direction. They sway the choice among steps that are worth taking.
 fn Field.best_step(self, from: Cell, luck: u32) -> Cell? {
   claim if result is some(to) { @flock.is_free(to) and @feels_better(from, to) }
+  claim if result is some(to) { not is_stopped_by(@barrier(), from, to) }
 
   var best: Cell? = none, best_worth = 0
   for k, stride in strides {

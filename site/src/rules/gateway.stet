@@ -52,6 +52,11 @@ pub spec fn Gateway.passages(self, earlier: [Cell], later: [Cell]) -> Int {
   range_list(0, later.size).sum(sheep => @passage(earlier[sheep], later[sheep]))
 }
 
+// No sheep has gone through, either way. A tally that stands still wouldn't show that much.
+pub spec fn Gateway.lets_none_through(self, earlier: [Cell], later: [Cell]) -> Bool {
+  every sheep in 0..later.size { @passage(earlier[sheep], later[sheep]) == 0 }
+}
+
 fn Gateway.is_past(self, point: Vec2) -> Bool { (point - @middle).dot(@arrow) > 0 }
 
 fn Gateway.is_between_posts(self, point: Vec2) -> Bool {

@@ -54,7 +54,7 @@ pub type Mission {
   }
 
 pub fn Mission.new(briefing: Briefing) -> Mission {
-  claim result.tally == 0
+  claim result.tally == 0 and result.field.shut_at is none
 
   moor = lay_out(briefing.seed, briefing.folds)
   fuel = Int(briefing.seconds_of_fuel) * fuel_per_second
@@ -83,6 +83,13 @@ pub fn Mission.step(edit self, controls: Controls) {
   }
 
   claim if old @phase is not :flying { @tally == old @tally }
+
+  // No tick opens or shuts the gate. While it's shut, no sheep gets through and the tally stands.
+  claim @field.shut_at == old @field.shut_at
+  claim if @field.shut_at is not none {
+    @tally == old @tally
+      and @field.farmers_gate.lets_none_through((old @field).flock.places, @field.flock.places)
+  }
 
   // Grass appears only under a lit engine.
   claim every cell, _ in @field.pasture.tufts {
@@ -129,6 +136,13 @@ pub fn Mission.step(edit self, controls: Controls) {
 
 // Asks the farmer to shut his gate, which he does only for a booster that's still flying.
 pub fn Mission.shut_gate(edit self) {
+  claim if @phase is :flying { @field.shut_at is not none }
+  claim if @phase is not :flying or old @field.shut_at is not none { identical(self, old self) }
+
+  // It burns no fuel, moves no sheep, and leaves the grass and the tally as they are.
+  claim identical(self, Mission { ..old self, field: @field })
+  claim identical(@field.flock, old @field.flock) and identical(@field.pasture, old @field.pasture)
+
   if @phase is :flying { @field.shut_gate() }
 }
 
