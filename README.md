@@ -28,6 +28,8 @@ Each moor marks one gate in a field wall with an arrow, the same on every attemp
 
 To keep the tally that you have, ask the farmer to shut his gate. That works from anywhere, at any tally, and costs no fuel. From the moment that you ask, neither a sheep nor the smell of grass gets between its posts, and its arrow goes. He takes a second to swing the two halves together, and then the instruments say "243 of 200, shut" and mission control remarks on it. It stays shut until the moor is started again, and the other gates stay open. Asking does nothing a second time, or while your flight waits, or after touchdown or veering off. While mission control is in the air, G takes over and asks. Mission control never asks for itself.
 
+It's best not to ask too soon. A shut gate dams the sheep that are still on their way to it, and they can no longer smell the sweet end of your trail, so your braking flame tempts them sooner.
+
 | Rosette | Won by |
 |-|-|
 | Landed | Any landing |
@@ -70,6 +72,13 @@ The moor is a honeycomb of cells a meter apart. A cell is *barred* if it has wat
 - Proved: it starts at 0, and in each tick of flight it changes by just what the steps that the sheep took are worth at this moor's gate. Standing still is worth nothing, and a step back undoes a step there. It never changes once the flight is over, and it's the one that the page is given to show.
 - Only tested: the geometry that says which steps go between the posts, and which way. So is that every layout has such a gate, in a field wall.
 
+**No sheep gets through the shut gate, and the tally never changes while it's shut.**
+- Proved: once the farmer has been asked in flight, no sheep takes a step through his gate, either way, and the tally stays as it is. Every smell comes from its own cell's grass, or from a neighboring cell with no shut gate in between.
+- Proved: the gate starts open, and no tick opens or shuts it, whoever is flying. Asking burns no fuel, moves no sheep, and changes neither the grass nor the tally. Asking again, or once the flight is over, changes nothing.
+- Only tested: which steps go between the posts, as for the tally, and that the shut gate stops no others. So are when the page passes a request on, the second that the swing takes, and what the instruments and the radio say.
+
+**A flight in which nobody asks goes as it did before the gate could be shut.** This is only tested. Mission control's flights on moors 1 to 3 have the same sheep, smells, tally and fuel as they had then, second by second.
+
 **All three rosettes can be won on every moor, with the fuel given.**
 - This is checked at run time for each moor, before it's offered. An autopilot rehearses it, with the same sheep, wind, fuel and controls, and has to land with ten seconds on the gauge and a tally of 200. If it doesn't, another layout is tried, and after sixteen you get the first moor again. It's proved that no moor comes out of a survey without such a rehearsal. That the page then flies the moor that was surveyed is only tested.
 - Only tested: that the first moor passes, so that a survey has an answer, and that layouts with two folds, one or none have ponds, clear rings and room for the flock. Mission control wins all three on moors 1 to 40, each with its own layout. On moors 1 to 3, which have one of each kind, the page's tests see it land as it rehearsed, and land with a person's controls too, which win all three on moor 3.
@@ -82,11 +91,11 @@ The moor is a honeycomb of cells a meter apart. A cell is *barred* if it has wat
 
 **Your own flight waits for you.** It's proved that waiting changes nothing in a flight but its camera and its siren. When the page waits, and what begins the flight, are only tested.
 
-**After touchdown, the flock closes around the legs, and one has a scratch.** The smell of the landing patch drifts out until it has reached the nearest 400 sheep, however far they were led. This rule is only tested, as is the braking flame making the tastiest patch. The tests land in folds and in the open, and in a fold whose trail is stale or gone.
+**After touchdown, the flock closes around the legs, and one has a scratch.** The smell of the landing patch drifts out until it has reached the nearest 400 sheep, however far they were led. This rule is only tested, as is the braking flame making the tastiest patch. The tests land in folds and in the open, in a fold whose trail is stale or gone, and with the farmer's gate shut.
 
 A proof says nothing about a call that panics, and it's only tested that none does.
 
-Nothing that's drawn is proved. A sheep's drawn body trails its cell as it walks, and leans away from its neighbors. It's tested that the flame ends above the sheep's backs, and that no part of a sheep is under a landed booster's foot. The page's tests look in the picture for sheep and their heads, the scratch, frost, grass, walls, gates, trees, ponds, the splash, the rings, the farmer's arrow, the sunrise, the siren, and the booster with its flame, legs and shadow. They play the sounds, but can't hear them. The keys, the pointer, the signs and the layout in windows of different shapes are only tested too.
+Nothing that's drawn is proved. A sheep's drawn body trails its cell as it walks, and leans away from its neighbors. It's tested that the flame ends above the sheep's backs, and that no part of a sheep is under a landed booster's foot or the shut gate. The halves pass over the sheep's backs as they swing. The page's tests look in the picture for sheep and their heads, the scratch, frost, grass, walls, gates, trees, ponds, the splash, the rings, the farmer's arrow, his shut gate, the sunrise, the siren, and the booster with its flame, legs and shadow. They play the sounds, but can't hear them. The keys, the pointer, the signs and the layout in windows of different shapes are only tested too.
 
 ## The code
 
