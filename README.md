@@ -20,7 +20,7 @@ It's written in Stet, and needs a browser that has WebGPU.
 
     stet run      # serves it at http://127.0.0.1:8080
     stet prove    # proves the claims
-    stet test     # takes about eighteen minutes, since the page's tests draw in software
+    stet test     # takes twenty to forty minutes, since the page's tests draw in software
 
 ## The farmer's gate, the rosettes and the logbook
 

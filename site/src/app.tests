@@ -145,7 +145,7 @@ test "mission control lands in the open on moors with one fold and with none, as
 }
 
 test "a person can land in the open on moors with one fold and with none" {
-  set_time_limit(15m)
+  set_time_limit(60m)
   (number, left, par) = each((2, 36, 41), (3, 26, 25))
   var onlooker = Onlooker(moor: survey.MoorNumber(number))
   mission = copy onlooker.twin.mission

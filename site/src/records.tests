@@ -9,7 +9,7 @@ fn stored_in(tab: BrowserTab) -> Logbook {
 }
 
 test "nonsense for a logbook is reported, and a landing is still logged, as soon as it's made" {
-  set_time_limit(15m)
+  set_time_limit(60m)
   var onlooker = Onlooker()
   tab = copy onlooker.tab
   tab.store(:local, name, "baa")
@@ -28,7 +28,7 @@ test "nonsense for a logbook is reported, and a landing is still logged, as soon
 }
 
 test "two tabs keep each other's landings, and the page then opens on the next moor" {
-  set_time_limit(15m)
+  set_time_limit(60m)
   var second = Onlooker(moor: 2)
   second.start_again()
   var first = Onlooker()
@@ -44,7 +44,7 @@ test "two tabs keep each other's landings, and the page then opens on the next m
 }
 
 test "a landing that can't be saved is reported, and is saved with the next, beside another tab's" {
-  set_time_limit(15m)
+  set_time_limit(60m)
   var onlooker = Onlooker(moor: 2)
   tab = copy onlooker.tab
   tab.set_storage_full(true)
@@ -64,7 +64,7 @@ test "a landing that can't be saved is reported, and is saved with the next, bes
 }
 
 test "a landing wins Drover, and is logged, with the tally that the gate was shut on" {
-  set_time_limit(15m)
+  set_time_limit(60m)
   var onlooker = Onlooker()
   tab = copy onlooker.tab
   onlooker.start_again()

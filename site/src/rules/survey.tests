@@ -9,6 +9,7 @@ test "only the first moor is the home moor" {
 }
 
 test "a moor is turned down if its rehearsal ditches, or lands with too little to spare" {
+  set_time_limit(120s)
   used = home.seconds_of_fuel - rehearse(home).booster.seconds_of_fuel()
   expect try_out(Briefing { ..home, seconds_of_fuel: u8(used - 1) }) is none
   expect try_out(Briefing { ..home, seconds_of_fuel: u8(used + 9) }) is none
