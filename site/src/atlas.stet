@@ -36,6 +36,8 @@ pub fn turn_page() { turn_to(after(@number)) }
 task survey_ahead {
   restart on @number
 
+  // The page finishes loading first. A test's tab has no workers, and only thirty seconds to load.
+  await sleep(1ms)
   for moor in [@number, after(@number)] {
     if @surveys.has(moor) { continue }
     found = await worker.run(() => survey(moor)) else survey(moor)

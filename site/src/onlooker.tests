@@ -25,14 +25,7 @@ pub fn Onlooker.new(moor: MoorNumber = 1) -> Onlooker {
   tab.add_gpu()
   tab.resize(800, 500)
   tab.set_frame_rate(10)
-
-  // A tab gets thirty real seconds to load, survey and all. Moor 3 takes two rehearsals, which can
-  // be longer than that on a busy machine, so it's reached by skipping.
-  tab.visit(if moor is 1 | 3 { "/" } else { "/?moor={moor}" })
-  if moor == 3 {
-    for _ in 0..2 { tab.press("n") }
-  }
-
+  tab.visit(if moor == 1 { "/" } else { "/?moor={moor}" })
   wait(150ms)
   tab.set_gpu_drawing(false)
 
