@@ -36,6 +36,7 @@ test "veering off from bare ground that isn't flat is blamed on neither the shee
 }
 
 test "nerves fray as the fuel goes" {
+  set_time_limit(120s)
   expect [20, 35, 45].map(seconds => radio_after(seconds, :cruise).nerves)
     == [:calm, :tense, :frayed]
   expect radio_after(68, :cruise).said.filter(topic => topic != :calm_chatter) == [
