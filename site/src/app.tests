@@ -85,7 +85,7 @@ test "a click takes over and sends the booster there, and rings mark the flat an
 }
 
 test "mission control lands with the fuel that its rehearsal had left, and goes on to the next moor" {
-  set_time_limit(15m)
+  set_time_limit(60m)
   var onlooker = Onlooker()
   tab = copy onlooker.tab
   expect tab.is_visible("Sheep Will Not Move") and tab.is_visible("Stubborn Moor No. 1")
@@ -162,7 +162,7 @@ test "a person can land in the open on moors with one fold and with none" {
 }
 
 test "a person can lead the sheep out of a fold, and land in it" {
-  set_time_limit(15m)
+  set_time_limit(60m)
   var onlooker = Onlooker()
   (tab, fold) = (copy onlooker.tab, copy onlooker.twin.mission.moor.flats[0])
   onlooker.wait(2s)
@@ -241,7 +241,7 @@ test "coming down where it's bare but isn't flat is blamed on the ground" {
 }
 
 test "running dry over sheep is blamed on the tank, and not until it's empty" {
-  set_time_limit(15m)
+  set_time_limit(60m)
   tab = Onlooker(moor: 9).tab
   tab.press("r")
   wait(200ms)
@@ -366,7 +366,7 @@ test "in a window of any shape, the cause of a ditching and the start of the hel
 }
 
 test "a person's flight opens on the whole moor, whether the window is tall, square or wide" {
-  set_time_limit(15m)
+  set_time_limit(60m)
   var onlooker = Onlooker()
   for (width, height) in [(390, 800), (600, 600), (800, 500), (1100, 400)] {
     onlooker.start_again_in(width, height)

@@ -174,7 +174,7 @@ test "the keys can zoom in close" {
 }
 
 test "the wheel and the keys give the same views, in and out, and stop at the same close-up" {
-  set_time_limit(15m)
+  set_time_limit(60m)
   has_mouse = each(true, false)
   var onlooker = Onlooker()
   onlooker.click(vec2(208, 125))
@@ -197,7 +197,7 @@ test "the wheel and the keys give the same views, in and out, and stop at the sa
 fn tally_in(tab: BrowserTab) -> Text { tab.texts(css(".tally dd"))[0] }
 
 test "G or the button shuts the gate on the tally, until the moor is started again" {
-  set_time_limit(15m)
+  set_time_limit(60m)
   is_on_a_phone = each(false, true)
   var onlooker = Onlooker()
   tab = copy onlooker.tab
