@@ -46,56 +46,59 @@ During a flight, each ring has a sign that says how many sheep are in it. If a r
 
 ## The rules
 
-The moor is a honeycomb of cells a meter apart. A cell is *barred* if it has water, a wall or part of a landed booster in it.
+The moor is a honeycomb of cells a meter apart, and time passes in *ticks*, sixty to a second. A cell is *barred* if it has water, a wall, a tree or part of a landed booster in it. The booster's *footprint* is the ground within 4.5 meters of its middle.
 
 - If the browser takes its GPU away, as it may after a long sleep, the moor starts again.
 - A moor for which sixteen layouts fail gets the first moor's layout and fuel, under its own name.
 - The farmer's gate shuts between cells, so it never has to wait for a sheep, move one or shut on one. A sheep in the gateway stays on the side that the middle of its cell is on. The cells where the halves stood open stay barred.
 - The landing patch is smelled from farther off than any other grass, so that the flock always comes. That counts as moving for grass.
 
+Three things are only tested, for all of the rules below.
+- The geometry: which cells are open ground, flat, in the footprint or under a foot, and which steps go between the gate's posts, and which way. The proofs take those answers on trust.
+- The page: what a key, a click or a tap does, and what's shown, said and drawn. The proofs cover the flight behind it.
+- That nothing panics, since a proof says nothing about a call that does.
+
 **No sheep is ever hurt.**
-- Proved: there are always 50,000, no two share a cell, and none is in a barred cell. Every cell that the moor doesn't list as open starts barred, and stays so.
-- Proved: the booster touches down only when it's all the way down, no sheep is in its footprint, and the moor calls that ground flat. If it's within two meters of a sheep's back, with that sheep in its footprint, it veers off. Once it has landed it stays put, and the cells under its feet and engine are barred.
+- Proved: there are always 50,000, no two share a cell, and none is in a barred cell. Every cell that isn't open ground starts barred, and stays so.
+- Proved: the booster touches down only when it's all the way down, no sheep is in its footprint, and that ground is flat. If it's within two meters of a sheep's back, with that sheep in its footprint, it veers off. Once it has landed it stays put, and the cells under its feet and engine are barred.
 - Proved: the booster is never below the level of the sheep's backs, except in the very middle of one of the moor's ponds.
-- Only tested: the geometry that says which cells are open, flat, in the footprint or under a foot, and that no cell in the middle of a pond is open. So is that a booster which veers off picks the nearest pond, and flies all the way there without a jump.
+- Only tested: that no sheep can stand in the middle of a pond, and that a booster which veers off flies to the nearest one, without a jump.
 
 **The booster veers off only for a real hazard.**
-- Proved: it veers off only if the tank is empty, or if it's within two meters of the sheep's backs and has a sheep or unflat ground in its footprint. The cause that it records is true, and is the one that the page is given to show.
-- Only tested: the words that the notice and the radio have for each cause.
+- Proved: it veers off only if the tank is empty, or if it's within two meters of the sheep's backs and has a sheep or unflat ground in its footprint. The cause that the page is given to show is the true one.
 
 **Sheep move only for grass and elbow room.**
-- Proved: in every tick of a mission, each sheep stays put or steps to a neighboring cell that smells more strongly or is less crowded. The crowding is worked out from where the other sheep really are on its turn. The compiler checks that nothing else on the page walks a sheep.
-- Proved: every smell is either that of the grass in its own cell, or stronger next door, so following it leads to grass that's really there. With no grass, nothing smells. Grass that's well up, in a cell that isn't barred, always does. Frost turns to grass, and what's been thawed gets sweeter, only under a lit engine. Sounding the siren changes nothing in the mission.
+- Proved: in every tick, each sheep stays put or steps to a neighboring cell that smells more strongly or is less crowded. The crowding is worked out from where the other sheep really are on its turn. The compiler checks that nothing else on the page walks a sheep.
+- Proved: every smell is either that of the grass in its own cell, or stronger next door, so following it leads to grass that's really there. With no grass, nothing smells. Grass that's well up, in a cell that isn't barred, always does. Frost turns to grass, and what's been thawed gets sweeter, only under a lit engine. Sounding the siren changes nothing for the sheep, the grass or the booster.
 - Only tested: that sheep do move when they have a reason, since a flock that never stirred would satisfy the proofs. So are how far the flame reaches, how far a smell carries, that it goes around walls, that a flock with no grass comes to rest, and that a booster which thaws nothing makes no difference to it.
 
 **The tally counts only sheep that really walked through the farmer's gate.**
-- Proved: it starts at 0, and in each tick of flight it changes by just what the steps that the sheep took are worth at this moor's gate. Standing still is worth nothing, and a step back undoes a step there. It never changes once the flight is over, and it's the one that the page is given to show.
-- Only tested: the geometry that says which steps go between the posts, and which way. So is that every layout has such a gate, in a field wall.
+- Proved: it starts at 0. In flight, it changes by just the steps that sheep take through this moor's gate, and a step back cancels a step forward. It never changes once the flight is over, and it's the one that the page is given to show.
+- Only tested: that every layout has such a gate, in a field wall.
 
 **No sheep gets through the shut gate, and the tally never changes while it's shut.**
 - Proved: once the farmer has been asked in flight, no sheep takes a step through his gate, either way, and the tally stays as it is. Every smell comes from its own cell's grass, or from a neighboring cell with no shut gate in between.
 - Proved: the gate starts open, and no tick opens or shuts it, whoever is flying. Asking burns no fuel, moves no sheep, and changes neither the grass nor the tally. Asking again, or once the flight is over, changes nothing.
-- Only tested: which steps go between the posts, as for the tally, and that the shut gate stops no others. So are when the page passes a request on, the second that the swing takes, and what the instruments and the radio say.
+- Only tested: that the shut gate stops no other steps, that the swing takes a second, and when the page passes a request on.
 
 **A flight in which nobody asks goes as it did before the gate could be shut.** This is only tested. Mission control's flights on moors 1 to 3 have the same sheep, smells, tally and fuel as they had then, second by second.
 
 **All three rosettes can be won on every moor, with the fuel given.**
-- This is checked at run time for each moor, before it's offered. An autopilot rehearses it, with the same sheep, wind, fuel and controls, and has to land with ten seconds on the gauge and a tally of 200. If it doesn't, another layout is tried, and after sixteen you get the first moor again. It's proved that no moor comes out of a survey without such a rehearsal. That the page then flies the moor that was surveyed is only tested.
-- Only tested: that the first moor passes, so that a survey has an answer, and that layouts with two folds, one or none have ponds, clear rings and room for the flock. Mission control wins all three on moors 1 to 40, each with its own layout. On moors 1 to 3, which have one of each kind, the page's tests see it land as it rehearsed, and land with a person's controls too, which win all three on moor 3.
+- This is checked at run time for each moor, before it's offered. An autopilot rehearses it, with the same sheep, wind, fuel and controls, and has to land with ten seconds on the gauge and a tally of 200. If it doesn't, another layout is tried, and after sixteen you get the first moor again. It's proved that no layout is chosen without such a rehearsal. That the page then flies the chosen one is only tested.
+- Only tested: that the first moor passes, so that there's always one to fall back on, and that layouts with two folds, one or none have ponds, clear rings and room for the flock. Mission control wins all three on moors 1 to 40, each with its own layout. On moors 1 to 3, which have one of each kind, the page's tests see it land as it rehearsed, and land with a person's controls too, which win all three on moor 3.
 - Proved: the tank never gains fuel, and each tick of flight takes just what the throttle burns.
 
 **The logbook holds only what you earned, and no later flight takes any of it away.**
-- Proved: a flight earns a landing only if it has touched down, and the autopilot flew none of it. That landing has the mission's own fuel and tally, and wins just the rosettes in the table above. The page logs nothing but such a landing, and saves nothing else.
+- Proved: the page logs a landing only for a flight that has touched down, and that was given a person's controls for every tick. That landing has the flight's own fuel and tally, and wins just the rosettes in the table above.
 - Proved: entering a landing adds what it won to that moor, keeps the better of each best, and changes no other moor. The logbook's list has each moor that's been landed on and the first that hasn't, in order.
-- Only tested: that the page tells a flight truly who has the controls, and that a landing is logged at touchdown, under the right moor and against the right fuel for mission control. So are saving, reloading, two tabs, and what the logbook and the result show.
+- Only tested: that you, and not the autopilot, really steered such a flight, and that each landing is logged at touchdown, under the right moor and against the right fuel for mission control.
+- Only tested: that what's saved is your earlier logbook with the new landing entered, even after a reload or with two tabs. It's proved only that nothing but logging a landing saves anything. If the saved logbook can't be read, the next landing replaces it, and its rosettes are gone from the game.
 
 **Your own flight waits for you.** It's proved that waiting changes nothing in a flight but its camera and its siren. When the page waits, and what begins the flight, are only tested.
 
 **After touchdown, the flock closes around the legs, and one has a scratch.** The smell of the landing patch drifts out until it has reached the nearest 400 sheep, however far they were led. This rule is only tested, as is the braking flame making the tastiest patch. The tests land in folds and in the open, in a fold whose trail is stale or gone, and with the farmer's gate shut.
 
-A proof says nothing about a call that panics, and it's only tested that none does.
-
-Nothing that's drawn is proved. A sheep's drawn body trails its cell as it walks, and leans away from its neighbors. It's tested that the flame ends above the sheep's backs, and that no part of a sheep is under a landed booster's foot or the shut gate. The halves pass over the sheep's backs as they swing. The page's tests look in the picture for sheep and their heads, the scratch, frost, grass, walls, gates, trees, ponds, the splash, the rings, the farmer's arrow, his shut gate, the sunrise, the siren, and the booster with its flame, legs and shadow. They play the sounds, but can't hear them. The keys, the pointer, the signs and the layout in windows of different shapes are only tested too.
+**What's drawn is only tested.** A sheep's drawn body trails its cell as it walks, and leans away from its neighbors. It's tested that the flame ends above the sheep's backs, and that no part of a sheep is under a landed booster's foot or the shut gate. The halves pass over the sheep's backs as they swing. The page's tests look in the picture for sheep and their heads, the scratch, frost, grass, walls, gates, trees, ponds, the splash, the rings, the farmer's arrow, his shut gate, the sunrise, the siren, and the booster with its flame, legs and shadow. They play the sounds, but can't hear them. Other tests try the keys, the pointer, the signs and windows of different shapes.
 
 ## The code
 
