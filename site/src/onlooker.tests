@@ -20,9 +20,10 @@ pub data Onlooker {
   is_waiting: Bool = false,
 }
 
-pub fn Onlooker.new(moor: MoorNumber = 1) -> Onlooker {
+pub fn Onlooker.new(moor: MoorNumber = 1, has_touch_screen: Bool = false) -> Onlooker {
   tab = open_blank_tab()
   tab.add_gpu()
+  if has_touch_screen { tab.add_touch_screen() }
   tab.resize(800, 500)
   tab.set_frame_rate(10)
   tab.visit(if moor == 1 { "/" } else { "/?moor={moor}" })
