@@ -1,5 +1,5 @@
 // What each press reaches, when the page changes under it.
-import test_tabs { BrowserTab, css, wait }
+import test_tabs { BoundingBox, BrowserTab, css, wait }
 import ./onlooker { Onlooker }
 
 with test_tabs
@@ -10,9 +10,15 @@ fn phone(width: Int, height: Int) -> BrowserTab {
   tab
 }
 
-// Touches whatever is at a point of the window, for a tenth of a second.
+// Puts a finger on whatever is at a point of the window.
+fn touch_at(tab: BrowserTab, x: F64, y: F64) {
+  top = css(if tab.count(css("dialog")) > 0 { "dialog" } else { "html" })
+  box = tab.bounding_box(top)
+  tab.finger_down(top, x - box.x, y - box.y)
+}
+
 fn tap_at(tab: BrowserTab, x: F64, y: F64) {
-  tab.finger_down(css("html"), x, y)
+  touch_at(tab, x, y)
   wait(100ms)
   tab.finger_up()
 }
@@ -28,4 +34,57 @@ test "the tap that takes over doesn't press Land or Shut gate as they appear, an
   tab.tap("Shut gate")
   wait(1.5s)
   expect tab.has_text(css(".tally"), "shut")
+}
+
+fn middle_of(box: BoundingBox) -> (F64, F64) { (box.x + box.width / 2, box.y + box.height / 2) }
+
+// Pressing any of the buttons below would change this.
+fn state_of(tab: BrowserTab) -> (List<Text>, Int, Bool) {
+  has_siren = tab.has_text(css(".radio"), "Siren")
+  (tab.texts(css("button")), tab.count(css("button:disabled")), has_siren)
+}
+
+// The ways in which buttons can arrive under a finger, and the ones that do.
+table Arrival  | buttons: Str {
+  taking_over  | ".actions button"
+  beginning    | ".actions button:not(:first-of-type)"
+  ditching     | ".notice button"
+  opening_book | "dialog .link, dialog form [type=button]"
+  closing_book | ".actions button"
+}
+
+fn lead_up_to(arrival: Arrival, tab: BrowserTab) {
+  if tab.count(css("dialog")) > 0 { tab.press("escape") }
+  if arrival is :taking_over { tab.reload() } else { tab.press("r") }
+  wait(1s)
+  if arrival is :ditching | :opening_book | :closing_book { tab.press("left") }
+  if arrival is :ditching { tab.press("l") }
+  if arrival is :closing_book { tab.press("b") }
+}
+
+fn bring_on(arrival: Arrival, tab: BrowserTab) {
+  match arrival {
+    :taking_over | :beginning => tab.press("left")
+    :ditching => wait(8s)
+    :opening_book => tab.press("b")
+    :closing_book => tab.press("escape")
+  }
+
+  wait(100ms)
+}
+
+test "lifting a finger never presses a button that arrived after it went down" {
+  set_time_limit(15m)
+  (arrival, tab) = (each(Arrival.all), phone(360, 640))
+  lead_up_to(arrival, tab)
+  bring_on(arrival, tab)
+  for (x, y) in tab.bounding_boxes(css(arrival.buttons)).map(middle_of) {
+    lead_up_to(arrival, tab)
+    touch_at(tab, x, y)
+    bring_on(arrival, tab)
+    before = state_of(tab)
+    tab.finger_up()
+    wait(200ms)
+    expect state_of(tab) == before
+  }
 }
