@@ -16,6 +16,8 @@ Mission control flies until you take over. The moors go on without end, with les
 
 With several fingers down, the newest one steers. An order to land counts only for a booster that was already in the air. When there's nothing to fly, Space presses buttons as usual.
 
+One press does one thing, to what was under it when it went down. A button that arrives under a finger isn't pressed when the finger is lifted.
+
 It's written in Stet, and needs a browser that has WebGPU.
 
     stet run      # serves it at http://127.0.0.1:8080
@@ -106,6 +108,6 @@ It's all in site/src.
 
 - rules/ has the world, and needs no browser. Start with mission.stet, and then field.stet and flock.stet. reasons.stet says what counts as a reason for a sheep to move. gateway.stet, rosettes.stet and logbook.stet keep the score.
 - scene/ draws it. scene.stet has the order, and there are no images or meshes.
-- flight.stet plays a mission in real time, with the camera and the radio. session.stet connects that to the page, whose views are app.stet and hud/. records.stet saves the logbook, and signs.stet places the signs.
+- flight.stet plays a mission in real time, with the camera and the radio. session.stet connects that to the page, whose views are app.stet and hud/. usher.stet keeps each press to what it was meant for. records.stet saves the logbook, and signs.stet places the signs.
 
 The page uses Stet's look, icons, dialog, tooltips, shortcuts and data table. It leaves out toasts, because each of mission control's remarks replaces the last and stays up, as trouble with the logbook does. It leaves out extra/zoomable, which scales markup, because here a camera follows the booster and dragging steers. The keys that are held to fly don't go through shortcuts, which only hears presses.

@@ -14,6 +14,7 @@ import ./rules/field { Field }
 import ./rules/flock { Flock }
 import ./rules/survey { Survey }
 import ./session
+import ./usher
 
 // Nothing on the page can move a sheep, except by a tick that has to give a reason.
 claim never uses Flock.walk except [Field.step]
@@ -26,7 +27,7 @@ claim never uses Storage.set except [records.log]
 claim never uses Field.shut_gate except [Flight.shut_gate]
 
 view Page() {
-  <main class="dark" on.keydown={commands.hear(event)} on.keyup={session.release_key(event)}>
+  <main class="dark" on.mount={usher.watch()} on.keydown={commands.hear(event)} on.keyup={session.release_key(event)}>
     <canvas
       role="img"
       aria-label="A rocket booster over a frosty moor that's covered in sheep"
