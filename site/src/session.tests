@@ -163,6 +163,40 @@ test "a flight never begins with an order to land, however it's started, but it 
   expect tab.is_visible("Go around")
 }
 
+fn flight_in_a_wide_window() -> BrowserTab {
+  var onlooker = Onlooker()
+  onlooker.start_again_in(1280, 720)
+  onlooker.tab.press("left")
+  wait(1s)
+  onlooker.tab
+}
+
+// The test's browser doesn't count these presses as a double click by itself.
+fn count_as_a_double_click(tab: BrowserTab) { tab.fire_event(css("canvas"), "dblclick") }
+
+test "a click and then at once a drag or a hold thaws a trail, and orders no landing" {
+  set_time_limit(15m)
+  (step, tab) = (each(8.0, 0.0), flight_in_a_wide_window())
+  tab.point_at(css("canvas"), 640.0, 300.0)
+  tab.pointer_down()
+  tab.pointer_up()
+  wait(150ms)
+  tab.pointer_down()
+  for k in 1..=30 {
+    tab.point_at(css("canvas"), 640.0 + F64(k) * step, 300.0)
+    wait(100ms)
+  }
+
+  tab.pointer_up()
+  expect tab.is_visible("Land")
+  count_as_a_double_click(tab)
+  expect tab.is_visible("Land")
+  wait(6s)
+  expect tab.is_visible("Telemetry confirms a lawn.")
+  wait(4s)
+  expect tab.is_visible("Land")
+}
+
 test "the keys can zoom in close" {
   set_time_limit(15m)
   var onlooker = Onlooker()
