@@ -14,6 +14,7 @@ import ./rules/field { Field }
 import ./rules/flock { Flock }
 import ./rules/survey { Survey }
 import ./session
+import ./stick { Stick }
 import ./usher
 
 // Nothing on the page can move a sheep, except by a tick that has to give a reason.
@@ -25,6 +26,9 @@ claim never uses Storage.set except [records.log]
 
 // The farmer's gate is shut only on request.
 claim never uses Field.shut_gate except [Flight.shut_gate]
+
+// A landing is ordered only by its key or button, or as a press on the moor is let go.
+claim never uses Stick.set_landing except [commands.obey, session.release]
 
 view Page() {
   <main class="dark" on.mount={usher.watch()} on.keydown={commands.hear(event)} on.keyup={session.release_key(event)}>

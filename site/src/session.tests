@@ -197,6 +197,51 @@ test "a click and then at once a drag or a hold thaws a trail, and orders no lan
   expect tab.is_visible("Land")
 }
 
+// `strays` is how far it goes before it comes back, in pixels.
+table Gesture | lasts: Duration | strays: F64 | is_click: Bool {
+  click       | 0s              | 0.0         | true
+  thumb       | 200ms           | 12.0        | true
+  hold        | 400ms           | 0.0         | false
+  wiggle      | 100ms           | 40.0        | false
+}
+
+fn make(gesture: Gesture, tab: BrowserTab, x: F64) {
+  tab.point_at(css("canvas"), x, 300.0)
+  tab.pointer_down()
+  for y in [300.0 + gesture.strays, 300.0] { tab.point_at(css("canvas"), x, y) }
+  wait(gesture.lasts)
+  tab.pointer_up()
+}
+
+test "two presses on the moor order a landing just when they're clicks, close in time and place" {
+  set_time_limit(15m)
+  tab = flight_in_a_wide_window()
+  for (gap, apart, are_close) in [
+    (50ms, 0.0, true),
+    (150ms, 25.0, true),
+    (700ms, 0.0, false),
+    (50ms, 60.0, false),
+  ] {
+    // Each round has a full tank.
+    tab.press("r")
+    wait(200ms)
+    tab.press("left")
+    for first in Gesture.all {
+      for second in Gesture.all {
+        make(first, tab, 640.0)
+        wait(gap)
+        make(second, tab, 640.0 + apart)
+        count_as_a_double_click(tab)
+        is_order = are_close and first.is_click and second.is_click
+        expect tab.is_visible(if is_order { "Go around" } else { "Land" })
+
+        if is_order { tab.press("l") }
+        wait(500ms)
+      }
+    }
+  }
+}
+
 test "the keys can zoom in close" {
   set_time_limit(15m)
   var onlooker = Onlooker()
