@@ -18,6 +18,10 @@ With several fingers down, the newest one steers. An order to land counts only f
 
 One press does one thing, to what was under it when it went down. A button that arrives under a finger isn't pressed when the finger is lifted.
 
+A mouse and a finger have the same limits:
+- A *click* is a press that lasts no more than 0.3 s, and never goes more than 15 pixels from where it went down. Any other press is a hold or a drag, and is only a low pass.
+- A *double click* is two clicks, of which the second goes down less than 0.5 s after the first did, and within 30 pixels of it. The browser's own count plays no part. One on the moor orders a landing, unless another finger is down or its first half began the flight.
+
 It's written in Stet, and needs a browser that has WebGPU.
 
     stet run      # serves it at http://127.0.0.1:8080
@@ -108,6 +112,6 @@ It's all in site/src.
 
 - rules/ has the world, and needs no browser. Start with mission.stet, and then field.stet and flock.stet. reasons.stet says what counts as a reason for a sheep to move. gateway.stet, rosettes.stet and logbook.stet keep the score.
 - scene/ draws it. scene.stet has the order, and there are no images or meshes.
-- flight.stet plays a mission in real time, with the camera and the radio. session.stet connects that to the page, whose views are app.stet and hud/. usher.stet keeps each press to what it was meant for. records.stet saves the logbook, and signs.stet places the signs.
+- flight.stet plays a mission in real time, with the camera and the radio. session.stet connects that to the page, whose views are app.stet and hud/. presses.stet tells clicks from holds, and usher.stet keeps each press to what it was meant for. records.stet saves the logbook, and signs.stet places the signs.
 
 The page uses Stet's look, icons, dialog, tooltips, shortcuts and data table. It leaves out toasts, because each of mission control's remarks replaces the last and stays up, as trouble with the logbook does. It leaves out extra/zoomable, which scales markup, because here a camera follows the booster and dragging steers. The keys that are held to fly don't go through shortcuts, which only hears presses.

@@ -31,7 +31,12 @@ claim never uses Field.shut_gate except [Flight.shut_gate]
 claim never uses Stick.set_landing except [commands.obey, session.release]
 
 view Page() {
-  <main class="dark" on.mount={usher.watch()} on.keydown={commands.hear(event)} on.keyup={session.release_key(event)}>
+  <main
+    class="dark"
+    on.mount={usher.watch()}
+    on.keydown={commands.hear(event)}
+    on.keyup={session.release_key(event)}
+  >
     <canvas
       role="img"
       aria-label="A rocket booster over a frosty moor that's covered in sheep"
@@ -39,9 +44,8 @@ view Page() {
       on.pointerdown={session.press(event)}
       on.pointermove={session.drag(event)}
       on.pointerup={session.release(event)}
-      on.pointercancel={session.release(event)}
+      on.pointercancel={session.cancel(event)}
       on.wheel.prevent={session.turn_wheel(event)}
-      on.dblclick={session.double_click()}
     ></canvas>
     <div class="hud" on.pointerdown={session.note_press(event)}>
       if session.has_gpu == false {

@@ -3,11 +3,12 @@
 import shading { Vec2, direction, vec2 }
 import test_tabs { BrowserTab, TestColor, css, open_blank_tab, wait }
 import ./flight { Flight }
+import ./presses { Spot }
 import ./rules/booster { at_most }
 import ./rules/lattice { extent }
 import ./rules/mission { Briefing }
 import ./rules/survey { MoorNumber, survey }
-import ./stick { Stick }
+import ./stick { Pointer, Stick }
 
 pub data Onlooker {
   tab: BrowserTab,
@@ -100,8 +101,10 @@ pub fn Onlooker.click(edit self, place: Vec2) {
   @tab.point_at(css("canvas"), x, y)
   @tab.pointer_down()
   @tab.pointer_up()
-  @stick.press(1, vec2(F32(x), F32(y)) / @window_size)
-  @stick.release(1)
+  at = vec2(F32(x), F32(y))
+  pointer = Pointer { id: 1, uv: at / @window_size, spot: Spot { at, time: 0.0 } }
+  @stick.press(pointer)
+  _ = @stick.release(pointer)
   if @is_waiting { @twin.pull_back = 0 }
   (@has_taken_over, @is_waiting) = (true, false)
 }

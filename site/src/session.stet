@@ -7,12 +7,13 @@ import shading { Vec2, vec2 }
 import ./atlas
 import ./flight { Flight }
 import ./noises
+import ./presses { Spot }
 import ./readout { Readout }
 import ./records
 import ./rules/survey { MoorNumber }
 import ./scene/scene { Scene }
 import ./signs { Area, Sign, signs_for }
-import ./stick { Stick, key_named }
+import ./stick { Pointer, Stick, key_named }
 
 pub type Pilot = you | mission_control
 
@@ -39,7 +40,7 @@ live pull_back = if @is_waiting { @pull_back_while_waiting } else { @pull_back_i
 var wants_siren = false
 var wants_gate_shut = false
 var presses_in_flight = 0
-var last_press: Press? = none
+var last_press: Spot? = none
 live is_flying = @instruments?.is_flying == true
 live is_under_way = @is_flying and not @is_waiting
 
@@ -180,41 +181,37 @@ fn advance(edit flight: Flight, seconds: F32) {
 
 // ## Steering
 
-fn uv_of(event: PointerEvent) -> Vec2 {
-  vec2(F32(event.x / max(event.width, 1.0)), F32(event.y / max(event.height, 1.0)))
+fn pointer_of(event: PointerEvent) -> Pointer {
+  uv = vec2(F32(event.x / max(event.width, 1.0)), F32(event.y / max(event.height, 1.0)))
+  Pointer { id: event.id, uv, spot: spot_of(event) }
+}
+
+fn spot_of(event: PointerEvent) -> Spot {
+  Spot { at: vec2(F32(event.client_x), F32(event.client_y)), time: event.time_stamp }
 }
 
 pub fn press(event: PointerEvent) {
   if event.button != 0 { return }
 
   // The second half of a double click on "Try again" falls on the moor, and isn't meant for it.
-  if @is_waiting and @last_press is some(first) and first.is_doubled_by(Press.of(event)) { return }
+  if @is_waiting and @last_press is some(first) and first.is_doubled_by(spot_of(event)) { return }
   if not @is_waiting { note_press(event) }
   if @is_under_way { @presses_in_flight += 1 }
-  if take_controls() { @stick.press(event.id, uv_of(event)) }
+  if take_controls() { @stick.press(pointer_of(event)) }
 }
 
-// `at` is in pixels, and `time` is in milliseconds.
-data Press { at: Vec2, time: F64 }
+pub fn note_press(event: PointerEvent) { @last_press = spot_of(event) }
 
-fn Press.of(event: PointerEvent) -> Press {
-  Press { at: vec2(F32(event.client_x), F32(event.client_y)), time: event.time_stamp }
+pub fn drag(event: PointerEvent) { @stick.drag(pointer_of(event)) }
+
+pub fn release(event: PointerEvent) {
+  is_double_click = @stick.release(pointer_of(event))
+
+  // The first of the two clicks may have been the one that started this flight.
+  if is_double_click and @presses_in_flight >= 2 { set_landing(true) }
 }
 
-fn Press.is_doubled_by(self, next: Press) -> Bool {
-  next.time - @time < 500 and (next.at - @at).length() < 12
-}
-
-pub fn note_press(event: PointerEvent) { @last_press = Press.of(event) }
-
-pub fn drag(event: PointerEvent) { @stick.drag(event.id, uv_of(event)) }
-
-pub fn release(event: PointerEvent) { @stick.release(event.id) }
-
-// The first of the two clicks may have been the one that started this flight.
-pub fn double_click() {
-  if @presses_in_flight >= 2 { set_landing(true) }
-}
+pub fn cancel(event: PointerEvent) { @stick.cancel(event.id) }
 
 pub fn press_key(event: KeyEvent) {
   key = key_named(event.key.lower_ascii()) else return

@@ -1,5 +1,6 @@
 // Turns what a person does with a pointer or the keys into the booster's controls.
 import shading { Camera2d, Vec2, vec2 }
+import ./presses { Press, Spot }
 import ./rules/booster { Booster, Controls, Mode }
 import ./rules/lattice { extent }
 
@@ -23,17 +24,22 @@ pub table key_named(name: Str) -> Key? {
   else                => none
 }
 
-// A finger, or a mouse with its button down. `uv` runs from (0, 0) to (1, 1) across the window.
-data Pointer { id: Int, uv: Vec2 }
+// A finger or a mouse, as one event has it. `uv` runs from (0, 0) to (1, 1) across the window.
+pub data Pointer { id: Int, uv: Vec2, spot: Spot }
+
+// A pointer that's down, and where it has got to.
+data Contact { id: Int, uv: Vec2, press: Press }
 
 // The last of the `pressed` pointers steers. Where it's lifted is kept as `click` until that has
-// been read, so even a click between two frames counts.
+// been read, so even a click between two frames counts. `first_half` is where the last press went
+// down, if it was a click that another could double.
 //
 // `held` goes by a key's place on the keyboard, since its name can change while it's down.
 pub type Stick {
   target: Vec2? = none,
-  pressed: List<Pointer> = [],
+  pressed: List<Contact> = [],
   click: Vec2? = none,
+  first_half: Spot? = none,
   held: Map<Text, Key> = Map(),
   was_pushed: Bool = false,
   pub readonly is_landing: Bool = false,
@@ -41,20 +47,36 @@ pub type Stick {
 
 pub fn Stick.new() -> Stick { Stick {} }
 
-pub fn Stick.press(edit self, id: Int, uv: Vec2) {
-  @release(id)
-  @pressed.push(Pointer { id, uv })
+pub fn Stick.press(edit self, pointer: Pointer) {
+  @pressed.retain(contact => contact.id != pointer.id)
+  @pressed.push(Contact { id: pointer.id, uv: pointer.uv, press: Press(pointer.spot) })
 }
 
-pub fn Stick.drag(edit self, id: Int, uv: Vec2) {
-  for edit pointer in @pressed {
-    if pointer.id == id { pointer.uv = uv }
+pub fn Stick.drag(edit self, pointer: Pointer) {
+  for edit contact in @pressed {
+    if contact.id != pointer.id { continue }
+    contact.uv = pointer.uv
+    contact.press.move_to(pointer.spot)
   }
 }
 
-pub fn Stick.release(edit self, id: Int) {
-  if @pressed.last() is some(last) and last.id == id { @click = last.uv }
-  @pressed.retain(pointer => pointer.id != id)
+// Returns whether that ends a double click. No finger makes one while another is down.
+pub fn Stick.release(edit self, pointer: Pointer) -> Bool {
+  index = @pressed.find_where(contact => contact.id == pointer.id) else return false
+  contact = @pressed.remove(index)
+  if index == @pressed.size { @click = contact.uv }
+
+  first_half = @first_half.take()
+  if not contact.press.is_click(pointer.spot) or not @pressed.is_empty() { return false }
+  if first_half is some(first) and first.is_doubled_by(contact.press.down) { return true }
+  @first_half = contact.press.down
+  false
+}
+
+// A press that the browser has broken off isn't a click.
+pub fn Stick.cancel(edit self, id: Int) {
+  @pressed.retain(contact => contact.id != id)
+  @first_half = none
 }
 
 pub fn Stick.press_key(edit self, code: Str, key: Key) { @held[code] = key }

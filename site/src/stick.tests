@@ -1,30 +1,53 @@
 const view = Camera2d { top_left: vec2(100, 50), size: vec2(160, 100) }
 const flying = Booster { at: vec2(180, 100), height: 30, fuel: 1000, velocity: vec2(10, 0) }
 
+// The window is 1,600 by 1,000 pixels.
+fn pointer_at(uv: Vec2, id: Int = 1, time: F64 = 0.0) -> Pointer {
+  Pointer { id, uv, spot: Spot { at: uv * vec2(1600, 1000), time } }
+}
+
+// Returns whether it was the second half of a double click.
+fn Stick.tap(edit self, pointer: Pointer) -> Bool {
+  @press(pointer)
+  @release(pointer)
+}
+
 test "holding the pointer down flies low toward it, and letting go climbs over the same place" {
   var stick = Stick()
-  stick.drag(1, vec2(0, 0))
+  stick.drag(pointer_at(vec2(0, 0)))
   expect stick.controls(flying, view) == Controls { target: flying.at, mode: :cruise }
 
-  stick.press(1, vec2(0, 0))
-  stick.drag(1, vec2(0.25, 1))
+  stick.press(pointer_at(vec2(0, 0)))
+  stick.drag(pointer_at(vec2(0.25, 1)))
   expect stick.controls(flying, view) == Controls { target: vec2(140, 150), mode: :skim }
 
-  stick.release(1)
+  _ = stick.release(pointer_at(vec2(0.25, 1)))
   expect stick.controls(flying, view) == Controls { target: vec2(140, 150), mode: :cruise }
 }
 
 test "a click chooses a place, which stays put when the view moves" {
   var stick = Stick()
-  stick.press(1, vec2(1, 0))
-  stick.release(1)
+  _ = stick.tap(pointer_at(vec2(1, 0)))
   expect stick.controls(flying, view).target == vec2(260, 50)
   expect stick.controls(flying, Camera2d { ..view, top_left: vec2(0, 0) }).target == vec2(260, 50)
 }
 
+test "a double click is two clicks by themselves, and its second half isn't the first of another" {
+  (thumb, other) = (pointer_at(vec2(0.5, 0.5)), pointer_at(vec2(0.5, 0.5), id: 2))
+  var stick = Stick()
+  expect not stick.tap(thumb) and stick.tap(other) and not stick.tap(thumb)
+
+  stick.press(thumb)
+  stick.cancel(thumb.id)
+  expect not stick.release(thumb) and not stick.tap(thumb)
+
+  stick.press(thumb)
+  expect not stick.tap(other) and not stick.tap(other) and not stick.release(thumb)
+}
+
 test "the target can't leave the moor" {
   var stick = Stick()
-  stick.press(1, vec2(-5, 9))
+  stick.press(pointer_at(vec2(-5, 9)))
   expect stick.controls(flying, view).target == vec2(0, extent.y)
 }
 
@@ -42,8 +65,7 @@ test "keys steer while they're held, and then the booster coasts" {
 
 test "a landing waits until the booster is nearly there, and can be called off" {
   var stick = Stick()
-  stick.press(1, vec2(1, 0))
-  stick.release(1)
+  _ = stick.tap(pointer_at(vec2(1, 0)))
   stick.set_landing(true)
   nearly_there = Booster { ..flying, at: vec2(255, 50) }
   expect stick.controls(flying, view).mode == :cruise
@@ -69,15 +91,15 @@ test "whatever is held down counts, whatever else has come and gone" (moves: Lis
   for move in moves {
     match move {
       :touch(finger, x) => {
-        stick.press(finger, vec2(F32(x) / 256, 0))
+        stick.press(pointer_at(vec2(F32(x) / 256, 0), id: finger))
         fingers = fingers.filter(it => it.0 != finger) + [(finger, x)]
       }
       :slide(finger, x) => {
-        stick.drag(finger, vec2(F32(x) / 256, 0))
+        stick.drag(pointer_at(vec2(F32(x) / 256, 0), id: finger))
         fingers = fingers.map(it => if it.0 == finger { (finger, x) } else { it })
       }
       :lift(finger) => {
-        stick.release(finger)
+        _ = stick.release(pointer_at(vec2(0, 0), id: finger))
         fingers.retain(it => it.0 != finger)
       }
       :down(cap) => {
