@@ -1,4 +1,5 @@
 // What each press reaches, when the page changes under it.
+import shading { vec2 }
 import test_tabs { BoundingBox, BrowserTab, css, wait }
 import ./onlooker { Onlooker }
 
@@ -87,4 +88,25 @@ test "lifting a finger never presses a button that arrived after it went down" {
     wait(200ms)
     expect state_of(tab) == before
   }
+}
+
+test "a double click on Carry on leaves the flight to carry on, and a later one on the moor lands" {
+  set_time_limit(15m)
+  opener = each("Open the logbook", "How to fly")
+  var onlooker = Onlooker()
+  tab = copy onlooker.tab
+  onlooker.start_again_in(1280, 720)
+  onlooker.click(vec2(200, 120))
+  onlooker.wait(1s)
+  onlooker.click(onlooker.twin.mission.moor.flats[0].center)
+  tab.click(opener)
+  tab.double_click("Carry on")
+  expect tab.count(css("dialog")) == 0 and tab.is_visible("Land")
+
+  wait(1s)
+  expect tab.is_visible("Land")
+  wait(7s)
+  expect tab.is_visible("Flat")
+  tab.double_click(css("canvas"))
+  expect tab.is_visible("Go around")
 }
