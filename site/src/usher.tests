@@ -110,3 +110,66 @@ test "a double click on Carry on leaves the flight to carry on, and a later one 
   tab.double_click(css("canvas"))
   expect tab.is_visible("Go around")
 }
+
+// Each button that changes what's under it, after the keys that lead to it.
+const changing_buttons: List<(Text, Text)> = [
+  ("?", "Carry on"), ("b", "Carry on"), ("", "Open the logbook"), ("", "Fly it yourself"),
+  ("r ?", "Carry on"), ("r b", "Carry on"), ("r left ?", "Carry on"), ("r left b", "Carry on"),
+  ("r left b", "Fly Stubborn Moor, No. 1"), ("r left l", "Try again"), ("r left l", "Next moor"),
+  ("r left l", "Show me how"),
+]
+
+fn press_keys(tab: BrowserTab, keys: Str) {
+  if tab.count(css("dialog")) > 0 { tab.press("escape") }
+  for key in keys.words() {
+    tab.press(key)
+    wait(if key == "l" { 8s } else { 200ms })
+  }
+}
+
+// The second tap is 25 pixels from the first, as a thumb's may be.
+fn expect_a_second_tap_to_do_nothing(tab: BrowserTab, x: F64, y: F64) {
+  wait(500ms)
+  tap_at(tab, x, y)
+  wait(200ms)
+  after_one = state_of(tab)
+  tap_at(tab, x - 24.0, y + 7.0)
+  wait(200ms)
+  expect state_of(tab) == after_one
+}
+
+test "a double tap does no more than one tap, whatever the first half uncovers" {
+  set_time_limit(15m)
+  (width, height) = each((360, 640), (844, 390))
+  tab = phone(width, height)
+  for (keys, label) in changing_buttons {
+    press_keys(tab, keys)
+    tab.focus(label)
+    box = tab.bounding_box(label)
+    expect_a_second_tap_to_do_nothing(tab, box.x + box.width - 10, box.y + box.height / 2)
+  }
+
+  // Mission control is flying again. A tap outside the logbook closes it, and the next takes over.
+  press_keys(tab, "b")
+  expect_a_second_tap_to_do_nothing(tab, F64(width) - 20, F64(height) - 20)
+  expect tab.is_visible("Mission control is flying.")
+  expect_a_second_tap_to_do_nothing(tab, F64(width) - 50, F64(height) - 45)
+  expect tab.is_visible("Land")
+}
+
+test "a double click that slips off a button doesn't reach the moor" {
+  set_time_limit(15m)
+  tab = Onlooker().tab
+  press_keys(tab, "r")
+  tab.point_at("Siren", 20.0, 5.0)
+  tab.pointer_down()
+  tab.pointer_up()
+  box = tab.bounding_box("Siren")
+  tab.point_at(css("canvas"), box.x + 20, box.y - 10)
+  for is_waiting in [true, false] {
+    wait(300ms)
+    tab.pointer_down()
+    tab.pointer_up()
+    expect tab.is_disabled("Land") == is_waiting
+  }
+}
