@@ -33,7 +33,7 @@ claim never uses Stick.set_landing except [commands.obey, session.release]
 view Page() {
   <main
     class="dark"
-    on.mount={usher.watch()}
+    on.mount={usher.watch_clicks(element)}
     on.keydown={commands.hear(event)}
     on.keyup={session.release_key(event)}
   >
@@ -47,7 +47,7 @@ view Page() {
       on.pointercancel={session.cancel(event)}
       on.wheel.prevent={session.turn_wheel(event)}
     ></canvas>
-    <div class="hud" on.pointerdown={session.note_press(event)}>
+    <div class="hud" on.pointerdown={usher.hear(event)}>
       if session.has_gpu == false {
         <p class="panel">"This page needs WebGPU."</p>
       } else if atlas.surveyed is some(found) and session.instruments is some(reading) {

@@ -1,6 +1,6 @@
 // Tells a click from a hold or a drag, and a double click from two clicks. A mouse and a thumb have
 // the same limits. Distances here are in pixels, and times are in milliseconds.
-import shading { Vec2 }
+import shading { Vec2, vec2 }
 
 const click_time = 300.0
 const click_distance: F32 = 15
@@ -9,6 +9,10 @@ const double_click_distance: F32 = 30
 
 // Where a pointer was, and when.
 pub data Spot { at: Vec2, time: F64 }
+
+pub fn Spot.of(event: PointerEvent) -> Spot {
+  Spot { at: vec2(F32(event.client_x), F32(event.client_y)), time: event.time_stamp }
+}
 
 // Whether a press that goes down at `next` could be the second half of one that went down here.
 pub fn Spot.is_doubled_by(self, next: Spot) -> Bool {

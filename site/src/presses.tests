@@ -1,5 +1,3 @@
-import shading { vec2 }
-
 const down = Spot { at: vec2(100, 100), time: 1000.0 }
 
 fn spot(east: F32, later: F64) -> Spot { Spot { at: vec2(100 + east, 100), time: 1000.0 + later } }

@@ -14,6 +14,7 @@ import ./rules/survey { MoorNumber }
 import ./scene/scene { Scene }
 import ./signs { Area, Sign, signs_for }
 import ./stick { Pointer, Stick, key_named }
+import ./usher
 
 pub type Pilot = you | mission_control
 
@@ -40,7 +41,6 @@ live pull_back = if @is_waiting { @pull_back_while_waiting } else { @pull_back_i
 var wants_siren = false
 var wants_gate_shut = false
 var presses_in_flight = 0
-var last_press: Spot? = none
 live is_flying = @instruments?.is_flying == true
 live is_under_way = @is_flying and not @is_waiting
 
@@ -183,24 +183,18 @@ fn advance(edit flight: Flight, seconds: F32) {
 
 fn pointer_of(event: PointerEvent) -> Pointer {
   uv = vec2(F32(event.x / max(event.width, 1.0)), F32(event.y / max(event.height, 1.0)))
-  Pointer { id: event.id, uv, spot: spot_of(event) }
-}
-
-fn spot_of(event: PointerEvent) -> Spot {
-  Spot { at: vec2(F32(event.client_x), F32(event.client_y)), time: event.time_stamp }
+  Pointer { id: event.id, uv, spot: Spot.of(event) }
 }
 
 pub fn press(event: PointerEvent) {
-  if event.button != 0 { return }
+  usher.hear(event)
+  if event.button != 0 or usher.half is :stray { return }
 
-  // The second half of a double click on "Try again" falls on the moor, and isn't meant for it.
-  if @is_waiting and @last_press is some(first) and first.is_doubled_by(spot_of(event)) { return }
-  if not @is_waiting { note_press(event) }
+  // A double click on the moor that sets a flight up doesn't also begin it.
+  if @is_waiting and usher.half is :second { return }
   if @is_under_way { @presses_in_flight += 1 }
   if take_controls() { @stick.press(pointer_of(event)) }
 }
-
-pub fn note_press(event: PointerEvent) { @last_press = spot_of(event) }
 
 pub fn drag(event: PointerEvent) { @stick.drag(pointer_of(event)) }
 

@@ -173,3 +173,18 @@ test "a double click that slips off a button doesn't reach the moor" {
     expect tab.is_disabled("Land") == is_waiting
   }
 }
+
+test "a button that stays takes both clicks, so two on Land are an order and a go-around" {
+  set_time_limit(15m)
+  tab = phone(360, 640)
+  press_keys(tab, "left")
+  (x, y) = middle_of(tab.bounding_box("Land"))
+  for label in ["Go around", "Land"] {
+    tap_at(tab, x, y)
+    expect tab.is_visible(label)
+  }
+
+  // A key needs no press, and isn't half of anything.
+  tab.press_in("Land", "enter")
+  expect tab.is_visible("Go around")
+}

@@ -8,6 +8,7 @@ import ../records
 import ../rules/rosettes { Rosette }
 import ../rules/survey { MoorNumber }
 import ../session
+import ../usher
 
 data Line { number: MoorNumber, name: Text, best_fuel: Text, best_tally: Text }
 Line is fields.Fields
@@ -35,8 +36,13 @@ pub view Pages() {
   live lines = records.logbook.listed().map(line_for)
   live table = data_table.table(@lines, line => "{line.number}", columns)
 
-  <Dialog class="logbook" aria-label="Logbook" on.close={session.set_booklet(none)}>
-    <div class="stack" on.pointerdown={session.note_press(event)}>
+  <Dialog
+    class="logbook"
+    aria-label="Logbook"
+    on.pointerdown={usher.hear(event)}
+    on.close={session.set_booklet(none)}
+  >
+    <div class="stack">
       <h2 tabindex="-1" autofocus>"Logbook"</h2>
       if records.trouble is some(trouble) { <p class="trouble">{trouble}</p> }
       <data_table.Table table={@table} label="Moors" cards={false} style.max-height="50dvh">

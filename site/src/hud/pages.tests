@@ -78,3 +78,18 @@ test "the logbook pauses the flight, refuses what isn't a moor's number, and set
   expect tab.is_visible("Stubborn Bottom No. 12") and not tab.is_visible("Logbook")
   expect tab.is_visible("40 s") and tab.is_disabled("Land")
 }
+
+test "the pages of a long logbook can be turned" {
+  set_time_limit(15m)
+  tab = Onlooker().tab
+  var logbook = Logbook()
+  for moor in 1..=131 {
+    logbook.enter(MoorNumber(moor), Landing { fuel: 9, tally: 9, par: 14 })
+  }
+
+  tab.store(:local, "logbook", json.encode(logbook))
+  tab.press("b")
+  expect tab.is_visible("Fly Stubborn Moor, No. 1")
+  tab.click("Next page")
+  expect lines_in(tab).size > 0 and not tab.is_visible("Fly Stubborn Moor, No. 1")
+}
