@@ -90,7 +90,7 @@ pub fn Onlooker.color_at(self, place: Vec2) -> TestColor {
   @tab.color_at(css("canvas"), x, y)
 }
 
-fn Onlooker.pixel_of(self, place: Vec2) -> (F64, F64) {
+pub fn Onlooker.pixel_of(self, place: Vec2) -> (F64, F64) {
   pixel = (place - @twin.view().top_left) / @twin.view().size * @window_size
   (F64(pixel.x), F64(pixel.y))
 }

@@ -242,6 +242,26 @@ test "two presses on the moor order a landing just when they're clicks, close in
   }
 }
 
+test "a click that begins a flight, on any ring of the first two moors, flies to that ring" {
+  set_time_limit(60m)
+  (moor, lasts) = (each(2, 1), each(100ms, 150ms))
+  var onlooker = Onlooker(moor: survey.MoorNumber(moor))
+  tab = copy onlooker.tab
+  for flat in copy onlooker.twin.mission.moor.flats {
+    onlooker.start_again_in(1280, 720)
+    tab.set_frame_rate(60)
+    wait(200ms)
+    (x, y) = onlooker.pixel_of(flat.center)
+    tab.point_at(css("canvas"), x, y)
+    tab.pointer_down()
+    wait(lasts)
+    tab.pointer_up()
+    tab.set_frame_rate(10)
+    wait(12s)
+    expect tab.is_visible("Flat")
+  }
+}
+
 test "the keys can zoom in close" {
   set_time_limit(15m)
   var onlooker = Onlooker()
