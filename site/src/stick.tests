@@ -32,6 +32,48 @@ test "a click chooses a place, which stays put when the view moves" {
   expect stick.controls(flying, Camera2d { ..view, top_left: vec2(0, 0) }).target == vec2(260, 50)
 }
 
+data Shot { east: u8, south: u8, zoom: u8 }
+
+fn Shot.view(self) -> Camera2d {
+  Camera2d {
+    top_left: vec2(F32(@east) / 2, F32(@south) / 4),
+    size: view.size * (1 - F32(@zoom) / 512),
+  }
+}
+
+test "a click flies to where it went down, and a hold to where it's let go, however the view moves" (
+  first: Shot,
+  during: List<Shot>,
+  later: List<Shot>,
+  lasts: u8,
+  roll: u8,
+  is_steering: Bool,
+) {
+  // It lasts up to 510 ms, and goes up to 25 pixels.
+  (time, pixels) = (F64(lasts) * 2, F32(roll / 10))
+  (down, up) = (vec2(0.25, 0.5), vec2(0.25 + pixels / 1600, 0.5))
+  var stick = Stick(), shown = first.view()
+  if is_steering { stick.press_key("KeyD", :east) }
+  stick.press(pointer_at(down))
+  for shot in during {
+    _ = stick.controls(flying, shown)
+    shown = shot.view()
+  }
+
+  stick.drag(pointer_at(up, time: time))
+  _ = stick.release(pointer_at(up, time: time))
+  (aimed_in, uv) = if time <= 300 and pixels <= 15 { (first.view(), down) } else { (shown, up) }
+  for shot in later {
+    _ = stick.controls(flying, shown)
+    shown = shot.view()
+  }
+
+  // There's one frame of coasting after the keys come up.
+  stick.let_go()
+  _ = stick.controls(flying, shown)
+  expect stick.controls(flying, shown).target == aimed_in.top_left + uv * aimed_in.size
+}
+
 test "a double click is two clicks by themselves, and its second half isn't the first of another" {
   (thumb, other) = (pointer_at(vec2(0.5, 0.5)), pointer_at(vec2(0.5, 0.5), id: 2))
   var stick = Stick()
