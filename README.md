@@ -19,7 +19,7 @@ With several fingers down, the newest one steers. An order to land counts only f
 One press does one thing, to what was under it when it went down. A button that arrives under a finger isn't pressed when the finger is lifted.
 
 A mouse and a finger have the same limits:
-- A *click* is a press that lasts no more than 0.3 s, and never goes more than 15 pixels from where it went down. Any other press is a hold or a drag, and is only a low pass.
+- A *click* is a press that lasts no more than 0.3 s, and never goes more than 15 pixels from where it went down. It flies to the place that was under it then, however the view has moved, and if a key is steering, it does so when the key comes up. Any other press is a hold or a drag, which follows the pointer, and is only a low pass.
 - A *double click* is two clicks, of which the second goes down less than 0.5 s after the first did, and within 30 pixels of it. The browser's own count plays no part. One on the moor orders a landing, unless another finger is down or its first half began the flight.
 - A double click belongs to what its first half went down on. So a press that goes down that soon and that near, but on anything else, does nothing, however long it's held. Two clicks on Land are still an order and a go-around.
 

@@ -97,16 +97,27 @@ pub fn Onlooker.pixel_of(self, place: Vec2) -> (F64, F64) {
 
 // Presses the pointer on a place, and lets go of it.
 pub fn Onlooker.click(edit self, place: Vec2) {
-  (x, y) = @pixel_of(place)
-  @tab.point_at(css("canvas"), x, y)
-  @tab.pointer_down()
+  pointer = @hold(place)
   @tab.pointer_up()
-  at = vec2(F32(x), F32(y))
-  pointer = Pointer { id: 1, uv: at / @window_size, spot: Spot { at, time: 0.0 } }
-  @stick.press(pointer)
   _ = @stick.release(pointer)
+}
+
+pub fn Onlooker.hold(edit self, place: Vec2) -> Pointer {
+  pointer = @move_to(place)
+  @tab.pointer_down()
+  @stick.press(pointer)
   if @is_waiting { @twin.pull_back = 0 }
   (@has_taken_over, @is_waiting) = (true, false)
+  pointer
+}
+
+pub fn Onlooker.move_to(edit self, place: Vec2) -> Pointer {
+  (x, y) = @pixel_of(place)
+  @tab.point_at(css("canvas"), x, y)
+  at = vec2(F32(x), F32(y))
+  pointer = Pointer(1, at / @window_size, Spot { at, time: 0.0 }, @twin.view())
+  @stick.drag(pointer)
+  pointer
 }
 
 // Clicks once a second on a place, or toward it if it's out of the window.

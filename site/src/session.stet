@@ -3,7 +3,7 @@ import browser
 import gpu
 import graphics
 import page
-import shading { Vec2, vec2 }
+import shading { Camera2d, Vec2, vec2 }
 import ./atlas
 import ./flight { Flight }
 import ./noises
@@ -33,6 +33,7 @@ pub var is_waiting = false
 pub live is_landing = @stick.is_landing
 
 var screen: HTMLCanvasElement? = none
+var shown = Camera2d { top_left: Vec2.zero(), size: Vec2.zero() }
 var stick = Stick()
 var attempt = 0
 var pull_back_in_flight: F32 = 0
@@ -132,6 +133,7 @@ task animate {
     }
 
     scene.draw(canvas, flight)
+    @shown = flight.view()
     put_up_signs(flight)
   }
 }
@@ -183,7 +185,7 @@ fn advance(edit flight: Flight, seconds: F32) {
 
 fn pointer_of(event: PointerEvent) -> Pointer {
   uv = vec2(F32(event.x / max(event.width, 1.0)), F32(event.y / max(event.height, 1.0)))
-  Pointer { id: event.id, uv, spot: Spot.of(event) }
+  Pointer(event.id, uv, Spot.of(event), @shown)
 }
 
 pub fn press(event: PointerEvent) {

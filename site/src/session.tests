@@ -262,6 +262,24 @@ test "a click that begins a flight, on any ring of the first two moors, flies to
   }
 }
 
+test "a hold that begins a flight flies low, and follows the pointer as it's dragged" {
+  set_time_limit(15m)
+  var onlooker = Onlooker()
+  onlooker.start_again()
+  start = copy onlooker.twin.mission.booster.at
+  _ = onlooker.hold(start)
+  for _ in 0..3 {
+    _ = onlooker.move_to(onlooker.twin.mission.booster.at + vec2(20, 0))
+    onlooker.watch(1s)
+  }
+
+  // At this height, the hull runs from 7.5 to 22.5 meters up the screen.
+  below = onlooker.twin.mission.booster.at
+  expect below.x > start.x + 20 and is_vermilion(onlooker.color_at(below - vec2(0, 16)))
+  expect onlooker.tab.texts(css(".instruments dd"))[1]
+    == "{onlooker.twin.mission.sheep_within(below, 4.5)}"
+}
+
 test "the keys can zoom in close" {
   set_time_limit(15m)
   var onlooker = Onlooker()

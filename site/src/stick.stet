@@ -24,21 +24,28 @@ pub table key_named(name: Str) -> Key? {
   else                => none
 }
 
-// A finger or a mouse, as one event has it. `uv` runs from (0, 0) to (1, 1) across the window.
-pub data Pointer { id: Int, uv: Vec2, spot: Spot }
+// A finger or a mouse, as one event has it. `uv` runs from (0, 0) to (1, 1) across the window, and
+// `place` is the part of the moor that's showing there.
+pub type Pointer { id: Int, uv: Vec2, spot: Spot, place: Vec2 }
 
-// A pointer that's down, and where it has got to.
-data Contact { id: Int, uv: Vec2, press: Press }
+pub fn Pointer.new(id: Int, uv: Vec2, spot: Spot, view: Camera2d) -> Pointer {
+  Pointer { id, uv, spot, place: place_at(uv, view) }
+}
 
-// The last of the `pressed` pointers steers. Where it's lifted is kept as `click` until that has
-// been read, so even a click between two frames counts. `first_half` is where the last press went
-// down, if it was a click that another could double.
+fn place_at(uv: Vec2, view: Camera2d) -> Vec2 { view.top_left + uv * view.size }
+
+// A pointer that's down, where it has got to, and the place that it went down on.
+data Contact { id: Int, uv: Vec2, press: Press, aimed_at: Vec2 }
+
+// The last of the `pressed` pointers steers. The place that it chose is kept as `chosen` until that
+// has been read, so even a click between two frames counts. `first_half` is where the last press
+// went down, if it was a click that another could double.
 //
 // `held` goes by a key's place on the keyboard, since its name can change while it's down.
 pub type Stick {
   target: Vec2? = none,
   pressed: List<Contact> = [],
-  click: Vec2? = none,
+  chosen: Vec2? = none,
   first_half: Spot? = none,
   held: Map<Text, Key> = Map(),
   was_pushed: Bool = false,
@@ -49,7 +56,12 @@ pub fn Stick.new() -> Stick { Stick {} }
 
 pub fn Stick.press(edit self, pointer: Pointer) {
   @pressed.retain(contact => contact.id != pointer.id)
-  @pressed.push(Contact { id: pointer.id, uv: pointer.uv, press: Press(pointer.spot) })
+  @pressed.push(Contact {
+    id: pointer.id,
+    uv: pointer.uv,
+    press: Press(pointer.spot),
+    aimed_at: pointer.place,
+  })
 }
 
 pub fn Stick.drag(edit self, pointer: Pointer) {
@@ -64,10 +76,13 @@ pub fn Stick.drag(edit self, pointer: Pointer) {
 pub fn Stick.release(edit self, pointer: Pointer) -> Bool {
   index = @pressed.find_where(contact => contact.id == pointer.id) else return false
   contact = @pressed.remove(index)
-  if index == @pressed.size { @click = contact.uv }
+  is_click = contact.press.is_click(pointer.spot)
+  if index == @pressed.size {
+    @chosen = if is_click { contact.aimed_at } else { pointer.place }
+  }
 
   first_half = @first_half.take()
-  if not contact.press.is_click(pointer.spot) or not @pressed.is_empty() { return false }
+  if not is_click or not @pressed.is_empty() { return false }
   if first_half is some(first) and first.is_doubled_by(contact.press.down) { return true }
   @first_half = contact.press.down
   false
@@ -105,9 +120,9 @@ fn Stick.aim(edit self, booster: Booster, view: Camera2d) -> Vec2 {
   if push.normalize() is some(way) { return booster.at + way * 30 }
   if was_pushed { return booster.at + booster.velocity * 0.8 }
 
-  click = @click.take()
-  pointer = if @pressed.last() is some(last) { some(last.uv) } else { click }
-  if pointer is some(uv) { view.top_left + uv * view.size } else { @target else booster.at }
+  chosen = @chosen.take()
+  if @pressed.last() is some(last) { return place_at(last.uv, view) }
+  chosen else @target else booster.at
 }
 
 fn Stick.mode(self, distance: F32) -> Mode {

@@ -2,8 +2,8 @@ const view = Camera2d { top_left: vec2(100, 50), size: vec2(160, 100) }
 const flying = Booster { at: vec2(180, 100), height: 30, fuel: 1000, velocity: vec2(10, 0) }
 
 // The window is 1,600 by 1,000 pixels.
-fn pointer_at(uv: Vec2, id: Int = 1, time: F64 = 0.0) -> Pointer {
-  Pointer { id, uv, spot: Spot { at: uv * vec2(1600, 1000), time } }
+fn pointer_at(uv: Vec2, id: Int = 1, time: F64 = 0.0, shown: Camera2d = view) -> Pointer {
+  Pointer(id, uv, Spot { at: uv * vec2(1600, 1000), time }, shown)
 }
 
 // Returns whether it was the second half of a double click.
@@ -54,14 +54,14 @@ test "a click flies to where it went down, and a hold to where it's let go, howe
   (down, up) = (vec2(0.25, 0.5), vec2(0.25 + pixels / 1600, 0.5))
   var stick = Stick(), shown = first.view()
   if is_steering { stick.press_key("KeyD", :east) }
-  stick.press(pointer_at(down))
+  stick.press(pointer_at(down, shown: shown))
   for shot in during {
     _ = stick.controls(flying, shown)
     shown = shot.view()
   }
 
-  stick.drag(pointer_at(up, time: time))
-  _ = stick.release(pointer_at(up, time: time))
+  stick.drag(pointer_at(up, time: time, shown: shown))
+  _ = stick.release(pointer_at(up, time: time, shown: shown))
   (aimed_in, uv) = if time <= 300 and pixels <= 15 { (first.view(), down) } else { (shown, up) }
   for shot in later {
     _ = stick.controls(flying, shown)
