@@ -1,10 +1,10 @@
 import shading { direction, vec2 }
-import test_tabs { BoundingBox, BrowserTab, css, open_tab, wait }
+import test_tabs { BrowserTab, css, open_tab, wait }
 import ./colors {
   is_autumnal, is_black, is_flame, is_frost, is_gold, is_grass, is_pink, is_spray, is_stone,
   is_vermilion, is_water, is_white, is_wool,
 }
-import ./onlooker { Onlooker }
+import ./onlooker { Onlooker, is_in_window }
 import ./rules/lattice { cells_within, center_of }
 import ./rules/legs { feet }
 import ./rules/scratch { scratch_in }
@@ -328,13 +328,6 @@ test "on a phone that's held sideways, the notice says why the booster is in a p
   tab.press("l")
   wait(8s)
   expect tab.has_text(css(".notice"), "There was a sheep.")
-}
-
-fn is_in_window(box: BoundingBox, width: Int, height: Int) -> Bool {
-  box.x >= 0
-    and box.y >= 0
-    and box.x + box.width <= F64(width)
-    and box.y + box.height <= F64(height)
 }
 
 const windows: List<(Int, Int)> = [360, 667, 844, 1280]

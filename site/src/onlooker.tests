@@ -1,7 +1,7 @@
 // Helps a test to look at the page. It flies a twin of the page's flight, to know what should be
 // where.
 import shading { Vec2, direction, vec2 }
-import test_tabs { BrowserTab, TestColor, css, open_blank_tab, wait }
+import test_tabs { BoundingBox, BrowserTab, TestColor, css, open_blank_tab, wait }
 import ./flight { Flight }
 import ./presses { Spot }
 import ./rules/booster { at_most }
@@ -206,4 +206,11 @@ pub fn Onlooker.redness_around(self, place: Vec2) -> Int {
 // How much redder than blue the moor is, on average, along a line from north to south.
 pub fn Onlooker.warmth_along(self, east: F32) -> Int {
   List.filled_by(20, k => @color_at(vec2(east, 60 + F32(k) * 7))).sum(it => it.r - it.b) / 20
+}
+
+pub fn is_in_window(box: BoundingBox, width: Int, height: Int) -> Bool {
+  box.x >= 0
+    and box.y >= 0
+    and box.x + box.width <= F64(width)
+    and box.y + box.height <= F64(height)
 }
