@@ -23,6 +23,8 @@ A mouse and a finger have the same limits:
 - A *double click* is two clicks, of which the second goes down less than 0.5 s after the first did, and within 30 pixels of it. The browser's own count plays no part. One on the moor orders a landing, unless another finger is down or its first half began the flight.
 - A double click belongs to what its first half went down on. So a press that goes down that soon and that near, but on anything else, does nothing, however long it's held. Two clicks on Land are still an order and a go-around.
 
+Every button fits on a phone of 320 by 568 or more, held either way. Sideways, the panels keep to the corners, so that the booster shows in flight.
+
 It's written in Stet, and needs a browser that has WebGPU.
 
     stet run      # serves it at http://127.0.0.1:8080

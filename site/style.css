@@ -124,3 +124,31 @@ canvas { position: fixed; inset: 0; width: 100%; height: 100%; touch-action: non
   .radio { font-size: 1rem; }
   .radio, .actions, .notice { justify-self: stretch; max-width: none; }
 }
+
+@media (max-width: 350px) {
+  .notice[aria-label="Result"] .aside { display: none; }
+  .actions button { padding-inline: 0.5rem; }
+}
+
+/* On a phone that's held sideways, the panels keep to the corners, and the booster has the middle.
+   A notice and the actions never show together. */
+@media (max-width: 1050px) and (max-height: 480px) and (orientation: landscape) {
+  .hud {
+    inset: 0.5rem;
+    grid-template:
+      "flight toolbar" auto
+      "radio notice" minmax(0, 1fr) / minmax(14rem, 1fr) auto;
+    gap: 0.4rem;
+  }
+
+  .flight { width: 14rem; padding: 0.45rem 0.6rem; }
+  .flight h2 { padding-bottom: 0.1rem; font-size: 1rem; }
+  .toolbar { display: grid; grid-template-columns: repeat(3, auto); }
+  .radio { justify-self: start; gap: 0.5rem; max-width: 16rem; padding: 0.45rem 0.6rem; font-size: 0.85rem; }
+  .notice, .actions { grid-area: notice; place-self: end; max-width: 20rem; }
+  .notice dl { display: flex; }
+  .rosettes li { display: grid; grid-template-columns: auto; justify-items: center; padding: 0.15rem; }
+  .actions { gap: 0.3rem; padding: 0.4rem; }
+  .actions p { font-size: 0.85rem; }
+  .actions button { padding-inline: 0.7rem; }
+}

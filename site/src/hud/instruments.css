@@ -21,3 +21,12 @@ dd { margin: 0; font-size: 1.35rem; font-weight: 650; line-height: 1.2; font-var
 @media (max-width: 640px) {
   .tally { display: flex; flex-basis: 100%; gap: 0.6rem; align-items: baseline; }
 }
+
+/* A phone that's held sideways, as in style.css. */
+@media (max-width: 1050px) and (max-height: 480px) and (orientation: landscape) {
+  .instruments { gap: 0.1rem 0.55rem; }
+  dt { font-size: 0.85rem; line-height: 0.9rem; letter-spacing: 0.01em; }
+  dd { font-size: 0.95rem; }
+  .fuel dd { grid-template-columns: 2.2rem 1.8rem; }
+  .tally { display: flex; flex-basis: 100%; gap: 0.4rem; align-items: baseline; }
+}
