@@ -132,6 +132,17 @@ test "a press, a steering key or Space begins a waiting flight, and a double cli
   }
 }
 
+test "the key that sets a flight up doesn't begin it as it repeats" {
+  set_time_limit(15m)
+  tab = Onlooker().tab
+  wait(32s)
+  tab.key_down("left")
+  wait(500ms)
+  tab.key_repeat("left")
+  wait(300ms)
+  expect tab.is_visible(how_to_begin)
+}
+
 type Hurry = trying_again | moving_on | ordering_early | clicking_the_moor | ordering_late
 
 test "a flight never begins with an order to land, however it's started, but it takes one later" {
