@@ -143,6 +143,22 @@ test "the key that sets a flight up doesn't begin it as it repeats" {
   expect tab.is_visible(how_to_begin)
 }
 
+test "no key that was down before a flight was set up begins it, until it's pressed again" {
+  set_time_limit(15m)
+  tab = Onlooker().tab
+  for key in ["left", "right", "up", "down", "w", "a", "s", "d", "space"] {
+    tab.key_down(key)
+    tab.click("Start this moor again")
+    wait(500ms)
+    tab.key_repeat(key)
+    tab.key_up(key)
+    expect tab.is_visible(how_to_begin)
+
+    tab.press(key)
+    expect not tab.is_visible(how_to_begin)
+  }
+}
+
 type Hurry = trying_again | moving_on | ordering_early | clicking_the_moor | ordering_late
 
 test "a flight never begins with an order to land, however it's started, but it takes one later" {
