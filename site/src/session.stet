@@ -219,7 +219,8 @@ pub fn press_key(event: KeyEvent) {
     return
   }
 
-  if take_controls() { @stick.press_key(event.code, key) }
+  // A key that was down before a flight was set up doesn't begin it.
+  if not (event.repeat and @is_waiting) and take_controls() { @stick.press_key(event.code, key) }
   event.prevent_default()
 }
 
