@@ -19,7 +19,7 @@ With several fingers down, the newest one steers. An order to land counts only f
 One press does one thing, to what was under it when it went down. A button that arrives under a finger isn't pressed when the finger is lifted.
 
 A mouse and a finger have the same limits:
-- A *click* is a press that lasts no more than 0.3 s, and never goes more than 15 pixels from where it went down. It flies to the place that was under it then, however the view has moved, and if a key is steering, it does so when the key comes up. Any other press is a hold or a drag, which follows the pointer, and is only a low pass.
+- A *click* is a press that lasts no more than 0.3 s, and never goes more than 15 pixels from where it went down. It flies to the place that was under it as it went down, however the view has moved, and if a key is steering, it does so when the key comes up. Any other press is a hold or a drag, which follows the pointer, and is only a low pass.
 - A *double click* is two clicks, of which the second goes down less than 0.5 s after the first did, and within 30 pixels of it. The browser's own count plays no part. One on the moor orders a landing, unless another finger is down or its first half began the flight.
 - A double click belongs to what its first half went down on. So a press that goes down that soon and that near, but on anything else, does nothing, however long it's held. Two clicks on Land are still an order and a go-around.
 
@@ -104,6 +104,10 @@ Three things are only tested, for all of the rules below.
 - Only tested: that what's saved is your earlier logbook with the new landing entered, even after a reload or with two tabs. It's proved only that nothing but logging a landing saves anything. If the saved logbook can't be read, the next landing replaces it, and its rosettes are gone from the game.
 
 **Your own flight waits for you.** It's proved that waiting changes nothing in a flight but its camera and its siren. When the page waits, and what begins the flight, are only tested.
+
+**One press does one thing, and in your flight only L, Land or a double click on the moor orders a landing.**
+- Proved: the page can pass on an order to land only from its list of keys and buttons, or as a press on the moor is let go.
+- Only tested: that those are the right key, the right button and a real double click, what each press reaches, and where a click flies to. The tests also fit every button and the booster on six sizes of phone, held both ways. Their mouse and fingers are emulated.
 
 **After touchdown, the flock closes around the legs, and one has a scratch.** The smell of the landing patch drifts out until it has reached the nearest 400 sheep, however far they were led. This rule is only tested, as is the braking flame making the tastiest patch. The tests land in folds and in the open, in a fold whose trail is stale or gone, and with the farmer's gate shut.
 

@@ -33,7 +33,10 @@ pub var is_waiting = false
 pub live is_landing = @stick.is_landing
 
 var screen: HTMLCanvasElement? = none
+
+// What the last frame showed, which is what a person aims at.
 var shown = Camera2d { top_left: Vec2.zero(), size: Vec2.zero() }
+
 var stick = Stick()
 var attempt = 0
 var pull_back_in_flight: F32 = 0

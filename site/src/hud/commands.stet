@@ -95,7 +95,11 @@ pub view Actions(is_gate_open: Bool) {
 }
 
 view Help() {
-  <Dialog aria-label="Flying" on.pointerdown={usher.hear(event)} on.close={session.set_booklet(none)}>
+  <Dialog
+    aria-label="Flying"
+    on.pointerdown={usher.hear(event)}
+    on.close={session.set_booklet(none)}
+  >
     <div class="stack">
       // If the focus began on the button, a short window would scroll down to it.
       <h2 tabindex="-1" autofocus>"How to land on a sheep farm"</h2>
