@@ -416,3 +416,111 @@ test "G takes over from mission control in midair, and does nothing once it has 
     expect tab.is_visible("No rosettes, since you took over in midair.")
   }
 }
+
+fn wide_window(moor: survey.MoorNumber = 1) -> BrowserTab {
+  tab = Onlooker(moor: moor).tab
+  tab.resize(1280, 720)
+  tab
+}
+
+test "of four quick clicks, the first begins the flight, and only the fourth orders a landing" {
+  set_time_limit(15m)
+  tab = wide_window()
+  tab.press("r")
+  wait(600ms)
+  for label in ["Land", "Land", "Land", "Go around"] {
+    make(:click, tab, 640.0)
+    expect tab.is_enabled(label) and not tab.is_visible(how_to_begin)
+    wait(150ms)
+  }
+}
+
+test "a double click takes over from mission control, and orders a landing too" {
+  set_time_limit(15m)
+  tab = wide_window()
+  wait(2s)
+  expect tab.is_visible("Mission control is flying.")
+
+  make(:click, tab, 640.0)
+  wait(150ms)
+  make(:click, tab, 640.0)
+  expect tab.is_visible("Go around") and not tab.is_visible("Mission control is flying.")
+}
+
+fn use_the_browsers_shortcuts(tab: BrowserTab) {
+  for key in ["ctrl+d", "alt+w"] { tab.press(key) }
+  tab.right_click(css("canvas"))
+  wait(1s)
+}
+
+test "the browser's own shortcuts, and a right click, neither take over nor begin a flight" {
+  set_time_limit(15m)
+  tab = wide_window()
+  use_the_browsers_shortcuts(tab)
+  expect tab.is_visible("Mission control is flying.")
+
+  tab.press("r")
+  wait(300ms)
+  use_the_browsers_shortcuts(tab)
+  expect tab.is_visible(how_to_begin) and tab.is_visible("75 s")
+}
+
+test "after a lost GPU, a person's flight waits afresh, with a full tank and an open gate" {
+  set_time_limit(15m)
+  tab = wide_window()
+  tab.press("r")
+  wait(300ms)
+  for key in ["left", "g"] { tab.press(key) }
+  wait(3s)
+  expect tally_in(tab) == "0 of 200, shut"
+
+  tab.lose_gpu(missing_for: 1s)
+  wait(5s)
+  expect tab.is_visible(how_to_begin) and tab.is_visible("75 s") and tally_in(tab) == "0 of 200"
+}
+
+test "the moor after the last is the first, and a person's flight waits there" {
+  set_time_limit(15m)
+  tab = wide_window(moor: 4_294_967_295)
+  expect tab.is_visible("Mutton Rigg No. 4294967295")
+
+  for key in ["r", "n"] { tab.press(key) }
+  wait(1s)
+  expect tab.address() == "/?moor=1" and tab.is_visible("Stubborn Moor No. 1")
+  expect tab.is_visible(how_to_begin) and tab.is_visible("75 s")
+}
+
+test "the fuel turns red at 15 seconds" {
+  set_time_limit(15m)
+  tab = wide_window(moor: 9)
+  tab.press("r")
+  wait(300ms)
+  tab.press("left")
+  wait(24.5s)
+  expect tab.texts(css(".fuel dd")) == ["16 s"] and tab.count(css(".fuel.bad")) == 0
+  wait(1s)
+  expect tab.texts(css(".fuel.bad dd")) == ["15 s"]
+}
+
+// Where the signs are, 12 s into a flight that was zoomed in by this many steps while it waited.
+fn signs_after_zooming(tab: BrowserTab, steps: Int) -> List<test_tabs.BoundingBox> {
+  tab.press("r")
+  for _ in 0..steps { tab.press("i") }
+  wait(4s)
+  expect tab.count(css(".sign.pointer")) == if steps == 0 { 0 } else { 5 }
+
+  tab.press("space")
+  wait(12s)
+  expect tab.is_visible("63 s")
+  tab.bounding_boxes(css(".sign"))
+}
+
+test "zooming while a flight waits doesn't carry over into it" {
+  set_time_limit(15m)
+  tab = wide_window()
+  (plain, zoomed) = (signs_after_zooming(tab, 0), signs_after_zooming(tab, 8))
+  expect zoomed.size == plain.size
+  for k, sign in zoomed {
+    expect sign.x.is_near(plain[k].x, 1) and sign.y.is_near(plain[k].y, 1)
+  }
+}

@@ -31,3 +31,11 @@ test "a moor is turned down if its rehearsal lands with too few sheep through th
   expect flown.phase is :landed and flown.booster.seconds_of_fuel() > 10 and flown.tally < 200
   expect try_out(briefing) is none
 }
+
+test "mission control lands on the first six moors with this much fuel, and these tallies" {
+  set_time_limit(120s)
+  (number, par, tally) =
+    each((1, 45, 399), (2, 41, 231), (3, 25, 356), (4, 28, 218), (5, 26, 206), (6, 22, 250))
+  found = survey(MoorNumber(number))
+  expect Landing.of(rehearse(found.briefing), found.par) == Landing { fuel: par, tally, par }
+}
