@@ -290,8 +290,8 @@ test "the whole moor can be seen, with its trees and gates, and it outlasts a lo
 
   moor = onlooker.twin.mission.moor
   expect moor.trees.all(tree => is_autumnal(onlooker.color_at(tree)))
-  expect moor.gates.count(gate => is_autumnal(onlooker.color_at(gate.hinge.mix(gate.latch, 0.7))))
-    > moor.gates.size / 2
+  timber = moor.gate_halves().map(half => half.hinge.mix(half.latch, 0.7))
+  expect timber.count(place => is_autumnal(onlooker.color_at(place))) > timber.size / 2
 
   onlooker.tab.lose_gpu(missing_for: 1s)
   wait(2.5s)
@@ -371,13 +371,13 @@ test "a person's flight opens on the whole moor, whether the window is tall, squ
 
     // The arrow has barbs at its front end only.
     moor = onlooker.twin.mission.moor
-    gate = moor.farmers_gate()
+    gateway = moor.farmers_gateway()
     reach = (onlooker.twin.view().size.x + onlooker.twin.view().size.y) / 57.5
-    barb = gate.arrow * (reach * 0.6) + gate.arrow.perpendicular() * (reach * 0.27)
-    expect [gate.middle, gate.middle + barb].all(place => is_pink(onlooker.color_at(place)))
-    expect not is_pink(onlooker.color_at(gate.middle - barb))
-    for gateway in moor.gateways[1..] {
-      expect gateway.posts().all(post => onlooker.color_at(post).g > 220)
+    barb = gateway.arrow * (reach * 0.6) + gateway.arrow.perpendicular() * (reach * 0.27)
+    expect [gateway.middle, gateway.middle + barb].all(place => is_pink(onlooker.color_at(place)))
+    expect not is_pink(onlooker.color_at(gateway.middle - barb))
+    for other in moor.gates.filter(it => it != moor.farmers_gate()) {
+      expect other.gateway.posts().all(post => onlooker.color_at(post).g > 220)
     }
 
     // The sunrise is warm in the east, and has hardly reached the west.
@@ -441,24 +441,24 @@ test "in a window of any shape, Siren, Shut gate and Land can be read, and so ca
 test "a shut gate is timber from post to post close up, and pink from far off, with no arrow" {
   set_time_limit(15m)
   var onlooker = Onlooker()
-  gate = onlooker.twin.mission.moor.farmers_gate()
-  [left, right] = gate.posts()
+  gateway = onlooker.twin.mission.moor.farmers_gateway()
+  [left, right] = gateway.posts()
   gap = List.filled_by(9, k => left.mix(right, 0.18 + F32(k) * 0.08))
-  onlooker.head_for(gate.middle + gate.arrow * 16, 4)
+  onlooker.head_for(gateway.middle + gateway.arrow * 16, 4)
   for _ in 0..4 { onlooker.tab.press("i") }
   onlooker.twin.pull_back = -1
   onlooker.watch(2s)
-  expect is_pink(onlooker.color_at(gate.middle - gate.arrow * 6))
+  expect is_pink(onlooker.color_at(gateway.middle - gateway.arrow * 6))
   expect gap.count(place => is_vermilion(onlooker.color_at(place))) < 2
 
   onlooker.shut_gate()
   onlooker.watch(2s)
   expect gap.all(place => is_vermilion(onlooker.color_at(place)))
-  expect not is_pink(onlooker.color_at(gate.middle - gate.arrow * 6))
+  expect not is_pink(onlooker.color_at(gateway.middle - gateway.arrow * 6))
 
   onlooker.tab.press("m")
   onlooker.twin.pull_back = 1
   onlooker.watch(4s)
   expect gap.all(place => is_pink(onlooker.color_at(place)))
-  expect not is_pink(onlooker.color_at(gate.middle - gate.arrow * 6))
+  expect not is_pink(onlooker.color_at(gateway.middle - gateway.arrow * 6))
 }

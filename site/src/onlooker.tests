@@ -154,11 +154,11 @@ pub fn Onlooker.shut_gate(edit self, by_button: Bool = false) {
 // From the start of the first moor, it makes a low pass from the farmer's gate to 100 m along its
 // arrow, climbs, and hovers for 12 s.
 pub fn Onlooker.drive_through_the_gate(edit self) {
-  gate = @twin.mission.moor.farmers_gate()
-  @head_for(gate.middle, 5)
+  gateway = @twin.mission.moor.farmers_gateway()
+  @head_for(gateway.middle, 5)
   @fly_low()
   @wait(2s)
-  @head_for(gate.middle + gate.arrow * 100, 10)
+  @head_for(gateway.middle + gateway.arrow * 100, 10)
   @climb()
   @wait(12s)
 }
@@ -185,13 +185,13 @@ pub fn Onlooker.fly_and_land(edit self) {
 // The ring is the one that's nearest to the middle of the moor.
 pub fn Onlooker.clear_a_ring_and_land(edit self, legs: [Int; 4]) {
   moor = copy @twin.mission.moor
-  (flat, gate) = (moor.flat_nearest(extent / 2), moor.farmers_gate())
-  out = flat.way_out(gate.middle)
+  (flat, gateway) = (moor.flat_nearest(extent / 2), moor.farmers_gateway())
+  out = flat.way_out(gateway.middle)
   @head_for(flat.center - out * 8, legs[0])
   @fly_low()
   @wait(1s)
-  @head_for(if flat.is_fold { flat.center + flat.facing * 120 } else { gate.middle }, legs[1])
-  @head_for(gate.middle + gate.arrow * 70, legs[2])
+  @head_for(if flat.is_fold { flat.center + flat.facing * 120 } else { gateway.middle }, legs[1])
+  @head_for(gateway.middle + gateway.arrow * 70, legs[2])
   @climb()
   @head_for(flat.center - out * 4, legs[3])
   @land()

@@ -47,12 +47,12 @@ test "nerves fray as the fuel goes" {
 
 test "leading sheep through the farmer's gate against the arrow gets a remark" {
   var flight = Flight(Briefing { seed: 29, seconds_of_fuel: 60 }, 0)
-  gate = flight.mission.moor.farmers_gate()
+  gateway = flight.mission.moor.farmers_gateway()
   for tenth in 0..220 {
     controls = if tenth < 60 {
-      Controls { target: gate.middle + gate.arrow * 25, mode: :cruise }
+      Controls { target: gateway.middle + gateway.arrow * 25, mode: :cruise }
     } else {
-      Controls { target: gate.middle - gate.arrow * 70, mode: :skim }
+      Controls { target: gateway.middle - gateway.arrow * 70, mode: :skim }
     }
 
     flight.advance(0.1, by_hand: controls)

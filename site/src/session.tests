@@ -360,9 +360,9 @@ test "G or the button shuts the gate on the tally, until the moor is started aga
   // Asking again doesn't open it, and nor does a trail back over it.
   onlooker.shut_gate()
   onlooker.fly_low()
-  gate = onlooker.twin.mission.moor.farmers_gate()
-  onlooker.head_for(gate.middle - gate.arrow * 60, 25)
-  expect onlooker.twin.mission.sheep_within(gate.middle + gate.arrow * 3, 3) > 28
+  gateway = onlooker.twin.mission.moor.farmers_gateway()
+  onlooker.head_for(gateway.middle - gateway.arrow * 60, 25)
+  expect onlooker.twin.mission.sheep_within(gateway.middle + gateway.arrow * 3, 3) > 28
   expect tally_in(tab) == "{tally} of 200, shut"
 
   // A request that the old flight never heard isn't passed on to the new one.

@@ -20,7 +20,7 @@ fn Area.has(self, point: Vec2) -> Bool { ((point - @center) / @size).max_abs_com
 pub fn signs_for(mission: Mission, view: Camera2d, window: Vec2, panels: [Area]) -> List<Sign> {
   if mission.phase is not :flying { return [] }
   scale = window / view.size
-  subjects = [(Subject.farmers_gate, mission.moor.farmers_gate().middle)]
+  subjects = [(Subject.farmers_gate, mission.moor.farmers_gateway().middle)]
     + mission.moor.flats.map(flat => {
       (Subject.ring(mission.sheep_within(flat.center, flat_radius)), flat.center)
     })

@@ -15,7 +15,7 @@ const panels: List<Area> = [
 
 test "wherever the camera is, each sign is in the window, overlaps nothing and points truly" {
   mission = Mission(first_moor)
-  places = [mission.moor.farmers_gate().middle] + mission.moor.flats.map(flat => flat.center)
+  places = [mission.moor.farmers_gateway().middle] + mission.moor.flats.map(flat => flat.center)
   for k in 0..600 {
     center = vec2(F32(k % 20) / 19, F32(k / 20 % 10) / 9) * extent
     view = Camera { center, span: [F32(30), 140, 550][k / 200] }.view(phone.x / phone.y)

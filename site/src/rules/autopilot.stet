@@ -20,22 +20,22 @@ type Job = approach | paint(meters: Size) | come_back | drop(spot: Vec2)
 pub type Autopilot { flat: Flat, trail: List<Vec2>, job: Job = :approach }
 
 pub fn Autopilot.new(mission: Mission) -> Autopilot {
-  (flat, gate) = (mission.moor.flat_nearest(mission.booster.at), mission.moor.farmers_gate())
-  trails = [F32(0), 0.4, -0.4, 0.8, -0.8, 1.2, -1.2].map(bend => trail_through(gate, flat, bend))
+  (flat, gateway) = (mission.moor.flat_nearest(mission.booster.at), mission.moor.farmers_gateway())
+  trails = [F32(0), 0.4, -0.4, 0.8, -0.8, 1.2, -1.2].map(bend => trail_through(gateway, flat, bend))
   trail = trails.min_by(it => obstacles(it, mission)) else panic("there are seven trails")
   Autopilot { flat, trail }
 }
 
 // It starts at the back of the flat, goes out and through the gate, and then turns by `bend`.
-fn trail_through(gate: Gateway, flat: Flat, bend: F32) -> List<Vec2> {
-  out = flat.way_out(gate.middle)
-  beyond = gate.middle + gate.arrow * 10
+fn trail_through(gateway: Gateway, flat: Flat, bend: F32) -> List<Vec2> {
+  out = flat.way_out(gateway.middle)
+  beyond = gateway.middle + gateway.arrow * 10
   corners = [
     flat.center - out * 8,
     flat.center + out * (fold_radius + 4),
-    gate.middle - gate.arrow * 8,
+    gateway.middle - gateway.arrow * 8,
     beyond,
-    beyond + gate.arrow.rotate(direction(bend)) * run_out,
+    beyond + gateway.arrow.rotate(direction(bend)) * run_out,
   ]
 
   var trail = List<Vec2>()

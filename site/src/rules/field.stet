@@ -30,7 +30,7 @@ pub type Field {
   pub readonly pasture: Pasture,
   pub readonly scent: Scent,
   pub readonly tick: Size = 0,
-  pub readonly farmers_gate: Gateway,
+  pub readonly farmers_gateway: Gateway,
   pub readonly tally: Int = 0,
   pub readonly shut_at: Size? = none,
   crowding: Crowding,
@@ -42,7 +42,7 @@ pub type Field {
   claim @crowding.is_of(@flock.places)
   // The smell that it follows comes from the grass that's really there, and not through a shut
   // gate.
-  claim is_true_to(@scent, @pasture, @flock, if_shut(@farmers_gate, @shut_at))
+  claim is_true_to(@scent, @pasture, @flock, if_shut(@farmers_gateway, @shut_at))
 
 pub fn Field.new(moor: Moor) -> Field {
   claim every cell in 0..cell_count {
@@ -57,7 +57,7 @@ pub fn Field.new(moor: Moor) -> Field {
     flock,
     pasture: Pasture(),
     scent: List.filled(cell_count, i16(0)),
-    farmers_gate: moor.farmers_gate(),
+    farmers_gateway: moor.farmers_gateway(),
     rests_until: List.filled(head_count, 0),
     luck: moor.seed,
   }
@@ -80,7 +80,7 @@ fn if_shut(gate: Gateway, shut_at: Size?) -> Gateway? {
   if shut_at is none { none } else { gate }
 }
 
-fn Field.barrier(self) -> Gateway? { if_shut(@farmers_gate, @shut_at) }
+fn Field.barrier(self) -> Gateway? { if_shut(@farmers_gateway, @shut_at) }
 
 // Shuts the farmer's gate for good. Any smell that had come through it is gone at once.
 pub fn Field.shut_gate(edit self) {
@@ -90,16 +90,16 @@ pub fn Field.shut_gate(edit self) {
 
   if @shut_at is not none { return }
   @shut_at = @tick
-  @scent = scent_of(@pasture, @flock, @farmers_gate, @drift)
+  @scent = scent_of(@pasture, @flock, @farmers_gateway, @drift)
 }
 
 // A sixtieth of a second.
 pub fn Field.step(edit self) {
   claim @flock.keeps_bars_of(old @flock) and @tick == old @tick + 1
   claim all_have_reasons(@scent, (old @flock).places, @flock.places)
-  claim @tally == old @tally + @farmers_gate.passages((old @flock).places, @flock.places)
+  claim @tally == old @tally + @farmers_gateway.passages((old @flock).places, @flock.places)
   claim if @shut_at is not none {
-    @tally == old @tally and @farmers_gate.lets_none_through((old @flock).places, @flock.places)
+    @tally == old @tally and @farmers_gateway.lets_none_through((old @flock).places, @flock.places)
   }
 
   claim every cell, _ in @pasture.tufts { (old @pasture).tufts.has(cell) }
@@ -110,7 +110,7 @@ pub fn Field.step(edit self) {
   @tick += 1
   if @tick % ticks_per_round == 0 {
     @pasture.age(@flock)
-    @scent = scent_of(@pasture, @flock, if_shut(@farmers_gate, @shut_at), @drift)
+    @scent = scent_of(@pasture, @flock, if_shut(@farmers_gateway, @shut_at), @drift)
   }
 
   idle_turn = @tick % idle_ticks
@@ -120,7 +120,7 @@ pub fn Field.step(edit self) {
       @flock.places[other] == (old @flock).places[other]
     }
 
-    invariant @tally == old @tally + @farmers_gate.passages((old @flock).places, @flock.places)
+    invariant @tally == old @tally + @farmers_gateway.passages((old @flock).places, @flock.places)
 
     looks_up = sheep % idle_ticks == idle_turn or @scent[@flock.places[sheep]] > 0
     if looks_up and @rests_until[sheep] <= @tick { @give_turn(sheep) }
@@ -135,9 +135,9 @@ fn Field.give_turn(edit self, sheep: Sheep) {
   claim every other in 0..head_count { other == sheep or @flock.places[other] == earlier[other] }
 
   claim @flock.keeps_bars_of(old @flock)
-  claim @tally == old @tally + @farmers_gate.passage(earlier[sheep], @flock.places[sheep])
+  claim @tally == old @tally + @farmers_gateway.passage(earlier[sheep], @flock.places[sheep])
   claim if @shut_at is not none {
-    @farmers_gate.passage(earlier[sheep], @flock.places[sheep]) == 0
+    @farmers_gateway.passage(earlier[sheep], @flock.places[sheep]) == 0
   }
 
   @luck = @luck *% 1_664_525 +% 1_013_904_223
@@ -145,7 +145,7 @@ fn Field.give_turn(edit self, sheep: Sheep) {
   next = @best_step(here, @luck) else return
   @flock.walk(sheep, next)
   @crowding.follow(here, next)
-  @tally += @farmers_gate.passage(here, next)
+  @tally += @farmers_gateway.passage(here, next)
   @rests_until[sheep] = @tick + ticks_per_stride
 }
 

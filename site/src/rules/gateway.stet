@@ -44,7 +44,7 @@ pub proof fn going_back_undoes_it(gateway: Gateway, here: Cell, there: Cell) {
 // Whether a step from one cell to the next would go through the gate that's `shut`, if one is. It
 // stands between cells and takes up none, so it can be shut however many sheep are in the gateway.
 pub fn is_stopped_by(shut: Gateway?, from: Cell, to: Cell) -> Bool {
-  shut is some(gate) and gate.passage(from, to) != 0
+  shut is some(gateway) and gateway.passage(from, to) != 0
 }
 
 // What all of the sheep add to the tally in one tick.

@@ -4,7 +4,7 @@ import ./layout { lay_out }
 
 // What a sheep adds to the tally by walking, a cell at a time, to each of these places in turn.
 fn tally_of(places: [(F32, F32)]) -> Int {
-  gate = walled_moor().farmers_gate()
+  gateway = walled_moor().farmers_gateway()
   var here = cell(places[0].0, places[0].1), tally = 0
   for (x, y) in places {
     while here != cell(x, y) {
@@ -13,7 +13,7 @@ fn tally_of(places: [(F32, F32)]) -> Int {
           .map(stride => Cell(here + stride))
           .min_by(it => (center_of(it) - goal).length())
         else panic("a cell has neighbors")
-      tally += gate.passage(here, next)
+      tally += gateway.passage(here, next)
       here = next
     }
   }
@@ -43,9 +43,9 @@ test "230 through, 25 of them back, and 40 by another gap make a tally of 205" {
 
 test "the farmer's gate is a gap in a field wall, and never a fold's" (seed: u32) {
   moor = lay_out(seed, each(0..=2))
-  gate = moor.farmers_gate()
-  expect gate.arrow.length().is_near(1, 0.001) and 5 < gate.half_width < 8
-  for post in gate.posts() {
+  gateway = moor.farmers_gateway()
+  expect gateway.arrow.length().is_near(1, 0.001) and 5 < gateway.half_width < 8
+  for post in gateway.posts() {
     expect moor.stones.any(stone => (stone - post).length() < 0.01)
     expect moor.flats.all(flat => (flat.center - post).length() > 25)
   }
@@ -56,10 +56,10 @@ test "of all the steps that a sheep could take, just those between the posts cou
   seed: u32,
 ) {
   moor = lay_out(seed, 2)
-  (gate, open) = (moor.farmers_gate(), Set.of(moor.open_cells()))
-  [left, right] = gate.posts()
+  (gateway, open) = (moor.farmers_gateway(), Set.of(moor.open_cells()))
+  [left, right] = gateway.posts()
   var ways_through = 0
-  for from in cells_within(gate.middle, 20).filter(it => open.has(it)) {
+  for from in cells_within(gateway.middle, 20).filter(it => open.has(it)) {
     for to in strides.map(stride => Cell(from + stride)).filter(it => open.has(it)) {
       (start, step) = (center_of(from), center_of(to) - center_of(from))
       along_step = (left - start).cross(right - left) / step.cross(right - left)
@@ -68,9 +68,9 @@ test "of all the steps that a sheep could take, just those between the posts cou
       // A cell that's right on the line could be put on either side of it.
       if min(along_step.abs(), (along_step - 1).abs()) < 0.001 { continue }
       is_through = 0 < along_step < 1 and 0 < along_gate < 1
-      expect gate.passage(from, to)
-        == if not is_through { 0 } else if step.dot(gate.arrow) > 0 { 1 } else { -1 }
-      expect is_stopped_by(gate, from, to) == is_through and not is_stopped_by(none, from, to)
+      expect gateway.passage(from, to)
+        == if not is_through { 0 } else if step.dot(gateway.arrow) > 0 { 1 } else { -1 }
+      expect is_stopped_by(gateway, from, to) == is_through and not is_stopped_by(none, from, to)
       if is_through { ways_through += 1 }
     }
   }

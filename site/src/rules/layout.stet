@@ -4,7 +4,7 @@ import random { Rng }
 import shading { Vec2, direction, noise, vec2 }
 import ./gateway { Gateway }
 import ./lattice { extent }
-import ./moor { Flat, Gate, Moor, Pond, boundary_distance, fold_radius }
+import ./moor { Flat, Gate, GateHalf, Moor, Pond, boundary_distance, fold_radius }
 
 const stone_spacing: F32 = 0.6
 const gate_width: F32 = 13
@@ -35,9 +35,10 @@ pub fn lay_out(seed: u32, fold_count: Int) -> Moor {
 
   build_boundary(edit moor)
   build_field_walls(edit rng, edit moor)
+  field_gate_count = moor.gates.size
   for flat in moor.flats.filter(flat => flat.is_fold) { build_fold(edit moor, flat) }
   for _ in 0..16 { plant_copse(edit rng, edit moor) }
-  choose_farmers_gate(edit moor)
+  choose_farmers_gate(edit moor, field_gate_count)
   moor
 }
 
@@ -108,8 +109,7 @@ fn build_wall(edit moor: Moor, edit drowned_gates: Int, from: Vec2, to: Vec2, ga
     }
 
     if min(room_at(moor, stretch[left]), room_at(moor, stretch[right])) > shortest_wall * 1.5 {
-      hang_gates(edit moor, stretch[left], stretch[right])
-      moor.gateways.push(Gateway.between(stretch[left], stretch[right]))
+      hang_gate(edit moor, stretch[left], stretch[right])
     }
   }
 }
@@ -122,14 +122,18 @@ fn build_fold(edit moor: Moor, fold: Flat) {
     fold.center + fold.facing.rotate(direction(angle)) * fold_radius
   })
 
-  hang_gates(edit moor, ring[count], ring[0])
+  hang_gate(edit moor, ring[count], ring[0])
   moor.stones.extend(ring)
 }
 
-fn hang_gates(edit moor: Moor, left: Vec2, right: Vec2) {
-  shut = (right - left) * 0.42
-  moor.gates.push(Gate { hinge: left, latch: left + shut.rotate(direction(-2.5)) })
-  moor.gates.push(Gate { hinge: right, latch: right - shut.rotate(direction(2.5)) })
+fn hang_gate(edit moor: Moor, left: Vec2, right: Vec2) {
+  reach = (right - left) * 0.42
+  halves = [
+    GateHalf { hinge: left, latch: left + reach.rotate(direction(-2.5)) },
+    GateHalf { hinge: right, latch: right - reach.rotate(direction(2.5)) },
+  ]
+
+  moor.gates.push(Gate { gateway: Gateway.between(left, right), halves })
 }
 
 fn plant_copse(edit rng: Rng, edit moor: Moor) {
@@ -140,13 +144,15 @@ fn plant_copse(edit rng: Rng, edit moor: Moor) {
 }
 
 // There's little fuel, so it's the gate that's easiest to lead sheep to from the middlemost flat.
-fn choose_farmers_gate(edit moor: Moor) {
+// The field walls' gates were hung first, and those after them belong to folds.
+fn choose_farmers_gate(edit moor: Moor, field_gate_count: Size) {
   flat = moor.flat_nearest(extent / 2)
-  moor.gateways = moor.gateways
-    .map(gateway => gateway.leading_from(flat.center))
-    .map(gateway => (gateway, trouble_in_reaching(moor, flat, gateway)))
-    .sorted_by(((_, trouble)) => trouble)
-    .map(((gateway, _)) => gateway)
+  choices =
+    List.filled_by(field_gate_count, k => (k, moor.gates[k].gateway.leading_from(flat.center)))
+  (index, gateway) = choices.min_by(((_, choice)) => trouble_in_reaching(moor, flat, choice))
+    else panic("every moor has a gate in a field wall")
+  moor.gates[index].gateway = gateway
+  moor.farmers_gate_index = index
 }
 
 // The length of the way there in meters, and more for each wall, pond or tree that would dam it.

@@ -63,8 +63,8 @@ test "no sheep can stand under a booster that's in the middle of a pond" (
 test "no sheep can stand in a wall, a gate or a tree" (seed: u32, folds: FoldCount) {
   moor = lay_out(seed, folds)
   open = Set.of(moor.open_cells())
-  gates = moor.gates.flat_map(gate => [gate.hinge, gate.hinge.mix(gate.latch, 0.5), gate.latch])
-  for place in moor.stones + moor.trees + gates { expect not open.has(cell_at(place)) }
+  timber = moor.gate_halves().flat_map(it => [it.hinge, it.hinge.mix(it.latch, 0.5), it.latch])
+  for place in moor.stones + moor.trees + timber { expect not open.has(cell_at(place)) }
 }
 
 test "no open cell is in the water or outside the boundary" {

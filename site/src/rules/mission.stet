@@ -32,7 +32,9 @@ pub type Mission {
   ticks_flown: Size = 0,
 }
   claim @ticks_flown <= @field.tick
-  claim @moor.gateways.first() is some(gate) and identical(gate, @field.farmers_gate)
+  claim @moor.farmers_gate_index is some(index)
+    and @moor.gates.get(index) is some(gate)
+    and identical(gate.gateway, @field.farmers_gateway)
   claim if @phase is :flying { @tally == @field.tally }
   // A booster that has landed stands only on barred cells, where no sheep can ever be.
   claim if @phase is :landed {
@@ -79,7 +81,7 @@ pub fn Mission.step(edit self, controls: Controls) {
   // The tally counts the steps that sheep really take through the gate, until the flight ends.
   claim if old @phase is :flying {
     @tally - old @tally
-      == @field.farmers_gate.passages((old @field).flock.places, @field.flock.places)
+      == @field.farmers_gateway.passages((old @field).flock.places, @field.flock.places)
   }
 
   claim if old @phase is not :flying { @tally == old @tally }
@@ -88,7 +90,7 @@ pub fn Mission.step(edit self, controls: Controls) {
   claim @field.shut_at == old @field.shut_at
   claim if @field.shut_at is not none {
     @tally == old @tally
-      and @field.farmers_gate.lets_none_through((old @field).flock.places, @field.flock.places)
+      and @field.farmers_gateway.lets_none_through((old @field).flock.places, @field.flock.places)
   }
 
   // Grass appears only under a lit engine.

@@ -185,35 +185,36 @@ test "a flight in which nobody asks goes exactly as it did before the gate could
 // On the first moor, it leads the sheep 100 m along the arrow, climbs, and hovers for 12 s.
 fn drove_through_the_gate() -> Mission {
   var mission = Mission(Briefing { seed: 13, seconds_of_fuel: 75 })
-  gate = mission.moor.farmers_gate()
-  mission.hold(:cruise, gate.middle, 5)
-  mission.hold(:skim, gate.middle, 2)
-  mission.hold(:skim, gate.middle + gate.arrow * 100, 10)
-  mission.hold(:cruise, gate.middle + gate.arrow * 100, 12)
+  gateway = mission.moor.farmers_gateway()
+  mission.hold(:cruise, gateway.middle, 5)
+  mission.hold(:skim, gateway.middle, 2)
+  mission.hold(:skim, gateway.middle + gateway.arrow * 100, 10)
+  mission.hold(:cruise, gateway.middle + gateway.arrow * 100, 12)
   mission
 }
 
 test "a trail back over the shut gate brings sheep up to it, and none through" {
   set_time_limit(2m)
   var mission = drove_through_the_gate()
-  (gate, tally) = (mission.moor.farmers_gate(), copy mission.tally)
+  (gateway, tally) = (mission.moor.farmers_gateway(), copy mission.tally)
   var left_open = copy mission
   mission.shut_gate()
   expect mission.booster == left_open.booster and tally == 240
 
-  back = gate.middle - gate.arrow * 60
+  back = gateway.middle - gateway.arrow * 60
   for _ in 0..25 * 60 {
     earlier = copy mission.field.flock
     mission.step(Controls { target: back, mode: :skim })
-    for cell in cells_within(gate.middle, gate.half_width) {
+    for cell in cells_within(gateway.middle, gateway.half_width) {
       :sheep(sheep) = earlier.occupants[cell] else continue
       (was, now) = (center_of(cell), center_of(mission.field.flock.places[sheep]))
-      expect (gate.arrow.dot(was - gate.middle) > 0) == (gate.arrow.dot(now - gate.middle) > 0)
+      expect (gateway.arrow.dot(was - gateway.middle) > 0)
+        == (gateway.arrow.dot(now - gateway.middle) > 0)
     }
   }
 
   expect mission.phase is :flying and mission.tally == tally
-  expect mission.sheep_within(gate.middle + gate.arrow * 3, 3) > 28
+  expect mission.sheep_within(gateway.middle + gateway.arrow * 3, 3) > 28
 
   left_open.hold(:skim, back, 25)
   expect left_open.tally < tally - 100

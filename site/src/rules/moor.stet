@@ -14,10 +14,12 @@ pub data Pond { center: Vec2, radius: F32 }
 // A fold is a flat place with a round wall, whose gate is on the side that it's `facing`.
 pub data Flat { center: Vec2, facing: Vec2, is_fold: Bool }
 
-// Each gap in a wall has two of these. This is where they stand when they're open.
-pub data Gate { hinge: Vec2, latch: Vec2 }
+pub data GateHalf { hinge: Vec2, latch: Vec2 }
 
-// `gateways` are the gaps in the field walls, and the first of them is the farmer's gate.
+// A gap in a wall, and the two halves that hang from its posts, as they stand when they're open.
+pub data Gate { gateway: Gateway, halves: [GateHalf; 2] }
+
+// `farmers_gate_index` says which of the `gates` is the farmer's, once the layout has chosen it.
 pub data Moor {
   seed: u32,
   wind: Vec2,
@@ -25,7 +27,7 @@ pub data Moor {
   ponds: List<Pond> = [],
   stones: List<Vec2> = [],
   gates: List<Gate> = [],
-  gateways: List<Gateway> = [],
+  farmers_gate_index: Size? = none,
   trees: List<Vec2> = [],
 }
 
@@ -57,9 +59,13 @@ pub fn Moor.pond_nearest(self, point: Vec2) -> Pond {
   @ponds.min_by(pond => (pond.center - point).length()) else panic("every moor has a pond")
 }
 
-pub fn Moor.farmers_gate(self) -> Gateway {
-  @gateways.first() else panic("every moor has a gate in a field wall")
+pub fn Moor.farmers_gate(self) -> Gate {
+  @gates[@farmers_gate_index else panic("the layout has chosen one")]
 }
+
+pub fn Moor.farmers_gateway(self) -> Gateway { @farmers_gate().gateway }
+
+pub fn Moor.gate_halves(self) -> List<GateHalf> { @gates.flat_map(gate => gate.halves) }
 
 // Where a trail has to leave a flat to reach a place, since a fold has only one way out.
 pub fn Flat.way_out(self, toward: Vec2) -> Vec2 {
@@ -73,9 +79,9 @@ pub fn Moor.open_cells(self) -> List<Cell> {
     for cell in cells_within(stone, stone_radius) { is_open[cell] = false }
   }
 
-  for gate in @gates {
+  for half in @gate_halves() {
     for k in 1..=6 {
-      for cell in cells_within(gate.hinge.mix(gate.latch, F32(k) / 6), 0.7) {
+      for cell in cells_within(half.hinge.mix(half.latch, F32(k) / 6), 0.7) {
         is_open[cell] = false
       }
     }

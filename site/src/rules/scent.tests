@@ -45,16 +45,16 @@ test "a smell drifts until it has reached four hundred sheep, and not through a 
 
 test "a smell comes up to a shut gate from either side, and doesn't go through" {
   (near, far) = each((F32(197), F32(203)), (F32(203), F32(197)))
-  scent = scent_after_thawing([(cell(near, 126), 9000)], shut: walled_moor().farmers_gate())
+  scent = scent_after_thawing([(cell(near, 126), 9000)], shut: walled_moor().farmers_gateway())
   expect scent[cell((near + 400) / 3, 126)] > 0 and scent[cell(far, 126)] == 0
 }
 
 test "with grass on both sides of a shut gate, each side smells only its own" {
-  gate = walled_moor().farmers_gate()
+  gateway = walled_moor().farmers_gateway()
   poor = (cell(197, 126), Sweetness(7000))
   sweet = (cell(203, 126), Sweetness(9000))
-  alone = scent_after_thawing([poor], shut: gate)
-  expect scent_after_thawing([poor, sweet], shut: gate)[cell(199, 126)] == alone[cell(199, 126)]
+  alone = scent_after_thawing([poor], shut: gateway)
+  expect scent_after_thawing([poor, sweet], shut: gateway)[cell(199, 126)] == alone[cell(199, 126)]
   expect scent_after_thawing([poor, sweet])[cell(199, 126)] > alone[cell(199, 126)]
 }
 
@@ -62,7 +62,7 @@ test "a drifting smell finds all of its four hundred sheep on its own side of a 
   (flock, source) = (northern_flock(), cell(195, 126))
   expect drift_from([source], flock, none).has(cell(203, 126))
 
-  drift = drift_from([source], flock, walled_moor().farmers_gate())
+  drift = drift_from([source], flock, walled_moor().farmers_gateway())
   expect flock.places.count(place => drift.has(place) and lattice.center_of(place).x < 200) == 400
   expect not drift.has(cell(203, 126))
 }

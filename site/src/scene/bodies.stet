@@ -86,13 +86,13 @@ pub fn Bodies.keep_off_feet(edit self, booster: Vec2) {
 }
 
 // Those in the gateway lean back to their own side of it, as `swing` goes from 0 to 1.
-pub fn Bodies.keep_off_gate(edit self, gate: Gateway, swing: F32) {
+pub fn Bodies.keep_off_gate(edit self, gateway: Gateway, swing: F32) {
   @all.each((_, edit body) => {
-    offset = body.aim - gate.middle
-    if gate.arrow.cross(offset).abs() > gate.half_width { return }
-    away = if offset.dot(gate.arrow) > 0 { gate.arrow } else { -gate.arrow }
+    offset = body.aim - gateway.middle
+    if gateway.arrow.cross(offset).abs() > gateway.half_width { return }
+    away = if offset.dot(gateway.arrow) > 0 { gateway.arrow } else { -gateway.arrow }
     heading = body.facing.dot(away)
-    clearance = (body.at - gate.middle).dot(away) + min(heading * haunches, heading * nose)
+    clearance = (body.at - gateway.middle).dot(away) + min(heading * haunches, heading * nose)
     body.at += away * (max(girth + gate_room - clearance, 0) * swing)
   })
 }

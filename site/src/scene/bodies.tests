@@ -62,19 +62,19 @@ test "once the gate is shut on a crush, every sheep is drawn clear of it, and on
   var autopilot = Autopilot(mission)
   while mission.tally < 100 { mission.step(autopilot.steer(mission)) }
 
-  gate = mission.moor.farmers_gate()
+  gateway = mission.moor.farmers_gateway()
   var bodies = Bodies.of(mission.field.flock), nearest: F32 = 100
   mission.shut_gate()
   for _ in 0..50 {
     for _ in 0..6 { mission.step(autopilot.steer(mission)) }
     bodies.follow(mission.field.flock, 0.1)
-    bodies.keep_off_gate(gate, mission.gate_swing())
+    bodies.keep_off_gate(gateway, mission.gate_swing())
     if mission.gate_state() is not :shut { continue }
     for sheep, body in bodies.all.items() {
-      offset = center_of(mission.field.flock.places[sheep]) - gate.middle
-      if offset.length() > gate.half_width - 1 { continue }
-      away = if offset.dot(gate.arrow) > 0 { gate.arrow } else { -gate.arrow }
-      for point in outline_of(body) { nearest = min(nearest, (point - gate.middle).dot(away)) }
+      offset = center_of(mission.field.flock.places[sheep]) - gateway.middle
+      if offset.length() > gateway.half_width - 1 { continue }
+      away = if offset.dot(gateway.arrow) > 0 { gateway.arrow } else { -gateway.arrow }
+      for point in outline_of(body) { nearest = min(nearest, (point - gateway.middle).dot(away)) }
     }
   }
 

@@ -43,14 +43,10 @@ fn line_width(view: Camera2d) -> F32 { (view.size.x + view.size.y) / 1150 }
 
 // Every gate has white posts. The farmer's are pink, with an arrow or a rail between them.
 fn gate_marks(mission: Mission, width: F32) -> List<Stroke> {
-  (moor, gate) = (mission.moor, mission.moor.farmers_gate())
-  marks = moor.gates.map(it => Stroke {
-    from: it.hinge,
-    to: it.hinge,
-    radius: width * 2,
-    color: chalk,
-  })
-    + gate.posts().map(post => Stroke { from: post, to: post, radius: width * 2.8, color: pink })
+  posts = mission.moor.gate_halves().map(half => half.hinge)
+  farmers_posts = mission.moor.farmers_gateway().posts()
+  marks = posts.map(post => Stroke { from: post, to: post, radius: width * 2, color: chalk })
+    + farmers_posts.map(post => Stroke { from: post, to: post, radius: width * 2.8, color: pink })
     + between_posts(mission, width)
 
   // All the dark rims go underneath.
@@ -66,9 +62,9 @@ fn between_posts(mission: Mission, width: F32) -> List<Stroke> {
       .map(half => Stroke { from: half.hinge, to: half.latch, radius: width * 1.2, color: pink })
   }
 
-  gate = mission.moor.farmers_gate()
-  reach = gate.arrow * max(width * 20, 8)
-  tip = gate.middle + reach
+  gateway = mission.moor.farmers_gateway()
+  reach = gateway.arrow * max(width * 20, 8)
+  tip = gateway.middle + reach
   arrow = [-reach * 2, reach.rotate(direction(2.55)) * 0.6, reach.rotate(direction(-2.55)) * 0.6]
   arrow.map(line => Stroke { from: tip, to: tip + line, radius: width * 1.7, color: pink })
 }

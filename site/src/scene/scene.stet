@@ -38,7 +38,7 @@ pub fn Scene.follow(edit self, mission: Mission, seconds: F32) {
   @turf.follow(mission.field.pasture, seconds)
   @bodies.follow(mission.field.flock, seconds)
   if mission.gate_state() is not :open {
-    @bodies.keep_off_gate(mission.moor.farmers_gate(), mission.gate_swing())
+    @bodies.keep_off_gate(mission.moor.farmers_gateway(), mission.gate_swing())
   }
 
   if scratch_in(mission) is some(found) { @bodies.rub(found, mission.seconds(), seconds) }

@@ -31,8 +31,8 @@ pub fn Scenery.draw_under_sheep(self, edit pass: RenderPass, dawn: Dawn) {
 }
 
 pub fn Scenery.draw_over_sheep(self, edit pass: RenderPass, mission: Mission, dawn: Dawn) {
-  gates = gpu.Buffer.of(walls.gates_in(mission))
-  draw_all(edit pass, gates, :alpha, walls.gate_quad, (at, gate) => walls.gate_at(at, gate, dawn))
+  halves = gpu.Buffer.of(walls.halves_in(mission))
+  draw_all(edit pass, halves, :alpha, walls.half_quad, (at, half) => walls.half_at(at, half, dawn))
   draw_all(edit pass, @stones, :alpha, Stone.quad, (at, stone) => stone.color_at(at, dawn))
   draw_all(edit pass, @boughs, :alpha, Bough.quad, (at, bough) => bough.color_at(at, dawn))
 }

@@ -3,7 +3,7 @@ import shading {
   Quad, Rgb, Rgba, Vec2, clamp, direction, mix, noise, random, rgb, sin, smoothstep, sqrt, vec2,
 }
 import ../rules/mission { Mission }
-import ../rules/moor { Gate, Moor, stone_radius }
+import ../rules/moor { GateHalf, Moor, stone_radius }
 import ./dawn { Dawn }
 import ./shadows { Shadow }
 import ./shapes { from_stroke }
@@ -23,7 +23,7 @@ pub fn stones_of(moor: Moor) -> List<Stone> {
     stones.push(stone(at + direction(F32(k) * 2.4) * 0.6, 0.42 + random(k) * 0.22, weathered))
   }
 
-  stones + moor.gates.map(gate => stone(gate.hinge, 0.95, frosted))
+  stones + moor.gate_halves().map(half => stone(half.hinge, 0.95, frosted))
 }
 
 fn stone(at: Vec2, radius: F32, color: Rgb) -> Stone {
@@ -32,7 +32,7 @@ fn stone(at: Vec2, radius: F32, color: Rgb) -> Stone {
 
 pub fn shadows_of(moor: Moor) -> List<Shadow> {
   moor.stones.map(at => Shadow.of(at, 0.8, 0, 1.75))
-    + moor.gates.map(gate => Shadow.of(gate.hinge, 0.9, 0, 3.2))
+    + moor.gate_halves().map(half => Shadow.of(half.hinge, 0.9, 0, 3.2))
 }
 
 pub fn Stone.quad(self) -> Quad { Quad.square(@at, @radius * 1.3) }
@@ -47,33 +47,34 @@ pub fn Stone.color_at(self, at: Vec2, dawn: Dawn) -> Rgba {
   lit.with_alpha(dawn.coverage((from_middle - 1) * @radius))
 }
 
-// The halves of all the gates, as they stand just now.
-pub fn gates_in(mission: Mission) -> List<Gate> {
-  mission.moor.gates.filter(gate => not is_farmers(gate, mission.moor)) + farmers_halves(mission)
+// The halves of all the gates, as they stand just now. The farmer's are drawn last.
+pub fn halves_in(mission: Mission) -> List<GateHalf> {
+  var halves = List<GateHalf>()
+  for index, gate in mission.moor.gates {
+    if index != mission.moor.farmers_gate_index { halves.extend(gate.halves) }
+  }
+
+  halves + farmers_halves(mission)
 }
 
 // An open half is short of half the gap, so it's drawn longer as it swings, until the two meet.
-pub fn farmers_halves(mission: Mission) -> List<Gate> {
-  (middle, swing) = (mission.moor.farmers_gate().middle, mission.gate_swing())
-  mission.moor.gates.filter(gate => is_farmers(gate, mission.moor)).map(gate => {
-    (open, shut) = (gate.latch - gate.hinge, middle - gate.hinge)
+pub fn farmers_halves(mission: Mission) -> List<GateHalf> {
+  (gate, swing) = (mission.moor.farmers_gate(), mission.gate_swing())
+  gate.halves.map(half => {
+    (open, shut) = (half.latch - half.hinge, gate.gateway.middle - half.hinge)
     turned = open.rotate(direction(open.cross(shut).atan2(open.dot(shut)) * swing))
-    Gate { ..gate, latch: gate.hinge + turned * mix(1, shut.length() / open.length(), swing) }
+    GateHalf { ..half, latch: half.hinge + turned * mix(1, shut.length() / open.length(), swing) }
   })
 }
 
-fn is_farmers(gate: Gate, moor: Moor) -> Bool {
-  moor.farmers_gate().posts().any(post => (post - gate.hinge).length() < 0.01)
-}
+pub fn half_quad(half: GateHalf) -> Quad { Quad.stroke(half.hinge, half.latch, 1.3) }
 
-pub fn gate_quad(gate: Gate) -> Quad { Quad.stroke(gate.hinge, gate.latch, 1.3) }
-
-pub fn gate_at(at: Vec2, gate: Gate, dawn: Dawn) -> Rgba {
-  way = (gate.latch - gate.hinge).normalize_or_zero()
-  uprights = smoothstep(0.7, 0.9, sin(way.dot(at - gate.hinge) * 5)) * 0.1
+pub fn half_at(at: Vec2, half: GateHalf, dawn: Dawn) -> Rgba {
+  way = (half.latch - half.hinge).normalize_or_zero()
+  uprights = smoothstep(0.7, 0.9, sin(way.dot(at - half.hinge) * 5)) * 0.1
 
   // From far off, it's drawn thicker than it is.
   edge =
-    from_stroke(at, gate.hinge, gate.latch).length() - clamp(dawn.pixel * 1.6, 0.24, 0.9) - uprights
+    from_stroke(at, half.hinge, half.latch).length() - clamp(dawn.pixel * 1.6, 0.24, 0.9) - uprights
   (timber * dawn.light_on_top(at, Vec2.zero())).with_alpha(dawn.coverage(edge))
 }
