@@ -42,7 +42,7 @@ pub type Field {
   claim @crowding.is_of(@flock.places)
   // The smell that it follows comes from the grass that's really there, and not through a shut
   // gate.
-  claim is_true_to(@scent, @pasture, @flock, if_shut(@farmers_gateway, @shut_at))
+  claim is_true_to(@scent, @pasture, @flock, barrier(@farmers_gateway, @shut_at))
 
 pub fn Field.new(moor: Moor) -> Field {
   claim every cell in 0..cell_count {
@@ -76,11 +76,12 @@ fn scattered(open: [Cell], seed: u32) -> List<Cell> {
   chosen + open
 }
 
-fn if_shut(gate: Gateway, shut_at: Size?) -> Gateway? {
-  if shut_at is none { none } else { gate }
+// What neither a sheep nor a smell can cross, once the farmer's gate is shut. It isn't a method,
+// since a Field's claims have to hold at each call of one, and this is needed to mend a stale
+// scent.
+fn barrier(gateway: Gateway, shut_at: Size?) -> Gateway? {
+  if shut_at is none { none } else { gateway }
 }
-
-fn Field.barrier(self) -> Gateway? { if_shut(@farmers_gateway, @shut_at) }
 
 // Shuts the farmer's gate for good. Any smell that had come through it is gone at once.
 pub fn Field.shut_gate(edit self) {
@@ -90,7 +91,7 @@ pub fn Field.shut_gate(edit self) {
 
   if @shut_at is not none { return }
   @shut_at = @tick
-  @scent = scent_of(@pasture, @flock, @farmers_gateway, @drift)
+  @scent = scent_of(@pasture, @flock, barrier(@farmers_gateway, @shut_at), @drift)
 }
 
 // A sixtieth of a second.
@@ -110,7 +111,7 @@ pub fn Field.step(edit self) {
   @tick += 1
   if @tick % ticks_per_round == 0 {
     @pasture.age(@flock)
-    @scent = scent_of(@pasture, @flock, if_shut(@farmers_gateway, @shut_at), @drift)
+    @scent = scent_of(@pasture, @flock, barrier(@farmers_gateway, @shut_at), @drift)
   }
 
   idle_turn = @tick % idle_ticks
@@ -156,14 +157,16 @@ spec fn Field.feels_better(self, from: Cell, to: Cell) -> Bool {
 // Four bits of `luck` go to each direction. They sway the choice among steps that are worth taking.
 fn Field.best_step(self, from: Cell, luck: u32) -> Cell? {
   claim if result is some(to) { @flock.is_free(to) and @feels_better(from, to) }
-  claim if result is some(to) { not is_stopped_by(@barrier(), from, to) }
+  claim if result is some(to) {
+    not is_stopped_by(barrier(@farmers_gateway, @shut_at), from, to)
+  }
 
   var best: Cell? = none, best_worth = 0
   for k, stride in strides {
     to = Cell(from + stride)
     if not @flock.is_free(to) { continue }
     worth = @appeal(from, to)
-    if worth <= 0 or is_stopped_by(@barrier(), from, to) { continue }
+    if worth <= 0 or is_stopped_by(barrier(@farmers_gateway, @shut_at), from, to) { continue }
 
     swayed = worth * (6 + Int((luck >> (8 + 4 * k)) & 15))
     if swayed > best_worth { (best, best_worth) = (to, swayed) }
@@ -189,7 +192,9 @@ pub fn Field.thaw(edit self, cells: [Cell], warmth: Sweetness, throttle: Percent
 
 // From now on, any grass in these cells can be smelled by the nearest sheep, however far off they
 // are.
-pub fn Field.waft(edit self, cells: [Cell]) { @drift = drift_from(cells, @flock, @barrier()) }
+pub fn Field.waft(edit self, cells: [Cell]) {
+  @drift = drift_from(cells, @flock, barrier(@farmers_gateway, @shut_at))
+}
 
 // Keeps the sheep out of these cells from now on. It never moves or covers one.
 pub fn Field.bar(edit self, cells: [Cell]) {

@@ -41,10 +41,10 @@ pub proof fn going_back_undoes_it(gateway: Gateway, here: Cell, there: Cell) {
   claim gateway.passage(there, here) == -gateway.passage(here, there)
 }
 
-// Whether a step from one cell to the next would go through the gate that's `shut`, if one is. It
-// stands between cells and takes up none, so it can be shut however many sheep are in the gateway.
-pub fn is_stopped_by(shut: Gateway?, from: Cell, to: Cell) -> Bool {
-  shut is some(gateway) and gateway.passage(from, to) != 0
+// A `barrier` is the gateway of a shut gate, if there is one. It stands between cells and takes up
+// none, so a gate can be shut however many sheep are in its gateway.
+pub fn is_stopped_by(barrier: Gateway?, from: Cell, to: Cell) -> Bool {
+  barrier is some(gateway) and gateway.passage(from, to) != 0
 }
 
 // What all of the sheep add to the tally in one tick.

@@ -1,5 +1,6 @@
 // How the smell of grass spreads. A sheep notices a trail only from a few meters off, but once it
 // has, it can smell the sweetest grass anywhere along it. That's what makes a trail into a river.
+// No smell crosses the `barrier`, which is the farmer's gateway once his gate is shut.
 import ./flock { Flock }
 import ./gateway { Gateway, is_stopped_by }
 import ./lattice { Cell, cell_count, strides }
@@ -18,11 +19,11 @@ type Fade = Int where it > 0
 pub type Scent = List<i16> where it.size == cell_count
 
 // Every smell has a source, and any grass that's well up has its full smell, unless it's barred.
-pub spec fn is_true_to(scent: Scent, pasture: Pasture, flock: Flock, shut: Gateway?) -> Bool {
+pub spec fn is_true_to(scent: Scent, pasture: Pasture, flock: Flock, barrier: Gateway?) -> Bool {
   every cell in 0..cell_count {
     grass = pasture.grass_in(cell)
     is_smelly = grass >= 750 and flock.occupants[cell] != :barred
-    (scent[cell] == 0 or has_source(scent, pasture, shut, fade_along_trail, cell, scent[cell]))
+    (scent[cell] == 0 or has_source(scent, pasture, barrier, fade_along_trail, cell, scent[cell]))
       and (not is_smelly or scent[cell] >= grass / fade_along_trail)
   }
 }
@@ -32,7 +33,7 @@ pub spec fn is_true_to(scent: Scent, pasture: Pasture, flock: Flock, shut: Gatew
 spec fn has_source(
   scent: Scent,
   pasture: Pasture,
-  shut: Gateway?,
+  barrier: Gateway?,
   fade: Fade,
   cell: Cell,
   strength: Int,
@@ -40,7 +41,7 @@ spec fn has_source(
   is_stronger_next_door = any stride in strides {
     0 <= cell - stride < cell_count
       and scent[cell - stride] == strength + 1
-      and not is_stopped_by(shut, Cell(cell - stride), cell)
+      and not is_stopped_by(barrier, Cell(cell - stride), cell)
   }
 
   strength > 0 and (strength == pasture.grass_in(cell) / fade or is_stronger_next_door)
@@ -51,10 +52,10 @@ pub proof fn leads_to_grass(
   scent: Scent,
   pasture: Pasture,
   flock: Flock,
-  shut: Gateway?,
+  barrier: Gateway?,
   cell: Cell,
 ) {
-  require is_true_to(scent, pasture, flock, shut) and scent[cell] != 0
+  require is_true_to(scent, pasture, flock, barrier) and scent[cell] != 0
   claim any source in 0..cell_count {
     pasture.grass_in(source) >= scent[cell] * fade_along_trail > 0
   }
@@ -64,29 +65,32 @@ pub proof fn leads_to_grass(
   uphill = strides.first_where(
     stride => 0 <= cell - stride < cell_count and scent[cell - stride] > scent[cell]
   )
-  if uphill is some(stride) { leads_to_grass(scent, pasture, flock, shut, cell - stride) }
+  if uphill is some(stride) {
+    leads_to_grass(scent, pasture, flock, barrier, cell - stride)
+  }
 }
 
 // A smell carries through the cells of `drift` as well as it does along a trail.
-pub fn scent_of(pasture: Pasture, flock: Flock, shut: Gateway?, drift: Set<Cell>) -> Scent {
+pub fn scent_of(pasture: Pasture, flock: Flock, barrier: Gateway?, drift: Set<Cell>) -> Scent {
   // With no grass, there's nothing to smell.
   claim if pasture.tufts.is_empty() {
     every strength in result { strength == 0 }
   }
 
-  claim is_true_to(result, pasture, flock, shut)
+  claim is_true_to(result, pasture, flock, barrier)
 
   // A smell gets into no wall or pond.
   claim every cell in 0..cell_count {
     if flock.occupants[cell] == :barred and not drift.has(cell) { result[cell] == 0 }
   }
 
-  noticed = spread(pasture, shut, fade_across_frost, cell => flock.occupants[cell] is not :barred)
-  spread(pasture, shut, fade_along_trail, cell => noticed[cell] > 0 or drift.has(cell))
+  noticed =
+    spread(pasture, barrier, fade_across_frost, cell => flock.occupants[cell] is not :barred)
+  spread(pasture, barrier, fade_along_trail, cell => noticed[cell] > 0 or drift.has(cell))
 }
 
 // The cells that a smell drifts through, around any walls, before it has reached a crowd of sheep.
-pub fn drift_from(sources: [Cell], flock: Flock, shut: Gateway?) -> Set<Cell> {
+pub fn drift_from(sources: [Cell], flock: Flock, barrier: Gateway?) -> Set<Cell> {
   claim every cell in result { flock.occupants[cell] != :barred }
 
   var drift = Set<Cell>(), waiting = Deque<Cell>(), noses = 0
@@ -96,7 +100,7 @@ pub fn drift_from(sources: [Cell], flock: Flock, shut: Gateway?) -> Set<Cell> {
     drift.add(cell)
     if flock.has_sheep_in(cell) { noses += 1 }
     for stride in strides {
-      if not is_stopped_by(shut, cell, cell + stride) { waiting.push_back(cell + stride) }
+      if not is_stopped_by(barrier, cell, cell + stride) { waiting.push_back(cell + stride) }
     }
   }
 
@@ -104,8 +108,8 @@ pub fn drift_from(sources: [Cell], flock: Flock, shut: Gateway?) -> Set<Cell> {
 }
 
 // Floods outward from every tuft. The strongest waves go first, so each cell is settled only once.
-fn spread(pasture: Pasture, shut: Gateway?, fade: Fade, can_enter: fn(Cell) -> Bool) -> Scent {
-  claim is_settled_down_to(1, result, pasture, shut, fade, can_enter)
+fn spread(pasture: Pasture, barrier: Gateway?, fade: Fade, can_enter: fn(Cell) -> Bool) -> Scent {
+  claim is_settled_down_to(1, result, pasture, barrier, fade, can_enter)
   claim every cell in 0..cell_count {
     if can_enter(cell) { result[cell] >= pasture.grass_in(cell) / fade }
   }
@@ -116,7 +120,7 @@ fn spread(pasture: Pasture, shut: Gateway?, fade: Fade, can_enter: fn(Cell) -> B
   var waves = List.filled(sweetest / fade + 1, List<Cell>())
   for cell, tuft in pasture.tufts {
     invariant waves.size == sweetest / fade + 1
-    invariant have_sources(waves, scent, pasture, shut, fade, can_enter)
+    invariant have_sources(waves, scent, pasture, barrier, fade, can_enter)
     invariant misses_no_tuft(
       waves,
       scent,
@@ -130,17 +134,17 @@ fn spread(pasture: Pasture, shut: Gateway?, fade: Fade, can_enter: fn(Cell) -> B
 
   for strength in reverse 1..waves.size {
     invariant waves.size == sweetest / fade + 1
-    invariant is_settled_down_to(strength, scent, pasture, shut, fade, can_enter)
-    invariant have_sources(waves, scent, pasture, shut, fade, can_enter)
+    invariant is_settled_down_to(strength, scent, pasture, barrier, fade, can_enter)
+    invariant have_sources(waves, scent, pasture, barrier, fade, can_enter)
     invariant misses_no_tuft(waves[..strength], scent, pasture, fade, can_enter)
 
     wave = replace(edit waves[strength], [])
     for k, cell in wave {
       invariant waves.size == sweetest / fade + 1
-      invariant is_settled_down_to(strength, scent, pasture, shut, fade, can_enter)
-      invariant have_sources(waves, scent, pasture, shut, fade, can_enter)
+      invariant is_settled_down_to(strength, scent, pasture, barrier, fade, can_enter)
+      invariant have_sources(waves, scent, pasture, barrier, fade, can_enter)
       invariant every other in wave {
-        can_enter(other) and has_source(scent, pasture, shut, fade, other, strength)
+        can_enter(other) and has_source(scent, pasture, barrier, fade, other, strength)
       }
 
       invariant every other in wave[..k] { scent[other] >= strength }
@@ -152,7 +156,7 @@ fn spread(pasture: Pasture, shut: Gateway?, fade: Fade, can_enter: fn(Cell) -> B
       scent[cell] = i16(strength)
       for stride in strides {
         next = cell + stride
-        if scent[next] == 0 and can_enter(next) and not is_stopped_by(shut, cell, next) {
+        if scent[next] == 0 and can_enter(next) and not is_stopped_by(barrier, cell, next) {
           waves[strength - 1].push(next)
         }
       }
@@ -166,7 +170,7 @@ spec fn is_settled_down_to(
   weakest: Int,
   scent: Scent,
   pasture: Pasture,
-  shut: Gateway?,
+  barrier: Gateway?,
   fade: Fade,
   can_enter: fn(Cell) -> Bool,
 ) -> Bool {
@@ -174,7 +178,7 @@ spec fn is_settled_down_to(
     if scent[cell] != 0 {
       scent[cell] >= weakest
         and can_enter(cell)
-        and has_source(scent, pasture, shut, fade, cell, scent[cell])
+        and has_source(scent, pasture, barrier, fade, cell, scent[cell])
     }
   }
 }
@@ -183,13 +187,13 @@ spec fn have_sources(
   waves: [List<Cell>],
   scent: Scent,
   pasture: Pasture,
-  shut: Gateway?,
+  barrier: Gateway?,
   fade: Fade,
   can_enter: fn(Cell) -> Bool,
 ) -> Bool {
   every strength in 1..waves.size {
     every cell in waves[strength] {
-      can_enter(cell) and has_source(scent, pasture, shut, fade, cell, strength)
+      can_enter(cell) and has_source(scent, pasture, barrier, fade, cell, strength)
     }
   }
 }

@@ -1,7 +1,7 @@
 import ./helpers { cell, northern_flock, walled_moor }
 import ./pasture { Sweetness }
 
-fn scent_after_thawing(spots: [(Cell, Sweetness)], shut: Gateway? = none) -> Scent {
+fn scent_after_thawing(spots: [(Cell, Sweetness)], barrier: Gateway? = none) -> Scent {
   flock = northern_flock()
   var pasture = Pasture()
   for (spot, warmth) in spots {
@@ -9,7 +9,7 @@ fn scent_after_thawing(spots: [(Cell, Sweetness)], shut: Gateway? = none) -> Sce
   }
 
   for _ in 0..5 { pasture.age(flock) }
-  scent_of(pasture, flock, shut, Set())
+  scent_of(pasture, flock, barrier, Set())
 }
 
 test "frost has no smell" {
@@ -45,7 +45,7 @@ test "a smell drifts until it has reached four hundred sheep, and not through a 
 
 test "a smell comes up to a shut gate from either side, and doesn't go through" {
   (near, far) = each((F32(197), F32(203)), (F32(203), F32(197)))
-  scent = scent_after_thawing([(cell(near, 126), 9000)], shut: walled_moor().farmers_gateway())
+  scent = scent_after_thawing([(cell(near, 126), 9000)], barrier: walled_moor().farmers_gateway())
   expect scent[cell((near + 400) / 3, 126)] > 0 and scent[cell(far, 126)] == 0
 }
 
@@ -53,8 +53,9 @@ test "with grass on both sides of a shut gate, each side smells only its own" {
   gateway = walled_moor().farmers_gateway()
   poor = (cell(197, 126), Sweetness(7000))
   sweet = (cell(203, 126), Sweetness(9000))
-  alone = scent_after_thawing([poor], shut: gateway)
-  expect scent_after_thawing([poor, sweet], shut: gateway)[cell(199, 126)] == alone[cell(199, 126)]
+  alone = scent_after_thawing([poor], barrier: gateway)
+  expect scent_after_thawing([poor, sweet], barrier: gateway)[cell(199, 126)]
+    == alone[cell(199, 126)]
   expect scent_after_thawing([poor, sweet])[cell(199, 126)] > alone[cell(199, 126)]
 }
 
