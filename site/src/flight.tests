@@ -1,4 +1,4 @@
-const first_moor = Briefing { seed: 13, seconds_of_fuel: 75 }
+import ./rules/helpers { first_moor }
 
 test "sirens do nothing" {
   var noisy = Flight(first_moor, 0), quiet = Flight(first_moor, 0)

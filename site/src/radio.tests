@@ -1,10 +1,11 @@
 import ./flight { Flight }
 import ./rules/booster { Controls, Mode }
+import ./rules/helpers { first_moor, first_moor_with_fuel }
 import ./rules/lattice { extent }
 import ./rules/mission { Briefing }
 
 // With no mode, the autopilot flies.
-fn radio_after(seconds: Int, mode: Mode?, seed: u32 = 13) -> Radio {
+fn radio_after(seconds: Int, mode: Mode?, seed: u32 = first_moor.seed) -> Radio {
   var flight = Flight(Briefing { seed, seconds_of_fuel: 60 }, 0)
   by_hand = mode.map(it => Controls { target: extent / 2, mode: it })
   for _ in 0..seconds * 10 { flight.advance(0.1, by_hand: by_hand) }
@@ -23,7 +24,7 @@ test "coming down on sheep gets a warning first" {
 }
 
 test "veering off from bare ground that isn't flat is blamed on neither the sheep nor the tank" {
-  var flight = Flight(Briefing { seed: 13, seconds_of_fuel: 60 }, 0)
+  var flight = Flight(first_moor_with_fuel(60), 0)
   target = flight.mission.moor.pond_nearest(extent / 2).center
   for tenth in 0..160 {
     flight.advance(0.1, by_hand: Controls {
@@ -63,7 +64,7 @@ test "leading sheep through the farmer's gate against the arrow gets a remark" {
 }
 
 test "the shut gate is the next remark, and nothing afterward speaks of going through it" {
-  var flight = Flight(Briefing { seed: 13, seconds_of_fuel: 60 }, 0)
+  var flight = Flight(first_moor_with_fuel(60), 0)
   tally = each(0, stream)
   while flight.mission.tally < tally { flight.advance(0.1) }
   flight.shut_gate()
@@ -77,7 +78,7 @@ test "the shut gate is the next remark, and nothing afterward speaks of going th
 }
 
 test "a gate that was shut at the last moment gets its remark after the flight" {
-  var flight = Flight(Briefing { seed: 13, seconds_of_fuel: each(75, 20) }, 0)
+  var flight = Flight(first_moor_with_fuel(each(75, 20)), 0)
   while flight.mission.booster.height > 0.1 and flight.mission.booster.fuel > 200 {
     flight.advance(1.0 / 60.0)
   }

@@ -1,8 +1,6 @@
 import ./camera { Camera }
+import ./rules/helpers { first_moor }
 import ./rules/lattice { center_of, extent }
-import ./rules/mission { Briefing }
-
-const first_moor = Briefing { seed: 13, seconds_of_fuel: 75 }
 
 // A phone's panels, which leave little room.
 const phone: Vec2 = vec2(360, 640)

@@ -26,19 +26,14 @@ test "a sheep counts each time that it walks through, and against the arrow it c
   east = (F32(205), F32(124))
   expect tally_of([west, east]) == 1 and tally_of([east, west]) == -1
   expect tally_of([west, east, west]) == 0 and tally_of([west, east, west, east]) == 1
+  expect tally_of([(195, 123), (205, 123), (195, 129)]) == 0
 }
 
 test "going round counts nothing, and nor does coming up to the gate" {
+  expect tally_of([(195, 56), (205, 56)]) == 0
   expect tally_of([(195, 126), (195, 140), (205, 140), (205, 126)]) == 0
   expect tally_of([(195, 126), (199, 122), (199, 130), (195, 126)]) == 0
   expect tally_of([(195, 126), (205, 126), (205, 110), (195, 110), (195, 126), (205, 126)]) == 2
-}
-
-test "230 through, 25 of them back, and 40 by another gap make a tally of 205" {
-  through = tally_of([(195, 126), (205, 126)])
-  through_and_back = tally_of([(195, 123), (205, 123), (195, 129)])
-  by_another_gap = tally_of([(195, 56), (205, 56)])
-  expect 205 * through + 25 * through_and_back + 40 * by_another_gap == 205
 }
 
 test "the farmer's gate is a gap in a field wall, and never a fold's" (seed: u32) {

@@ -1,5 +1,7 @@
-import ./autopilot { Autopilot }
 import ./booster { Mode }
+import ./helpers {
+  Rehearsal, first_moor, first_moor_with_fuel, flown_to_the_end, hold, second_moor, third_moor,
+}
 import ./lattice { cell_at, center_of }
 import ./scratch { scratch_in }
 
@@ -8,23 +10,19 @@ fn new_mission(seconds_of_fuel: u8 = 60) -> Mission {
   Mission(Briefing { seed: 2, seconds_of_fuel })
 }
 
-fn Mission.hold(edit self, mode: Mode, target: Vec2, seconds: Int) {
-  for _ in 0..seconds * 60 { @step(Controls { target, mode }) }
-}
-
 // Leads the sheep out of the first fold, and comes back to hover over it.
 fn Mission.empty_the_fold(edit self) -> Vec2 {
   fold = copy @moor.flats[0]
-  @hold(:cruise, fold.center - fold.facing * 8, 9)
-  @hold(:skim, fold.center - fold.facing * 8, 2)
-  @hold(:skim, fold.center + fold.facing * 100, 10)
-  @hold(:cruise, fold.center - fold.facing * 3, 9)
+  hold(edit self, :cruise, fold.center - fold.facing * 8, 9)
+  hold(edit self, :skim, fold.center - fold.facing * 8, 2)
+  hold(edit self, :skim, fold.center + fold.facing * 100, 10)
+  hold(edit self, :cruise, fold.center - fold.facing * 3, 9)
   fold.center - fold.facing * 3
 }
 
 test "sheep ignore a booster that's too high to thaw anything" {
   var buzzed = new_mission(), left_alone = Field(lay_out(2, 2))
-  buzzed.hold(:cruise, vec2(100, 100), 5)
+  hold(edit buzzed, :cruise, vec2(100, 100), 5)
   for _ in 0..5 * 60 { left_alone.step() }
   expect buzzed.field == left_alone
 }
@@ -32,10 +30,10 @@ test "sheep ignore a booster that's too high to thaw anything" {
 test "a settled flock stands still for five minutes, while a booster runs dry and ditches" {
   set_time_limit(2m)
   var mission = new_mission()
-  mission.hold(:cruise, vec2(100, 100), 30)
+  hold(edit mission, :cruise, vec2(100, 100), 30)
   settled = copy mission.field.flock.places
   for _ in 0..300 {
-    mission.hold(:cruise, vec2(300, 200), 1)
+    hold(edit mission, :cruise, vec2(300, 200), 1)
     expect mission.field.flock.places == settled
   }
 
@@ -44,7 +42,7 @@ test "a settled flock stands still for five minutes, while a booster runs dry an
 
 test "a low pass leaves a stripe of grass" {
   var mission = new_mission()
-  mission.hold(:skim, extent / 2 + vec2(0, 60), 6)
+  hold(edit mission, :skim, extent / 2 + vec2(0, 60), 6)
   grass_at = [vec2(0, 30), vec2(10, 30), vec2(0, -10)].map(
     offset => mission.field.pasture.grass_in(cell_at(extent / 2 + offset))
   )
@@ -64,9 +62,9 @@ test "coming down over sheep ends in the nearest pond, without ever dipping amon
 }
 
 test "veering off from any of the first moor's rings ends in its nearest pond, clear of the sheep" {
-  var mission = Mission(Briefing { seed: 13, seconds_of_fuel: 75 })
+  var mission = Mission(first_moor)
   ring = mission.moor.flats[each(0..mission.moor.flats.size)].center
-  mission.hold(:cruise, ring, 10)
+  hold(edit mission, :cruise, ring, 10)
   for _ in 0..15 * 60 {
     mission.step(Controls { target: ring, mode: :land })
     expect mission.booster.height > 0 or mission.sheep_within(mission.booster.at, 4.5) == 0
@@ -80,30 +78,30 @@ test "veering off from any of the first moor's rings ends in its nearest pond, c
 test "a place with no sheep won't do unless it's flat" {
   var mission = new_mission()
   pond = mission.moor.pond_nearest(extent / 2).center
-  mission.hold(:cruise, pond, 8)
-  mission.hold(:land, pond, 6)
+  hold(edit mission, :cruise, pond, 8)
+  hold(edit mission, :land, pond, 6)
   expect mission.phase is :ditching(Ditch { cause: :slope, .. })
 }
 
 test "a dry tank ends in a pond" {
   var mission = new_mission(seconds_of_fuel: 3)
-  mission.hold(:cruise, extent / 2, 2)
+  hold(edit mission, :cruise, extent / 2, 2)
   expect mission.phase is :flying
-  mission.hold(:cruise, extent / 2, 1)
+  hold(edit mission, :cruise, extent / 2, 1)
   expect mission.phase is :ditching(Ditch { cause: :dry_tank, .. })
 }
 
 test "a landing makes the tastiest patch on the hill, and the flock closes around the legs" {
   var mission = new_mission()
   spot = mission.empty_the_fold()
-  mission.hold(:land, spot, 6)
+  hold(edit mission, :land, spot, 6)
   expect mission.phase is :landed
 
   pasture = copy mission.field.pasture
   tastiest = pasture.tufts.keys().max_by(cell => pasture.grass_in(cell)) else panic("there's grass")
   expect cells_within(mission.booster.at, 7).has(tastiest)
 
-  mission.hold(:cruise, extent / 2, 20)
+  hold(edit mission, :cruise, extent / 2, 20)
   expect mission.sheep_within(mission.booster.at, footprint_radius) > 30
   expect not underfoot(mission.booster.at).any(cell => mission.field.flock.has_sheep_in(cell))
 }
@@ -113,7 +111,7 @@ test "once the flock has come back, one has a scratch on a foot" {
   expect scratch_in(mission) is none
 
   spot = mission.empty_the_fold()
-  mission.hold(:land, spot, 26)
+  hold(edit mission, :land, spot, 26)
 
   scratch = scratch_in(mission) else panic("nobody is scratching")
   expect (center_of(mission.field.flock.places[scratch.sheep]) - scratch.foot).length() < 2
@@ -123,7 +121,7 @@ test "dawdling low over a bare spot brings the sheep back" {
   var mission = new_mission()
   spot = mission.empty_the_fold()
   expect mission.hazard() is none
-  mission.hold(:skim, spot, 9)
+  hold(edit mission, :skim, spot, 9)
   expect mission.hazard() == :sheep
 }
 
@@ -144,24 +142,22 @@ test "however it's flown, the booster is never down among sheep" (whims: [Whim; 
 }
 
 test "the tally stops at touchdown or veering off, though sheep go on walking through the gate" {
-  var mission = Mission(Briefing { seed: 13, seconds_of_fuel: each(75, 20) })
-  var autopilot = Autopilot(mission)
-  while mission.phase is :flying {
-    mission.step(autopilot.steer(mission))
-    expect mission.tally == mission.field.tally
-  }
+  var rehearsal = Rehearsal(first_moor_with_fuel(each(75, 20)))
+  rehearsal.fly_until(it => it.tally != it.field.tally)
+  edit mission = rehearsal.mission
+  expect mission.phase is not :flying and mission.tally == mission.field.tally
 
   at_the_end = mission.tally
-  mission.hold(:cruise, extent / 2, 10)
+  hold(edit mission, :cruise, extent / 2, 10)
   expect mission.tally == at_the_end and mission.field.tally != at_the_end
 }
 
 // It sums up every sheep, every smell, the tally and the fuel, once a second.
 fn fingerprint_of_rehearsal(briefing: Briefing) -> u32 {
-  var mission = Mission(briefing), print: u32 = 0
-  var autopilot = Autopilot(mission)
+  var rehearsal = Rehearsal(briefing), print: u32 = 0
   for _ in 0..45 {
-    for _ in 0..60 { mission.step(autopilot.steer(mission)) }
+    for _ in 0..60 { rehearsal.step() }
+    mission = rehearsal.mission
     for place in mission.field.flock.places { print = print *% 31 +% u32(place) }
     for strength in mission.field.scent { print = print *% 31 +% u32(strength) }
     print = print *% 31 +% u32.wrap(mission.tally + mission.booster.fuel)
@@ -170,26 +166,24 @@ fn fingerprint_of_rehearsal(briefing: Briefing) -> u32 {
   print
 }
 
-// These are the first three moors.
-test "a flight in which nobody asks goes exactly as it did before the gate could be shut" {
+// A change to the layouts, the sheep, the grass, the booster or the autopilot is likely to alter
+// these. Take new fingerprints only if it was meant to change how flights go.
+test "mission control's flights on the first three moors match their fingerprints" {
   set_time_limit(2m)
-  (briefing, fingerprint) = each(
-    (Briefing { seed: 13, seconds_of_fuel: 75, folds: 2 }, 129_471_556),
-    (Briefing { seed: 29, seconds_of_fuel: 60, folds: 1 }, 49_921_234),
-    (Briefing { seed: 45, seconds_of_fuel: 50, folds: 0 }, 1_754_491_167),
-  )
+  (briefing, fingerprint) =
+    each((first_moor, 129_471_556), (second_moor, 49_921_234), (third_moor, 1_754_491_167))
 
   expect fingerprint_of_rehearsal(briefing) == fingerprint
 }
 
 // On the first moor, it leads the sheep 100 m along the arrow, climbs, and hovers for 12 s.
 fn drove_through_the_gate() -> Mission {
-  var mission = Mission(Briefing { seed: 13, seconds_of_fuel: 75 })
+  var mission = Mission(first_moor)
   gateway = mission.moor.farmers_gateway()
-  mission.hold(:cruise, gateway.middle, 5)
-  mission.hold(:skim, gateway.middle, 2)
-  mission.hold(:skim, gateway.middle + gateway.arrow * 100, 10)
-  mission.hold(:cruise, gateway.middle + gateway.arrow * 100, 12)
+  hold(edit mission, :cruise, gateway.middle, 5)
+  hold(edit mission, :skim, gateway.middle, 2)
+  hold(edit mission, :skim, gateway.middle + gateway.arrow * 100, 10)
+  hold(edit mission, :cruise, gateway.middle + gateway.arrow * 100, 12)
   mission
 }
 
@@ -216,17 +210,17 @@ test "a trail back over the shut gate brings sheep up to it, and none through" {
   expect mission.phase is :flying and mission.tally == tally
   expect mission.sheep_within(gateway.middle + gateway.arrow * 3, 3) > 28
 
-  left_open.hold(:skim, back, 25)
+  hold(edit left_open, :skim, back, 25)
   expect left_open.tally < tally - 100
 }
 
 test "asking again does nothing, and nor does asking after touchdown or veering off" {
   set_time_limit(2m)
-  var mission = Mission(Briefing { seed: 13, seconds_of_fuel: each(75, 5) })
-  var autopilot = Autopilot(mission), asked = copy mission
+  briefing = first_moor_with_fuel(each(75, 5))
+  var asked = Mission(briefing)
   asked.shut_gate()
-  asked.hold(:cruise, extent / 2, 1)
-  while mission.phase is :flying { mission.step(autopilot.steer(mission)) }
+  hold(edit asked, :cruise, extent / 2, 1)
+  mission = flown_to_the_end(briefing)
   expect asked.field.shut_at == 0 and mission.field.shut_at is none
 
   for earlier in [asked, mission] {

@@ -1,28 +1,16 @@
 // What happens after touchdown, wherever and whenever that is.
 import ./autopilot { Autopilot }
 import ./booster { Controls }
+import ./helpers { Rehearsal, flown_to_the_end, hold }
 import ./legs { footprint }
 import ./survey { MoorNumber, survey }
-
-fn landed_by_mission_control(number: MoorNumber) -> Mission {
-  var mission = Mission(survey(number).briefing)
-  var autopilot = Autopilot(mission)
-  while mission.phase is :flying { mission.step(autopilot.steer(mission)) }
-  mission
-}
-
-fn stand(edit mission: Mission, seconds: Int) {
-  for _ in 0..seconds * 60 {
-    mission.step(Controls { target: mission.booster.at, mode: :land })
-  }
-}
 
 fn expect_a_welcome(take mission: Mission, within_seconds: Int) {
   expect mission.phase is :landed
   spot = mission.booster.at
 
   // Once it has come up, all the grass between the legs is sweeter than any beyond the flame.
-  stand(edit mission, 1)
+  hold(edit mission, :land, spot, 1)
   pasture = copy mission.field.pasture
   least = footprint(spot).map(cell => pasture.grass_in(cell)).min() else panic("it has cells")
   expect least > 13_000
@@ -31,7 +19,7 @@ fn expect_a_welcome(take mission: Mission, within_seconds: Int) {
   })
 
   // Sheep fill at least nine tenths of the room between the legs.
-  stand(edit mission, within_seconds - 1)
+  hold(edit mission, :land, spot, within_seconds - 1)
   flock = mission.field.flock
   sheep = footprint(spot).count(cell => flock.has_sheep_in(cell))
   expect sheep > 40 and footprint(spot).count(cell => flock.is_free(cell)) * 9 <= sheep
@@ -43,7 +31,7 @@ fn expect_a_welcome(take mission: Mission, within_seconds: Int) {
 
 test "after a landing in the open, the flock closes in on the tastiest patch, and one scratches" {
   set_time_limit(3m)
-  mission = landed_by_mission_control(each(2, 3, 7, 12))
+  mission = flown_to_the_end(survey(each(2, 3, 7, 12)).briefing)
   expect not mission.moor.flat_nearest(mission.booster.at).is_fold
   expect scratch_in(mission) is none
   expect_a_welcome(mission, 10)
@@ -52,7 +40,7 @@ test "after a landing in the open, the flock closes in on the tastiest patch, an
 test "mission control wins all three rosettes on the first forty moors, and the flock closes in" {
   set_time_limit(10m)
   number = MoorNumber(each(1..=40))
-  mission = landed_by_mission_control(number)
+  mission = flown_to_the_end(survey(number).briefing)
   expect mission.tally >= 200 and mission.booster.seconds_of_fuel() >= 10
   expect (mission.moor.seed == 13) == (number == 1)
   expect_a_welcome(mission, 15)
@@ -90,13 +78,10 @@ test "the flock comes back to a fold even if the trail that emptied it is stale 
 // sheep and cuts them off from the sweet end of its trail.
 test "the flock closes in on a booster that landed with the gate shut" {
   set_time_limit(10m)
-  var mission = Mission(survey(MoorNumber(each(1..=20))).briefing)
-  var autopilot = Autopilot(mission)
-  while mission.phase is :flying {
-    if mission.booster.height < 0.1 { mission.shut_gate() }
-    mission.step(autopilot.steer(mission))
-  }
-
-  expect mission.field.shut_at is not none
-  expect_a_welcome(mission, 15)
+  var rehearsal = Rehearsal(survey(MoorNumber(each(1..=20))).briefing)
+  rehearsal.fly_until(mission => mission.booster.height < 0.1)
+  rehearsal.mission.shut_gate()
+  rehearsal.fly_to_the_end()
+  expect rehearsal.mission.field.shut_at is not none
+  expect_a_welcome(rehearsal.mission, 15)
 }

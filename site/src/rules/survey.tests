@@ -1,3 +1,11 @@
+import ./helpers { first_moor, second_moor, third_moor }
+
+test "the first three moors are the ones that other tests take them to be" {
+  set_time_limit(120s)
+  expect [MoorNumber(1), 2, 3].map(number => survey(number).briefing)
+    == [first_moor, second_moor, third_moor]
+}
+
 test "the home moor can be landed on, so a survey never gives up" {
   expect try_out(home) is not none
 }

@@ -1,6 +1,4 @@
-import ../rules/autopilot { Autopilot }
-import ../rules/helpers { cell, northern_flock }
-import ../rules/mission { Mission }
+import ../rules/helpers { Rehearsal, cell, first_moor, northern_flock }
 import ../rules/scratch { scratch_in }
 import ../rules/survey { MoorNumber, survey }
 
@@ -33,12 +31,12 @@ fn outline_of(body: Body) -> List<Vec2> {
 // On moor 11, a sheep is already beside a foot at touchdown.
 test "from touchdown on, no part of any sheep is under a foot, even if it's scratching" {
   set_time_limit(5m)
-  var mission = Mission(survey(MoorNumber(each(1, 11))).briefing)
-  var autopilot = Autopilot(mission)
-  while mission.phase is :flying { mission.step(autopilot.steer(mission)) }
+  var rehearsal = Rehearsal(survey(MoorNumber(each(1, 11))).briefing)
+  rehearsal.fly_to_the_end()
 
-  var bodies = Bodies.of(mission.field.flock), nearest: F32 = 100
+  var bodies = Bodies.of(rehearsal.mission.field.flock), nearest: F32 = 100
   for _ in 0..120 {
+    mission = rehearsal.mission
     bodies.follow(mission.field.flock, 0.1)
     if scratch_in(mission) is some(found) { bodies.rub(found, mission.seconds(), 0.1) }
     bodies.keep_off_feet(mission.booster.at)
@@ -49,7 +47,7 @@ test "from touchdown on, no part of any sheep is under a foot, even if it's scra
       }
     }
 
-    for _ in 0..6 { mission.step(autopilot.steer(mission)) }
+    for _ in 0..6 { rehearsal.step() }
   }
 
   // A foot is half a meter in radius, and they do come right up to it.
@@ -58,15 +56,15 @@ test "from touchdown on, no part of any sheep is under a foot, even if it's scra
 
 test "once the gate is shut on a crush, every sheep is drawn clear of it, and on its own side" {
   set_time_limit(5m)
-  var mission = Mission(survey(1).briefing)
-  var autopilot = Autopilot(mission)
-  while mission.tally < 100 { mission.step(autopilot.steer(mission)) }
+  var rehearsal = Rehearsal(first_moor)
+  rehearsal.fly_until(mission => mission.tally >= 100)
 
-  gateway = mission.moor.farmers_gateway()
-  var bodies = Bodies.of(mission.field.flock), nearest: F32 = 100
-  mission.shut_gate()
+  gateway = rehearsal.mission.moor.farmers_gateway()
+  var bodies = Bodies.of(rehearsal.mission.field.flock), nearest: F32 = 100
+  rehearsal.mission.shut_gate()
   for _ in 0..50 {
-    for _ in 0..6 { mission.step(autopilot.steer(mission)) }
+    for _ in 0..6 { rehearsal.step() }
+    mission = rehearsal.mission
     bodies.follow(mission.field.flock, 0.1)
     bodies.keep_off_gate(gateway, mission.gate_swing())
     if mission.gate_state() is not :shut { continue }

@@ -1,11 +1,12 @@
 import ../rules/booster { Controls }
-import ../rules/mission { Briefing, Mission }
+import ../rules/helpers { first_moor_with_fuel }
+import ../rules/mission { Mission }
 
 // A sheep's back is this far above the ground.
 const back: F32 = 1
 
 test "the flame of a low pass doesn't touch the sheep below" {
-  var mission = Mission(Briefing { seed: 13, seconds_of_fuel: 60 })
+  var mission = Mission(first_moor_with_fuel(60))
   for _ in 0..4 * 60 {
     mission.step(Controls { target: vec2(100, 100), mode: :skim })
   }

@@ -1,8 +1,8 @@
 import ../rules/booster { Controls, Mode }
-import ../rules/mission { Briefing }
+import ../rules/helpers { first_moor_with_fuel }
 
 test "a low pass steams, and the steam clears once the booster has climbed away" {
-  var mission = Mission(Briefing { seed: 13, seconds_of_fuel: 60 }), steam = Steam()
+  var mission = Mission(first_moor_with_fuel(60)), steam = Steam()
   for mode in [Mode.skim, :cruise] {
     for _ in 0..5 * 60 {
       mission.step(Controls { target: mission.booster.at, mode })
