@@ -1,8 +1,10 @@
 // The page: a canvas that fills the window, with the instruments floating over it.
 import browser
 import icons { Icon }
+import widgets/dialog
 import ./atlas
 import ./flight { Flight }
+import ./hud/booklet
 import ./hud/commands { Actions, Toolbar }
 import ./hud/instruments { Instruments }
 import ./hud/signposts { Signposts }
@@ -29,6 +31,9 @@ claim never uses Field.shut_gate except [Flight.shut_gate]
 
 // A landing is ordered only by its key or button, or as a press on the moor is let go.
 claim never uses Stick.set_landing except [commands.obey, session.release]
+
+// Any other dialog would keep its presses from the usher, and so have dead buttons.
+claim never uses dialog.Dialog except [booklet.BookletDialog]
 
 view Page() {
   <main

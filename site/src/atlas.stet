@@ -30,7 +30,7 @@ fn after(moor: MoorNumber) -> MoorNumber { MoorNumber.of(Int(moor) + 1) else 1 }
 
 pub fn turn_to(moor: MoorNumber) { router.replace("?moor={moor}") }
 
-pub fn turn_page() { turn_to(after(@number)) }
+pub fn turn_to_next() { turn_to(after(@number)) }
 
 // A survey takes a second or more, so the next moor's is made while this one is being flown.
 task survey_ahead {

@@ -58,7 +58,7 @@ pub fn start(by: Pilot) {
 }
 
 pub fn move_on() {
-  atlas.turn_page()
+  atlas.turn_to_next()
   start(@pilot)
 }
 

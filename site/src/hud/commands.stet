@@ -1,13 +1,12 @@
 // What can be done with one key or one button, and the help that lists it.
 import icons { Drawing, Icon }
-import widgets/dialog { Dialog }
 import widgets/shortcuts { Command, Listener }
 import widgets/tooltips { Tooltips }
 import ../noises
 import ../rules/rosettes { drove }
 import ../session
-import ../usher
-import ./pages { Pages }
+import ./booklet { BookletDialog }
+import ./logbook_dialog { LogbookDialog }
 
 pub table Order | label: Str                 | hotkey: Str {
   land          | "Land, or go around"       | "l"
@@ -61,8 +60,8 @@ pub view Toolbar() {
     <Tool order={:help} icon={icons.info}/>
   </div>
   <Tooltips/>
-  if session.booklet == :help { <Help/> }
-  if session.booklet == :logbook { <Pages/> }
+  if session.booklet == :help { <HelpDialog/> }
+  if session.booklet == :logbook { <LogbookDialog/> }
 }
 
 view Tool(order: Order, icon: Drawing) {
@@ -94,40 +93,32 @@ pub view Actions(is_gate_open: Bool) {
   </div>
 }
 
-view Help() {
-  <Dialog
-    aria-label="Flying"
-    on.pointerdown={usher.hear(event)}
-    on.close={session.set_booklet(none)}
-  >
-    <div class="stack">
-      // If the focus began on the button, a short window would scroll down to it.
-      <h2 tabindex="-1" autofocus>"How to land on a sheep farm"</h2>
-      <ol>
-        <li>"Click a gold ring to fly there. Only those are flat."</li>
-        <li>
-          "Hold to fly low, and drag a long trail of grass out of the ring. The sheep walk to its fresh end, by way of any gates."
-        </li>
-        <li>
-          "Let go, hurry back, and double-click to land. Your own ring turns green over bare, flat ground."
-        </li>
-      </ol>
-      <p>
-        "The pink arrow marks the farmer's gate. Each sheep that walks through along it adds one to the tally, and each that walks through against it takes one away. Fly a whole flight yourself, and the landing wins rosettes:"
-      </p>
-      <ul>
-        <li><b>"Landed"</b>", for any landing."</li>
-        <li>
-          <b>"Thrifty"</b>", with at least as many seconds of fuel left as mission control had."
-        </li>
-        <li><b>"Drover"</b>", with a tally of at least {drove} at touchdown."</li>
-      </ul>
-      <p>
-        "Sheep wander back. To keep your tally, press G or Shut gate, from anywhere, and the farmer shuts it at no cost in fuel. Then neither sheep nor the smell of grass can get through, until you start the moor again."
-      </p>
-      <p>"The arrows or WASD steer too, and Space flies low. The wheel zooms."</p>
-      <shortcuts.Sheet commands={commands}/>
-      <button class="primary" on.click={session.set_booklet(none)}>"Carry on"</button>
-    </div>
-  </Dialog>
+view HelpDialog() {
+  <BookletDialog aria-label="Flying" heading="How to land on a sheep farm">
+    <ol>
+      <li>"Click a gold ring to fly there. Only those are flat."</li>
+      <li>
+        "Hold to fly low, and drag a long trail of grass out of the ring. The sheep walk to its fresh end, by way of any gates."
+      </li>
+      <li>
+        "Let go, hurry back, and double-click to land. Your own ring turns green over bare, flat ground."
+      </li>
+    </ol>
+    <p>
+      "The pink arrow marks the farmer's gate. Each sheep that walks through along it adds one to the tally, and each that walks through against it takes one away. Fly a whole flight yourself, and the landing wins rosettes:"
+    </p>
+    <ul>
+      <li><b>"Landed"</b>", for any landing."</li>
+      <li>
+        <b>"Thrifty"</b>", with at least as many seconds of fuel left as mission control had."
+      </li>
+      <li><b>"Drover"</b>", with a tally of at least {drove} at touchdown."</li>
+    </ul>
+    <p>
+      "Sheep wander back. To keep your tally, press G or Shut gate, from anywhere, and the farmer shuts it at no cost in fuel. Then neither sheep nor the smell of grass can get through, until you start the moor again."
+    </p>
+    <p>"The arrows or WASD steer too, and Space flies low. The wheel zooms."</p>
+    <shortcuts.Sheet commands={commands}/>
+    <button class="primary" on.click={session.set_booklet(none)}>"Carry on"</button>
+  </BookletDialog>
 }

@@ -2,13 +2,12 @@
 import fields
 import icons { Icon }
 import extra/data_table { column }
-import widgets/dialog { Dialog }
 import ../atlas
 import ../records
 import ../rules/rosettes { Rosette }
 import ../rules/survey { MoorNumber }
 import ../session
-import ../usher
+import ./booklet { BookletDialog }
 
 data Line { number: MoorNumber, name: Text, best_fuel: Text, best_tally: Text }
 Line is fields.Fields
@@ -32,38 +31,30 @@ fn line_for(number: MoorNumber) -> Line {
   }
 }
 
-pub view Pages() {
+pub view LogbookDialog() {
   live lines = records.logbook.listed().map(line_for)
   live table = data_table.table(@lines, line => "{line.number}", columns)
 
-  <Dialog
-    class="logbook"
-    aria-label="Logbook"
-    on.pointerdown={usher.hear(event)}
-    on.close={session.set_booklet(none)}
-  >
-    <div class="stack">
-      <h2 tabindex="-1" autofocus>"Logbook"</h2>
-      if records.trouble is some(trouble) { <p class="trouble">{trouble}</p> }
-      <data_table.Table table={@table} label="Moors" cards={false} style.max-height="50dvh">
-        view cell(line, field) {
-          match field {
-            "name" => <button
-              class="link"
-              aria-label="Fly {line.name}, No. {line.number}"
-              on.click={session.fly_moor(line.number)}
-            >
-              {line.name}
-            </button>
-            "rosettes" => <Winnings moor={line.number}/>
-            else => "{@table.cell_text(line, field)}"
-          }
+  <BookletDialog class="logbook" aria-label="Logbook" heading="Logbook">
+    if records.trouble is some(trouble) { <p class="trouble">{trouble}</p> }
+    <data_table.Table table={@table} label="Moors" cards={false} style.max-height="50dvh">
+      view cell(line, field) {
+        match field {
+          "name" => <button
+            class="link"
+            aria-label="Fly {line.name}, No. {line.number}"
+            on.click={session.fly_moor(line.number)}
+          >
+            {line.name}
+          </button>
+          "rosettes" => <Winnings moor={line.number}/>
+          else => "{@table.cell_text(line, field)}"
         }
-      </data_table.Table>
-      if @table.page_count > 1 { <data_table.Footer table={@table}/> }
-      <AnyMoor/>
-    </div>
-  </Dialog>
+      }
+    </data_table.Table>
+    if @table.page_count > 1 { <data_table.Footer table={@table}/> }
+    <AnyMoor/>
+  </BookletDialog>
 }
 
 view Winnings(moor: MoorNumber) {
