@@ -10,7 +10,7 @@ dd { margin: 0; font-size: 1.35rem; font-weight: 650; line-height: 1.2; font-var
 .good { color: var(--grass); }
 .bad { color: var(--alarm); }
 
-@media (max-width: 780px) {
+@media (width <= 780px) {
   .instruments { column-gap: 0.7rem; }
   dt { letter-spacing: 0.01em; }
   dd { font-size: 1.1rem; }
@@ -18,12 +18,12 @@ dd { margin: 0; font-size: 1.35rem; font-weight: 650; line-height: 1.2; font-var
   .tally { min-width: 5.9rem; }
 }
 
-@media (max-width: 640px) {
+@media (width <= 640px) {
   .tally { display: flex; flex-basis: 100%; gap: 0.6rem; align-items: baseline; }
 }
 
 /* A phone that's held sideways, as in style.css. */
-@media (max-width: 1050px) and (max-height: 480px) and (orientation: landscape) {
+@media (width <= 1050px) and (height <= 480px) and (orientation: landscape) {
   .instruments { gap: 0.1rem 0.55rem; }
   dt { font-size: 0.85rem; line-height: 0.9rem; letter-spacing: 0.01em; }
   dd { font-size: 0.95rem; }

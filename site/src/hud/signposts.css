@@ -19,3 +19,4 @@
 .pointer { height: 26px; max-width: 112px; padding: 0 8px 0 3px; border: 1px solid; font-size: 12px; }
 .farmers { color: var(--farmer); }
 span { display: grid; font-size: 17px; }
+span :global(svg) { stroke-width: 3.2; }
