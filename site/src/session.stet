@@ -18,18 +18,23 @@ import ./usher
 
 pub type Pilot = you | mission_control
 
+// A flight is `unseen` until its first frame. A person's own then waits until they begin it, so
+// that there's time to plan. It's `over` once the booster has touched down or veered off.
+pub type Stage = unseen | waiting | flying | over
+
 // The flight is paused while one of these is open.
 pub type Booklet = help | logbook
 
 pub var has_gpu: Bool? = none
 pub var pilot = Pilot.mission_control
+pub var stage = Stage.unseen
 pub var instruments: Readout? = none
 pub var signs = List<Sign>()
 pub var booklet: Booklet? = none
 pub live is_paused = @booklet is not none
 
-// A person's own flight waits until they begin it, so that there's time to plan.
-pub var is_waiting = false
+pub live is_waiting = @pilot is :you and @stage is :unseen | :waiting
+pub live has_controls = @pilot is :you and @stage is :flying | :over
 pub live is_landing = @stick.is_landing
 
 var screen: HTMLCanvasElement? = none
@@ -45,16 +50,34 @@ live pull_back = if @is_waiting { @pull_back_while_waiting } else { @pull_back_i
 var wants_siren = false
 var wants_gate_shut = false
 var presses_in_flight = 0
-live is_flying = @instruments?.is_flying == true
-live is_under_way = @is_flying and not @is_waiting
 
 pub fn attach(canvas: HTMLCanvasElement) { @screen = canvas }
 
 // Starts the moor afresh.
 pub fn start(by: Pilot) {
   (@pilot, @stick, @instruments, @presses_in_flight) = (by, Stick(), none, 0)
-  (@is_waiting, @pull_back_while_waiting, @wants_gate_shut) = (by is :you, 1, false)
+  (@stage, @pull_back_while_waiting, @wants_gate_shut) = (:unseen, 1, false)
   @attempt += 1
+}
+
+// What a touch of the controls does to the flight, before it can steer.
+fn touch_controls() {
+  match (@pilot, @stage) {
+    (:mission_control, :flying) => take_over()
+    (:mission_control, _) => start(:you)
+    (:you, :waiting) => begin()
+    (:you, _) => {}
+  }
+}
+
+fn take_over() { @pilot = :you }
+
+fn begin() { @stage = :flying }
+
+// Each frame reports how the flight is going.
+fn show(take readout: Readout) {
+  @stage = if @is_waiting { :waiting } else if readout.is_flying { :flying } else { :over }
+  @instruments = readout
 }
 
 pub fn move_on() {
@@ -130,8 +153,13 @@ task animate {
     seconds = F32(min(now - replace(edit last_frame, now), 100.0) / 1000.0)
     fit_to_window(edit flight, canvas)
     if not @is_paused {
+      was_flying = flight.mission.phase is :flying
       fly(edit flight, seconds)
-      take_readings(flight, moor, found.par)
+
+      // A landing is logged once, in the frame that it's made in, since the next key may start
+      // another flight.
+      if was_flying and flight.earned(found.par) is some(landing) { records.log(moor, landing) }
+      show(Readout.of(flight, found.par))
       if not @is_waiting { scene.follow(flight.mission, seconds) }
     }
 
@@ -165,12 +193,6 @@ fn fly(edit flight: Flight, seconds: F32) {
   if @is_waiting { flight.wait(seconds) } else { advance(edit flight, seconds) }
 }
 
-// A landing is logged in the frame that it's made in, since the next key may start another flight.
-fn take_readings(flight: Flight, moor: MoorNumber, par: Int) {
-  if @is_flying and flight.earned(par) is some(landing) { records.log(moor, landing) }
-  @instruments = Readout.of(flight, par)
-}
-
 fn advance(edit flight: Flight, seconds: F32) {
   by_hand = if @pilot is :you {
     some(@stick.controls(flight.mission.booster, flight.view()))
@@ -197,8 +219,9 @@ pub fn press(event: PointerEvent) {
 
   // A double click on the moor that sets a flight up doesn't also begin it.
   if @is_waiting and usher.half is :second { return }
-  if @is_under_way { @presses_in_flight += 1 }
-  if take_controls() { @stick.press(pointer_of(event)) }
+  if @stage is :flying { @presses_in_flight += 1 }
+  touch_controls()
+  if @has_controls { @stick.press(pointer_of(event)) }
 }
 
 pub fn drag(event: PointerEvent) { @stick.drag(pointer_of(event)) }
@@ -217,13 +240,14 @@ pub fn press_key(event: KeyEvent) {
   if event.ctrl or event.meta or event.alt { return }
 
   // When there's nothing to fly, Space goes back to pressing buttons, unless it was down already.
-  if key is :low and not @is_flying {
+  if key is :low and @stage is :unseen | :over {
     if event.repeat { event.prevent_default() }
     return
   }
 
   // A key that was down before a flight was set up doesn't begin it.
-  if not (event.repeat and @is_waiting) and take_controls() { @stick.press_key(event.code, key) }
+  if not (event.repeat and @is_waiting) { touch_controls() }
+  if @has_controls { @stick.press_key(event.code, key) }
   event.prevent_default()
 }
 
@@ -233,21 +257,15 @@ pub fn release_key(event: KeyEvent) {
 
 // An order to land is only for a booster that's already in the air.
 pub fn set_landing(is_landing: Bool) {
-  if not @is_waiting and take_controls() and @is_flying { @stick.set_landing(is_landing) }
+  if not @is_waiting { touch_controls() }
+  if @stage is :flying { @stick.set_landing(is_landing) }
 }
 
 // Unlike an order to land, this sets up no new flight once mission control's is over.
 pub fn ask_to_shut_gate() {
-  if @is_under_way and take_controls() { @wants_gate_shut = true }
-}
-
-// A touch takes the controls in midair, or begins a flight that's waiting and can be seen. If
-// mission control isn't in the air, it sets up a new flight. Returns whether the touch steers.
-fn take_controls() -> Bool {
-  if @pilot is :mission_control and not @is_flying { start(:you) }
-  if @instruments is none { return false }
-  (@pilot, @is_waiting) = (:you, false)
-  true
+  if @stage is not :flying { return }
+  take_over()
+  @wants_gate_shut = true
 }
 
 // A key that's let go in another window is never reported.
