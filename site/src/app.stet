@@ -3,6 +3,7 @@ import browser
 import icons { Icon }
 import widgets/dialog
 import ./atlas
+import ./device
 import ./flight { Flight }
 import ./hud/booklet
 import ./hud/commands { Actions, Toolbar }
@@ -18,6 +19,7 @@ import ./rules/survey { Survey }
 import ./session
 import ./stick { Stick }
 import ./usher
+import ./zoom
 
 // Nothing on the page can move a sheep, except by a tick that has to give a reason.
 claim never uses Flock.walk except [Field.step]
@@ -50,17 +52,17 @@ view Page() {
       on.pointermove={session.drag(event)}
       on.pointerup={session.release(event)}
       on.pointercancel={session.cancel(event)}
-      on.wheel.prevent={session.turn_wheel(event)}
+      on.wheel.prevent={zoom.turn_wheel(event)}
     ></canvas>
     <div class="hud" on.pointerdown={usher.hear(event)}>
-      if session.has_gpu == false {
+      if device.has_gpu == false {
         <p class="panel">"This page needs WebGPU."</p>
       } else if atlas.surveyed is some(found) and session.instruments is some(reading) {
         <Cockpit found={found} reading={reading}/>
       } else {
         <p class="panel">"Counting sheep…"</p>
       }
-      if session.has_gpu == true { <Toolbar/> }
+      if device.has_gpu == true { <Toolbar/> }
     </div>
   </main>
 }

@@ -1,20 +1,21 @@
 // The page's state: who is flying, and what they're doing. Its task runs the flight and draws it.
 import browser
-import gpu
 import graphics
-import page
 import shading { Camera2d, Vec2, vec2 }
 import ./atlas
+import ./device
 import ./flight { Flight }
+import ./hud/panels
 import ./noises
 import ./presses { Spot }
 import ./readout { Readout }
 import ./records
 import ./rules/survey { MoorNumber }
 import ./scene/scene { Scene }
-import ./signs { Area, Sign, signs_for }
+import ./signs { Sign, signs_for }
 import ./stick { Pointer, Stick, key_named }
 import ./usher
+import ./zoom
 
 pub type Pilot = you | mission_control
 
@@ -25,7 +26,6 @@ pub type Stage = unseen | waiting | flying | over
 // The flight is paused while one of these is open.
 pub type Booklet = help | logbook
 
-pub var has_gpu: Bool? = none
 pub var pilot = Pilot.mission_control
 pub var stage = Stage.unseen
 pub var instruments: Readout? = none
@@ -44,9 +44,6 @@ var shown = Camera2d { top_left: Vec2.zero(), size: Vec2.zero() }
 
 var stick = Stick()
 var attempt = 0
-var pull_back_in_flight: F32 = 0
-var pull_back_while_waiting: F32 = 1
-live pull_back = if @is_waiting { @pull_back_while_waiting } else { @pull_back_in_flight }
 var wants_siren = false
 var wants_gate_shut = false
 var presses_in_flight = 0
@@ -56,7 +53,8 @@ pub fn attach(canvas: HTMLCanvasElement) { @screen = canvas }
 // Starts the moor afresh.
 pub fn start(by: Pilot) {
   (@pilot, @stick, @instruments, @presses_in_flight) = (by, Stick(), none, 0)
-  (@stage, @pull_back_while_waiting, @wants_gate_shut) = (:unseen, 1, false)
+  (@stage, @wants_gate_shut) = (:unseen, false)
+  zoom.start_afresh()
   @attempt += 1
 }
 
@@ -101,19 +99,6 @@ pub fn sound_siren() {
   noises.siren()
 }
 
-pub fn toggle_overview() {
-  set_pull_back(if @pull_back > 0.5 { 0 } else { 1 })
-}
-
-// It's four steps in to a close-up, and four out to the whole moor.
-pub fn zoom_out(steps: F32) { set_pull_back((@pull_back + steps / 4).clamp(-1, 1)) }
-
-fn set_pull_back(amount: F32) {
-  if @is_waiting { @pull_back_while_waiting = amount } else { @pull_back_in_flight = amount }
-}
-
-pub fn turn_wheel(wheel: PointerEvent) { zoom_out(F32(wheel.dy) / 175) }
-
 // Left to itself, mission control tours the moors.
 task tour {
   run while @pilot is :mission_control and not @is_paused and @instruments?.ending is not none
@@ -122,22 +107,8 @@ task tour {
   move_on()
 }
 
-// A browser may take its GPU away, as after a long sleep, and then have none for a while.
-task find_gpu {
-  loop {
-    @has_gpu = await gpu.start()
-    if @has_gpu == true {
-      await gpu.lost()
-      @has_gpu = none
-      start(@pilot)
-    }
-
-    await sleep(2s)
-  }
-}
-
 task animate {
-  run while @has_gpu == true and @screen is some(canvas) and atlas.surveyed is some(found)
+  run while device.has_gpu == true and @screen is some(canvas) and atlas.surveyed is some(found)
   restart on @attempt, atlas.number
 
   moor = copy atlas.number
@@ -165,7 +136,7 @@ task animate {
 
     scene.draw(canvas, flight)
     @shown = flight.view()
-    put_up_signs(flight)
+    @signs = signs_for(flight.mission, flight.view(), panels.window_size(), panels.areas())
   }
 }
 
@@ -174,20 +145,8 @@ fn fit_to_window(edit flight: Flight, canvas: HTMLCanvasElement) {
   flight.aspect = F32(canvas.width) / F32(canvas.height)
 }
 
-fn put_up_signs(flight: Flight) {
-  panels = [".flight", ".toolbar", ".notice", ".radio", ".actions"].filter_map(panel => {
-    page.rect(panel).map(box => {
-      size = vec2(F32(box.width), F32(box.height))
-      Area { center: vec2(F32(box.x), F32(box.y)) + size / 2, size }
-    })
-  })
-
-  (width, height) = Window.size()
-  @signs = signs_for(flight.mission, flight.view(), vec2(F32(width), F32(height)), panels)
-}
-
 fn fly(edit flight: Flight, seconds: F32) {
-  flight.pull_back = @pull_back
+  flight.pull_back = zoom.pull_back
   if replace(edit @wants_siren, false) { flight.sound_siren() }
   if replace(edit @wants_gate_shut, false) { flight.shut_gate() }
   if @is_waiting { flight.wait(seconds) } else { advance(edit flight, seconds) }

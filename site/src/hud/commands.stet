@@ -5,6 +5,7 @@ import widgets/tooltips { Tooltips }
 import ../noises
 import ../rules/rosettes { drove }
 import ../session
+import ../zoom
 import ./booklet { BookletDialog }
 import ./logbook_dialog { LogbookDialog }
 
@@ -39,9 +40,9 @@ fn obey(order: Order) {
     :land => session.set_landing(not session.is_landing)
     :siren => session.sound_siren()
     :shut_gate => session.ask_to_shut_gate()
-    :overview => session.toggle_overview()
-    :zoom_in => session.zoom_out(-1)
-    :zoom_out => session.zoom_out(1)
+    :overview => zoom.toggle_overview()
+    :zoom_in => zoom.step_out(-1)
+    :zoom_out => zoom.step_out(1)
     :retry => session.start(:you)
     :next => session.move_on()
     :sound => noises.toggle()
