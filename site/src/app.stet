@@ -5,6 +5,7 @@ import widgets/dialog
 import ./atlas
 import ./device
 import ./flight { Flight }
+import ./frames
 import ./hud/booklet
 import ./hud/commands { Actions, Toolbar }
 import ./hud/instruments { Instruments }
@@ -17,6 +18,7 @@ import ./rules/field { Field }
 import ./rules/flock { Flock }
 import ./rules/survey { Survey }
 import ./session
+import ./steering
 import ./stick { Stick }
 import ./usher
 import ./zoom
@@ -32,7 +34,7 @@ claim never uses Storage.set except [records.log]
 claim never uses Field.shut_gate except [Flight.shut_gate]
 
 // A landing is ordered only by its key or button, or as a press on the moor is let go.
-claim never uses Stick.set_landing except [commands.obey, session.release]
+claim never uses Stick.set_landing except [commands.obey, steering.release]
 
 // Any other dialog would keep its presses from the usher, and so have dead buttons.
 claim never uses dialog.Dialog except [booklet.BookletDialog]
@@ -42,16 +44,16 @@ view Page() {
     class="dark"
     on.mount={usher.watch_clicks(element)}
     on.keydown={commands.hear(event)}
-    on.keyup={session.release_key(event)}
+    on.keyup={steering.release_key(event)}
   >
     <canvas
       role="img"
       aria-label="A rocket booster over a frosty moor that's covered in sheep"
-      on.mount={session.attach(element)}
-      on.pointerdown={session.press(event)}
-      on.pointermove={session.drag(event)}
-      on.pointerup={session.release(event)}
-      on.pointercancel={session.cancel(event)}
+      on.mount={frames.attach(element)}
+      on.pointerdown={steering.press(event)}
+      on.pointermove={steering.drag(event)}
+      on.pointerup={steering.release(event)}
+      on.pointercancel={steering.cancel(event)}
       on.wheel.prevent={zoom.turn_wheel(event)}
     ></canvas>
     <div class="hud" on.pointerdown={usher.hear(event)}>
@@ -68,7 +70,7 @@ view Page() {
 }
 
 view Cockpit(found: Survey, reading: Readout) {
-  <Signposts signs={session.signs}/>
+  <Signposts signs={frames.signs}/>
   <div class="panel flight">
     <h2>"{atlas.name} " <small>"No. {atlas.number}"</small></h2>
     <Instruments readout={reading} full_tank={found.briefing.seconds_of_fuel}/>

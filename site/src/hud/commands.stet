@@ -5,6 +5,7 @@ import widgets/tooltips { Tooltips }
 import ../noises
 import ../rules/rosettes { drove }
 import ../session
+import ../steering
 import ../zoom
 import ./booklet { BookletDialog }
 import ./logbook_dialog { LogbookDialog }
@@ -31,15 +32,15 @@ pub fn hear(event: KeyEvent) {
   if @listener.press(event, commands) is some(order) {
     if not event.repeat { obey(order) }
   } else {
-    session.press_key(event)
+    steering.press_key(event)
   }
 }
 
 fn obey(order: Order) {
   match order {
-    :land => session.set_landing(not session.is_landing)
-    :siren => session.sound_siren()
-    :shut_gate => session.ask_to_shut_gate()
+    :land => steering.set_landing(not steering.is_landing)
+    :siren => steering.sound_siren()
+    :shut_gate => steering.ask_to_shut_gate()
     :overview => zoom.toggle_overview()
     :zoom_in => zoom.step_out(-1)
     :zoom_out => zoom.step_out(1)
@@ -89,7 +90,7 @@ pub view Actions(is_gate_open: Bool) {
       "Shut gate"
     </button>
     <button class="primary" disabled={session.is_waiting} on.click={obey(:land)}>
-      if session.is_landing { "Go around" } else { "Land" }
+      if steering.is_landing { "Go around" } else { "Land" }
     </button>
   </div>
 }
