@@ -34,7 +34,7 @@ claim never uses Storage.set except [records.log]
 claim never uses Field.shut_gate except [Flight.shut_gate]
 
 // A landing is ordered only by its key or button, or as a press on the moor is let go.
-claim never uses Stick.set_landing except [commands.obey, steering.release]
+claim never uses Stick.set_landing except [commands.obey, usher.release_moor]
 
 // Any other dialog would keep its presses from the usher, and so have dead buttons.
 claim never uses dialog.Dialog except [booklet.BookletDialog]
@@ -50,10 +50,10 @@ view Page() {
       role="img"
       aria-label="A rocket booster over a frosty moor that's covered in sheep"
       on.mount={frames.attach(element)}
-      on.pointerdown={steering.press(event)}
+      on.pointerdown={usher.press_moor(event)}
       on.pointermove={steering.drag(event)}
-      on.pointerup={steering.release(event)}
-      on.pointercancel={steering.cancel(event)}
+      on.pointerup={usher.release_moor(event)}
+      on.pointercancel={usher.cancel_on_moor(event)}
       on.wheel.prevent={zoom.turn_wheel(event)}
     ></canvas>
     <div class="hud" on.pointerdown={usher.hear(event)}>

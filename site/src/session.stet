@@ -3,6 +3,7 @@ import ./atlas
 import ./readout { Readout }
 import ./rules/survey { MoorNumber }
 import ./steering
+import ./usher
 import ./zoom
 
 pub type Pilot = you | mission_control
@@ -31,6 +32,7 @@ pub fn start(by: Pilot) {
   @stage = :unseen
   @instruments = none
   steering.start_afresh()
+  usher.start_afresh()
   zoom.start_afresh()
 }
 

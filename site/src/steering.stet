@@ -3,23 +3,20 @@ import shading { vec2 }
 import ./flight { Flight }
 import ./frames
 import ./noises
-import ./presses { Spot }
+import ./presses { Lift, Spot }
 import ./rules/booster { Controls }
 import ./session
 import ./stick { Pointer, Stick, key_named }
-import ./usher
 
 var stick = Stick()
 var wants_siren = false
 var wants_gate_shut = false
-var presses_in_flight = 0
 
 pub live is_landing = @stick.is_landing
 
 pub fn start_afresh() {
   @stick = Stick()
   @wants_gate_shut = false
-  @presses_in_flight = 0
 }
 
 pub fn let_go() { @stick.let_go() }
@@ -41,24 +38,13 @@ fn pointer_of(event: PointerEvent) -> Pointer {
 }
 
 pub fn press(event: PointerEvent) {
-  usher.hear(event)
-  if event.button != 0 or usher.half is :stray { return }
-
-  // A double click on the moor that sets a flight up doesn't also begin it.
-  if session.is_waiting and usher.half is :second { return }
-  if session.stage is :flying { @presses_in_flight += 1 }
   session.touch_controls()
   if session.has_controls { @stick.press(pointer_of(event)) }
 }
 
 pub fn drag(event: PointerEvent) { @stick.drag(pointer_of(event)) }
 
-pub fn release(event: PointerEvent) {
-  is_double_click = @stick.release(pointer_of(event))
-
-  // The first of the two clicks may have been the one that started this flight.
-  if is_double_click and @presses_in_flight >= 2 { set_landing(true) }
-}
+pub fn release(event: PointerEvent) -> Lift? { @stick.release(pointer_of(event)) }
 
 pub fn cancel(event: PointerEvent) { @stick.cancel(event.id) }
 

@@ -1,6 +1,6 @@
 // Turns what a person does with a pointer or the keys into the booster's controls.
 import shading { Camera2d, Vec2, vec2 }
-import ./presses { Press, Spot }
+import ./presses { Lift, Press, Spot }
 import ./rules/booster { Booster, Controls, Mode }
 import ./rules/lattice { extent }
 
@@ -38,15 +38,13 @@ fn place_at(uv: Vec2, view: Camera2d) -> Vec2 { view.top_left + uv * view.size }
 data Contact { id: Int, uv: Vec2, press: Press, aimed_at: Vec2 }
 
 // The last of the `pressed` pointers steers. The place that it chose is kept as `chosen` until that
-// has been read, so even a click between two frames counts. `first_half` is where the last press
-// went down, if it was a click that another could double.
+// has been read, so even a click between two frames counts.
 //
 // `held` goes by a key's place on the keyboard, since its name can change while it's down.
 pub type Stick {
   target: Vec2? = none,
   pressed: List<Contact> = [],
   chosen: Vec2? = none,
-  first_half: Spot? = none,
   held: Map<Text, Key> = Map(),
   was_pushed: Bool = false,
   pub readonly is_landing: Bool = false,
@@ -72,27 +70,20 @@ pub fn Stick.drag(edit self, pointer: Pointer) {
   }
 }
 
-// Returns whether that ends a double click. No finger makes one while another is down.
-pub fn Stick.release(edit self, pointer: Pointer) -> Bool {
-  index = @pressed.find_where(contact => contact.id == pointer.id) else return false
+// It's none if that pointer wasn't down.
+pub fn Stick.release(edit self, pointer: Pointer) -> Lift? {
+  index = @pressed.find_where(contact => contact.id == pointer.id) else return none
   contact = @pressed.remove(index)
   is_click = contact.press.is_click(pointer.spot)
   if index == @pressed.size {
     @chosen = if is_click { contact.aimed_at } else { pointer.place }
   }
 
-  first_half = @first_half.take()
-  if not is_click or not @pressed.is_empty() { return false }
-  if first_half is some(first) and first.is_doubled_by(contact.press.down) { return true }
-  @first_half = contact.press.down
-  false
+  Lift { down: contact.press.down, is_click, is_alone: @pressed.is_empty() }
 }
 
-// A press that the browser has broken off isn't a click.
-pub fn Stick.cancel(edit self, id: Int) {
-  @pressed.retain(contact => contact.id != id)
-  @first_half = none
-}
+// A press that the browser has broken off chooses no place.
+pub fn Stick.cancel(edit self, id: Int) { @pressed.retain(contact => contact.id != id) }
 
 pub fn Stick.press_key(edit self, code: Str, key: Key) { @held[code] = key }
 

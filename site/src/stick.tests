@@ -6,10 +6,9 @@ fn pointer_at(uv: Vec2, id: Int = 1, time: F64 = 0.0, shown: Camera2d = view) ->
   Pointer(id, uv, Spot { at: uv * vec2(1600, 1000), time }, shown)
 }
 
-// Returns whether it was the second half of a double click.
-fn Stick.tap(edit self, pointer: Pointer) -> Bool {
+fn Stick.tap(edit self, pointer: Pointer) {
   @press(pointer)
-  @release(pointer)
+  _ = @release(pointer)
 }
 
 test "holding the pointer down flies low toward it, and letting go climbs over the same place" {
@@ -27,7 +26,7 @@ test "holding the pointer down flies low toward it, and letting go climbs over t
 
 test "a click chooses a place, which stays put when the view moves" {
   var stick = Stick()
-  _ = stick.tap(pointer_at(vec2(1, 0)))
+  stick.tap(pointer_at(vec2(1, 0)))
   expect stick.controls(flying, view).target == vec2(260, 50)
   expect stick.controls(flying, Camera2d { ..view, top_left: vec2(0, 0) }).target == vec2(260, 50)
 }
@@ -74,17 +73,16 @@ test "a click flies to where it went down, and a hold to where it's let go, howe
   expect stick.controls(flying, shown).target == aimed_in.top_left + uv * aimed_in.size
 }
 
-test "a double click is two clicks by themselves, and its second half isn't the first of another" {
+test "a press is let go alone only if no other is down, and not at all if it was broken off" {
   (thumb, other) = (pointer_at(vec2(0.5, 0.5)), pointer_at(vec2(0.5, 0.5), id: 2))
   var stick = Stick()
-  expect not stick.tap(thumb) and stick.tap(other) and not stick.tap(thumb)
+  for finger in [thumb, other] { stick.press(finger) }
+  expect stick.release(other) == Lift { down: other.spot, is_click: true, is_alone: false }
+  expect stick.release(thumb) == Lift { down: thumb.spot, is_click: true, is_alone: true }
 
   stick.press(thumb)
   stick.cancel(thumb.id)
-  expect not stick.release(thumb) and not stick.tap(thumb)
-
-  stick.press(thumb)
-  expect not stick.tap(other) and not stick.tap(other) and not stick.release(thumb)
+  expect stick.release(thumb) is none
 }
 
 test "the target can't leave the moor" {
@@ -107,7 +105,7 @@ test "keys steer while they're held, and then the booster coasts" {
 
 test "a landing waits until the booster is nearly there, and can be called off" {
   var stick = Stick()
-  _ = stick.tap(pointer_at(vec2(1, 0)))
+  stick.tap(pointer_at(vec2(1, 0)))
   stick.set_landing(true)
   nearly_there = Booster { ..flying, at: vec2(255, 50) }
   expect stick.controls(flying, view).mode == :cruise
