@@ -1,14 +1,20 @@
 import shading { direction, vec2 }
-import test_tabs { BrowserTab, css, open_tab, wait }
-import ./colors {
-  is_autumnal, is_black, is_flame, is_frost, is_gold, is_grass, is_pink, is_spray, is_stone,
-  is_vermilion, is_water, is_white, is_wool,
-}
-import ./onlooker { Onlooker, is_in_window }
+import test_tabs { css, open_tab, wait }
 import ./rules/lattice { cells_within, center_of }
 import ./rules/legs { feet }
 import ./rules/scratch { scratch_in }
 import ./scene/pose { Pose }
+import ./testing/colors {
+  is_autumnal, is_black, is_flame, is_frost, is_gold, is_grass, is_pink, is_spray, is_stone,
+  is_vermilion, is_water, is_white, is_wool,
+}
+import ./testing/fit {
+  expect_a_clear_notice_in_any_window, expect_the_panels_to_fit, is_in_window, is_thumb_sized,
+  windows,
+}
+import ./testing/hands { point_at_moor }
+import ./testing/onlooker { Onlooker }
+import ./testing/readings { Readings, figures_in, instruments_in }
 
 with test_tabs
 
@@ -139,9 +145,19 @@ test "mission control lands in the open on moors with one fold and with none, as
 
   // The flock fills all 52 of the cells between the legs.
   onlooker.wait(10s)
-  expect tab.texts(css(".instruments dd")) == ["{par} s", "52", "Flat", "{tally} of 200"]
+  expect instruments_in(tab)
+    == Readings { fuel: "{par} s", sheep_below: 52, ground: "Flat", farmers_gate: "{tally} of 200" }
   expect tab.count(css(".instruments .bad")) == 0
   expect tab.has_text(css(".radio"), "She's having a scratch.")
+}
+
+fn figures_of_a_landing(left: Int, par: Int) -> List<(Text, Text)> {
+  [
+    ("Fuel to spare", "{left} s"),
+    ("Mission control had", "{par} s"),
+    ("Sheep harmed", "0"),
+    ("Sheep that looked up", "0"),
+  ]
 }
 
 test "a person can land in the open on moors with one fold and with none" {
@@ -154,7 +170,7 @@ test "a person can land in the open on moors with one fold and with none" {
   onlooker.fly_and_land()
   onlooker.wait(3s)
   expect onlooker.tab.is_visible("The booster has landed")
-  expect onlooker.tab.texts(css(".notice dd")) == ["{left} s", "{par} s", "0", "0"]
+  expect figures_in(onlooker.tab, ".notice") == figures_of_a_landing(left, par)
 
   thrifty = if number == 2 { "Thrifty 5 s short" } else { "Thrifty Won" }
   expect onlooker.tab.texts(css(".rosettes li")) == ["Landed Won", thrifty, "Drover Won"]
@@ -181,8 +197,8 @@ test "a person can lead the sheep out of a fold, and land in it" {
   onlooker.land()
   onlooker.wait(11s)
   expect tab.is_visible("The booster has landed")
-  expect tab.texts(css(".notice dd"))
-    == ["{onlooker.twin.mission.booster.seconds_of_fuel()} s", "45 s", "0", "0"]
+  expect figures_in(tab, ".notice")
+    == figures_of_a_landing(onlooker.twin.mission.booster.seconds_of_fuel(), 45)
   expect tab.is_visible("No rosettes, since you took over in midair.")
   expect tab.count(css(".rosettes")) == 0 and tab.stored_keys(:local).is_empty()
 
@@ -200,8 +216,13 @@ test "landing on sheep ends in a pond, and trying again fills the tank" {
   onlooker.watch(2s)
   (tab, twin) = (onlooker.tab, onlooker.twin.mission)
   below = twin.field.flock.places.count(cell => (center_of(cell) - twin.booster.at).length() <= 4.5)
-  expect tab.texts(css(".instruments dd"))
-    == ["73 s", "{below}", "Unfit", "{max(twin.tally, 0)} of 200"]
+  expect instruments_in(tab) == Readings {
+    fuel: "73 s",
+    sheep_below: below,
+    ground: "Unfit",
+    farmers_gate: "{max(twin.tally, 0)} of 200",
+  }
+
   expect tab.texts(css(".instruments .bad dt")) == ["Sheep below"]
 
   onlooker.land()
@@ -232,7 +253,8 @@ test "coming down where it's bare but isn't flat is blamed on the ground" {
   var onlooker = Onlooker()
   mission = copy onlooker.twin.mission
   onlooker.head_for(mission.moor.pond_nearest(mission.booster.at).center, 4)
-  expect onlooker.tab.texts(css(".instruments dd"))[..3] == ["71 s", "0", "Unfit"]
+  shown = instruments_in(onlooker.tab)
+  expect shown.fuel == "71 s" and shown.sheep_below == 0 and shown.ground == "Unfit"
 
   onlooker.land()
   onlooker.wait(8s)
@@ -284,8 +306,7 @@ test "the whole moor can be seen, with its trees and gates, and it outlasts a lo
   set_time_limit(15m)
   var onlooker = Onlooker()
   onlooker.click(vec2(208, 125))
-  onlooker.tab.click("See the whole moor")
-  onlooker.twin.pull_back = 1
+  onlooker.see_the_whole_moor(by_button: true)
   onlooker.watch(4s)
 
   moor = onlooker.twin.mission.moor
@@ -301,9 +322,9 @@ test "the whole moor can be seen, with its trees and gates, and it outlasts a lo
 test "holding the pointer down thaws grass, and a double click lands" {
   set_time_limit(15m)
   tab = Onlooker().tab
-  tab.point_at(css("canvas"), 420.0, 200.0)
+  point_at_moor(tab, 420.0, 200.0)
   tab.pointer_down()
-  tab.point_at(css("canvas"), 500.0, 100.0)
+  point_at_moor(tab, 500.0, 100.0)
   wait(9s)
   tab.pointer_up()
   expect tab.is_visible("That's grass. You have made grass. With a rocket.")
@@ -328,20 +349,6 @@ test "on a phone that's held sideways, the notice says why the booster is in a p
   tab.press("l")
   wait(8s)
   expect tab.has_text(css(".notice"), "There was a sheep.")
-}
-
-const windows: List<(Int, Int)> = [360, 667, 844, 1280]
-  .flat_map(width => [340, 480, 640, 800].map(height => (width, height)))
-  .filter(((width, height)) => width > 360 or height >= 640)
-
-fn expect_a_clear_notice_in_any_window(tab: BrowserTab, words: Str) {
-  for (width, height) in windows {
-    tab.resize(width, height)
-    notice = tab.bounding_box(css(".notice"))
-    expect tab.has_text(css(".notice"), words)
-    expect is_in_window(notice, width, height)
-    expect not tab.bounding_boxes(css(".panel:not(.notice)")).any(it => it.overlaps(notice))
-  }
 }
 
 test "in a window of any shape, the cause of a ditching and the start of the help can be read" {
@@ -421,19 +428,18 @@ test "in a window of any shape, Siren, Shut gate and Land can be read, and so ca
     if key == "g" { wait(1.5s) }
     for (width, height) in windows {
       tab.resize(width, height)
-      (buttons, panels) =
-        (tab.bounding_boxes(css(".actions button")), tab.bounding_boxes(css(".panel")))
       expect tab.texts(css(".actions button"))
         == ["Siren", "Shut gate", if key == "g" { "Land" } else { "Go around" }]
-      expect panels.all(
-        it => is_in_window(it, width, height) and panels.count(other => other.overlaps(it)) == 1
-      )
+      expect_the_panels_to_fit(tab, width, height)
 
-      // They're side by side in their panel, with no label broken over two lines.
-      (actions, tally) = (tab.bounding_box(css(".actions")), tab.bounding_box(css(".tally dd")))
-      expect buttons.all(it => it.y == buttons[0].y and 44 <= it.height < 50 and it.width >= 44)
+      // They're side by side in their panel.
+      actions = tab.bounding_box(css(".actions"))
+      buttons = tab.bounding_boxes(css(".actions button"))
+      expect buttons.all(it => it.y == buttons[0].y and is_thumb_sized(it))
       expect buttons[2].x + buttons[2].width < actions.x + actions.width
-      expect tally.x + tally.width < panels[0].x + panels[0].width
+
+      (flight, tally) = (tab.bounding_box(css(".flight")), tab.bounding_box(css(".tally dd")))
+      expect tally.x + tally.width < flight.x + flight.width
     }
   }
 }
@@ -445,8 +451,7 @@ test "a shut gate is timber from post to post close up, and pink from far off, w
   [left, right] = gateway.posts()
   gap = List.filled_by(9, k => left.mix(right, 0.18 + F32(k) * 0.08))
   onlooker.head_for(gateway.middle + gateway.arrow * 16, 4)
-  for _ in 0..4 { onlooker.tab.press("i") }
-  onlooker.twin.pull_back = -1
+  onlooker.zoom(-4)
   onlooker.watch(2s)
   expect is_pink(onlooker.color_at(gateway.middle - gateway.arrow * 6))
   expect gap.count(place => is_vermilion(onlooker.color_at(place))) < 2
@@ -456,8 +461,7 @@ test "a shut gate is timber from post to post close up, and pink from far off, w
   expect gap.all(place => is_vermilion(onlooker.color_at(place)))
   expect not is_pink(onlooker.color_at(gateway.middle - gateway.arrow * 6))
 
-  onlooker.tab.press("m")
-  onlooker.twin.pull_back = 1
+  onlooker.see_the_whole_moor()
   onlooker.watch(4s)
   expect gap.all(place => is_pink(onlooker.color_at(place)))
   expect not is_pink(onlooker.color_at(gateway.middle - gateway.arrow * 6))

@@ -1,21 +1,19 @@
 // How the page fits on a phone, whose buttons are larger than a mouse's.
 import shading { vec2 }
 import test_tabs { BoundingBox, BrowserTab, css, wait }
-import ./onlooker { Onlooker, is_in_window }
 import ./scene/pose { Pose, hull_length }
+import ./testing/fit { expect_the_panels_to_fit, is_in_window, is_thumb_sized }
+import ./testing/onlooker { Onlooker }
 
 with test_tabs
 
 fn expect_every_button_to_show(tab: BrowserTab, width: Int, height: Int) {
-  panels = tab.bounding_boxes(css(".panel"))
-  expect panels.all(it => is_in_window(it, width, height))
-  expect panels.all(it => panels.count(other => other.overlaps(it)) == 1)
+  expect_the_panels_to_fit(tab, width, height)
   expect not tab.overflows_horizontally(css(".panel, .panel button"))
 
-  // Each is large enough for a thumb, with no label broken over two lines.
   buttons = tab.bounding_boxes(css(".panel button"))
   expect buttons.all(it => is_in_window(it, width, height))
-  expect buttons.all(it => it.width >= 44 and 44 <= it.height < 50)
+  expect buttons.all(is_thumb_sized)
 }
 
 // That's all of it, from its top down to the ground that it would stand on.

@@ -1,6 +1,7 @@
 import test_tabs { BrowserTab, css, wait }
-import ./onlooker { Onlooker }
 import ./rules/logbook { Entry }
+import ./testing/onlooker { Onlooker }
+import ./testing/readings { instruments_in }
 
 with test_tabs
 
@@ -69,7 +70,7 @@ test "a landing wins Drover, and is logged, with the tally that the gate was shu
   tab = copy onlooker.tab
   onlooker.start_again()
   onlooker.drive_through_the_gate()
-  tally = onlooker.tally()
+  tally = instruments_in(tab).tally()
   onlooker.shut_gate()
   onlooker.clear_a_ring_and_land([9, 12, 0, 7])
   onlooker.wait(3s)
@@ -78,6 +79,6 @@ test "a landing wins Drover, and is logged, with the tally that the gate was shu
     and stored_in(tab).entries.get(1)?.best_tally == tally
 
   onlooker.wait(14s)
-  expect (tab.texts(css(".instruments dd"))[1].to_int() else 0) > 40
+  expect instruments_in(tab).sheep_below > 40
   expect tab.has_text(css(".radio"), "That leg cost four million")
 }

@@ -1,12 +1,14 @@
 // What the page makes of a person's keys and pointers.
 import shading { vec2 }
-import test_tabs { BrowserTab, css, wait }
-import ./colors { is_vermilion }
-import ./onlooker { Onlooker }
+import test_tabs { BoundingBox, BrowserTab, css, wait }
+import ./testing/colors { is_vermilion }
+import ./testing/hands {
+  Gesture, click_here, click_moor, count_as_a_double_click, make_gesture, point_at_moor,
+}
+import ./testing/onlooker { Onlooker, wide_window }
+import ./testing/readings { instruments_in, is_waiting }
 
 with test_tabs
-
-const how_to_begin = "Take your time. To begin, press on the moor, steer, or press Space."
 
 test "a finger goes on thawing after another one brushes the screen" {
   set_time_limit(15m)
@@ -76,7 +78,7 @@ test "a double click on Fly it yourself doesn't send the new flight down onto th
   tab = Onlooker().tab
   tab.double_click("Fly it yourself")
   wait(4s)
-  expect tab.is_visible("75 s") and tab.is_visible(how_to_begin)
+  expect tab.is_visible("75 s") and is_waiting(tab)
 
   tab.press("left")
   wait(4s)
@@ -87,11 +89,10 @@ test "a slower double click on a button doesn't begin the flight, and a third cl
   set_time_limit(15m)
   tab = Onlooker().tab
   tab.point_at("Fly it yourself", 20.0, 10.0)
-  for is_waiting in [true, true, false] {
-    tab.pointer_down()
-    tab.pointer_up()
+  for still_waits in [true, true, false] {
+    click_here(tab)
     wait(300ms)
-    expect tab.is_visible(how_to_begin) == is_waiting
+    expect is_waiting(tab) == still_waits
   }
 }
 
@@ -100,22 +101,22 @@ test "a person's own flight waits, whatever else they do, and then goes as if it
   var onlooker = Onlooker()
   onlooker.start_again()
   tab = copy onlooker.tab
-  at_first = tab.texts(css(".instruments dd"))
+  at_first = instruments_in(tab)
   onlooker.wait(30s)
   for key in ["i", "h", "l", "o"] { tab.press(key) }
   onlooker.wait(2s)
-  expect at_first[0] == "75 s" and tab.texts(css(".instruments dd")) == at_first
-  expect tab.is_visible(how_to_begin) and tab.is_disabled("Land")
+  expect at_first.fuel == "75 s" and instruments_in(tab) == at_first
+  expect is_waiting(tab) and tab.is_disabled("Land")
   expect tab.has_text(css(".radio"), "We think one swallowed.")
 
   // The twin's mission has had no ticks yet.
   onlooker.click(vec2(190, 105))
   onlooker.watch(4s)
   twin = onlooker.twin.mission
-  expect tab.texts(css(".instruments dd"))[..2]
-    == ["71 s", "{twin.sheep_within(twin.booster.at, 4.5)}"]
+  shown = instruments_in(tab)
+  expect shown.fuel == "71 s" and shown.sheep_below == twin.sheep_within(twin.booster.at, 4.5)
   expect is_vermilion(onlooker.color_at(twin.booster.at + vec2(5, 0)))
-  expect tab.is_enabled("Land") and not tab.is_visible(how_to_begin)
+  expect tab.is_enabled("Land") and not is_waiting(tab)
 }
 
 test "a press, a steering key or Space begins a waiting flight, and a double click doesn't land it" {
@@ -124,11 +125,11 @@ test "a press, a steering key or Space begins a waiting flight, and a double cli
   for way in ["left", "w", "space", "double click"] {
     tab.press("r")
     wait(600ms)
-    expect tab.is_visible(how_to_begin)
+    expect is_waiting(tab)
 
     if way == "double click" { tab.double_click(css("canvas")) } else { tab.press(way) }
     wait(1.5s)
-    expect tab.is_visible("74 s") and tab.is_enabled("Land") and not tab.is_visible(how_to_begin)
+    expect tab.is_visible("74 s") and tab.is_enabled("Land") and not is_waiting(tab)
   }
 }
 
@@ -140,7 +141,7 @@ test "the key that sets a flight up doesn't begin it as it repeats" {
   wait(500ms)
   tab.key_repeat("left")
   wait(300ms)
-  expect tab.is_visible(how_to_begin)
+  expect is_waiting(tab)
 }
 
 test "no key that was down before a flight was set up begins it, until it's pressed again" {
@@ -152,10 +153,10 @@ test "no key that was down before a flight was set up begins it, until it's pres
     wait(500ms)
     tab.key_repeat(key)
     tab.key_up(key)
-    expect tab.is_visible(how_to_begin)
+    expect is_waiting(tab)
 
     tab.press(key)
-    expect not tab.is_visible(how_to_begin)
+    expect not is_waiting(tab)
   }
 }
 
@@ -180,7 +181,7 @@ test "a flight never begins with an order to land, however it's started, but it 
   }
 
   wait(300ms)
-  expect tab.is_visible("Land") and tab.is_visible(how_to_begin)
+  expect tab.is_visible("Land") and is_waiting(tab)
 
   tab.press("left")
   wait(300ms)
@@ -198,19 +199,14 @@ fn flight_in_a_wide_window() -> BrowserTab {
   onlooker.tab
 }
 
-// The test's browser doesn't count these presses as a double click by itself.
-fn count_as_a_double_click(tab: BrowserTab) { tab.fire_event(css("canvas"), "dblclick") }
-
 test "a click and then at once a drag or a hold thaws a trail, and orders no landing" {
   set_time_limit(15m)
   (step, tab) = (each(8.0, 0.0), flight_in_a_wide_window())
-  tab.point_at(css("canvas"), 640.0, 300.0)
-  tab.pointer_down()
-  tab.pointer_up()
+  click_moor(tab, 640.0, 300.0)
   wait(150ms)
   tab.pointer_down()
   for k in 1..=30 {
-    tab.point_at(css("canvas"), 640.0 + F64(k) * step, 300.0)
+    point_at_moor(tab, 640.0 + F64(k) * step, 300.0)
     wait(100ms)
   }
 
@@ -222,22 +218,6 @@ test "a click and then at once a drag or a hold thaws a trail, and orders no lan
   expect tab.is_visible("Telemetry confirms a lawn.")
   wait(4s)
   expect tab.is_visible("Land")
-}
-
-// `strays` is how far it goes before it comes back, in pixels.
-table Gesture | lasts: Duration | strays: F64 | is_click: Bool {
-  click       | 0s              | 0.0         | true
-  thumb       | 200ms           | 12.0        | true
-  hold        | 400ms           | 0.0         | false
-  wiggle      | 100ms           | 40.0        | false
-}
-
-fn make(gesture: Gesture, tab: BrowserTab, x: F64) {
-  tab.point_at(css("canvas"), x, 300.0)
-  tab.pointer_down()
-  for y in [300.0 + gesture.strays, 300.0] { tab.point_at(css("canvas"), x, y) }
-  wait(gesture.lasts)
-  tab.pointer_up()
 }
 
 test "two presses on the moor order a landing just when they're clicks, close in time and place" {
@@ -255,9 +235,9 @@ test "two presses on the moor order a landing just when they're clicks, close in
     tab.press("left")
     for first in Gesture.all {
       for second in Gesture.all {
-        make(first, tab, 640.0)
+        make_gesture(tab, first, 640.0, 300.0)
         wait(gap)
-        make(second, tab, 640.0 + apart)
+        make_gesture(tab, second, 640.0 + apart, 300.0)
         count_as_a_double_click(tab)
         is_order = are_close and first.is_click and second.is_click
         expect tab.is_visible(if is_order { "Go around" } else { "Land" })
@@ -279,7 +259,7 @@ test "a click that begins a flight, on any ring of the first two moors, flies to
     tab.set_frame_rate(60)
     wait(200ms)
     (x, y) = onlooker.pixel_of(flat.center)
-    tab.point_at(css("canvas"), x, y)
+    point_at_moor(tab, x, y)
     tab.pointer_down()
     wait(lasts)
     tab.pointer_up()
@@ -303,16 +283,14 @@ test "a hold that begins a flight flies low, and follows the pointer as it's dra
   // At this height, the hull runs from 7.5 to 22.5 meters up the screen.
   below = onlooker.twin.mission.booster.at
   expect below.x > start.x + 20 and is_vermilion(onlooker.color_at(below - vec2(0, 16)))
-  expect onlooker.tab.texts(css(".instruments dd"))[1]
-    == "{onlooker.twin.mission.sheep_within(below, 4.5)}"
+  expect instruments_in(onlooker.tab).sheep_below == onlooker.twin.mission.sheep_within(below, 4.5)
 }
 
 test "the keys can zoom in close" {
   set_time_limit(15m)
   var onlooker = Onlooker()
   onlooker.click(vec2(208, 125))
-  for _ in 0..4 { onlooker.tab.press("i") }
-  onlooker.twin.pull_back = -1
+  onlooker.zoom(-4)
   onlooker.watch(3s)
   expect is_vermilion(onlooker.color_at(onlooker.twin.mission.booster.at + vec2(5, 0)))
 }
@@ -323,22 +301,14 @@ test "the wheel and the keys give the same views, in and out, and stop at the sa
   var onlooker = Onlooker()
   onlooker.click(vec2(208, 125))
   for (steps, pull_back) in [(-2, F32(-0.5)), (-5, -1), (5, 0.25)] {
-    if has_mouse {
-      onlooker.tab.scroll_by(css("canvas"), 0.0, F64(steps) * 175)
-    } else {
-      for _ in 0..steps.abs() {
-        onlooker.tab.press(if steps < 0 { "i" } else { "o" })
-      }
-    }
+    onlooker.zoom(steps, by_wheel: has_mouse)
+    expect onlooker.twin.pull_back == pull_back
 
-    onlooker.twin.pull_back = pull_back
     onlooker.watch(2s)
     below = onlooker.twin.mission.booster.at
     expect [F32(-5), 5].all(east => is_vermilion(onlooker.color_at(below + vec2(east, 0))))
   }
 }
-
-fn tally_in(tab: BrowserTab) -> Text { tab.texts(css(".tally dd"))[0] }
 
 test "G or the button shuts the gate on the tally, until the moor is started again" {
   set_time_limit(60m)
@@ -347,13 +317,13 @@ test "G or the button shuts the gate on the tally, until the moor is started aga
   tab = copy onlooker.tab
   if is_on_a_phone { onlooker.start_again_in(360, 640) } else { onlooker.start_again() }
   onlooker.drive_through_the_gate()
-  tally = onlooker.tally()
+  tally = instruments_in(tab).tally()
   expect 230 <= tally <= 250
 
   onlooker.shut_gate(by_button: is_on_a_phone)
   onlooker.wait(3s)
-  expect tally_in(tab) == "{tally} of 200, shut" and tab.is_disabled("Shut gate")
-  expect tab.texts(css(".instruments dd"))[0] == "43 s"
+  expect instruments_in(tab).farmers_gate == "{tally} of 200, shut" and tab.is_disabled("Shut gate")
+  expect instruments_in(tab).fuel == "43 s"
   onlooker.wait(2s)
   expect tab.has_text(css(".radio"), "Gate shut and latched.")
 
@@ -363,15 +333,15 @@ test "G or the button shuts the gate on the tally, until the moor is started aga
   gateway = onlooker.twin.mission.moor.farmers_gateway()
   onlooker.head_for(gateway.middle - gateway.arrow * 60, 25)
   expect onlooker.twin.mission.sheep_within(gateway.middle + gateway.arrow * 3, 3) > 28
-  expect tally_in(tab) == "{tally} of 200, shut"
+  expect instruments_in(tab).farmers_gate == "{tally} of 200, shut"
 
   // A request that the old flight never heard isn't passed on to the new one.
   for key in ["g", "r"] { tab.press(key) }
   wait(300ms)
-  expect tally_in(tab) == "0 of 200"
+  expect instruments_in(tab).farmers_gate == "0 of 200"
   tab.press("left")
   wait(2s)
-  expect not tally_in(tab).contains("shut") and tab.is_enabled("Shut gate")
+  expect not instruments_in(tab).farmers_gate.contains("shut") and tab.is_enabled("Shut gate")
 }
 
 test "asking does nothing while a flight waits or is paused, or after veering off" {
@@ -382,7 +352,7 @@ test "asking does nothing while a flight waits or is paused, or after veering of
   expect tab.is_disabled("Shut gate")
   tab.press("g")
   wait(2s)
-  expect tab.is_visible(how_to_begin) and tab.is_visible("75 s")
+  expect is_waiting(tab) and tab.is_visible("75 s")
 
   tab.press("left")
   tab.press("?")
@@ -390,14 +360,15 @@ test "asking does nothing while a flight waits or is paused, or after veering of
   tab.press("g")
   tab.press("escape")
   wait(5s)
-  expect not tally_in(tab).contains("shut") and tab.is_enabled("Shut gate")
+  expect not instruments_in(tab).farmers_gate.contains("shut") and tab.is_enabled("Shut gate")
 
   tab.press("l")
   wait(4s)
   expect not tab.is_visible("Shut gate")
   tab.press("g")
   wait(5s)
-  expect tab.is_visible("The booster is in a pond") and not tally_in(tab).contains("shut")
+  expect tab.is_visible("The booster is in a pond")
+    and not instruments_in(tab).farmers_gate.contains("shut")
 }
 
 test "G takes over from mission control in midair, and does nothing once it has landed" {
@@ -408,19 +379,13 @@ test "G takes over from mission control in midair, and does nothing once it has 
   wait(3s)
   expect tab.is_visible("Mission control is flying.") == has_landed
   if has_landed {
-    expect tab.is_visible("45 s") and tally_in(tab) == "399 of 200"
+    expect tab.is_visible("45 s") and instruments_in(tab).farmers_gate == "399 of 200"
   } else {
-    expect tab.is_visible("70 s") and tally_in(tab).ends_with(" of 200, shut")
+    expect tab.is_visible("70 s") and instruments_in(tab).farmers_gate.ends_with(" of 200, shut")
     tab.press("l")
     wait(9s)
     expect tab.is_visible("No rosettes, since you took over in midair.")
   }
-}
-
-fn wide_window(moor: survey.MoorNumber = 1) -> BrowserTab {
-  tab = Onlooker(moor: moor).tab
-  tab.resize(1280, 720)
-  tab
 }
 
 test "of four quick clicks, the first begins the flight, and only the fourth orders a landing" {
@@ -429,8 +394,8 @@ test "of four quick clicks, the first begins the flight, and only the fourth ord
   tab.press("r")
   wait(600ms)
   for label in ["Land", "Land", "Land", "Go around"] {
-    make(:click, tab, 640.0)
-    expect tab.is_enabled(label) and not tab.is_visible(how_to_begin)
+    click_moor(tab, 640.0, 300.0)
+    expect tab.is_enabled(label) and not is_waiting(tab)
     wait(150ms)
   }
 }
@@ -441,9 +406,9 @@ test "a double click takes over from mission control, and orders a landing too" 
   wait(2s)
   expect tab.is_visible("Mission control is flying.")
 
-  make(:click, tab, 640.0)
+  click_moor(tab, 640.0, 300.0)
   wait(150ms)
-  make(:click, tab, 640.0)
+  click_moor(tab, 640.0, 300.0)
   expect tab.is_visible("Go around") and not tab.is_visible("Mission control is flying.")
 }
 
@@ -462,7 +427,7 @@ test "the browser's own shortcuts, and a right click, neither take over nor begi
   tab.press("r")
   wait(300ms)
   use_the_browsers_shortcuts(tab)
-  expect tab.is_visible(how_to_begin) and tab.is_visible("75 s")
+  expect is_waiting(tab) and tab.is_visible("75 s")
 }
 
 test "after a lost GPU, a person's flight waits afresh, with a full tank and an open gate" {
@@ -472,11 +437,13 @@ test "after a lost GPU, a person's flight waits afresh, with a full tank and an 
   wait(300ms)
   for key in ["left", "g"] { tab.press(key) }
   wait(3s)
-  expect tally_in(tab) == "0 of 200, shut"
+  expect instruments_in(tab).farmers_gate == "0 of 200, shut"
 
   tab.lose_gpu(missing_for: 1s)
   wait(5s)
-  expect tab.is_visible(how_to_begin) and tab.is_visible("75 s") and tally_in(tab) == "0 of 200"
+  expect is_waiting(tab)
+    and tab.is_visible("75 s")
+    and instruments_in(tab).farmers_gate == "0 of 200"
 }
 
 test "the moor after the last is the first, and a person's flight waits there" {
@@ -487,7 +454,7 @@ test "the moor after the last is the first, and a person's flight waits there" {
   for key in ["r", "n"] { tab.press(key) }
   wait(1s)
   expect tab.address() == "/?moor=1" and tab.is_visible("Stubborn Moor No. 1")
-  expect tab.is_visible(how_to_begin) and tab.is_visible("75 s")
+  expect is_waiting(tab) and tab.is_visible("75 s")
 }
 
 test "the fuel turns red at 15 seconds" {
@@ -497,13 +464,13 @@ test "the fuel turns red at 15 seconds" {
   wait(300ms)
   tab.press("left")
   wait(24.5s)
-  expect tab.texts(css(".fuel dd")) == ["16 s"] and tab.count(css(".fuel.bad")) == 0
+  expect instruments_in(tab).fuel == "16 s" and tab.count(css(".fuel.bad")) == 0
   wait(1s)
-  expect tab.texts(css(".fuel.bad dd")) == ["15 s"]
+  expect instruments_in(tab).fuel == "15 s" and tab.count(css(".fuel.bad")) == 1
 }
 
 // Where the signs are, 12 s into a flight that was zoomed in by this many steps while it waited.
-fn signs_after_zooming(tab: BrowserTab, steps: Int) -> List<test_tabs.BoundingBox> {
+fn signs_after_zooming(tab: BrowserTab, steps: Int) -> List<BoundingBox> {
   tab.press("r")
   for _ in 0..steps { tab.press("i") }
   wait(4s)

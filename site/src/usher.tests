@@ -1,28 +1,12 @@
 // What each press reaches, when the page changes under it.
 import shading { vec2 }
-import test_tabs { BoundingBox, BrowserTab, css, wait }
-import ./onlooker { Onlooker }
+import test_tabs { BrowserTab, css, wait }
+import ./testing/hands {
+  click_here, close_any_dialog, middle_of, point_at_moor, press_keys, tap_at, touch_at,
+}
+import ./testing/onlooker { Onlooker, phone }
 
 with test_tabs
-
-fn phone(width: Int, height: Int) -> BrowserTab {
-  tab = Onlooker(has_touch_screen: true).tab
-  tab.resize(width, height)
-  tab
-}
-
-// Puts a finger on whatever is at a point of the window.
-fn touch_at(tab: BrowserTab, x: F64, y: F64) {
-  top = css(if tab.count(css("dialog")) > 0 { "dialog" } else { "html" })
-  box = tab.bounding_box(top)
-  tab.finger_down(top, x - box.x, y - box.y)
-}
-
-fn tap_at(tab: BrowserTab, x: F64, y: F64) {
-  touch_at(tab, x, y)
-  wait(100ms)
-  tab.finger_up()
-}
 
 test "the tap that takes over doesn't press Land or Shut gate as they appear, and a later one does" {
   set_time_limit(15m)
@@ -36,8 +20,6 @@ test "the tap that takes over doesn't press Land or Shut gate as they appear, an
   wait(1.5s)
   expect tab.has_text(css(".tally"), "shut")
 }
-
-fn middle_of(box: BoundingBox) -> (F64, F64) { (box.x + box.width / 2, box.y + box.height / 2) }
 
 // Pressing any of the buttons below would change this.
 fn state_of(tab: BrowserTab) -> (List<Text>, Int, Bool) {
@@ -55,7 +37,7 @@ table Arrival  | buttons: Str {
 }
 
 fn lead_up_to(arrival: Arrival, tab: BrowserTab) {
-  if tab.count(css("dialog")) > 0 { tab.press("escape") }
+  close_any_dialog(tab)
   if arrival is :taking_over { tab.reload() } else { tab.press("r") }
   wait(1s)
   if arrival is :ditching | :opening_book | :closing_book { tab.press("left") }
@@ -119,14 +101,6 @@ const changing_buttons: List<(Text, Text)> = [
   ("r left l", "Show me how"),
 ]
 
-fn press_keys(tab: BrowserTab, keys: Str) {
-  if tab.count(css("dialog")) > 0 { tab.press("escape") }
-  for key in keys.words() {
-    tab.press(key)
-    wait(if key == "l" { 8s } else { 200ms })
-  }
-}
-
 // The second tap is 25 pixels from the first, as a thumb's may be.
 fn expect_a_second_tap_to_do_nothing(tab: BrowserTab, x: F64, y: F64) {
   wait(500ms)
@@ -162,15 +136,13 @@ test "a double click that slips off a button doesn't reach the moor" {
   tab = Onlooker().tab
   press_keys(tab, "r")
   tab.point_at("Siren", 20.0, 5.0)
-  tab.pointer_down()
-  tab.pointer_up()
+  click_here(tab)
   box = tab.bounding_box("Siren")
-  tab.point_at(css("canvas"), box.x + 20, box.y - 10)
-  for is_waiting in [true, false] {
+  point_at_moor(tab, box.x + 20, box.y - 10)
+  for still_waits in [true, false] {
     wait(300ms)
-    tab.pointer_down()
-    tab.pointer_up()
-    expect tab.is_disabled("Land") == is_waiting
+    click_here(tab)
+    expect tab.is_disabled("Land") == still_waits
   }
 }
 

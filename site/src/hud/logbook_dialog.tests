@@ -1,8 +1,9 @@
 import json
 import test_tabs { BrowserTab, css, wait }
-import ../onlooker { Onlooker }
 import ../rules/logbook { Logbook }
 import ../rules/rosettes { Landing }
+import ../testing/onlooker { Onlooker }
+import ../testing/readings { instruments_in }
 
 with test_tabs
 
@@ -57,7 +58,7 @@ test "the logbook pauses the flight, refuses what isn't a moor's number, and set
   tab = Onlooker().tab
   tab.press("left")
   wait(2s)
-  at_first = tab.texts(css(".instruments dd"))
+  at_first = instruments_in(tab)
   tab.press("b")
   for typed in ["0", "abc", "", "-1", "1.5", "4294967296"] {
     tab.type("Any moor's number", typed)
@@ -67,7 +68,7 @@ test "the logbook pauses the flight, refuses what isn't a moor's number, and set
   }
 
   tab.click("Carry on")
-  expect tab.texts(css(".instruments dd")) == at_first and tab.address() == "/"
+  expect instruments_in(tab) == at_first and tab.address() == "/"
   wait(1s)
   expect tab.is_visible("72 s")
 

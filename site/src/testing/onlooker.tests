@@ -1,14 +1,15 @@
 // Helps a test to look at the page. It flies a twin of the page's flight, to know what should be
-// where.
+// where, so its ways of steering act on both the page and the twin.
 import shading { Vec2, direction, vec2 }
-import test_tabs { BoundingBox, BrowserTab, TestColor, css, open_blank_tab, wait }
-import ./flight { Flight }
-import ./presses { Spot }
-import ./rules/booster { at_most }
-import ./rules/lattice { extent }
-import ./rules/mission { Briefing }
-import ./rules/survey { MoorNumber, survey }
-import ./stick { Pointer, Stick }
+import test_tabs { BrowserTab, TestColor, css, open_blank_tab, wait }
+import ../flight { Flight }
+import ../presses { Spot }
+import ../rules/booster { at_most }
+import ../rules/lattice { extent }
+import ../rules/mission { Briefing }
+import ../rules/survey { MoorNumber, survey }
+import ../stick { Pointer, Stick }
+import ./hands { point_at_moor }
 
 pub data Onlooker {
   tab: BrowserTab,
@@ -36,6 +37,19 @@ pub fn Onlooker.new(moor: MoorNumber = 1, has_touch_screen: Bool = false) -> Onl
   var twin = Flight(briefing, 0)
   twin.advance(0.05)
   Onlooker { tab, number: moor, briefing, twin }
+}
+
+// These two are for tests that need no twin.
+pub fn wide_window(moor: MoorNumber = 1) -> BrowserTab {
+  tab = Onlooker(moor: moor).tab
+  tab.resize(1280, 720)
+  tab
+}
+
+pub fn phone(width: Int, height: Int) -> BrowserTab {
+  tab = Onlooker(has_touch_screen: true).tab
+  tab.resize(width, height)
+  tab
 }
 
 pub fn Onlooker.skip_to_next_moor(edit self) {
@@ -113,7 +127,7 @@ pub fn Onlooker.hold(edit self, place: Vec2) -> Pointer {
 
 pub fn Onlooker.move_to(edit self, place: Vec2) -> Pointer {
   (x, y) = @pixel_of(place)
-  @tab.point_at(css("canvas"), x, y)
+  point_at_moor(@tab, x, y)
   at = vec2(F32(x), F32(y))
   pointer = Pointer(1, at / @window_size, Spot { at, time: 0.0 }, @twin.view())
   @stick.drag(pointer)
@@ -128,6 +142,24 @@ pub fn Onlooker.head_for(edit self, place: Vec2, seconds: Int) {
     @click(middle + at_most((place - middle) / view.size, 0.4) * view.size)
     @wait(1s)
   }
+}
+
+// Steps in are negative. There are four to a close-up, and four the other way to the whole moor.
+pub fn Onlooker.zoom(edit self, steps: Int, by_wheel: Bool = false) {
+  if by_wheel {
+    @tab.scroll_by(css("canvas"), 0.0, F64(steps) * 175)
+  } else {
+    for _ in 0..steps.abs() {
+      @tab.press(if steps < 0 { "i" } else { "o" })
+    }
+  }
+
+  @twin.pull_back = (@twin.pull_back + F32(steps) / 4).clamp(-1, 1)
+}
+
+pub fn Onlooker.see_the_whole_moor(edit self, by_button: Bool = false) {
+  if by_button { @tab.click("See the whole moor") } else { @tab.press("m") }
+  @twin.pull_back = 1
 }
 
 pub fn Onlooker.fly_low(edit self) {
@@ -161,11 +193,6 @@ pub fn Onlooker.drive_through_the_gate(edit self) {
   @head_for(gateway.middle + gateway.arrow * 100, 10)
   @climb()
   @wait(12s)
-}
-
-// As the instruments show it, while the gate is open.
-pub fn Onlooker.tally(self) -> Int {
-  @tab.texts(css(".tally dd"))[0].strip_suffix(" of 200")?.to_int() else panic("it isn't a tally")
 }
 
 // The seconds that it takes to get to the ring, to the gate, beyond that, and back.
@@ -206,11 +233,4 @@ pub fn Onlooker.redness_around(self, place: Vec2) -> Int {
 // How much redder than blue the moor is, on average, along a line from north to south.
 pub fn Onlooker.warmth_along(self, east: F32) -> Int {
   List.filled_by(20, k => @color_at(vec2(east, 60 + F32(k) * 7))).sum(it => it.r - it.b) / 20
-}
-
-pub fn is_in_window(box: BoundingBox, width: Int, height: Int) -> Bool {
-  box.x >= 0
-    and box.y >= 0
-    and box.x + box.width <= F64(width)
-    and box.y + box.height <= F64(height)
 }
