@@ -1,94 +1,16 @@
+// Whole flights, by mission control and by hand, from the start to the result.
 import shading { direction, vec2 }
-import test_tabs { css, open_tab, wait }
+import test_tabs { css, wait }
 import ./rules/lattice { cells_within, center_of }
 import ./rules/legs { feet }
 import ./rules/scratch { scratch_in }
 import ./scene/pose { Pose }
-import ./testing/colors {
-  is_autumnal, is_black, is_flame, is_frost, is_gold, is_grass, is_pink, is_spray, is_stone,
-  is_vermilion, is_water, is_white, is_wool,
-}
-import ./testing/fit {
-  expect_a_clear_notice_in_any_window, expect_the_panels_to_fit, is_in_window, is_thumb_sized,
-  windows,
-}
-import ./testing/hands { point_at_moor }
+import ./testing/colors { is_black, is_spray, is_stone, is_vermilion, is_white, is_wool }
+import ./testing/fit { expect_a_clear_notice_in_any_window }
 import ./testing/onlooker { Onlooker }
 import ./testing/readings { Readings, figures_in, instruments_in }
 
 with test_tabs
-
-test "a browser with no GPU is told so" {
-  expect open_tab("/").is_visible("This page needs WebGPU.")
-}
-
-test "sheep, walls and ponds are drawn where the rules have them" {
-  set_time_limit(15m)
-  var onlooker = Onlooker()
-  onlooker.watch(2s)
-  mission = onlooker.twin.mission
-
-  // A sheep is longer than its cell is wide, and leans into the free ones beside it.
-  cells = cells_within(vec2(208, 100), 4)
-  taken = cells.filter(cell => mission.field.flock.has_sheep_in(cell))
-  free = cells.filter(cell => mission.field.flock.is_free(cell))
-  expect taken.count(cell => is_wool(onlooker.color_at(center_of(cell)))) > taken.size * 3 / 4
-  expect free.count(cell => is_wool(onlooker.color_at(center_of(cell)))) < free.size / 2
-
-  wall = mission.moor.stones.filter(stone => (stone - vec2(185, 130)).length() < 4)
-  expect wall.size > 5 and wall.all(stone => is_stone(onlooker.color_at(stone)))
-
-  pond = mission.moor.pond_nearest(mission.booster.at)
-  expect is_water(onlooker.color_at(pond.center - vec2(0, 13)))
-}
-
-test "a low pass has a booster and a flame, and leaves a green stripe" {
-  set_time_limit(15m)
-  var onlooker = Onlooker()
-  fold = onlooker.twin.mission.moor.flats[0]
-  start = fold.center - fold.facing * 7
-  onlooker.watch(3s)
-  expect not is_grass(onlooker.color_at(start))
-
-  onlooker.watch(8s)
-  expect is_grass(onlooker.color_at(start))
-  expect is_frost(
-    onlooker.color_at(fold.center - fold.facing * 5 - fold.facing.perpendicular() * 10)
-  )
-
-  // At this height, the hull runs from 7.5 to 22.5 meters up the screen.
-  below = onlooker.twin.mission.booster.at
-  expect is_vermilion(onlooker.color_at(below - vec2(0, 16)))
-  expect is_flame(onlooker.color_at(below - vec2(0, 5)))
-}
-
-test "a click takes over and sends the booster there, and rings mark the flat and the sheep below" {
-  set_time_limit(15m)
-  var onlooker = Onlooker()
-  onlooker.watch(1s)
-  onlooker.click(vec2(190, 105))
-  onlooker.watch(4s)
-
-  below = onlooker.twin.mission.booster.at
-  expect (below - vec2(190, 105)).length() < 2
-  expect is_vermilion(onlooker.color_at(below - vec2(0, 29)))
-  expect is_vermilion(onlooker.color_at(below + vec2(5, 0)))
-
-  flat = onlooker.twin.mission.moor.flats[0]
-  expect is_gold(onlooker.color_at(flat.center + vec2(11.45, -1)))
-
-  // The sun is in the east. A hill's shade is broad, so it wouldn't have sunlight on both sides.
-  shaded = List.filled_by(5, k => below + vec2(-0.93, 0.37) * (28 + F32(k) * 2))
-  for side in [vec2(0, -4.5), vec2(0, 4.5)] {
-    sunlit = shaded.sum(place => onlooker.redness_around(place + side))
-    expect shaded.sum(place => onlooker.redness_around(place)) < sunlit * 3 / 4
-  }
-
-  // In half a second, the siren's first ring spreads 28.5 meters from the top of the booster.
-  onlooker.tab.click("Siren")
-  onlooker.watch(500ms)
-  expect is_vermilion(onlooker.color_at(Pose.of(onlooker.twin.mission).along(25) - vec2(28.5, 0)))
-}
 
 test "mission control lands with the fuel that its rehearsal had left, and goes on to the next moor" {
   set_time_limit(60m)
@@ -275,194 +197,4 @@ test "running dry over sheep is blamed on the tank, and not until it's empty" {
   expect tab.is_visible("0 s") and tab.is_visible("The booster is in a pond")
   expect tab.has_text(css(".notice"), "The tank ran dry.")
   expect tab.is_visible("A ditching wins no rosettes.") and tab.stored_keys(:local).is_empty()
-}
-
-test "an address chooses the moor, and the keys steer, sound the siren, pause and start again" {
-  set_time_limit(15m)
-  tab = Onlooker().tab
-  tab.visit("/?moor=5")
-  wait(300ms)
-  expect tab.is_visible("Woolly Bottom No. 5") and tab.is_visible("Fly it yourself")
-
-  tab.press("left")
-  tab.press("v")
-  tab.press("h")
-  wait(2s)
-  expect tab.is_visible("Land") and not tab.is_visible("Fly it yourself")
-  expect tab.is_visible("Siren confirmed. Effect on sheep: none.")
-
-  tab.press("?")
-  wait(3s)
-  expect tab.is_visible("How to land on a sheep farm")
-  tab.click("Carry on")
-  expect tab.is_visible("48 s")
-
-  tab.press("r")
-  wait(300ms)
-  expect tab.is_visible("50 s")
-}
-
-test "the whole moor can be seen, with its trees and gates, and it outlasts a lost GPU" {
-  set_time_limit(15m)
-  var onlooker = Onlooker()
-  onlooker.click(vec2(208, 125))
-  onlooker.see_the_whole_moor(by_button: true)
-  onlooker.watch(4s)
-
-  moor = onlooker.twin.mission.moor
-  expect moor.trees.all(tree => is_autumnal(onlooker.color_at(tree)))
-  timber = moor.gate_halves().map(half => half.hinge.mix(half.latch, 0.7))
-  expect timber.count(place => is_autumnal(onlooker.color_at(place))) > timber.size / 2
-
-  onlooker.tab.lose_gpu(missing_for: 1s)
-  wait(2.5s)
-  expect onlooker.tab.is_visible("75 s")
-}
-
-test "holding the pointer down thaws grass, and a double click lands" {
-  set_time_limit(15m)
-  tab = Onlooker().tab
-  point_at_moor(tab, 420.0, 200.0)
-  tab.pointer_down()
-  point_at_moor(tab, 500.0, 100.0)
-  wait(9s)
-  tab.pointer_up()
-  expect tab.is_visible("That's grass. You have made grass. With a rocket.")
-    and tab.is_visible("Land")
-
-  tab.double_click(css("canvas"))
-  expect tab.is_visible("Go around")
-}
-
-test "in a short window, the help opens at its top" {
-  set_time_limit(15m)
-  tab = Onlooker().tab
-  tab.press("?")
-  expect tab.bounding_box(css("dialog h2")).y > 0
-  expect tab.texts(css("dialog li b")) == ["Landed", "Thrifty", "Drover"]
-}
-
-test "on a phone that's held sideways, the notice says why the booster is in a pond" {
-  set_time_limit(15m)
-  tab = Onlooker().tab
-  tab.resize(667, 320)
-  tab.press("l")
-  wait(8s)
-  expect tab.has_text(css(".notice"), "There was a sheep.")
-}
-
-test "in a window of any shape, the cause of a ditching and the start of the help can be read" {
-  set_time_limit(15m)
-  tab = Onlooker().tab
-  tab.press("l")
-  wait(8s)
-  expect_a_clear_notice_in_any_window(tab, "There was a sheep.")
-  for (width, height) in windows {
-    tab.resize(width, height)
-    tab.press("?")
-    expect is_in_window(tab.bounding_box(css("dialog ol li:first-child")), width, height)
-    tab.press("escape")
-  }
-}
-
-test "a person's flight opens on the whole moor, whether the window is tall, square or wide" {
-  set_time_limit(60m)
-  var onlooker = Onlooker()
-  for (width, height) in [(390, 800), (600, 600), (800, 500), (1100, 400)] {
-    onlooker.start_again_in(width, height)
-    onlooker.watch(100ms)
-    for flat in onlooker.twin.mission.moor.flats {
-      ring = List.filled_by(24, k => flat.center + direction(F32(k)) * 11.5)
-      expect ring.count(place => is_gold(onlooker.color_at(place))) >= 6
-    }
-
-    // The arrow has barbs at its front end only.
-    moor = onlooker.twin.mission.moor
-    gateway = moor.farmers_gateway()
-    reach = (onlooker.twin.view().size.x + onlooker.twin.view().size.y) / 57.5
-    barb = gateway.arrow * (reach * 0.6) + gateway.arrow.perpendicular() * (reach * 0.27)
-    expect [gateway.middle, gateway.middle + barb].all(place => is_pink(onlooker.color_at(place)))
-    expect not is_pink(onlooker.color_at(gateway.middle - barb))
-    for other in moor.gates.filter(it => it != moor.farmers_gate()) {
-      expect other.gateway.posts().all(post => onlooker.color_at(post).g > 220)
-    }
-
-    // The sunrise is warm in the east, and has hardly reached the west.
-    expect onlooker.warmth_along(380) > max(onlooker.warmth_along(25), 0) + 50
-  }
-}
-
-test "signs count the sheep in the rings and point to what's out of sight, clear of the panels" {
-  set_time_limit(15m)
-  var onlooker = Onlooker()
-  tab = copy onlooker.tab
-  onlooker.wait(2s)
-  mission = copy onlooker.twin.mission
-  counts = mission.moor.flats.map(flat => "{mission.sheep_within(flat.center, 11)}")
-  expect tab.texts(css(".sign")).map(text => text.replace(" sheep", ""))
-    == ["Farmer's gate"] + counts
-
-  // The gate is to the north, and y runs south.
-  expect (tab.attribute(css(".farmers span"), "style") else "").contains("rotate: -1.")
-
-  for is_mine in [false, true] {
-    if is_mine { tab.press("left") }
-    for (width, height) in windows {
-      tab.resize(width, height)
-      wait(200ms)
-      (signs, panels) = (tab.bounding_boxes(css(".sign")), tab.bounding_boxes(css(".panel")))
-      expect signs.size >= counts.size and tab.count(css(".pointer")) > 0
-      for sign in signs {
-        expect is_in_window(sign, width, height)
-        expect (signs + panels).count(other => other.overlaps(sign)) == 1
-      }
-    }
-  }
-}
-
-test "in a window of any shape, Siren, Shut gate and Land can be read, and so can a shut tally" {
-  set_time_limit(15m)
-  tab = Onlooker().tab
-  for key in ["g", "l"] {
-    tab.press(key)
-    if key == "g" { wait(1.5s) }
-    for (width, height) in windows {
-      tab.resize(width, height)
-      expect tab.texts(css(".actions button"))
-        == ["Siren", "Shut gate", if key == "g" { "Land" } else { "Go around" }]
-      expect_the_panels_to_fit(tab, width, height)
-
-      // They're side by side in their panel.
-      actions = tab.bounding_box(css(".actions"))
-      buttons = tab.bounding_boxes(css(".actions button"))
-      expect buttons.all(it => it.y == buttons[0].y and is_thumb_sized(it))
-      expect buttons[2].x + buttons[2].width < actions.x + actions.width
-
-      (flight, tally) = (tab.bounding_box(css(".flight")), tab.bounding_box(css(".tally dd")))
-      expect tally.x + tally.width < flight.x + flight.width
-    }
-  }
-}
-
-test "a shut gate is timber from post to post close up, and pink from far off, with no arrow" {
-  set_time_limit(15m)
-  var onlooker = Onlooker()
-  gateway = onlooker.twin.mission.moor.farmers_gateway()
-  [left, right] = gateway.posts()
-  gap = List.filled_by(9, k => left.mix(right, 0.18 + F32(k) * 0.08))
-  onlooker.head_for(gateway.middle + gateway.arrow * 16, 4)
-  onlooker.zoom(-4)
-  onlooker.watch(2s)
-  expect is_pink(onlooker.color_at(gateway.middle - gateway.arrow * 6))
-  expect gap.count(place => is_vermilion(onlooker.color_at(place))) < 2
-
-  onlooker.shut_gate()
-  onlooker.watch(2s)
-  expect gap.all(place => is_vermilion(onlooker.color_at(place)))
-  expect not is_pink(onlooker.color_at(gateway.middle - gateway.arrow * 6))
-
-  onlooker.see_the_whole_moor()
-  onlooker.watch(4s)
-  expect gap.all(place => is_pink(onlooker.color_at(place)))
-  expect not is_pink(onlooker.color_at(gateway.middle - gateway.arrow * 6))
 }

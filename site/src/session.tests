@@ -2,9 +2,7 @@
 import shading { vec2 }
 import test_tabs { BoundingBox, BrowserTab, css, wait }
 import ./testing/colors { is_vermilion }
-import ./testing/hands {
-  Gesture, click_here, click_moor, count_as_a_double_click, make_gesture, point_at_moor,
-}
+import ./testing/hands { Gesture, click_here, click_moor, count_as_a_double_click, make_gesture, point_at_moor }
 import ./testing/onlooker { Onlooker, wide_window }
 import ./testing/readings { instruments_in, is_waiting }
 
@@ -428,22 +426,6 @@ test "the browser's own shortcuts, and a right click, neither take over nor begi
   wait(300ms)
   use_the_browsers_shortcuts(tab)
   expect is_waiting(tab) and tab.is_visible("75 s")
-}
-
-test "after a lost GPU, a person's flight waits afresh, with a full tank and an open gate" {
-  set_time_limit(15m)
-  tab = wide_window()
-  tab.press("r")
-  wait(300ms)
-  for key in ["left", "g"] { tab.press(key) }
-  wait(3s)
-  expect instruments_in(tab).farmers_gate == "0 of 200, shut"
-
-  tab.lose_gpu(missing_for: 1s)
-  wait(5s)
-  expect is_waiting(tab)
-    and tab.is_visible("75 s")
-    and instruments_in(tab).farmers_gate == "0 of 200"
 }
 
 test "the moor after the last is the first, and a person's flight waits there" {

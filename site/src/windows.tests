@@ -1,8 +1,8 @@
-// How the page fits on a phone, whose buttons are larger than a mouse's.
+// How the page fits in a window of any shape, and on a phone, whose buttons are larger than a mouse's.
 import shading { vec2 }
 import test_tabs { BoundingBox, BrowserTab, css, wait }
 import ./scene/pose { Pose, hull_length }
-import ./testing/fit { expect_the_panels_to_fit, is_in_window, is_thumb_sized }
+import ./testing/fit { expect_a_clear_notice_in_any_window, expect_the_panels_to_fit, is_in_window, is_thumb_sized, windows }
 import ./testing/onlooker { Onlooker }
 
 with test_tabs
@@ -116,6 +116,89 @@ test "on any phone, no panel covers the booster as it waits, or as it flies acro
         onlooker.click(onlooker.twin.mission.booster.at + way)
         onlooker.wait(1s)
         expect_the_booster_to_show(onlooker)
+      }
+    }
+  }
+}
+
+test "in a short window, the help opens at its top" {
+  set_time_limit(15m)
+  tab = Onlooker().tab
+  tab.press("?")
+  expect tab.bounding_box(css("dialog h2")).y > 0
+  expect tab.texts(css("dialog li b")) == ["Landed", "Thrifty", "Drover"]
+}
+
+test "on a phone that's held sideways, the notice says why the booster is in a pond" {
+  set_time_limit(15m)
+  tab = Onlooker().tab
+  tab.resize(667, 320)
+  tab.press("l")
+  wait(8s)
+  expect tab.has_text(css(".notice"), "There was a sheep.")
+}
+
+test "in a window of any shape, the cause of a ditching and the start of the help can be read" {
+  set_time_limit(15m)
+  tab = Onlooker().tab
+  tab.press("l")
+  wait(8s)
+  expect_a_clear_notice_in_any_window(tab, "There was a sheep.")
+  for (width, height) in windows {
+    tab.resize(width, height)
+    tab.press("?")
+    expect is_in_window(tab.bounding_box(css("dialog ol li:first-child")), width, height)
+    tab.press("escape")
+  }
+}
+
+test "in a window of any shape, Siren, Shut gate and Land can be read, and so can a shut tally" {
+  set_time_limit(15m)
+  tab = Onlooker().tab
+  for key in ["g", "l"] {
+    tab.press(key)
+    if key == "g" { wait(1.5s) }
+    for (width, height) in windows {
+      tab.resize(width, height)
+      expect tab.texts(css(".actions button"))
+        == ["Siren", "Shut gate", if key == "g" { "Land" } else { "Go around" }]
+      expect_the_panels_to_fit(tab, width, height)
+
+      // They're side by side in their panel.
+      actions = tab.bounding_box(css(".actions"))
+      buttons = tab.bounding_boxes(css(".actions button"))
+      expect buttons.all(it => it.y == buttons[0].y and is_thumb_sized(it))
+      expect buttons[2].x + buttons[2].width < actions.x + actions.width
+
+      (flight, tally) = (tab.bounding_box(css(".flight")), tab.bounding_box(css(".tally dd")))
+      expect tally.x + tally.width < flight.x + flight.width
+    }
+  }
+}
+
+test "signs count the sheep in the rings and point to what's out of sight, clear of the panels" {
+  set_time_limit(15m)
+  var onlooker = Onlooker()
+  tab = copy onlooker.tab
+  onlooker.wait(2s)
+  mission = copy onlooker.twin.mission
+  counts = mission.moor.flats.map(flat => "{mission.sheep_within(flat.center, 11)}")
+  expect tab.texts(css(".sign")).map(text => text.replace(" sheep", ""))
+    == ["Farmer's gate"] + counts
+
+  // The gate is to the north, and y runs south.
+  expect (tab.attribute(css(".farmers span"), "style") else "").contains("rotate: -1.")
+
+  for is_mine in [false, true] {
+    if is_mine { tab.press("left") }
+    for (width, height) in windows {
+      tab.resize(width, height)
+      wait(200ms)
+      (signs, panels) = (tab.bounding_boxes(css(".sign")), tab.bounding_boxes(css(".panel")))
+      expect signs.size >= counts.size and tab.count(css(".pointer")) > 0
+      for sign in signs {
+        expect is_in_window(sign, width, height)
+        expect (signs + panels).count(other => other.overlaps(sign)) == 1
       }
     }
   }
