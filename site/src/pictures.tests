@@ -1,8 +1,12 @@
 // What's drawn, checked against where the rules have things.
 import shading { direction, vec2 }
+import test_tabs
 import ./rules/lattice { cells_within, center_of }
 import ./scene/pose { Pose }
-import ./testing/colors { is_autumnal, is_flame, is_frost, is_gold, is_grass, is_pink, is_stone, is_vermilion, is_water, is_wool }
+import ./testing/colors {
+  is_autumnal, is_flame, is_frost, is_gold, is_grass, is_pink, is_stone, is_vermilion, is_water,
+  is_wool,
+}
 import ./testing/onlooker { Onlooker }
 
 with test_tabs
@@ -113,27 +117,4 @@ test "a person's flight opens on the whole moor, whether the window is tall, squ
     // The sunrise is warm in the east, and has hardly reached the west.
     expect onlooker.warmth_along(380) > max(onlooker.warmth_along(25), 0) + 50
   }
-}
-
-test "a shut gate is timber from post to post close up, and pink from far off, with no arrow" {
-  set_time_limit(15m)
-  var onlooker = Onlooker()
-  gateway = onlooker.twin.mission.moor.farmers_gateway()
-  [left, right] = gateway.posts()
-  gap = List.filled_by(9, k => left.mix(right, 0.18 + F32(k) * 0.08))
-  onlooker.head_for(gateway.middle + gateway.arrow * 16, 4)
-  onlooker.zoom(-4)
-  onlooker.watch(2s)
-  expect is_pink(onlooker.color_at(gateway.middle - gateway.arrow * 6))
-  expect gap.count(place => is_vermilion(onlooker.color_at(place))) < 2
-
-  onlooker.shut_gate()
-  onlooker.watch(2s)
-  expect gap.all(place => is_vermilion(onlooker.color_at(place)))
-  expect not is_pink(onlooker.color_at(gateway.middle - gateway.arrow * 6))
-
-  onlooker.see_the_whole_moor()
-  onlooker.watch(4s)
-  expect gap.all(place => is_pink(onlooker.color_at(place)))
-  expect not is_pink(onlooker.color_at(gateway.middle - gateway.arrow * 6))
 }

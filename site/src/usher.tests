@@ -1,10 +1,12 @@
-// What each press reaches, when the page changes under it.
+// What each press reaches, when the page changes under it, and which presses order a landing.
 import shading { vec2 }
 import test_tabs { BrowserTab, css, wait }
 import ./testing/hands {
-  click_here, close_any_dialog, middle_of, point_at_moor, press_keys, tap_at, touch_at,
+  Gesture, click_here, click_moor, close_any_dialog, count_as_a_double_click, make_gesture,
+  middle_of, point_at_moor, press_keys, tap_at, touch_at,
 }
-import ./testing/onlooker { Onlooker, phone }
+import ./testing/onlooker { Onlooker, phone, wide_window }
+import ./testing/readings { is_waiting }
 
 with test_tabs
 
@@ -159,4 +161,86 @@ test "a button that stays takes both clicks, so two on Land are an order and a g
   // A key needs no press, and isn't half of anything.
   tab.press_in("Land", "enter")
   expect tab.is_visible("Go around")
+}
+
+fn flight_in_a_wide_window() -> BrowserTab {
+  var onlooker = Onlooker()
+  onlooker.start_again_in(1280, 720)
+  onlooker.tab.press("left")
+  wait(1s)
+  onlooker.tab
+}
+
+test "a click and then at once a drag or a hold thaws a trail, and orders no landing" {
+  set_time_limit(15m)
+  (step, tab) = (each(8.0, 0.0), flight_in_a_wide_window())
+  click_moor(tab, 640.0, 300.0)
+  wait(150ms)
+  tab.pointer_down()
+  for k in 1..=30 {
+    point_at_moor(tab, 640.0 + F64(k) * step, 300.0)
+    wait(100ms)
+  }
+
+  tab.pointer_up()
+  expect tab.is_visible("Land")
+  count_as_a_double_click(tab)
+  expect tab.is_visible("Land")
+  wait(6s)
+  expect tab.is_visible("Telemetry confirms a lawn.")
+  wait(4s)
+  expect tab.is_visible("Land")
+}
+
+test "two presses on the moor order a landing just when they're clicks, close in time and place" {
+  set_time_limit(15m)
+  tab = flight_in_a_wide_window()
+  for (gap, apart, are_close) in [
+    (50ms, 0.0, true),
+    (150ms, 25.0, true),
+    (700ms, 0.0, false),
+    (50ms, 60.0, false),
+  ] {
+    // Each round has a full tank.
+    tab.press("r")
+    wait(200ms)
+    tab.press("left")
+    for first in Gesture.all {
+      for second in Gesture.all {
+        make_gesture(tab, first, 640.0, 300.0)
+        wait(gap)
+        make_gesture(tab, second, 640.0 + apart, 300.0)
+        count_as_a_double_click(tab)
+        is_order = are_close and first.is_click and second.is_click
+        expect tab.is_visible(if is_order { "Go around" } else { "Land" })
+
+        if is_order { tab.press("l") }
+        wait(500ms)
+      }
+    }
+  }
+}
+
+test "of four quick clicks, the first begins the flight, and only the fourth orders a landing" {
+  set_time_limit(15m)
+  tab = wide_window()
+  tab.press("r")
+  wait(600ms)
+  for label in ["Land", "Land", "Land", "Go around"] {
+    click_moor(tab, 640.0, 300.0)
+    expect tab.is_enabled(label) and not is_waiting(tab)
+    wait(150ms)
+  }
+}
+
+test "a double click takes over from mission control, and orders a landing too" {
+  set_time_limit(15m)
+  tab = wide_window()
+  wait(2s)
+  expect tab.is_visible("Mission control is flying.")
+
+  click_moor(tab, 640.0, 300.0)
+  wait(150ms)
+  click_moor(tab, 640.0, 300.0)
+  expect tab.is_visible("Go around") and not tab.is_visible("Mission control is flying.")
 }

@@ -1,8 +1,12 @@
-// How the page fits in a window of any shape, and on a phone, whose buttons are larger than a mouse's.
+// How the page fits in a window of any shape, and on a phone, whose buttons are larger than a
+// mouse's.
 import shading { vec2 }
 import test_tabs { BoundingBox, BrowserTab, css, wait }
 import ./scene/pose { Pose, hull_length }
-import ./testing/fit { expect_a_clear_notice_in_any_window, expect_the_panels_to_fit, is_in_window, is_thumb_sized, windows }
+import ./testing/fit {
+  expect_a_clear_notice_in_any_window, expect_the_panels_to_fit, is_in_window, is_thumb_sized,
+  windows,
+}
 import ./testing/onlooker { Onlooker }
 
 with test_tabs
