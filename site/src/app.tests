@@ -99,6 +99,38 @@ test "a person can land in the open on moors with one fold and with none" {
   expect_a_clear_notice_in_any_window(onlooker.tab, "Drover")
 }
 
+// These are README.md's steps, so change the two together. They're followed once exactly, and once
+// by somebody who is slow and clicks three meters wide.
+test "the first flight in README.md lands" {
+  set_time_limit(60m)
+  (delay, miss) = each((0s, vec2(0, 0)), (3s, vec2(2.1, -2.1)))
+  var onlooker = Onlooker()
+  tab = copy onlooker.tab
+  onlooker.start_again_in(1280, 720)
+  expect tab.texts(css(".sign"))[..2] == ["219", "218"]
+
+  rings = onlooker.twin.mission.moor.flats.map(flat => flat.center + miss)
+  onlooker.click(rings[0])
+  onlooker.wait(500ms)
+  onlooker.see_the_whole_moor()
+  onlooker.wait(5s + delay)
+
+  onlooker.fly_low()
+  onlooker.wait(3s + delay)
+  onlooker.click(rings[1])
+  onlooker.wait(13s + delay)
+
+  onlooker.climb()
+  onlooker.click(rings[0])
+  onlooker.wait(8s + delay)
+  expect instruments_in(tab).sheep_below == 0 and instruments_in(tab).ground == "Flat"
+
+  onlooker.land()
+  onlooker.wait(8s)
+  expect tab.is_visible("The booster has landed")
+    and tab.texts(css(".rosettes .won b")) == ["Landed"]
+}
+
 test "a person can lead the sheep out of a fold, and land in it" {
   set_time_limit(60m)
   var onlooker = Onlooker()
